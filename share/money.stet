@@ -1,0 +1,17 @@
+// Amounts are Australian dollars and cents, with GST included.
+
+pub type Dollars = Decimal(2)
+
+pub type Price = Dollars where 0 <= it <= 1_000_000, "Enter a price from $0 to $1,000,000."
+
+// Writes an amount as a quote does, with cents only if there are some. The page and the mail both
+// use this, so that they agree whatever language a browser is set to.
+pub fn dollars(amount: Dollars) -> Text {
+  (whole, cents) = (amount.units / 100, amount.units % 100)
+  if cents == 0 { "${whole.with_commas()}" } else { "${whole.with_commas()}.{cents.zero_pad(2)}" }
+}
+
+expect dollars(0) == "$0"
+expect dollars(12_400) == "$12,400"
+expect dollars(1_250.05) == "$1,250.05"
+expect dollars(0.5) == "$0.50"

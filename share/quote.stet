@@ -1,0 +1,103 @@
+// A quote is a tree of questions. Each answer adds a price, and may lead to one more question.
+import ./money { Dollars, Price }
+
+// Owners answer every question in one sitting, so a quote can't go on for ever.
+pub const max_questions = 40
+pub const max_answers = 8
+
+pub type QuestionText = Text
+  where not it.is_blank() and it.char_count() <= 160, "Enter a question of up to 160 characters."
+
+pub type Label = Text
+  where not it.is_blank() and it.char_count() <= 80, "Enter an answer of up to 80 characters."
+
+pub type Note = Text where it.char_count() <= 400, "Keep this to 400 characters."
+
+// An answer's id only tells it from the others to the same question.
+pub data Answer { key id: Int, label: Label, detail: Note = "", price: Price }
+
+pub type Answers = List<Answer>
+  where 2 <= it.size <= max_answers and has_distinct_ids(it), "Give from 2 to 8 different answers."
+
+fn has_distinct_ids(answers: [Answer]) -> Bool {
+  answers.all(answer => answers.count(other => other.id == answer.id) == 1)
+}
+
+// What the electrician writes for one question.
+pub data Wording { text: QuestionText, note: Note = "", answers: Answers }
+
+// One answer to one question, by their ids.
+pub data Choice { question: Int, answer: Int }
+
+// `follows` is the answer that leads here, and is none for the first question.
+pub data Question { key id: Int, follows: Choice?, wording: Wording }
+
+pub fn Question.choice(self, answer: Answer) -> Choice {
+  Choice { question: @id, answer: answer.id }
+}
+
+pub fn Question.answer(self, id: Int) -> Answer? {
+  @wording.answers.first_where(answer => answer.id == id)
+}
+
+// An id is never used twice, so a screen that's out of date can't change the wrong question.
+pub data Quote { questions: List<Question> = [], next_id: Int = 1 }
+  where questions.size <= max_questions and is_tree(questions)
+
+// Each question hangs from an answer to an earlier one, and no answer leads to two. So there are no
+// loops, and every question can be reached from the first.
+fn is_tree(questions: [Question]) -> Bool {
+  for position, question in questions {
+    earlier = questions[..position]
+    if earlier.any(other => other.id == question.id or other.follows == question.follows) {
+      return false
+    }
+
+    if question.follows is some(choice) and not offers(earlier, choice) { return false }
+  }
+
+  true
+}
+
+fn offers(questions: [Question], choice: Choice) -> Bool {
+  questions.any(it => it.id == choice.question and it.answer(choice.answer) is not none)
+}
+
+pub fn Quote.offers(self, choice: Choice) -> Bool { offers(@questions, choice) }
+
+pub fn Quote.is_empty(self) -> Bool { @questions.is_empty() }
+
+pub fn Quote.question(self, id: Int) -> Question? { @questions.first_where(it => it.id == id) }
+
+// Returns the question that an answer leads to, or for none, the first question.
+pub fn Quote.after(self, choice: Choice?) -> Question? {
+  @questions.first_where(it => it.follows == choice)
+}
+
+// Returns the question that follows `choice` and all that hang from it, in the order that someone
+// would read them: each question, and then each of its branches in turn.
+pub fn Quote.branch(self, choice: Choice?) -> List<Question> {
+  top = @after(choice) else return []
+  [top] + top.wording.answers.flat_map(answer => @branch(top.choice(answer)))
+}
+
+// Returns the answers that have to win for `question` to be reached, from the first on.
+pub fn Quote.route_to(self, question: Question) -> List<Answer> {
+  choice = question.follows else return []
+  parent = @question(choice.question) else panic("a question follows an earlier one")
+  answer = parent.answer(choice.answer) else panic("a question follows an answer that's offered")
+  @route_to(parent) + [answer]
+}
+
+// What the job has cost by the time that `question` is reached.
+pub fn Quote.cost_before(self, question: Question) -> Dollars {
+  @route_to(question).sum(answer => answer.price)
+}
+
+// The total for each answer that ends the job.
+pub fn Quote.possible_totals(self) -> List<Dollars> {
+  @questions.flat_map(question => {
+    endings = question.wording.answers.filter(answer => @after(question.choice(answer)) is none)
+    endings.map(answer => @cost_before(question) + answer.price)
+  })
+}
