@@ -1,0 +1,109 @@
+// Following the most supported answers through a quote, to a single job.
+import ./money { Dollars }
+import ./quote { Answer, Choice, Question, Quote }
+
+// One owner's answers. Each key is a question's id, and its value is the id of their answer.
+pub type Paper = Map<Int, Int>
+
+// Whether the paper gives one of the offered answers to every question, and has nothing else.
+pub fn is_complete(paper: Paper, quote: Quote) -> Bool {
+  claim if result {
+    every question in quote.questions {
+      any answer in question.wording.answers { paper.get(question.id) == answer.id }
+    }
+  }
+
+  paper.size == quote.questions.size and quote.questions.all(it => is_answered(paper, it))
+}
+
+pub fn is_answered(paper: Paper, question: Question) -> Bool {
+  question.wording.answers.any(answer => paper.get(question.id) == answer.id)
+}
+
+pub fn votes_for(papers: [Paper], choice: Choice) -> Int {
+  papers.count(paper => paper.get(choice.question) == choice.answer)
+}
+
+// Returns the answer that has more votes than any other, or none if first place is tied.
+fn winner(question: Question, papers: [Paper]) -> Answer? {
+  claim if result is some(answer) {
+    wins(question, answer, papers)
+  } else {
+    is_tied(question, papers)
+  }
+
+  answers = question.wording.answers
+  answers.first_where(answer => {
+    votes = votes_for(papers, question.choice(answer))
+    answers.all(other => other.id == answer.id or votes_for(papers, question.choice(other)) < votes)
+  })
+}
+
+// A question that was reached, and the answer that won it.
+pub data Step { question: Question, answer: Answer }
+
+pub fn Step.choice(self) -> Choice { @question.choice(@answer) }
+
+// `tie` is the question that the path stopped at, if it didn't reach the end of a branch.
+pub data Outcome { steps: List<Step>, tie: Question?, total: Dollars }
+
+pub fn trace(quote: Quote, papers: [Paper]) -> Outcome {
+  // The path begins at the first question, and takes the most supported answer at each.
+  claim is_winning_path(quote, papers, result.steps)
+
+  // It goes on until there are no more questions, or else it stops at a tie.
+  claim if result.tie is some(tied) {
+    quote.questions.has(tied) and comes_after(tied, result.steps) and is_tied(tied, papers)
+  } else {
+    every question in quote.questions { not comes_after(question, result.steps) }
+  }
+
+  claim result.total == result.steps.sum(step => step.answer.price)
+
+  // The building is never charged for something that no owner voted for.
+  claim every step in result.steps { support(papers, step.question, step.answer) > 0 }
+
+  var steps = List<Step>(), next = quote.after(none)
+  while next is some(question) and winner(question, papers) is some(answer) {
+    steps.push(Step { question, answer })
+    next = quote.after(question.choice(answer))
+  }
+
+  total = steps.sum(step => step.answer.price)
+  Outcome { steps, tie: next, total }
+}
+
+// ## What the claims mean
+// These are written from the brief, and share no helper with the code above.
+
+// Every paper counts, and only what it says at this question matters. So an owner who opposed an
+// earlier step has as much say here as anyone.
+spec fn support(papers: [Paper], question: Question, answer: Answer) -> Int {
+  papers.count(paper => paper.get(question.id) == answer.id)
+}
+
+spec fn wins(question: Question, answer: Answer, papers: [Paper]) -> Bool {
+  question.wording.answers.has(answer) and every other in question.wording.answers {
+    other.id == answer.id or support(papers, question, other) < support(papers, question, answer)
+  }
+}
+
+spec fn is_tied(question: Question, papers: [Paper]) -> Bool {
+  every answer in question.wording.answers { not wins(question, answer, papers) }
+}
+
+spec fn comes_after(question: Question, steps: [Step]) -> Bool {
+  if steps.last() is some(last) {
+    question.follows == Choice { question: last.question.id, answer: last.answer.id }
+  } else {
+    question.follows is none
+  }
+}
+
+spec fn is_winning_path(quote: Quote, papers: [Paper], steps: [Step]) -> Bool {
+  every i in 0..steps.size {
+    quote.questions.has(steps[i].question)
+      and comes_after(steps[i].question, steps[..i])
+      and wins(steps[i].question, steps[i].answer, papers)
+  }
+}
