@@ -1,10 +1,15 @@
 // A building's vote, and the people who take part in it.
 
+pub const max_owners = 60
+
 // A form shows the message that follows each `where`.
 pub type Name = Text
   where not it.is_blank() and it.char_count() <= 100, "Enter a name of up to 100 characters."
 
 pub type StreetAddress = Text where it.char_count() <= 200, "Keep the address to 200 characters."
+
+pub type Lot = Text
+  where not it.is_blank() and it.char_count() <= 30, "Enter a lot of up to 30 characters."
 
 pub data Building { name: Name, address: StreetAddress }
 
@@ -12,8 +17,42 @@ pub data Building { name: Name, address: StreetAddress }
 // they have an account.
 pub data Contact { name: Name, email: Text }
 
-pub data Ballot { building: Building, chair: Contact }
+// `lot` is what the neighbours call their home, such as "Unit 3".
+pub data Owner { lot: Lot, name: Name, email: Text }
 
-pub fn Ballot.is_chair(self, email: Str) -> Bool { @chair.email == email }
+pub data Ballot {
+  building: Building,
+  chair: Contact,
+  electrician: Contact? = none,
+  owners: List<Owner> = [],
+} where is_fair_roll(chair, electrician, owners)
 
-pub fn Ballot.everyone(self) -> List<Text> { [@chair.email] }
+// Nobody is listed twice, and the electrician has no say in their own quote.
+fn is_fair_roll(chair: Contact, electrician: Contact?, owners: [Owner]) -> Bool {
+  electrician?.email != chair.email
+    and owners.all(owner => electrician?.email != owner.email)
+    and owners.all(owner => owners.count(other => other.email == owner.email) == 1)
+}
+
+pub type Part = chair | owner | electrician
+
+pub fn Ballot.has_part(self, email: Str, part: Part) -> Bool {
+  match part {
+    :chair => @chair.email == email
+    :owner => @owners.any(owner => owner.email == email)
+    :electrician => @electrician?.email == email
+  }
+}
+
+// A chair may be an owner too, and a stranger has no part.
+pub fn Ballot.parts_of(self, email: Str) -> List<Part> {
+  Part.all.filter(part => @has_part(email, part))
+}
+
+// Returns each person's email address once.
+pub fn Ballot.everyone(self) -> List<Text> {
+  var emails = @owners.map(owner => owner.email)
+  if not emails.has(@chair.email) { emails.push(@chair.email) }
+  if @electrician is some(electrician) { emails.push(electrician.email) }
+  emails
+}

@@ -1,11 +1,11 @@
 // Joining, signing in, and a user's own account.
 import calls
 import server/backend { Password, Session, User }
-import ../share/ballot { Contact, Name }
+import ../share/ballot { Name }
 import ../share/joining { anyone_may_join }
 import ./account_mail
 import ./roles { Role }
-import ./state { database, State }
+import ./state { Account, database, State }
 
 pub fn name_of(db: State, user_id: Str) -> Text { db.accounts.get(user_id)?.name else "" }
 
@@ -30,7 +30,7 @@ export mutation join(
   if not anyone_may_join { fail calls.forbidden("You need an invitation to join.") }
   account_mail.check_can_send()
   backend.sign_up_with_code(edit session, email, password, code, database, (draft, user) => {
-    draft.state.accounts.insert(user.id, Contact { name, email: email.lower_ascii() })
+    draft.state.accounts.insert(user.id, Account { name, email: email.lower_ascii() })
   })
 }
 

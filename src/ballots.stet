@@ -1,18 +1,56 @@
-// Starting a ballot, and finding one's own.
+// Starting a ballot, and what everyone on it is told about it.
+import calls { Edit }
 import server/backend { Tx, User }
-import ../share/ballot { Ballot, Building }
+import ../share/ballot { Ballot, Building, Contact, Part }
 import ./access
-import ./state { State }
+import ./state { Account, State }
 
-pub data Summary { key id: Text, building: Building }
+pub data Summary {
+  key id: Text,
+  building: Building,
+  chair: Contact,
+  electrician: Contact?,
+  owner_count: Int,
+  my_parts: List<Part>,
+  allowed: List<access.Action>,
+}
+
+fn summarize(db: State, user: User, id: Str, ballot: Ballot) -> Summary {
+  Summary {
+    id,
+    building: ballot.building,
+    chair: ballot.chair,
+    electrician: ballot.electrician,
+    owner_count: ballot.owners.size,
+    my_parts: ballot.parts_of(access.account(db, user).email),
+    allowed: access.allowed(db, user, ballot),
+  }
+}
 
 export query list(user: User, db: State) -> List<Summary> {
-  access.ballots(db, user).map(((id, ballot)) => Summary { id, building: ballot.building })
+  access.ballots(db, user).map(((id, ballot)) => summarize(db, user, id, ballot))
+}
+
+export query summary(user: User, db: State, id: Text) -> Summary {
+  summarize(db, user, id, access.ballot(db, user, id, :view))
 }
 
 // Returns the new ballot's id.
 export mutation start(user: User, edit db: State, edit tx: Tx, building: Building) -> Text {
   id = tx.new_id()
-  db.ballots.insert(id, Ballot { building, chair: access.account(db, user) })
+  Account { name, email } = access.account(db, user)
+  db.ballots.insert(id, Ballot { building, chair: Contact { name, email } })
   id
+}
+
+export mutation rename(user: User, edit db: State, id: Text, change: Edit<Building>) -> Building {
+  ballot = access.ballot(db, user, id, :arrange)
+  building = change.over(ballot.building)
+  db.ballots.put(id, Ballot { ..ballot, building })
+  building
+}
+
+export mutation delete(user: User, edit db: State, id: Text) {
+  _ = access.ballot(db, user, id, :arrange)
+  db.ballots.remove(id)
 }

@@ -7,12 +7,12 @@
 import server/backend { After, Staff, Tx }
 import server/members
 import server/password_reset
-import ../share/ballot { Contact, Name }
+import ../share/ballot { Name }
 import ./account
 import ./account_mail
 import ./roles
 import ./roles { Role }
-import ./state { database, State }
+import ./state { Account, database, State }
 
 // If the role went to whoever joined first, a stranger could take over a new server. If no admin
 // can sign in, a new ADMIN_EMAIL adds another, who can then disable the old ones.
@@ -23,7 +23,7 @@ pub fn add_first_admin() {
     database,
     Role.admin.rank(),
     (draft, admin) => {
-      draft.state.accounts.insert(admin.id, Contact {
+      draft.state.accounts.insert(admin.id, Account {
         name: "Admin",
         email: admin.name.lower_ascii(),
       })
@@ -69,7 +69,7 @@ Invitation is backend.Change {
     if @role is not :member { roles.check_at_least(staff.role, :admin) }
     member = password_reset.invite(edit tx, @email, members.as_staff(staff), database)
     members.set_role(edit tx, member.id, @role.rank(), members.as_staff(staff), database)
-    db.accounts.put(member.id, Contact { name: @name, email: member.name.lower_ascii() })
+    db.accounts.put(member.id, Account { name: @name, email: member.name.lower_ascii() })
   }
 }
 

@@ -3,8 +3,12 @@
 import server/members
 import server/saved_state
 import server/store
-import ../share/ballot { Ballot, Contact }
+import ../share/ballot { Ballot, Name }
 import ./roles { Role }
+import ./rules
+
+// `email` is the address that they confirmed, in lower case.
+pub data Account { name: Name, email: Text }
 
 pub data BallotIndexes { person: store.Index<Text> }
 
@@ -16,7 +20,7 @@ pub BallotIndexes is store.Indexes<Text, Ballot> {
 
 // Queries and mutations get their rows from access.stet.
 pub type State {
-  pub accounts: store.Table<Text, Contact> = store.Table(),  // by user id
+  pub accounts: store.Table<Text, Account> = store.Table(),  // by user id
   pub ballots: store.Table<Text, Ballot, store.InMemory, BallotIndexes> = store.Table(),  // by id
 }
 
@@ -62,5 +66,12 @@ pub State is saved_state.Stored {
       ballots.all_new_values(before.ballots, ballot => ballot.chair.email, email => caller == email)
     kept_chair = tx.keeps_rule("whoever starts a ballot is its chair", is_chair)
     proved require kept_chair
+
+    by_chair = ballots.all_changes(before.ballots, (_, was, now) => {
+      rules.is_arranged_by_chair(was, now, caller)
+    })
+
+    kept_arranging = tx.keeps_rule("only the chair changes the building and its people", by_chair)
+    proved require kept_arranging
   }
 }

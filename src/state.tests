@@ -1,36 +1,65 @@
 // These tests break each rule in `State.rules` on purpose. The mutations never do, so nothing else
-// would notice if a rule were weakened or removed.
-import ../share/ballot { Building }
+// would notice if a rule were weakened or removed. Cath is the chair, Eli is the electrician, Ann
+// and Bo are owners, and Mal is a stranger.
+import ../share/ballot { Building, Contact, Owner }
 
 fn contact(name: Str) -> Contact { Contact { name, email: "{name}@example.com" } }
 
-// Returns whether the rules let `user_id` make this edit.
-fn is_allowed(user_id: Str, role: Int = 0, make_edit: fn(edit State)) -> Bool {
+fn account(name: Str) -> Account { Account { name, email: "{name}@example.com" } }
+
+fn owner(name: Str) -> Owner { Owner { lot: "Unit", name, email: "{name}@example.com" } }
+
+fn sample() -> Ballot {
+  Ballot {
+    building: Building { name: "Banksia Court", address: "" },
+    chair: contact("cath"),
+    electrician: contact("eli"),
+    owners: [owner("ann"), owner("bo")],
+  }
+}
+
+// Returns whether the rules let `user_id` make this edit, when `saved` is the only ballot.
+fn is_allowed(user_id: Str, saved: Ballot, role: Int = 0, make_edit: fn(edit State)) -> Bool {
   var before = State {}
-  for name in ["cath", "mal"] { before.accounts.insert(name, contact(name)) }
+  for name in everyone { before.accounts.insert(name, account(name)) }
+  before.ballots.insert("1", saved)
   var after = copy before, tx = saved_state.fake_tx(user_id, Moment.epoch(), role)
   make_edit(edit after)
   saved_state.run_rules(before, after, edit tx)
   tx.broken_rule is none
 }
 
+const everyone: List<Text> = ["cath", "eli", "ann", "bo", "mal"]
+
+fn who_may(saved: Ballot, make_edit: fn(edit State)) -> List<Text> {
+  everyone.filter(name => is_allowed(name, saved, make_edit))
+}
+
+fn who_may_change(was: Ballot, now: Ballot) -> List<Text> {
+  who_may(was, db => db.ballots.put("1", now))
+}
+
 test "only staff can set up someone else's account" {
-  expect is_allowed("di", db => db.accounts.put("di", contact("di")))
-  expect not is_allowed("mal", db => db.accounts.put("di", contact("di")))
-  expect is_allowed("mal", Role.staff.rank(), db => db.accounts.put("di", contact("di")))
+  expect is_allowed("di", sample(), db => db.accounts.put("di", account("di")))
+  expect not is_allowed("mal", sample(), db => db.accounts.put("di", account("di")))
+  expect is_allowed("mal", sample(), Role.staff.rank(), db => db.accounts.put("di", account("di")))
 }
 
 test "an account's email address never changes" {
   role = each(Role.member, Role.admin).rank()
-  expect not is_allowed("mal", role, db => db.accounts.put("mal", contact("cath")))
+  expect not is_allowed("mal", sample(), role, db => db.accounts.put("mal", account("cath")))
 }
 
 test "whoever starts a ballot is its chair" {
-  ballot = Ballot {
-    building: Building { name: "Banksia Court", address: "" },
-    chair: contact("cath"),
-  }
+  expect who_may(sample(), db => db.ballots.put("2", sample())) == ["cath"]
+}
 
-  expect is_allowed("cath", db => db.ballots.put("new", ballot))
-  expect not is_allowed("mal", db => db.ballots.put("new", ballot))
+test "only the chair changes the building and its people" {
+  was = sample()
+  renamed = Building { name: "Mal's", address: "" }
+  expect who_may_change(was, Ballot { ..was, building: renamed }) == ["cath"]
+  expect who_may_change(was, Ballot { ..was, owners: [owner("ann")] }) == ["cath"]
+  expect who_may_change(was, Ballot { ..was, electrician: contact("mal") }) == ["cath"]
+  expect who_may_change(was, Ballot { ..was, chair: contact("mal") }).is_empty()
+  expect who_may(was, db => db.ballots.remove("1")) == ["cath"]
 }

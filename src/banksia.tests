@@ -1,0 +1,25 @@
+// The building that the scenes share. Cath chairs Banksia Court, Eli is its electrician, and its
+// owners are Cath, Ann and Bo.
+import calls { Seen }
+import email { Email }
+import server/scenarios { TestClient }
+import ../share/ballot { Building }
+import ./account { joined }
+import ./ballots
+import ./roll
+
+pub data Banksia { id: Text, cath: TestClient, eli: TestClient, ann: TestClient, bo: TestClient }
+
+pub fn email_of(name: Str) -> Email { Email.read("{name}@example.com") else panic("that's valid") }
+
+pub fn drafting() -> Banksia {
+  cath = joined("cath")
+  building = Building { name: "Banksia Court", address: "14 Wattle Street, Brunswick" }
+  id = cath.send(Server.ballots.start(building))
+  cath.send(Server.roll.appoint(id, Seen.of(none), "Eli", email_of("eli")))
+  for i, name in ["Cath", "Ann", "Bo"] {
+    cath.send(Server.roll.add_owner(id, "Unit {i + 1}", name, email_of(name)))
+  }
+
+  Banksia { id, cath, eli: joined("eli"), ann: joined("ann"), bo: joined("bo") }
+}

@@ -1,0 +1,69 @@
+// The chair's list of who takes part: one electrician, and the owners who may vote.
+import calls { Seen }
+import email { Email }
+import server/backend { User }
+import ../share/ballot { Ballot, Contact, Lot, Name, Owner, max_owners }
+import ./access
+import ./state { State }
+
+// `email` is none for anyone but the chair.
+pub data ListedOwner { lot: Text, name: Text, email: Text? }
+
+export query owners(user: User, db: State, id: Text) -> List<ListedOwner> {
+  ballot = access.ballot(db, user, id, :see_owners)
+  sees_roll = access.allowed(db, user, ballot).has(:see_roll)
+  ballot.owners.map(owner => ListedOwner {
+    lot: owner.lot,
+    name: owner.name,
+    email: if sees_roll { owner.email } else { none },
+  })
+}
+
+export mutation add_owner(
+  user: User,
+  edit db: State,
+  id: Text,
+  lot: Lot,
+  name: Name,
+  email: Email,
+) {
+  ballot = access.ballot(db, user, id, :arrange)
+  owner = Owner { lot, name, email: "{email}" }
+  if ballot.has_part(owner.email, :owner) {
+    fail calls.invalid("That owner is already listed. Each owner has one vote.", field: "email")
+  }
+
+  if ballot.has_part(owner.email, :electrician) {
+    fail calls.invalid("That's the electrician, who can't vote on their own quote.", field: "email")
+  }
+
+  if ballot.owners.size >= max_owners {
+    fail calls.invalid("A vote can have at most {max_owners} owners.")
+  }
+
+  db.ballots.put(id, Ballot { ..ballot, owners: ballot.owners + [owner] })
+}
+
+export mutation remove_owner(user: User, edit db: State, id: Text, email: Text) {
+  ballot = access.ballot(db, user, id, :arrange)
+  db.ballots.put(id, Ballot { ..ballot, owners: ballot.owners.filter(it => it.email != email) })
+}
+
+// `current` is the electrician whom the chair means to replace, if there is one.
+export mutation appoint(
+  user: User,
+  edit db: State,
+  id: Text,
+  current: Seen<Contact?>,
+  name: Name,
+  email: Email,
+) {
+  ballot = access.ballot(db, user, id, :arrange)
+  current.check_unchanged(ballot.electrician)
+  electrician = Contact { name, email: "{email}" }
+  if ballot.has_part(electrician.email, :chair) or ballot.has_part(electrician.email, :owner) {
+    fail calls.invalid("The electrician can't be the chair or an owner.", field: "email")
+  }
+
+  db.ballots.put(id, Ballot { ..ballot, electrician })
+}

@@ -1,0 +1,65 @@
+import server/scenarios
+import ./account { joined }
+import ./banksia { drafting, email_of }
+import ./main { play }
+import ./ballots
+
+with scenarios
+
+test "an owner has their place whenever they join and however they spell their address" {
+  play(() => {
+    b = drafting()
+    b.cath.send(Server.roll.add_owner(b.id, "Unit 4", "Di", email_of("dI")))
+    expect joined("Di").send(Server.ballots.summary(b.id)).my_parts == [:owner]
+    expect b.cath.send(Server.ballots.summary(b.id)).my_parts == [:chair, :owner]
+    expect b.eli.send(Server.ballots.list()).map(it => it.my_parts) == [[:electrician]]
+  })
+}
+
+test "nobody is listed twice, and the electrician is never the chair or an owner" {
+  play(() => {
+    b = drafting()
+    expect b.cath.send(Server.roll.add_owner(b.id, "Unit 9", "Ann", email_of("ANN"))) fails e
+      and e.message == "That owner is already listed. Each owner has one vote."
+    expect b.cath.send(Server.roll.add_owner(b.id, "Unit 9", "Eli", email_of("eli"))) fails e
+      and e.message == "That's the electrician, who can't vote on their own quote."
+
+    b.cath.send(Server.roll.remove_owner(b.id, "cath@example.com"))
+    current = Seen.of(b.cath.send(Server.ballots.summary(b.id)).electrician)
+    for name in ["cath", "ann"] {
+      expect b.cath.send(Server.roll.appoint(b.id, current, name, email_of(name))) fails e
+        and e.message == "The electrician can't be the chair or an owner."
+    }
+  })
+}
+
+test "the roll has a limit" {
+  play(() => {
+    b = drafting()
+    for n in 4..=60 {
+      b.cath.send(Server.roll.add_owner(b.id, "{n}", "Owner", email_of("o{n}")))
+    }
+
+    expect b.cath.send(Server.roll.add_owner(b.id, "61", "Owner", email_of("o61"))) fails e
+      and e.message == "A vote can have at most 60 owners."
+  })
+}
+
+test "an owner who is taken off the roll loses sight of the ballot" {
+  play(() => {
+    b = drafting()
+    b.cath.send(Server.roll.remove_owner(b.id, "ann@example.com"))
+    expect b.ann.send(Server.ballots.list()).is_empty()
+    expect b.ann.send(Server.ballots.summary(b.id)) fails e and e.kind is :not_found
+  })
+}
+
+test "the chair sees the owners' addresses, owners see names, and the electrician sees neither" {
+  play(() => {
+    b = drafting()
+    expect b.cath.send(Server.roll.owners(b.id))[1].email == "ann@example.com"
+    expect b.bo.send(Server.roll.owners(b.id)).map(it => (it.name, it.email))
+      == [("Cath", none), ("Ann", none), ("Bo", none)]
+    expect b.eli.send(Server.roll.owners(b.id)) fails e and e.kind is :forbidden
+  })
+}
