@@ -1,22 +1,30 @@
 // The chair's list of who takes part: one electrician, and the owners who may vote.
 import calls { Seen }
 import email { Email }
+import fields
 import server/backend { User }
 import ../share/ballot { Ballot, Contact, Lot, Name, Owner, max_owners }
 import ./access
 import ./state { State }
 
-// `email` is none for anyone but the chair.
-pub data ListedOwner { lot: Text, name: Text, email: Text? }
+// `number` is their place in the list, and `email` is none for anyone but the chair.
+pub data ListedOwner { number: Int, lot: Text, name: Text, email: Text? }
 
-export query owners(user: User, db: State, id: Text) -> List<ListedOwner> {
-  ballot = access.ballot(db, user, id, :see_owners)
-  sees_roll = access.allowed(db, user, ballot).has(:see_roll)
-  ballot.owners.map(owner => ListedOwner {
-    lot: owner.lot,
-    name: owner.name,
-    email: if sees_roll { owner.email } else { none },
-  })
+pub ListedOwner is fields.Fields
+
+// Returns none for the electrician, who isn't told who the owners are.
+export query owners(user: User, db: State, id: Text) -> List<ListedOwner>? {
+  ballot = access.ballot(db, user, id, :view)
+  allowed = access.allowed(db, user, ballot)
+  if not allowed.has(:see_owners) { return none }
+
+  var listed = List<ListedOwner>()
+  for number, owner in ballot.owners {
+    email: Text? = if allowed.has(:see_roll) { owner.email } else { none }
+    listed.push(ListedOwner { number, lot: owner.lot, name: owner.name, email })
+  }
+
+  listed
 }
 
 export mutation add_owner(

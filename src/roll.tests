@@ -1,3 +1,4 @@
+import test_tabs { css }
 import server/scenarios
 import ./account { joined }
 import ./banksia { drafting, email_of }
@@ -54,12 +55,41 @@ test "an owner who is taken off the roll loses sight of the ballot" {
   })
 }
 
-test "the chair sees the owners' addresses, owners see names, and the electrician sees neither" {
+test "the chair sees the owners' addresses, owners see names, and the electrician sees neither"
+    with test_tabs {
   play(() => {
     b = drafting()
-    expect b.cath.send(Server.roll.owners(b.id))[1].email == "ann@example.com"
-    expect b.bo.send(Server.roll.owners(b.id)).map(it => (it.name, it.email))
-      == [("Cath", none), ("Ann", none), ("Bo", none)]
-    expect b.eli.send(Server.roll.owners(b.id)) fails e and e.kind is :forbidden
+    people = "/ballots/{b.id}/people"
+    expect b.cath.open_tab(people).is_visible("ann@example.com")
+    expect b.bo.open_tab(people).texts(css("tbody td"))
+      == ["Cath", "Unit 1", "Ann", "Unit 2", "Bo", "Unit 3"]
+    expect (b.bo.send(Server.roll.owners(b.id)) else never).all(it => it.email is none)
+    expect b.eli.send(Server.roll.owners(b.id)) is none
+    expect b.eli.open_tab(people).is_visible("3 owners")
+  })
+}
+
+test "the chair changes the owners and the electrician on the page" with test_tabs {
+  play(() => {
+    b = drafting()
+    tab = b.cath.open_tab("/ballots/{b.id}")
+    tab.click("People")
+    tab.type("Their name", "Di")
+    tab.type("Lot or unit", "Unit 4")
+    tab.type("Their email", "ann@example.com")
+    tab.click("Add owner")
+    expect tab.is_visible("That owner is already listed. Each owner has one vote.")
+    tab.type("Their email", "di@example.com")
+    tab.click("Add owner")
+    expect tab.is_visible("4 owners") and tab.value("Their name") == ""
+    tab.click("Remove Ann")
+    expect tab.texts(css("tbody td:first-child")) == ["Cath", "Bo", "Di"]
+
+    tab.click("Change the electrician")
+    tab.type("Electrician's name", "Sparks & Co")
+    tab.type("Electrician's email", "sparks@example.com")
+    tab.click("Ask them to quote")
+    expect tab.texts(css(".contact strong")) == ["Sparks & Co", "cath"]
+    expect b.eli.send(Server.ballots.summary(b.id)) fails e and e.kind is :not_found
   })
 }

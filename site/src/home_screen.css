@@ -5,3 +5,10 @@
   padding: 0;
   list-style: none;
 }
+
+.buildings li { position: relative; display: flex; flex-direction: column; gap: 0.35rem }
+.buildings li:hover { border-color: var(--primary) }
+.buildings h2 a { color: inherit; text-decoration: none; overflow-wrap: anywhere }
+
+/* The link covers its whole card. */
+.buildings h2 a::after { content: ""; position: absolute; inset: 0 }

@@ -1,5 +1,6 @@
 // The first screen lists the ballots that someone has a place on, and lets them start one.
 import icons { Icon }
+import router
 import widgets/dialog
 import ../../src/ballots { Summary }
 import ./layout { Field, Shell }
@@ -33,7 +34,7 @@ view HomeScreen() at "/" in Shell {
 
 view BuildingCard(summary: Summary) {
   <li class="card">
-    <h2>{summary.building.name}</h2>
+    <h2><a href="/ballots/{summary.id}">{summary.building.name}</a></h2>
     <p class="muted">{summary.building.address}</p>
   </li>
 }
@@ -42,8 +43,8 @@ view StartDialog(on.close) {
   <dialog.Dialog aria-label="Start a vote" on.close={on.close()}>
     <form
       on.submit={
-        _ = await Server.ballots.start(form)
-        await on.close()
+        id = await Server.ballots.start(form)
+        router.push("/ballots/{id}")
       }
     >
       <hgroup>

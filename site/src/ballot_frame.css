@@ -1,0 +1,14 @@
+.back {
+  display: inline-flex;
+  align-items: center;
+  gap: 0.15rem;
+  margin-inline-start: -0.25rem;
+  color: var(--muted-foreground);
+  font-size: 0.875rem;
+  text-decoration: none;
+}
+
+.ballot-heading h1 { font-size: 2rem; overflow-wrap: anywhere }
+.ballot-body { --gap: 1.5rem }
+
+@media print { .back, :global([role=tablist]) { display: none } }

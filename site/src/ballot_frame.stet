@@ -1,0 +1,43 @@
+// The heading and the tabs that go around each of a ballot's screens.
+import icons { Icon }
+import router
+import widgets/tabs
+import ../../src/ballots
+import ./layout { Shell }
+
+table Section | label: Str {
+  overview    | "Overview"
+  people      | "People"
+}
+
+pub view BallotFrame(id: Text, children: view()) at "/ballots/{id}" in Shell {
+  live ballot = await Server.ballots.summary(id)
+  live section = Section.from_name(router.segments().get(2) else "") else Section.overview
+
+  fn open(chosen: Section) {
+    if chosen is :overview {
+      router.push("/ballots/{id}")
+    } else {
+      router.push("/ballots/{id}/{chosen.name}")
+    }
+  }
+
+  <title>{@ballot.building.name}</title>
+  <header class="ballot-heading">
+    <hgroup>
+      <a class="back" href="/"><Icon name={icons.chevron_left}/>"Your buildings"</a>
+      <h1>{@ballot.building.name}</h1>
+      <p>{@ballot.building.address}</p>
+    </hgroup>
+  </header>
+  <tabs.Tabs
+    id="ballot"
+    aria-label="Sections"
+    items={Section.all}
+    selected={@section}
+    on.select={open(value)}
+  >
+    view label(tab) { {tab.label} }
+  </tabs.Tabs>
+  <tabs.Panel id="ballot" class="stack ballot-body">children()</tabs.Panel>
+}
