@@ -1,0 +1,77 @@
+import ../share/quote { Answer, answer_to, yes_or_no }
+import ../share/usual_quote { usual_quote }
+
+test "a question is only added after an answer that leads nowhere yet" {
+  var edited = usual_quote()
+  expect add(edit edited, answer_to(3, 1), yes_or_no("Backup power?")) == 5
+  expect add(edit edited, answer_to(3, 1), yes_or_no("Again?")) fails e
+    and e.message == "“Backup power?” is already asked there."
+  expect add(edit edited, none, yes_or_no("A second start?")) fails _
+  expect add(edit edited, answer_to(3, 9), yes_or_no("Lost?")) fails _
+}
+
+test "a quote has a limit" {
+  var edited = Quote {}, last = add(edit edited, none, yes_or_no("First?"))
+  for _ in 2..=40 {
+    last = add(edit edited, answer_to(last, 1), yes_or_no("More?"))
+  }
+
+  expect add(edit edited, answer_to(last, 1), yes_or_no("More?")) fails e
+    and e.message == "A quote can have at most 40 questions."
+}
+
+test "two answers can't read the same" {
+  answers = [Answer { id: 1, label: "Yes", price: 1 }, Answer { id: 2, label: "YES", price: 2 }]
+  var edited = usual_quote()
+  expect reword(edit edited, 3, Wording { text: "Battery?", answers }) fails e
+    and e.message.starts_with("Two answers are called")
+}
+
+test "an answer isn't dropped while a question follows it" {
+  answers = [Answer { id: 2, label: "13 kW", price: 1 }, Answer { id: 3, label: "20 kW", price: 2 }]
+  var edited = usual_quote()
+  expect reword(edit edited, 2, Wording { text: "Size?", answers }) fails e
+    and e.message == "“6.6 kW” leads to another question. Remove that question first."
+  remove(edit edited, 3)
+  reword(edit edited, 2, Wording { text: "Size?", answers })
+  expect edited.possible_totals() == [0, 2_402, 17_901, 2_401]
+}
+
+test "removing a question removes its branches, and their ids aren't used again" {
+  var edited = usual_quote()
+  remove(edit edited, 2)
+  expect edited.questions.map(it => it.id) == [1]
+  expect add(edit edited, answer_to(1, 1), yes_or_no("Another?")) == 5
+}
+
+test "a branch can be copied whole, even to the end of itself" {
+  var edited = usual_quote()
+  graft(edit edited, answer_to(3, 2), usual_quote().branch(answer_to(1, 1)))
+  expect edited.questions[4..].map(it => (it.id, it.follows))
+    == [(5, answer_to(3, 2)), (6, answer_to(5, 1)), (7, answer_to(5, 2))]
+}
+
+type Position = Int where 0 <= it < 8
+type Change = add(Position, Bool) | remove(Position) | graft(Position, Position)
+
+test "after any edits, every question can be reached from the first" (changes: List<Change>) {
+  var edited = usual_quote()
+  for change in changes {
+    var next = copy edited
+    apply(edit next, change) catch _ { continue }
+    edited = next
+    expect edited.branch(none).map(it => it.id).sorted() == edited.questions.map(it => it.id)
+  }
+}
+
+fn apply(edit edited: Quote, change: Change) {
+  match change {
+    :add(id, is_yes) =>
+      _ = add(edit edited, answer_to(id, if is_yes { 1 } else { 2 }), yes_or_no("More?"))
+    :remove(id) => remove(edit edited, id)
+    :graft(from, to) => {
+      branch = edited.branch(answer_to(from, 1))
+      graft(edit edited, answer_to(to, 2), branch)
+    }
+  }
+}
