@@ -1,4 +1,5 @@
 // A building's vote, and the people who take part in it.
+import ./quote { Quote }
 
 pub const max_owners = 60
 
@@ -20,11 +21,18 @@ pub data Contact { name: Name, email: Text }
 // `lot` is what the neighbours call their home, such as "Unit 3".
 pub data Owner { lot: Lot, name: Name, email: Text }
 
+// The electrician drafts the quote and sends it, and then the chair opens voting and closes it.
+pub type Stage = drafting | quoted | voting | closed
+
+pub fn Stage.has_opened(self) -> Bool { self is :voting | :closed }
+
 pub data Ballot {
   building: Building,
   chair: Contact,
   electrician: Contact? = none,
   owners: List<Owner> = [],
+  quote: Quote = Quote {},
+  stage: Stage = :drafting,
 } where is_fair_roll(chair, electrician, owners)
 
 // Nobody is listed twice, and the electrician has no say in their own quote.

@@ -2,7 +2,8 @@
 // test the user themselves.
 import calls
 import server/backend { User }
-import ../share/ballot { Ballot, Part }
+import ../share/ballot { Ballot, Part, Stage }
+import ../share/quote { Quote }
 import ./state { Account, State }
 
 pub fn account(db: State, user: User) -> Account {
@@ -14,23 +15,35 @@ pub fn ballots(db: State, user: User) -> List<(Text, Ballot)> {
   db.ballots.all_with_key(it => it.person, account(db, user).email).to_list().reversed()
 }
 
-pub type Action = view | see_owners | see_roll | arrange
+pub type Action = | view | see_owners | see_roll | arrange | write_quote | take_back_quote
 
 table may(part: Part, action: Action) -> Bool {
-  _                | :view                 => true
-  :chair or :owner | :see_owners           => true
-  :chair           | :see_roll or :arrange => true
-  _                | _                     => false
+  _                | :view                            => true
+  :chair or :owner | :see_owners                      => true
+  :chair           | :see_roll or :arrange            => true
+  :electrician     | :write_quote or :take_back_quote => true
+  _                | _                                => false
 }
 
 table who_may(action: Action) -> Str {
-  :see_owners => "Only the chair and the owners can see who the owners are."
-  else        => "Only the chair can do that."
+  :write_quote or :take_back_quote => "Only the electrician can change the quote."
+  else                             => "Only the chair can do that."
+}
+
+// Says why it's too early or too late for an action, or gives none. The first row that matches
+// wins.
+table bad_timing(action: Action, stage: Stage) -> Str? {
+  :arrange                         | :voting or :closed => "Voting has opened, so the building and its people can't change."
+  :write_quote or :take_back_quote | :voting or :closed => "Voting has opened, so the questions and prices are locked."
+  :write_quote                     | :quoted            => "The quote is with the chair. Take it back to change it."
+  :take_back_quote                 | :drafting          => "The quote is already back with you."
+  _                                | _                  => none
 }
 
 // Returns why someone may not do `action`, or none if they may.
 fn refusal(ballot: Ballot, email: Str, action: Action) -> Str? {
-  if ballot.parts_of(email).any(part => may(part, action)) { none } else { who_may(action) }
+  has_say = Part.all.any(part => ballot.has_part(email, part) and may(part, action))
+  if has_say { bad_timing(action, ballot.stage) } else { who_may(action) }
 }
 
 // The page is sent this, so that it offers only what the server would allow.
@@ -49,3 +62,13 @@ pub fn ballot(db: State, user: User, id: Str, action: Action) -> Ballot {
 }
 
 const not_yours = "That vote doesn't exist, or its chair hasn't listed your email address."
+
+// Returns none while the quote is a draft, to anyone but its electrician.
+pub fn quote(db: State, user: User, id: Str) -> Quote? {
+  saved = ballot(db, user, id, :view)
+  if saved.stage is :drafting and not saved.has_part(account(db, user).email, :electrician) {
+    return none
+  }
+
+  saved.quote
+}

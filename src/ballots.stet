@@ -1,13 +1,14 @@
 // Starting a ballot, and what everyone on it is told about it.
 import calls { Edit }
 import server/backend { Tx, User }
-import ../share/ballot { Ballot, Building, Contact, Part }
+import ../share/ballot { Ballot, Building, Contact, Part, Stage }
 import ./access
 import ./state { Account, State }
 
 pub data Summary {
   key id: Text,
   building: Building,
+  stage: Stage,
   chair: Contact,
   electrician: Contact?,
   owner_count: Int,
@@ -19,6 +20,7 @@ fn summarize(db: State, user: User, id: Str, ballot: Ballot) -> Summary {
   Summary {
     id,
     building: ballot.building,
+    stage: ballot.stage,
     chair: ballot.chair,
     electrician: ballot.electrician,
     owner_count: ballot.owners.size,

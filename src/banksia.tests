@@ -4,9 +4,11 @@ import calls { Seen }
 import email { Email }
 import server/scenarios { TestClient }
 import ../share/ballot { Building }
+import ../share/quote { Quote }
 import ./account { joined }
 import ./ballots
 import ./roll
+import ./quotes
 
 pub data Banksia { id: Text, cath: TestClient, eli: TestClient, ann: TestClient, bo: TestClient }
 
@@ -22,4 +24,16 @@ pub fn drafting() -> Banksia {
   }
 
   Banksia { id, cath, eli: joined("eli"), ann: joined("ann"), bo: joined("bo") }
+}
+
+// Eli has sent the usual quote.
+pub fn quoted() -> Banksia {
+  b = drafting()
+  b.eli.send(Server.quotes.start_from_usual(b.id))
+  b.eli.send(Server.quotes.send(b.id, Seen.of(b.quote())))
+  b
+}
+
+pub fn Banksia.quote(self) -> Quote {
+  @eli.send(Server.quotes.get(@id)) else panic("the electrician always sees the quote")
 }

@@ -36,7 +36,7 @@ pub fn reword(edit quote: Quote, id: Int, wording: Wording) {
 
 // Removes a question, and all that hang from it.
 pub fn remove(edit quote: Quote, id: Int) {
-  gone = quote.branch(find(quote, id).follows).map(it => it.id)
+  gone = branch_from(quote, id).map(it => it.id)
 
   // allow(slow-guard): a quote has at most 40 questions.
   quote = Quote { ..quote, questions: quote.questions.filter(it => not gone.has(it.id)) }
@@ -58,6 +58,11 @@ pub fn graft(edit quote: Quote, follows: Choice?, branch: [Question]) {
 
 pub fn find(quote: Quote, id: Int) -> Question {
   quote.question(id) else fail calls.invalid("That question has been removed.")
+}
+
+// Returns a question, and all that hang from it.
+pub fn branch_from(quote: Quote, id: Int) -> List<Question> {
+  quote.branch(find(quote, id).follows)
 }
 
 fn check_is_free(quote: Quote, follows: Choice?) {

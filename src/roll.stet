@@ -4,6 +4,7 @@ import email { Email }
 import fields
 import server/backend { User }
 import ../share/ballot { Ballot, Contact, Lot, Name, Owner, max_owners }
+import ../share/quote { Quote }
 import ./access
 import ./state { State }
 
@@ -73,5 +74,10 @@ export mutation appoint(
     fail calls.invalid("The electrician can't be the chair or an owner.", field: "email")
   }
 
-  db.ballots.put(id, Ballot { ..ballot, electrician })
+  if ballot.has_part(electrician.email, :electrician) {
+    db.ballots.put(id, Ballot { ..ballot, electrician })
+  } else {
+    // One electrician's prices aren't shown to another, or passed off as theirs.
+    db.ballots.put(id, Ballot { ..ballot, electrician, quote: Quote {}, stage: :drafting })
+  }
 }

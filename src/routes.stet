@@ -5,6 +5,7 @@ import ./account
 import ./account_mail
 import ./ballots
 import ./people
+import ./quotes
 import ./reset
 import ./roll
 import ./state { database }
@@ -21,6 +22,7 @@ pub fn add(edit router: backend.Router) {
   account.add_routes(edit router)
   ballots.add_routes(edit router)
   people.add_routes(edit router)
+  quotes.add_routes(edit router)
   reset.add_routes(edit router)
   roll.add_routes(edit router)
   backend.add_sign_out(edit router, database)

@@ -14,3 +14,27 @@ fn has_same_people(before: Ballot, after: Ballot) -> Bool {
     and after.electrician == before.electrician
     and after.owners == before.owners
 }
+
+// The one thing that anyone else can do to a quote is to clear it, by changing the electrician.
+pub fn is_quoted_by_electrician(was: Ballot?, now: Ballot?, caller: Text?) -> Bool {
+  after = now else return true
+  before = was else return after.quote.is_empty()
+  if after.electrician?.email != before.electrician?.email { return after.quote.is_empty() }
+  after.quote == before.quote or (before.stage is :drafting and is_electrician(before, caller))
+}
+
+pub fn moves_in_order(was: Ballot?, now: Ballot?, caller: Text?) -> Bool {
+  after = now else return true
+  before = was else return after.stage is :drafting
+  match (before.stage, after.stage) {
+    (:drafting, :quoted) => is_electrician(before, caller)
+    (:quoted, :drafting) =>
+      is_electrician(before, caller) or after.electrician != before.electrician
+    (:quoted, :voting) | (:voting, :closed) => caller == before.chair.email
+    (from, to) => from == to
+  }
+}
+
+fn is_electrician(ballot: Ballot, caller: Text?) -> Bool {
+  ballot.electrician is some(electrician) and caller == electrician.email
+}

@@ -73,5 +73,17 @@ pub State is saved_state.Stored {
 
     kept_arranging = tx.keeps_rule("only the chair changes the building and its people", by_chair)
     proved require kept_arranging
+
+    by_electrician = ballots.all_changes(before.ballots, (_, was, now) => {
+      rules.is_quoted_by_electrician(was, now, caller)
+    })
+
+    kept_quoting = tx.keeps_rule("only the electrician writes the quote", by_electrician)
+    proved require kept_quoting
+
+    in_order =
+      ballots.all_changes(before.ballots, (_, was, now) => rules.moves_in_order(was, now, caller))
+    kept_order = tx.keeps_rule("the electrician sends, and the chair opens and closes", in_order)
+    proved require kept_order
   }
 }

@@ -1,7 +1,9 @@
 // These tests break each rule in `State.rules` on purpose. The mutations never do, so nothing else
 // would notice if a rule were weakened or removed. Cath is the chair, Eli is the electrician, Ann
 // and Bo are owners, and Mal is a stranger.
-import ../share/ballot { Building, Contact, Owner }
+import ../share/ballot { Building, Contact, Owner, Stage }
+import ../share/quote { Quote }
+import ../share/usual_quote { usual_quote }
 
 fn contact(name: Str) -> Contact { Contact { name, email: "{name}@example.com" } }
 
@@ -9,12 +11,14 @@ fn account(name: Str) -> Account { Account { name, email: "{name}@example.com" }
 
 fn owner(name: Str) -> Owner { Owner { lot: "Unit", name, email: "{name}@example.com" } }
 
-fn sample() -> Ballot {
+fn sample(stage: Stage = :drafting) -> Ballot {
   Ballot {
     building: Building { name: "Banksia Court", address: "" },
     chair: contact("cath"),
     electrician: contact("eli"),
     owners: [owner("ann"), owner("bo")],
+    quote: usual_quote(),
+    stage,
   }
 }
 
@@ -51,7 +55,8 @@ test "an account's email address never changes" {
 }
 
 test "whoever starts a ballot is its chair" {
-  expect who_may(sample(), db => db.ballots.put("2", sample())) == ["cath"]
+  expect who_may(sample(), db => db.ballots.put("2", Ballot { ..sample(), quote: Quote {} }))
+    == ["cath"]
 }
 
 test "only the chair changes the building and its people" {
@@ -59,7 +64,32 @@ test "only the chair changes the building and its people" {
   renamed = Building { name: "Mal's", address: "" }
   expect who_may_change(was, Ballot { ..was, building: renamed }) == ["cath"]
   expect who_may_change(was, Ballot { ..was, owners: [owner("ann")] }) == ["cath"]
-  expect who_may_change(was, Ballot { ..was, electrician: contact("mal") }) == ["cath"]
+  expect who_may_change(was, Ballot { ..was, electrician: contact("mal"), quote: Quote {} })
+    == ["cath"]
   expect who_may_change(was, Ballot { ..was, chair: contact("mal") }).is_empty()
   expect who_may(was, db => db.ballots.remove("1")) == ["cath"]
+}
+
+fn repriced(was: Ballot) -> Ballot {
+  var questions = copy was.quote.questions
+  questions[0].wording.answers[0].price += 1
+  Ballot { ..was, quote: Quote { ..was.quote, questions } }
+}
+
+test "only the electrician writes the quote" {
+  expect who_may_change(sample(), repriced(sample())) == ["eli"]
+  expect who_may_change(sample(:quoted), repriced(sample(:quoted))).is_empty()
+  expect who_may_change(sample(), Ballot { ..sample(), electrician: contact("mal") }).is_empty()
+  expect who_may(sample(), db => db.ballots.put("2", sample())).is_empty()
+}
+
+test "the electrician sends, and the chair opens and closes" {
+  (from, to) = (each(Stage.all), each(Stage.all))
+  expected: List<Text> = match (from, to) {
+    (:drafting, :quoted) | (:quoted, :drafting) => ["eli"]
+    (:quoted, :voting) | (:voting, :closed) => ["cath"]
+    else => if from == to { everyone } else { [] }
+  }
+
+  expect who_may_change(sample(from), sample(to)) == expected
 }

@@ -66,6 +66,11 @@ view ElectricianCard(ballot: Summary) {
         }
       >
         <h2>"Who is quoting?"</h2>
+        if ballot.electrician is some(current) {
+          <p class="alert warning">
+            "Choosing someone else deletes the quote from {current.name}."
+          </p>
+        }
         <Field label="Electrician's name" name="name" required autocomplete="off" autofocus/>
         <Field label="Electrician's email" name="email" type="email" required autocomplete="off"/>
         <footer>

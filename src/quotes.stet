@@ -1,0 +1,84 @@
+// The electrician writes the quote, and sends it to the chair.
+import calls { Edit, Seen }
+import server/backend { User }
+import ../share/ballot { Ballot }
+import ../share/quote { Choice, Question, Quote, Wording }
+import ../share/usual_quote { usual_quote }
+import ./access
+import ./quote_edits
+import ./state { State }
+
+// Returns none if the quote is a draft, and the user isn't its electrician.
+export query get(user: User, db: State, id: Text) -> Quote? { access.quote(db, user, id) }
+
+export mutation start_from_usual(user: User, edit db: State, id: Text) {
+  var ballot = access.ballot(db, user, id, :write_quote)
+  quote_edits.graft(edit ballot.quote, none, usual_quote().branch(none))
+  db.ballots.put(id, ballot)
+}
+
+export mutation add_question(
+  user: User,
+  edit db: State,
+  id: Text,
+  follows: Choice?,
+  wording: Wording,
+) {
+  var ballot = access.ballot(db, user, id, :write_quote)
+  _ = quote_edits.add(edit ballot.quote, follows, wording)
+  db.ballots.put(id, ballot)
+}
+
+export mutation edit_question(
+  user: User,
+  edit db: State,
+  id: Text,
+  question_id: Int,
+  change: Edit<Wording>,
+) -> Wording {
+  var ballot = access.ballot(db, user, id, :write_quote)
+  wording = change.over(quote_edits.find(ballot.quote, question_id).wording)
+  quote_edits.reword(edit ballot.quote, question_id, wording)
+  db.ballots.put(id, ballot)
+  wording
+}
+
+// `seen` has the question and all that hang from it, since those are removed too.
+export mutation remove_question(
+  user: User,
+  edit db: State,
+  id: Text,
+  question_id: Int,
+  seen: Seen<List<Question>>,
+) {
+  var ballot = access.ballot(db, user, id, :write_quote)
+  seen.check_unchanged(quote_edits.branch_from(ballot.quote, question_id))
+  quote_edits.remove(edit ballot.quote, question_id)
+  db.ballots.put(id, ballot)
+}
+
+// Asks a question again after another answer, along with all that hang from it.
+export mutation copy_question(
+  user: User,
+  edit db: State,
+  id: Text,
+  question_id: Int,
+  follows: Choice,
+) {
+  var ballot = access.ballot(db, user, id, :write_quote)
+  branch = quote_edits.branch_from(ballot.quote, question_id)
+  quote_edits.graft(edit ballot.quote, follows, branch)
+  db.ballots.put(id, ballot)
+}
+
+export mutation send(user: User, edit db: State, id: Text, seen: Seen<Quote>) {
+  ballot = access.ballot(db, user, id, :write_quote)
+  seen.check_unchanged(ballot.quote)
+  if ballot.quote.is_empty() { fail calls.invalid("Write at least one question first.") }
+  db.ballots.put(id, Ballot { ..ballot, stage: :quoted })
+}
+
+export mutation take_back(user: User, edit db: State, id: Text) {
+  ballot = access.ballot(db, user, id, :take_back_quote)
+  db.ballots.put(id, Ballot { ..ballot, stage: :drafting })
+}

@@ -1,0 +1,66 @@
+import server/scenarios
+import ../share/quote { answer_to, yes_or_no }
+import ./account { joined }
+import ./banksia { drafting, email_of, quoted }
+import ./main { play }
+import ./ballots
+import ./roll
+
+with scenarios
+
+test "a draft is the electrician's alone, until it's sent" {
+  play(() => {
+    b = drafting()
+    expect b.eli.send(Server.quotes.send(b.id, Seen.of(b.quote()))) fails e
+      and e.message == "Write at least one question first."
+    b.eli.send(Server.quotes.start_from_usual(b.id))
+    expect b.cath.send(Server.quotes.get(b.id)) is none
+      and b.ann.send(Server.quotes.get(b.id)) is none
+    b.eli.send(Server.quotes.send(b.id, Seen.of(b.quote())))
+    expect b.ann.send(Server.quotes.get(b.id)) == b.quote()
+  })
+}
+
+test "a quote that has been sent has to be taken back to be changed" {
+  play(() => {
+    b = quoted()
+    adding = Server.quotes.add_question(b.id, answer_to(3, 1), yes_or_no("Backup power?"))
+    expect b.eli.send(adding) fails e
+      and e.message == "The quote is with the chair. Take it back to change it."
+    b.eli.send(Server.quotes.take_back(b.id))
+    b.eli.send(adding)
+    expect b.quote().questions.size == 5 and b.cath.send(Server.quotes.get(b.id)) is none
+  })
+}
+
+test "a screen that's out of date can't remove or overwrite what it hasn't shown" {
+  play(() => {
+    b = drafting()
+    b.eli.send(Server.quotes.start_from_usual(b.id))
+    seen = b.quote()
+    change = Edit.of(seen.questions[2].wording, yes_or_no("Battery?"))
+    _ = b.eli.send(Server.quotes.edit_question(b.id, 3, change))
+
+    late_change = Edit.of(seen.questions[2].wording, yes_or_no("Storage?"))
+    expect b.eli.send(Server.quotes.edit_question(b.id, 3, late_change)) fails _
+    removing = Server.quotes.remove_question(b.id, 2, Seen.of(seen.branch(answer_to(1, 1))))
+    expect b.eli.send(removing) fails e and e.code == "changed_elsewhere"
+    expect b.eli.send(Server.quotes.send(b.id, Seen.of(seen))) fails e
+      and e.code == "changed_elsewhere"
+    expect b.quote().questions[2].wording.text == "Battery?"
+  })
+}
+
+test "a new electrician starts afresh, but correcting a name keeps the quote" {
+  play(() => {
+    b = quoted()
+    for name in ["eli", "rival"] {
+      expect b.cath.send(Server.quotes.get(b.id))?.questions.size == 4
+      current = Seen.of(b.cath.send(Server.ballots.summary(b.id)).electrician)
+      b.cath.send(Server.roll.appoint(b.id, current, "{name} Electrical", email_of(name)))
+    }
+
+    expect joined("rival").send(Server.quotes.get(b.id)) == Quote {}
+    expect b.cath.send(Server.ballots.summary(b.id)).stage is :drafting
+  })
+}
