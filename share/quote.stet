@@ -78,6 +78,8 @@ pub fn Quote.after(self, choice: Choice?) -> Question? {
 // would read them: each question, and then each of its branches in turn.
 pub fn Quote.branch(self, choice: Choice?) -> List<Question> {
   top = @after(choice) else return []
+
+  // allow(may-not-terminate): a quote is a tree of at most 40 questions.
   [top] + top.wording.answers.flat_map(answer => @branch(top.choice(answer)))
 }
 
@@ -86,6 +88,8 @@ pub fn Quote.route_to(self, question: Question) -> List<Answer> {
   choice = question.follows else return []
   parent = @question(choice.question) else panic("a question follows an earlier one")
   answer = parent.answer(choice.answer) else panic("a question follows an answer that's offered")
+
+  // allow(may-not-terminate): each parent comes earlier in the list.
   @route_to(parent) + [answer]
 }
 

@@ -4,10 +4,16 @@
 @palette { color: #1d4e89; gray: warm }
 
 :root {
-  --radius: 0.7rem;
+  --radius: 0.6rem;
+  --font-size: 0.9375rem;
   --font-heading: "Iowan Old Style", Charter, Georgia, ui-serif, serif;
-  --sun: #f5b324;
+  --sun: #f0a714;
+  --sun-wash: light-dark(#fff7e0, #382c10);
+  --panel: light-dark(#1b3a61, #27507f);
+  --wire: light-dark(#cfcac1, #55524c);
 }
+
+h2 { font-family: var(--font-heading); font-size: 1.35rem }
 
 .brand { font-family: var(--font-heading) }
 .brand svg { color: var(--sun); fill: var(--sun) }

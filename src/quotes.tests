@@ -1,3 +1,4 @@
+import test_tabs { css }
 import server/scenarios
 import ../share/quote { answer_to, yes_or_no }
 import ./account { joined }
@@ -62,5 +63,23 @@ test "a new electrician starts afresh, but correcting a name keeps the quote" {
 
     expect joined("rival").send(Server.quotes.get(b.id)) == Quote {}
     expect b.cath.send(Server.ballots.summary(b.id)).stage is :drafting
+  })
+}
+
+test "an owner reads each question, each added price and each possible total" with test_tabs {
+  play(() => {
+    b = quoted()
+    tab = b.ann.open_tab("/ballots/{b.id}/quote")
+    expect tab.is_visible("Possible totals: $0 to $29,100, including GST.")
+    expect tab.texts(css(".answer strong")) == [
+      "Install panels", "6.6 kW", "10 kWh battery", "No battery", "13.2 kW", "20 kWh battery",
+      "No battery", "No panels",
+    ]
+    expect tab.texts(css(".added-price"))
+      == ["+$2,400", "+$5,800", "+$8,900", "+$0", "+$11,200", "+$15,500", "+$0", "+$0"]
+    expect tab.texts(css(".ending b")) == ["$17,100", "$8,200", "$29,100", "$13,600", "$0"]
+
+    b.eli.send(Server.quotes.take_back(b.id))
+    expect scenarios.becomes_true(5s, () => tab.is_visible("The quote isn't ready yet"))
   })
 }

@@ -7,6 +7,7 @@ import ./account_screen
 import ./home_screen
 import ./overview_screen
 import ./people_screen
+import ./quote_screen
 import ./reset_screens
 import ./roll_screen
 import ./sign_in { SignInForm }

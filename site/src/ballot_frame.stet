@@ -7,6 +7,7 @@ import ./layout { Shell }
 
 table Section | label: Str {
   overview    | "Overview"
+  quote | "Quote"
   people      | "People"
 }
 

@@ -1,0 +1,91 @@
+// Draws a quote as a tree. The electrician edits it there, and the result is shown on it.
+import ../../share/money { Dollars, dollars }
+import ../../share/quote { Answer, Choice, Question, Quote }
+
+// `path` has the answers to light up, and is none until there's a result. `question_extra` and
+// `answer_extra` add to those boxes, and `ending_extra` goes wherever an answer ends the job.
+pub view QuoteTree(
+  quote: Quote,
+  path: List<Choice>? = none,
+  question_extra: view(Question) = view(_question) {},
+  answer_extra: view(Choice) = view(_choice) {},
+  ending_extra: view(Choice) = view(_choice) {},
+) {
+  if quote.after(none) is some(first) {
+    <div class="tree">
+      <Branch
+        quote={quote}
+        question={first}
+        path={path}
+        question_extra={question_extra}
+        answer_extra={answer_extra}
+        ending_extra={ending_extra}
+      />
+    </div>
+  }
+}
+
+view Branch(
+  quote: Quote,
+  question: Question,
+  path: List<Choice>?,
+  question_extra: view(Question),
+  answer_extra: view(Choice),
+  ending_extra: view(Choice),
+) {
+  live is_passed_by = path is some(won) and question.follows is some(choice) and not won.has(choice)
+
+  <div class="branch" class.passed-by={@is_passed_by}>
+    <div class="question">
+      <div>
+        <h3>{question.wording.text}</h3>
+        if not question.wording.note.is_blank() { <p>{question.wording.note}</p> }
+      </div>
+      question_extra(question)
+    </div>
+    <ul>
+      for answer in question.wording.answers {
+        choice = question.choice(answer)
+        <li class.won={path?.has(choice) == true}>
+          <div class="answer"><AnswerText answer={answer}/> answer_extra(choice)</div>
+          if quote.after(choice) is some(next) {
+            <Branch
+              key={next.id}
+              quote={quote}
+              question={next}
+              path={path}
+              question_extra={question_extra}
+              answer_extra={answer_extra}
+              ending_extra={ending_extra}
+            />
+          } else {
+            <div class="ending">
+              <span class="ending-total">"Total " <b>{dollars(quote.cost_before(question) + answer.price)}</b></span>
+              ending_extra(choice)
+            </div>
+          }
+        </li>
+      }
+    </ul>
+  </div>
+}
+
+pub view AnswerText(answer: Answer) {
+  <span class="answer-text">
+    <strong>{answer.label}</strong>
+    <span class="added-price">"+{dollars(answer.price)}"</span>
+    if not answer.detail.is_blank() { <small>{answer.detail}</small> }
+  </span>
+}
+
+// Describes a question by where it's asked, since the same one is often on several branches.
+pub fn title_of(quote: Quote, question: Question) -> Text {
+  last = quote.route_to(question).last() else return question.wording.text
+  "{question.wording.text} (after {last.label})"
+}
+
+pub fn price_range(quote: Quote) -> Text {
+  totals = quote.possible_totals()
+  (lowest, highest) = (totals.min() else 0, totals.max() else 0)
+  if lowest == highest { dollars(lowest) } else { "{dollars(lowest)} to {dollars(highest)}" }
+}
