@@ -1,4 +1,4 @@
-import test_tabs { css }
+import test_tabs { BrowserTab, css }
 import server/scenarios
 import ../share/quote { answer_to, yes_or_no }
 import ./account { joined }
@@ -81,5 +81,66 @@ test "an owner reads each question, each added price and each possible total" wi
 
     b.eli.send(Server.quotes.take_back(b.id))
     expect scenarios.becomes_true(5s, () => tab.is_visible("The quote isn't ready yet"))
+  })
+}
+
+fn type_answer(tab: BrowserTab, number: Int, label: Str, price: Str) {
+  tab.type("Answer {number}", label)
+  tab.type("Price of answer {number}", price)
+}
+
+test "the electrician writes a quote from nothing, and sends it" with test_tabs {
+  play(() => {
+    b = drafting()
+    tab = b.eli.open_tab("/ballots/{b.id}/quote")
+    tab.click("Write my own")
+    tab.type("Question", "Panels?")
+    type_answer(tab, 1, "Yes", "-5")
+    type_answer(tab, 2, "No", "0")
+    tab.click("Save the question")
+    expect tab.is_visible("Enter a price from $0 to $1,000,000.")
+    tab.type("Price of answer 1", "1,250.50")
+    tab.click("Save the question")
+
+    tab.click("Add a follow-up to Yes")
+    tab.click("Write a new question")
+    tab.type("Question", "Size?")
+    tab.click("Add an answer")
+    for i, label in ["Small", "Medium", "Large"] { type_answer(tab, i + 1, label, "{i + 1}000") }
+    tab.click("Save the question")
+    expect tab.texts(css(".ending b")) == ["$2,250.50", "$3,250.50", "$4,250.50", "$0"]
+
+    tab.click("Send to the chair")
+    tab.click("Send")
+    expect tab.is_visible("With the chair") and not tab.is_visible("Edit Panels?")
+    expect b.cath.send(Server.quotes.get(b.id))?.questions.size == 2
+    tab.click("Take it back to edit")
+    expect tab.is_visible("Edit Panels?")
+  })
+}
+
+test "the electrician removes, copies and reprices the usual questions" with test_tabs {
+  play(() => {
+    b = drafting()
+    tab = b.eli.open_tab("/ballots/{b.id}/quote")
+    tab.click("Start from the usual questions")
+    tab.click("Remove Should this system get a battery? (after 6.6 kW)")
+    tab.click("Remove")
+    expect tab.texts(css(".ending b")) == ["$8,200", "$29,100", "$13,600", "$0"]
+
+    tab.click("Add a follow-up to 6.6 kW")
+    tab.click("Copy: Should this system get a battery? (after 13.2 kW)")
+    tab.click("Edit Should this system get a battery? (after 6.6 kW)")
+    tab.type("Price of answer 1", "7000")
+    tab.click("Save the question")
+    expect tab.texts(css(".ending b")) == ["$15,200", "$8,200", "$29,100", "$13,600", "$0"]
+
+    tab.click("Remove Which size of system? (after Install panels)")
+    expect tab.is_visible("That also removes 2 questions after it.")
+    tab.click("Remove")
+    expect tab.texts(css(".ending b")) == ["$2,400", "$0"]
+    tab.click("Send to the chair")
+    tab.click("Send")
+    expect tab.is_visible("With the chair")
   })
 }
