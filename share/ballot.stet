@@ -1,4 +1,5 @@
 // A building's vote, and the people who take part in it.
+import time
 import ./quote { Quote }
 
 pub const max_owners = 60
@@ -33,6 +34,8 @@ pub data Ballot {
   owners: List<Owner> = [],
   quote: Quote = Quote {},
   stage: Stage = :drafting,
+  vote_by: time.Date? = none,
+  closed_at: Moment? = none,
 } where is_fair_roll(chair, electrician, owners)
 
 // Nobody is listed twice, and the electrician has no say in their own quote.

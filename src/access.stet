@@ -2,7 +2,9 @@
 // test the user themselves.
 import calls
 import server/backend { User }
+import server/private_rows
 import ../share/ballot { Ballot, Part, Stage }
+import ../share/outcome { Paper }
 import ../share/quote { Quote }
 import ./state { Account, State }
 
@@ -15,29 +17,45 @@ pub fn ballots(db: State, user: User) -> List<(Text, Ballot)> {
   db.ballots.all_with_key(it => it.person, account(db, user).email).to_list().reversed()
 }
 
-pub type Action = | view | see_owners | see_roll | arrange | write_quote | take_back_quote
+pub type Action =
+  | view
+  | see_owners
+  | see_roll
+  | arrange
+  | write_quote
+  | take_back_quote
+  | open
+  | vote
+  | close
 
 table may(part: Part, action: Action) -> Bool {
-  _                | :view                            => true
-  :chair or :owner | :see_owners                      => true
-  :chair           | :see_roll or :arrange            => true
-  :electrician     | :write_quote or :take_back_quote => true
-  _                | _                                => false
+  _                | :view                                    => true
+  :chair or :owner | :see_owners                              => true
+  :chair           | :see_roll or :arrange or :open or :close => true
+  :owner           | :vote                                    => true
+  :electrician     | :write_quote or :take_back_quote         => true
+  _                | _                                        => false
 }
 
 table who_may(action: Action) -> Str {
   :write_quote or :take_back_quote => "Only the electrician can change the quote."
+  :vote                            => "Only the owners can vote."
   else                             => "Only the chair can do that."
 }
 
 // Says why it's too early or too late for an action, or gives none. The first row that matches
 // wins.
 table bad_timing(action: Action, stage: Stage) -> Str? {
-  :arrange                         | :voting or :closed => "Voting has opened, so the building and its people can't change."
-  :write_quote or :take_back_quote | :voting or :closed => "Voting has opened, so the questions and prices are locked."
-  :write_quote                     | :quoted            => "The quote is with the chair. Take it back to change it."
-  :take_back_quote                 | :drafting          => "The quote is already back with you."
-  _                                | _                  => none
+  :arrange                         | :voting or :closed   => "Voting has opened, so the building and its people can't change."
+  :write_quote or :take_back_quote | :voting or :closed   => "Voting has opened, so the questions and prices are locked."
+  :write_quote                     | :quoted              => "The quote is with the chair. Take it back to change it."
+  :take_back_quote                 | :drafting            => "The quote is already back with you."
+  :open                            | :drafting            => "The electrician is still working on the quote."
+  :open                            | :voting              => "Voting is already open."
+  :vote or :close                  | :drafting or :quoted => "Voting hasn't opened yet."
+  :vote                            | :closed              => "Voting has closed, so this vote wasn't counted."
+  :open or :close                  | :closed              => "Voting has already closed."
+  _                                | _                    => none
 }
 
 // Returns why someone may not do `action`, or none if they may.
@@ -71,4 +89,16 @@ pub fn quote(db: State, user: User, id: Str) -> Quote? {
   }
 
   saved.quote
+}
+
+// Returns none if the user hasn't voted.
+pub fn own_paper(db: State, user: User, id: Str) -> Paper? {
+  claim if succeeds and result is not none {
+    db.accounts.row(user.id) is some(own) and db.papers.row((id, own.email))?.owner == own.email
+  }
+
+  _ = ballot(db, user, id, :view)
+  email = account(db, user).email
+  stored = try db.papers.get((id, email))
+  stored.read(private_rows.read_as(email))?.paper
 }

@@ -1,14 +1,17 @@
 // The building that the scenes share. Cath chairs Banksia Court, Eli is its electrician, and its
 // owners are Cath, Ann and Bo.
-import calls { Seen }
+import calls { ExportCall, Seen }
 import email { Email }
+import time
 import server/scenarios { TestClient }
 import ../share/ballot { Building }
+import ../share/outcome { Paper }
 import ../share/quote { Quote }
 import ./account { joined }
 import ./ballots
 import ./roll
 import ./quotes
+import ./voting
 
 pub data Banksia { id: Text, cath: TestClient, eli: TestClient, ann: TestClient, bo: TestClient }
 
@@ -36,4 +39,21 @@ pub fn quoted() -> Banksia {
 
 pub fn Banksia.quote(self) -> Quote {
   @eli.send(Server.quotes.get(@id)) else panic("the electrician always sees the quote")
+}
+
+// Cath has opened voting on the usual quote, and nobody has voted.
+pub fn in_voting() -> Banksia {
+  b = quoted()
+  b.cath.send(b.opening())
+  b
+}
+
+// The call that opens voting on what the chair would see now.
+pub fn Banksia.opening(self, vote_by: time.Date? = none) -> ExportCall<()> {
+  proposal = @cath.send(Server.voting.proposal(@id)) else panic("the quote has been sent")
+  Server.voting.open(@id, Seen.of(proposal), vote_by)
+}
+
+pub fn Banksia.first_vote(self, paper: Paper) -> ExportCall<()> {
+  Server.voting.cast(@id, Seen.of(none), paper)
 }

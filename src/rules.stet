@@ -35,6 +35,19 @@ pub fn moves_in_order(was: Ballot?, now: Ballot?, caller: Text?) -> Bool {
   }
 }
 
+// This covers the change that opens voting too, so nothing can be slipped in with it.
+pub fn stays_locked(was: Ballot?, now: Ballot?) -> Bool {
+  before = was else return true
+  after = now else return not before.stage.has_opened()
+  is_open = before.stage.has_opened() or after.stage.has_opened()
+  not is_open or (after.quote == before.quote and has_same_people(before, after))
+}
+
+pub fn may_vote(ballot: Ballot?, email: Str) -> Bool {
+  current = ballot else return false
+  current.stage is :voting and current.owners.any(owner => owner.email == email)
+}
+
 fn is_electrician(ballot: Ballot, caller: Text?) -> Bool {
   ballot.electrician is some(electrician) and caller == electrician.email
 }

@@ -1,14 +1,18 @@
 // What the server saves, and the rules that every change has to follow. Rows are held in memory,
 // and each change is synced to a log on disk before the reply is sent.
 import server/members
+import server/private_rows { Private }
 import server/saved_state
 import server/store
 import ../share/ballot { Ballot, Name }
+import ../share/outcome { Paper, is_complete }
 import ./roles { Role }
 import ./rules
 
 // `email` is the address that they confirmed, in lower case.
 pub data Account { name: Name, email: Text }
+
+pub data Cast { paper: Paper }
 
 pub data BallotIndexes { person: store.Index<Text> }
 
@@ -22,6 +26,9 @@ pub BallotIndexes is store.Indexes<Text, Ballot> {
 pub type State {
   pub accounts: store.Table<Text, Account> = store.Table(),  // by user id
   pub ballots: store.Table<Text, Ballot, store.InMemory, BallotIndexes> = store.Table(),  // by id
+
+  // The key is the ballot's id and the owner's email address, so an owner can only have one paper.
+  pub papers: store.Table<(Text, Text), Private<Cast>> = store.Table(),
 }
 
 pub State is store.Tables
@@ -46,7 +53,7 @@ pub State is saved_state.Stored {
   // This runs after every change, whichever mutation, job or sign-up made it. If a rule is broken,
   // nothing is saved. Each `proved require` has the prover show that no mutation breaks that rule.
   fn rules(before: State, after: State, edit tx: saved_state.Tx) {
-    State { accounts, ballots } = after
+    State { accounts, ballots, papers } = after
     caller = before.accounts.get(tx.user_id)?.email
 
     only_own_account = accounts.all_changes(before.accounts, (id, _, _) => id == tx.user_id)
@@ -85,5 +92,26 @@ pub State is saved_state.Stored {
       ballots.all_changes(before.ballots, (_, was, now) => rules.moves_in_order(was, now, caller))
     kept_order = tx.keeps_rule("the electrician sends, and the chair opens and closes", in_order)
     proved require kept_order
+
+    is_locked = ballots.all_changes(before.ballots, (_, was, now) => rules.stays_locked(was, now))
+    kept_lock = tx.keeps_rule("prices and people are locked once voting opens", is_locked)
+    proved require kept_lock
+
+    by_owner = papers.all_changes(before.papers, ((id, voter), _, now) => {
+      now?.owner == voter and caller == voter and rules.may_vote(ballots.get(id), voter)
+    })
+
+    kept_voting = tx.keeps_rule("an owner votes for themselves, while voting is open", by_owner)
+    proved require kept_voting
+
+    are_complete = papers.all_changes(before.papers, ((id, voter), _, now) => {
+      stored = now else return true
+      stored.read(private_rows.read_as(voter)) is some(cast)
+        and ballots.get(id) is some(ballot)
+        and is_complete(cast.paper, ballot.quote)
+    })
+
+    kept_complete = tx.keeps_rule("a paper answers every question", are_complete)
+    proved require kept_complete
   }
 }

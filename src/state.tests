@@ -2,6 +2,7 @@
 // would notice if a rule were weakened or removed. Cath is the chair, Eli is the electrician, Ann
 // and Bo are owners, and Mal is a stranger.
 import ../share/ballot { Building, Contact, Owner, Stage }
+import ../share/outcome { paper_of }
 import ../share/quote { Quote }
 import ../share/usual_quote { usual_quote }
 
@@ -27,10 +28,16 @@ fn is_allowed(user_id: Str, saved: Ballot, role: Int = 0, make_edit: fn(edit Sta
   var before = State {}
   for name in everyone { before.accounts.insert(name, account(name)) }
   before.ballots.insert("1", saved)
+  if saved.stage.has_opened() { cast(edit before, "bo", paper_of(1, 1, 1, 1)) }
   var after = copy before, tx = saved_state.fake_tx(user_id, Moment.epoch(), role)
   make_edit(edit after)
   saved_state.run_rules(before, after, edit tx)
   tx.broken_rule is none
+}
+
+fn cast(edit db: State, voter: Str, paper: Paper) {
+  email: Text = "{voter}@example.com"
+  db.papers.put(("1", email), Private(email, Cast { paper }))
 }
 
 const everyone: List<Text> = ["cath", "eli", "ann", "bo", "mal"]
@@ -92,4 +99,33 @@ test "the electrician sends, and the chair opens and closes" {
   }
 
   expect who_may_change(sample(from), sample(to)) == expected
+}
+
+test "prices and people are locked once voting opens" {
+  was = sample(each(:voting, :closed))
+  expect who_may_change(was, repriced(was)).is_empty()
+  expect who_may_change(was, Ballot { ..was, owners: [owner("ann")] }).is_empty()
+  expect who_may_change(was, Ballot { ..was, electrician: contact("mal"), quote: Quote {} })
+    .is_empty()
+  expect who_may(was, db => db.ballots.remove("1")).is_empty()
+  expect who_may_change(sample(:quoted), Ballot { ..sample(:voting), owners: [owner("ann")] })
+    .is_empty()
+}
+
+test "an owner votes for themselves, while voting is open" {
+  paper = paper_of(2, 2, 2, 2)
+  expect who_may(sample(:voting), db => cast(edit db, "ann", paper)) == ["ann"]
+  expect who_may(sample(:voting), db => cast(edit db, "bo", paper)) == ["bo"]
+  expect who_may(sample(:voting), db => db.papers.remove(("1", "bo@example.com"))).is_empty()
+  for name in ["cath", "eli", "mal"] {
+    expect who_may(sample(:voting), db => cast(edit db, name, paper)).is_empty()
+  }
+
+  expect who_may(sample(each(:drafting, :quoted, :closed)), db => cast(edit db, "bo", paper))
+    .is_empty()
+}
+
+test "a paper answers every question" {
+  expect who_may(sample(:voting), db => cast(edit db, "ann", Map.of([1], id => (id, 2)))).is_empty()
+  expect who_may(sample(:voting), db => cast(edit db, "ann", paper_of(1, 1, 1, 3))).is_empty()
 }

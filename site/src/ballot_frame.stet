@@ -7,7 +7,7 @@ import ./layout { Shell }
 
 table Section | label: Str {
   overview    | "Overview"
-  quote | "Quote"
+  quote       | "Quote"
   people      | "People"
 }
 

@@ -46,16 +46,32 @@ pub view EditQuestionDialog(id: Text, question: Question, on.close) {
 
 view WordingFields(edit wording: Draft<Wording>, on.cancel) {
   <Field label="Question" value={edit @wording.text} required autofocus/>
-  <label>"Note for the owners (optional)" <textarea rows="2" value={edit @wording.note}></textarea></label>
-  <div class="answer-heads" aria-hidden="true"><span>"Answers"</span><span>"Added price, with GST"</span></div>
+  <label>
+    "Note for the owners (optional)" <textarea rows="2" value={edit @wording.note}></textarea>
+  </label>
+  <div class="answer-heads" aria-hidden="true">
+    <span>"Answers"</span><span>"Added price, with GST"</span>
+  </div>
   for i, _answer in @wording.answers {
     number = i + 1
     <div class="answer-fields">
-      <div><input aria-label="Answer {number}" placeholder="Answer {number}" value={edit @wording.answers[i].label} required/></div>
+      <div>
+        <input
+          aria-label="Answer {number}"
+          placeholder="Answer {number}"
+          value={edit @wording.answers[i].label}
+          required
+        />
+      </div>
       <div>
         <div class="input">
           <span>"$"</span>
-          <input aria-label="Price of answer {number}" inputmode="decimal" value={edit @wording.answers[i].price} required/>
+          <input
+            aria-label="Price of answer {number}"
+            inputmode="decimal"
+            value={edit @wording.answers[i].price}
+            required
+          />
         </div>
       </div>
       <button
@@ -68,7 +84,11 @@ view WordingFields(edit wording: Draft<Wording>, on.cancel) {
         <Icon name={icons.x}/>
       </button>
       <div class="answer-detail">
-        <input aria-label="What answer {number} includes" placeholder="What's included (optional)" value={edit @wording.answers[i].detail}/>
+        <input
+          aria-label="What answer {number} includes"
+          placeholder="What's included (optional)"
+          value={edit @wording.answers[i].detail}
+        />
       </div>
     </div>
   }

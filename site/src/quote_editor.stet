@@ -13,22 +13,47 @@ type OpenForm = first_question | follow_up(Choice) | editing(Int)
 pub view QuoteEditor(id: Text, quote: Quote) {
   var open_form: OpenForm? = none
 
-  if quote.is_empty() { <BlankQuote id={id} on.write={@open_form = :first_question}/> }
+  if quote.is_empty() {
+    <BlankQuote id={id} on.write={@open_form = :first_question}/>
+  }
   <QuoteTree quote={quote}>
     view question_extra(question) {
-      <QuestionTools id={id} quote={quote} question={question} on.edit={@open_form = :editing(question.id)}/>
+      <QuestionTools
+        id={id}
+        quote={quote}
+        question={question}
+        on.edit={@open_form = :editing(question.id)}
+      />
     }
     view ending_extra(choice) {
-      <FollowUpMenu id={id} quote={quote} choice={choice} on.write={@open_form = :follow_up(choice)}/>
+      <FollowUpMenu
+        id={id}
+        quote={quote}
+        choice={choice}
+        on.write={@open_form = :follow_up(choice)}
+      />
     }
   </QuoteTree>
   match @open_form {
-    some(:first_question) =>
-      <NewQuestionDialog id={id} follows={none} heading="The first question" on.close={@open_form = none}/>
-    some(:follow_up(choice)) =>
-      <NewQuestionDialog id={id} follows={choice} heading="If “{label_of(quote, choice)}” wins…" on.close={@open_form = none}/>
+    some(:first_question) => <NewQuestionDialog
+      id={id}
+      follows={none}
+      heading="The first question"
+      on.close={@open_form = none}
+    />
+    some(:follow_up(choice)) => <NewQuestionDialog
+      id={id}
+      follows={choice}
+      heading="If “{label_of(quote, choice)}” wins…"
+      on.close={@open_form = none}
+    />
     some(:editing(question_id)) => if quote.question(question_id) is some(question) {
-      <EditQuestionDialog key={question.id} id={id} question={question} on.close={@open_form = none}/>
+      <EditQuestionDialog
+        key={question.id}
+        id={id}
+        question={question}
+        on.close={@open_form = none}
+      />
     }
     none => {}
   }
@@ -46,27 +71,52 @@ view BlankQuote(id: Text, on.write) {
       "Each answer adds a price, and can lead to another question. The usual ones cover panels, size and a battery, with example prices for you to replace."
     </p>
     <div class="row">
-      <button class="primary" on.click={await Server.quotes.start_from_usual(id)}>"Start from the usual questions"</button>
+      <button class="primary" on.click={await Server.quotes.start_from_usual(id)}>
+        "Start from the usual questions"
+      </button>
       <button on.click={on.write()}>"Write my own"</button>
     </div>
   </div>
 }
 
 view QuestionTools(id: Text, quote: Quote, question: Question, on.edit) {
-  // Branches overlap, so `calls.deciding_on` would take the removal of one for someone else's change
-  // to those above it. This sends the branch as it was when the electrician was asked about it.
+  // Branches overlap, so `calls.deciding_on` would take the removal of one for someone else's
+  // change to those above it. This sends the branch as it was when the electrician was asked about
+  // it.
   fn remove() {
     branch = quote.branch(question.follows)
     following = branch.size - 1
-    detail: Text = if following == 0 { "" } else { "That also removes {following.with_noun("question", "questions")} after it." }
-    if await dialog.confirm("Remove “{question.wording.text}”", detail: detail, accept: "Remove", is_destructive: true) {
+    detail: Text = if following == 0 {
+      ""
+    } else {
+      "That also removes {following.with_noun("question", "questions")} after it."
+    }
+
+    if await dialog.confirm(
+      "Remove “{question.wording.text}”",
+      detail: detail,
+      accept: "Remove",
+      is_destructive: true,
+    ) {
       await Server.quotes.remove_question(id, question.id, calls.Seen.of(branch))
     }
   }
 
   <div class="question-tools">
-    <button class="ghost icon small" aria-label="Edit {title_of(quote, question)}" on.click={on.edit()}><Icon name={icons.pencil}/></button>
-    <button class="ghost icon small" aria-label="Remove {title_of(quote, question)}" on.click={await remove()}><Icon name={icons.trash_2}/></button>
+    <button
+      class="ghost icon small"
+      aria-label="Edit {title_of(quote, question)}"
+      on.click={on.edit()}
+    >
+      <Icon name={icons.pencil}/>
+    </button>
+    <button
+      class="ghost icon small"
+      aria-label="Remove {title_of(quote, question)}"
+      on.click={await remove()}
+    >
+      <Icon name={icons.trash_2}/>
+    </button>
   </div>
 }
 
@@ -98,5 +148,7 @@ pub view SendButton(id: Text, quote: Quote, chair: Str) {
     if is_sure { await Server.quotes.send(id, @decision.seen) }
   }
 
-  <button class="primary" on.click={await send()}><Icon name={icons.send}/>"Send to the chair"</button>
+  <button class="primary" on.click={await send()}>
+    <Icon name={icons.send}/>"Send to the chair"
+  </button>
 }

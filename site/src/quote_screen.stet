@@ -13,7 +13,11 @@ view QuoteScreen(id: Text) at "/ballots/{id}/quote" in BallotFrame {
 
   if @visible is some(quote) {
     if not quote.is_empty() { <QuoteHeading ballot={@ballot} quote={quote}/> }
-    if @ballot.allowed.has(:write_quote) { <QuoteEditor id={id} quote={quote}/> } else { <QuoteTree quote={quote}/> }
+    if @ballot.allowed.has(:write_quote) {
+      <QuoteEditor id={id} quote={quote}/>
+    } else {
+      <QuoteTree quote={quote}/>
+    }
   } else {
     <div class="empty">
       <Icon name={icons.hard_hat}/>
@@ -35,7 +39,9 @@ view QuoteHeading(ballot: Summary, quote: Quote) {
         :quoted => <span class="badge">"With the chair"</span>
         :voting | :closed => <span class="badge"><Icon name={icons.lock}/>"Prices are locked"</span>
       }
-      if ballot.allowed.has(:write_quote) { <SendButton id={ballot.id} quote={quote} chair={ballot.chair.name}/> }
+      if ballot.allowed.has(:write_quote) {
+        <SendButton id={ballot.id} quote={quote} chair={ballot.chair.name}/>
+      }
       if ballot.allowed.has(:take_back_quote) {
         <button on.click={await Server.quotes.take_back(ballot.id)}>"Take it back to edit"</button>
       }

@@ -60,7 +60,9 @@ view Branch(
             />
           } else {
             <div class="ending">
-              <span class="ending-total">"Total " <b>{dollars(quote.cost_before(question) + answer.price)}</b></span>
+              <span class="ending-total">
+                "Total " <b>{dollars(quote.cost_before(question) + answer.price)}</b>
+              </span>
               ending_extra(choice)
             </div>
           }

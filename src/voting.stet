@@ -1,0 +1,74 @@
+// The chair opens voting, each owner hands in a paper, and the chair closes it.
+import calls { Seen }
+import time
+import server/backend { Now, User }
+import server/private_rows { Private }
+import ../share/ballot { Ballot, Contact, Owner }
+import ../share/outcome { Paper, is_complete }
+import ../share/quote { Quote }
+import ./access
+import ./state { Cast, State }
+
+// All that opening the vote will lock.
+pub data Proposal { electrician: Contact?, owners: List<Owner>, quote: Quote }
+
+fn proposal_in(ballot: Ballot) -> Proposal {
+  Proposal { electrician: ballot.electrician, owners: ballot.owners, quote: ballot.quote }
+}
+
+// Returns none unless the user may open voting now.
+export query proposal(user: User, db: State, id: Text) -> Proposal? {
+  ballot = access.ballot(db, user, id, :view)
+  if access.allowed(db, user, ballot).has(:open) { proposal_in(ballot) } else { none }
+}
+
+// `vote_by` is only a request. Voting stays open until the chair closes it.
+export mutation open(
+  user: User,
+  edit db: State,
+  now: Now,
+  id: Text,
+  seen: Seen<Proposal>,
+  vote_by: time.Date?,
+) {
+  ballot = access.ballot(db, user, id, :open)
+  seen.check_unchanged(proposal_in(ballot), message: changed_message)
+  if ballot.owners.is_empty() {
+    fail calls.invalid("List the owners before you open voting.")
+  }
+
+  if vote_by is some(day) and day < today_in_perth(now) {
+    fail calls.invalid("That date has passed.", field: "vote_by")
+  }
+
+  db.ballots.put(id, Ballot { ..ballot, stage: :voting, vote_by })
+}
+
+const changed_message = "The quote or the owners have changed since you saw them. Check them again."
+
+// Perth is the last of the capitals to finish each day, and it has no daylight saving.
+fn today_in_perth(now: Moment) -> time.Date { time.date(now + 8h) }
+
+export query my_paper(user: User, db: State, id: Text) -> Paper? { access.own_paper(db, user, id) }
+
+// `previous` is the paper that this one replaces, so a vote that's delayed can't undo a later one.
+export mutation cast(user: User, edit db: State, id: Text, previous: Seen<Paper?>, paper: Paper) {
+  ballot = access.ballot(db, user, id, :vote)
+  previous.check_unchanged(
+    access.own_paper(db, user, id),
+    message: "You've voted on another screen since you opened this one. Send this vote again to replace that.",
+  )
+  if not is_complete(paper, ballot.quote) {
+    fail calls.invalid(
+      "Answer every question, even on the branches that you hope won't be reached."
+    )
+  }
+
+  email = access.account(db, user).email
+  db.papers.put((id, email), Private(email, Cast { paper }))
+}
+
+export mutation close(user: User, edit db: State, now: Now, id: Text) {
+  ballot = access.ballot(db, user, id, :close)
+  db.ballots.put(id, Ballot { ..ballot, stage: :closed, closed_at: now })
+}
