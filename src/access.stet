@@ -6,6 +6,7 @@ import server/private_rows
 import ../share/ballot { Ballot, Part, Stage }
 import ../share/outcome { Paper }
 import ../share/quote { Quote }
+import ../share/tally { Tally }
 import ./state { Account, State }
 
 pub fn account(db: State, user: User) -> Account {
@@ -101,4 +102,27 @@ pub fn own_paper(db: State, user: User, id: Str) -> Paper? {
   email = account(db, user).email
   stored = try db.papers.get((id, email))
   stored.read(private_rows.read_as(email))?.paper
+}
+
+// Returns none until voting has closed. The papers themselves never leave this function.
+pub fn tally(db: State, user: User, id: Str) -> Tally? {
+  claim if succeeds { (result is not none) == (db.ballots.row(id)?.stage == :closed) }
+
+  saved = ballot(db, user, id, :view)
+  if saved.stage is not :closed { return none }
+  papers = db.papers.all().under(id).values().map(stored => {
+    stored.read(private_rows.read_as(stored.owner))?.paper else panic("its owner can read it")
+  })
+
+  Tally(saved.quote, papers)
+}
+
+// Everyone on a ballot may know how many have voted.
+pub fn paper_count(db: State, id: Str) -> Int { db.papers.count_under(id) }
+
+// Returns none unless the user is that owner, or the chair.
+pub fn has_voted(db: State, user: User, id: Str, ballot: Ballot, owner_email: Str) -> Bool? {
+  email = account(db, user).email
+  if email != owner_email and not ballot.has_part(email, :chair) { return none }
+  db.papers.has((id, owner_email))
 }

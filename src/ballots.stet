@@ -1,5 +1,6 @@
 // Starting a ballot, and what everyone on it is told about it.
 import calls { Edit }
+import time
 import server/backend { Tx, User }
 import ../share/ballot { Ballot, Building, Contact, Part, Stage }
 import ./access
@@ -12,11 +13,16 @@ pub data Summary {
   chair: Contact,
   electrician: Contact?,
   owner_count: Int,
+  paper_count: Int,
+  vote_by: time.Date?,
+  closed_at: Moment?,
+  has_voted: Bool,
   my_parts: List<Part>,
   allowed: List<access.Action>,
 }
 
 fn summarize(db: State, user: User, id: Str, ballot: Ballot) -> Summary {
+  email = access.account(db, user).email
   Summary {
     id,
     building: ballot.building,
@@ -24,7 +30,11 @@ fn summarize(db: State, user: User, id: Str, ballot: Ballot) -> Summary {
     chair: ballot.chair,
     electrician: ballot.electrician,
     owner_count: ballot.owners.size,
-    my_parts: ballot.parts_of(access.account(db, user).email),
+    paper_count: access.paper_count(db, id),
+    vote_by: ballot.vote_by,
+    closed_at: ballot.closed_at,
+    has_voted: access.has_voted(db, user, id, ballot, email) == true,
+    my_parts: ballot.parts_of(email),
     allowed: access.allowed(db, user, ballot),
   }
 }

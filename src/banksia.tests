@@ -7,6 +7,7 @@ import server/scenarios { TestClient }
 import ../share/ballot { Building }
 import ../share/outcome { Paper }
 import ../share/quote { Quote }
+import ../share/tally { Tally }
 import ./account { joined }
 import ./ballots
 import ./roll
@@ -19,6 +20,10 @@ pub fn email_of(name: Str) -> Email { Email.read("{name}@example.com") else pani
 
 pub fn drafting() -> Banksia {
   cath = joined("cath")
+  Banksia { id: start_ballot(cath), cath, eli: joined("eli"), ann: joined("ann"), bo: joined("bo") }
+}
+
+fn start_ballot(cath: TestClient) -> Text {
   building = Building { name: "Banksia Court", address: "14 Wattle Street, Brunswick" }
   id = cath.send(Server.ballots.start(building))
   cath.send(Server.roll.appoint(id, Seen.of(none), "Eli", email_of("eli")))
@@ -26,15 +31,19 @@ pub fn drafting() -> Banksia {
     cath.send(Server.roll.add_owner(id, "Unit {i + 1}", name, email_of(name)))
   }
 
-  Banksia { id, cath, eli: joined("eli"), ann: joined("ann"), bo: joined("bo") }
+  id
 }
 
 // Eli has sent the usual quote.
 pub fn quoted() -> Banksia {
   b = drafting()
-  b.eli.send(Server.quotes.start_from_usual(b.id))
-  b.eli.send(Server.quotes.send(b.id, Seen.of(b.quote())))
+  b.send_usual_quote()
   b
+}
+
+pub fn Banksia.send_usual_quote(self) {
+  @eli.send(Server.quotes.start_from_usual(@id))
+  @eli.send(Server.quotes.send(@id, Seen.of(@quote())))
 }
 
 pub fn Banksia.quote(self) -> Quote {
@@ -56,4 +65,17 @@ pub fn Banksia.opening(self, vote_by: time.Date? = none) -> ExportCall<()> {
 
 pub fn Banksia.first_vote(self, paper: Paper) -> ExportCall<()> {
   Server.voting.cast(@id, Seen.of(none), paper)
+}
+
+pub fn Banksia.close(self) -> Tally {
+  @cath.send(Server.voting.close(@id))
+  @eli.send(Server.voting.tally(@id)) else panic("voting has closed")
+}
+
+// A second ballot with the same people.
+pub fn Banksia.another_in_voting(self) -> Banksia {
+  other = Banksia { ..self, id: start_ballot(@cath) }
+  other.send_usual_quote()
+  @cath.send(other.opening())
+  other
 }

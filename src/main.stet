@@ -18,7 +18,7 @@ import ./routes
 import ./state { database }
 
 // Only these can look inside a saved paper. Each of them says when it does.
-claim never uses private_rows.read_as except [access.own_paper, state.State.rules]
+claim never uses private_rows.read_as except [access.own_paper, access.tally, state.State.rules]
 
 fn main() {
   system.private_file_modes()  // so that this machine's other users can't read what it saves

@@ -8,8 +8,8 @@ import ../share/quote { Quote }
 import ./access
 import ./state { State }
 
-// `number` is their place in the list, and `email` is none for anyone but the chair.
-pub data ListedOwner { number: Int, lot: Text, name: Text, email: Text? }
+// `number` is their place in the list. The last two fields are none if the user may not know them.
+pub data ListedOwner { number: Int, lot: Text, name: Text, email: Text?, has_voted: Bool? }
 
 pub ListedOwner is fields.Fields
 
@@ -22,7 +22,8 @@ export query owners(user: User, db: State, id: Text) -> List<ListedOwner>? {
   var listed = List<ListedOwner>()
   for number, owner in ballot.owners {
     email: Text? = if allowed.has(:see_roll) { owner.email } else { none }
-    listed.push(ListedOwner { number, lot: owner.lot, name: owner.name, email })
+    has_voted = access.has_voted(db, user, id, ballot, owner.email)
+    listed.push(ListedOwner { number, lot: owner.lot, name: owner.name, email, has_voted })
   }
 
   listed

@@ -6,6 +6,7 @@ import server/private_rows { Private }
 import ../share/ballot { Ballot, Contact, Owner }
 import ../share/outcome { Paper, is_complete }
 import ../share/quote { Quote }
+import ../share/tally { Tally }
 import ./access
 import ./state { Cast, State }
 
@@ -72,3 +73,6 @@ export mutation close(user: User, edit db: State, now: Now, id: Text) {
   ballot = access.ballot(db, user, id, :close)
   db.ballots.put(id, Ballot { ..ballot, stage: :closed, closed_at: now })
 }
+
+// Returns none until voting has closed.
+export query tally(user: User, db: State, id: Text) -> Tally? { access.tally(db, user, id) }

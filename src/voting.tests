@@ -1,11 +1,14 @@
 import calls { Edit }
-import server/scenarios
+import tasks
+import test_tabs { css }
+import server/scenarios { kill, start }
 import ../share/outcome { paper_of }
 import ../share/quote { answer_to, yes_or_no }
 import ./banksia { email_of, in_voting, quoted }
 import ./main { play }
 import ./quotes
 import ./roll
+import ./ballots
 
 with scenarios
 
@@ -99,5 +102,80 @@ test "a vote is taken after the date that the chair asked for, but not before op
     b.cath.send(Server.voting.close(b.id))
     expect b.bo.send(vote) fails e
       and e.message == "Voting has closed, so this vote wasn't counted."
+  })
+}
+
+// ## The count
+
+test "the count is hidden until voting closes, and has each owner's last paper from this ballot" {
+  play(() => {
+    b = in_voting()
+    b.cath.send(b.first_vote(paper_of(1, 1, 2, 2)))
+    b.ann.send(b.first_vote(paper_of(1, 1, 2, 2)))
+    b.ann.send(Server.voting.cast(b.id, Seen.of(some(paper_of(1, 1, 2, 2))), paper_of(1, 2, 2, 1)))
+    b.bo.send(b.first_vote(paper_of(2, 2, 2, 1)))
+    for person in [copy b.cath, copy b.eli, copy b.ann] {
+      expect person.send(Server.voting.tally(b.id)) is none
+    }
+
+    next_door = b.another_in_voting()
+    b.cath.send(next_door.first_vote(paper_of(2, 1, 1, 2)))
+    kill()
+    start([])
+    tally = b.close()
+    expect tally.paper_count == 3 and tally.counts.map(it => it.votes) == [2, 1, 1, 2, 0, 3, 2, 1]
+    expect tally.outcome.total == 29_100 and b.bo.send(Server.voting.tally(b.id)) == tally
+  })
+}
+
+test "only the chair sees which of the other owners have voted" with test_tabs {
+  play(() => {
+    b = in_voting()
+    b.ann.send(b.first_vote(paper_of(1, 1, 1, 1)))
+    expect b.cath.open_tab("/ballots/{b.id}/people").texts(css("td .status"))
+      == ["No vote", "Voted", "No vote"]
+    expect b.bo.send(Server.roll.owners(b.id))?.map(it => it.has_voted) == [none, none, false]
+  })
+}
+
+test "when owners vote as the chair closes, just the votes that were accepted are counted" {
+  play(() => {
+    simulate(only: [], () => {
+      b = in_voting()
+      vote = b.first_vote(paper_of(1, 1, 1, 1))
+      calls = [
+        b.ann.new_call(vote),
+        b.cath.new_call(Server.voting.close(b.id)),
+        b.bo.new_call(vote),
+        b.ann.new_call(vote),
+      ]
+      replies = tasks.map_index(calls.size, i => calls[i].send())
+      accepted = replies.count(reply => reply.status() == 200)
+      expect replies[1].status() == 200
+      expect b.eli.send(Server.voting.tally(b.id))?.paper_count == accepted - 1
+    })
+  })
+}
+
+test "a price can't change as voting opens" {
+  play(() => {
+    simulate(only: [], () => {
+      b = quoted()
+      calls = [b.cath.new_call(b.opening()), b.eli.new_call(Server.quotes.take_back(b.id))]
+      replies = tasks.map_index(calls.size, i => calls[i].send())
+      expect replies.count(reply => reply.status() == 200) == 1
+      stage = b.cath.send(Server.ballots.summary(b.id)).stage
+      expect stage == if replies[0].status() == 200 { :voting } else { :drafting }
+    })
+  })
+}
+
+test "a vote is counted once, even if the server crashes or its disk fails" {
+  play(() => {
+    b = in_voting()
+    same_call = b.ann.with_header("idempotency-key", "anns-vote")
+    _ = simulate(() => same_call.post_call(b.first_vote(paper_of(1, 1, 1, 1))))
+    same_call.send(b.first_vote(paper_of(1, 1, 1, 1)))
+    expect b.close().counts.map(it => it.votes) == [1, 0, 1, 0, 1, 0, 1, 0]
   })
 }

@@ -19,6 +19,8 @@ pub view OwnerTable(ballot: Summary, owners: List<ListedOwner>) {
         >
           <Icon name={icons.x}/>
         </button>
+      } else if field == "has_voted" {
+        if owner.has_voted == true { <span class="status success">"Voted"</span> } else { <span class="status">"No vote"</span> }
       } else {
         "{@table.cell_text(owner, field)}"
       }
@@ -31,6 +33,10 @@ fn columns_for(ballot: Summary) -> List<data_table.Column> {
     data_table.column("name", "Owner"), data_table.column("lot", "Lot"),
   ]
   if ballot.allowed.has(:see_roll) { columns.push(data_table.column("email", "Email")) }
+  if ballot.allowed.has(:see_roll) and ballot.stage.has_opened() {
+    columns.push(data_table.column("has_voted", "Vote"))
+  }
+
   if ballot.allowed.has(:arrange) { columns.push(data_table.actions_column("Remove")) }
   columns
 }

@@ -98,6 +98,7 @@ view QuestionTools(id: Text, quote: Quote, question: Question, on.edit) {
       accept: "Remove",
       is_destructive: true,
     ) {
+      // allow(unchecked-edit): `branch` was read before the question was put.
       await Server.quotes.remove_question(id, question.id, calls.Seen.of(branch))
     }
   }
