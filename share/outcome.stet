@@ -1,6 +1,6 @@
 // Following the most supported answers through a quote, to a single job.
 import ./money { Dollars }
-import ./quote { Answer, Choice, Question, Quote }
+import ./quote { Answer, Choice, Question, Quote, Step }
 
 // One owner's answers. Each key is a question's id, and its value is the id of their answer.
 pub type Paper = Map<Int, Int>
@@ -38,11 +38,6 @@ fn winner(question: Question, papers: [Paper]) -> Answer? {
     answers.all(other => other.id == answer.id or votes_for(papers, question.choice(other)) < votes)
   })
 }
-
-// A question that was reached, and the answer that won it.
-pub data Step { question: Question, answer: Answer }
-
-pub fn Step.choice(self) -> Choice { @question.choice(@answer) }
 
 // `tie` is the question that the path stopped at, if it didn't reach the end of a branch.
 pub data Outcome { steps: List<Step>, tie: Question?, total: Dollars }

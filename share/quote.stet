@@ -40,6 +40,11 @@ pub fn Question.answer(self, id: Int) -> Answer? {
   @wording.answers.first_where(answer => answer.id == id)
 }
 
+// A question on a path through the tree, and the answer that the path takes.
+pub data Step { question: Question, answer: Answer }
+
+pub fn Step.choice(self) -> Choice { @question.choice(@answer) }
+
 // An id is never used twice, so a screen that's out of date can't change the wrong question.
 pub data Quote { questions: List<Question> = [], next_id: Int = 1 }
   where questions.size <= max_questions and is_tree(questions)
@@ -84,18 +89,18 @@ pub fn Quote.branch(self, choice: Choice?) -> List<Question> {
 }
 
 // Returns the answers that have to win for `question` to be reached, from the first on.
-pub fn Quote.route_to(self, question: Question) -> List<Answer> {
+pub fn Quote.route_to(self, question: Question) -> List<Step> {
   choice = question.follows else return []
   parent = @question(choice.question) else panic("a question follows an earlier one")
   answer = parent.answer(choice.answer) else panic("a question follows an answer that's offered")
 
   // allow(may-not-terminate): each parent comes earlier in the list.
-  @route_to(parent) + [answer]
+  @route_to(parent) + [Step { question: parent, answer }]
 }
 
 // What the job has cost by the time that `question` is reached.
 pub fn Quote.cost_before(self, question: Question) -> Dollars {
-  @route_to(question).sum(answer => answer.price)
+  @route_to(question).sum(step => step.answer.price)
 }
 
 // The total for each answer that ends the job.

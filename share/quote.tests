@@ -43,6 +43,7 @@ test "questions are read a branch at a time, whatever order they were written in
 
 test "each ending costs the answers that lead to it" {
   usual = usual_quote()
-  expect usual.route_to(usual.questions[3]).map(it => it.label) == ["Install panels", "13.2 kW"]
+  expect usual.route_to(usual.questions[3]).map(it => it.answer.label)
+    == ["Install panels", "13.2 kW"]
   expect usual.possible_totals() == [0, 17_100, 8_200, 29_100, 13_600]
 }

@@ -15,6 +15,8 @@
 
 h2 { font-family: var(--font-heading); font-size: 1.35rem }
 
+progress { --primary: var(--sun); width: 100%; accent-color: var(--sun) }
+
 .brand { font-family: var(--font-heading) }
 .brand svg { color: var(--sun); fill: var(--sun) }
 .own-account { display: flex; align-items: center; gap: 0.5rem; color: inherit; text-decoration: none }

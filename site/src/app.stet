@@ -11,6 +11,7 @@ import ./quote_screen
 import ./reset_screens
 import ./roll_screen
 import ./sign_in { SignInForm }
+import ./vote_screen
 
 // The page's settings, which an ordinary app leaves as they are.
 const config = site.Config {}

@@ -7,6 +7,7 @@ import ./layout { Shell }
 
 table Section | label: Str {
   overview    | "Overview"
+  vote | "Your vote"
   quote       | "Quote"
   people      | "People"
 }
@@ -14,6 +15,8 @@ table Section | label: Str {
 pub view BallotFrame(id: Text, children: view()) at "/ballots/{id}" in Shell {
   live ballot = await Server.ballots.summary(id)
   live section = Section.from_name(router.segments().get(2) else "") else Section.overview
+  live is_voter = @ballot.my_parts.has(:owner) and @ballot.stage.has_opened()
+  live sections = Section.all.filter(it => it is not :vote or @is_voter or it == @section)
 
   fn open(chosen: Section) {
     if chosen is :overview {
@@ -34,7 +37,7 @@ pub view BallotFrame(id: Text, children: view()) at "/ballots/{id}" in Shell {
   <tabs.Tabs
     id="ballot"
     aria-label="Sections"
-    items={Section.all}
+    items={@sections}
     selected={@section}
     on.select={open(value)}
   >

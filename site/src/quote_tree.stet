@@ -83,7 +83,7 @@ pub view AnswerText(answer: Answer) {
 // Describes a question by where it's asked, since the same one is often on several branches.
 pub fn title_of(quote: Quote, question: Question) -> Text {
   last = quote.route_to(question).last() else return question.wording.text
-  "{question.wording.text} (after {last.label})"
+  "{question.wording.text} (after {last.answer.label})"
 }
 
 pub fn price_range(quote: Quote) -> Text {

@@ -1,0 +1,73 @@
+// One question on an owner's paper, with the answers that have to win for it to be reached.
+import icons { Icon }
+import ../../share/money { dollars }
+import ../../share/outcome { Paper, is_answered }
+import ../../share/quote { Question, Quote, Step }
+import ./quote_tree { AnswerText }
+
+pub view VoteQuestion(
+  quote: Quote,
+  question: Question,
+  paper: Paper,
+  is_locked: Bool = false,
+  shows_gap: Bool = false,
+  on.choose: Int,
+) {
+  live route = quote.route_to(question)
+  live is_missing = shows_gap and not is_answered(paper, question)
+  live cost_before = quote.cost_before(question)
+
+  <fieldset
+    id="question-{question.id}"
+    class="card"
+    class.missing={@is_missing}
+    style.--depth={min(@route.size, 4)}
+    tabindex="-1"
+    disabled={is_locked}
+  >
+    <legend>
+      if not @route.is_empty() { <Condition route={@route}/> }
+      <h3>{question.wording.text}</h3>
+    </legend>
+    if not question.wording.note.is_blank() { <p class="muted">{question.wording.note}</p> }
+    <div class="options">
+      for answer in question.wording.answers {
+        <label class="option">
+          <input
+            type="radio"
+            name="question-{question.id}"
+            value="{answer.id}"
+            checked={paper.get(question.id) == answer.id}
+            on.change={on.choose(answer.id)}
+          />
+          <span class="option-words">
+            <AnswerText answer={answer}/>
+            <small class="running-total">
+              "{dollars(@cost_before + answer.price)} "
+              if quote.after(question.choice(answer)) is none { "in total" } else { "so far" }
+            </small>
+          </span>
+        </label>
+      }
+    </div>
+    if @is_missing { <p class="danger" role="alert">"Choose an answer here too."</p> }
+    if @route.first_where(step => is_opposed(paper, step)) is some(opposed) {
+      <p class="reassurance">
+        <Icon name={icons.scale}/>
+        "You didn't pick “{opposed.answer.label}”. If it wins, your answer here counts as much as anyone's."
+      </p>
+    }
+  </fieldset>
+}
+
+fn is_opposed(paper: Paper, step: Step) -> Bool {
+  paper.get(step.question.id) is some(chosen) and chosen != step.answer.id
+}
+
+view Condition(route: List<Step>) {
+  <span class="condition">
+    <Icon name={icons.corner_down_right}/>
+    "If the building picks "
+    for step in route key step.question.id { <b>{step.answer.label}</b> }
+  </span>
+}

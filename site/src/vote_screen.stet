@@ -1,0 +1,117 @@
+// An owner's paper: every question on every branch, on one screen.
+import calls
+import icons { Icon }
+import router
+import widgets/toasts
+import ../../share/money { dollars }
+import ../../share/outcome { Paper, is_answered, trace }
+import ../../share/quote { Quote }
+import ../../src/ballots
+import ../../src/quotes
+import ../../src/voting
+import ./ballot_frame { BallotFrame }
+import ./vote_question { VoteQuestion }
+
+view VoteScreen(id: Text) at "/ballots/{id}/vote" in BallotFrame {
+  live ballot = await Server.ballots.summary(id)
+  live visible = await Server.quotes.get(id)
+  live saved = await Server.voting.my_paper(id)
+
+  if @ballot.allowed.has(:vote) and @visible is some(quote) {
+    <PaperForm id={id} quote={quote} saved={@saved}/>
+  } else if @saved is some(paper) and @visible is some(quote) {
+    <p class="alert">"Voting has closed. These are your answers, as they were counted."</p>
+    <div class="with-aside">
+      <div class="stack">
+        for question in quote.branch(none) { <VoteQuestion quote={quote} question={question} paper={paper} is_locked={true}/> }
+      </div>
+      <aside class="card stack your-way"><YourWay quote={quote} paper={paper}/></aside>
+    </div>
+  } else {
+    <div class="empty">
+      <Icon name={icons.vote}/>
+      <h2>
+        if not @ballot.my_parts.has(:owner) {
+          "Only the owners can vote"
+        } else if @ballot.stage is :closed {
+          "Voting closed without a vote from you"
+        } else {
+          "Voting hasn't opened yet"
+        }
+      </h2>
+    </div>
+  }
+}
+
+view PaperForm(id: Text, quote: Quote, saved: Paper?) {
+  var paper: Paper = saved else Map()
+  var shows_gaps = false
+  live decision = calls.deciding_on(saved)
+  live questions = quote.branch(none)
+  live answered = @questions.count(question => is_answered(@paper, question))
+  live is_unsent = @paper != (saved else Map())
+
+  // A paper isn't kept on the device, which a household may share, so leaving would lose it.
+  task warn_of_unsent {
+    run while @is_unsent
+
+    await router.ask_before_leaving("You haven't sent your vote yet. Leave without it?")
+  }
+
+  fn send() {
+    if @questions.first_where(question => not is_answered(@paper, question)) is some(gap) {
+      @shows_gaps = true
+      Window.focus("question-{gap.id}")
+      return
+    }
+
+    await Server.voting.cast(id, @decision.seen, @paper)
+    toasts.show("Your vote is in.", kind: :success)
+    router.push("/ballots/{id}")
+  }
+
+  <form class="with-aside" data-never-store="" on.submit={await send()}>
+    <div class="stack">
+      <hgroup>
+        <h2>"Answer every question, even the ones you hope won't be reached"</h2>
+        <p>"If your neighbours take the building another way, you still have a full say in what happens next."</p>
+      </hgroup>
+      for question in @questions {
+        <VoteQuestion quote={quote} question={question} paper={@paper} shows_gap={@shows_gaps} on.choose={@paper[question.id] = value}/>
+      }
+    </div>
+    <aside class="card stack your-way">
+      <YourWay quote={quote} paper={@paper}/>
+      <label>
+        "{@answered} of {@questions.size} answered"
+        <progress value={@answered} max={@questions.size}></progress>
+      </label>
+      <button class="primary">
+        if saved is none { "Send my vote" } else { "Replace my vote" }
+      </button>
+      <small class="muted">"You can change it until the chair closes voting. Nobody else is shown your answers."</small>
+    </aside>
+  </form>
+}
+
+// The job that would win if this were the only paper.
+view YourWay(quote: Quote, paper: Paper) {
+  live job = trace(quote, [paper])
+
+  <h3>"Your first choice"</h3>
+  if @job.steps.is_empty() {
+    <p class="muted">"The job that you'd pick builds up here as you answer."</p>
+  } else {
+    <dl>
+      for step in @job.steps key step.question.id {
+        <div><dt>{step.answer.label}</dt><dd>{dollars(step.answer.price)}</dd></div>
+      }
+      <div class="sum">
+        <dt>
+          if @job.tie is none { "Total" } else { "So far" }
+        </dt>
+        <dd>{dollars(@job.total)}</dd>
+      </div>
+    </dl>
+  }
+}

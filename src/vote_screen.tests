@@ -1,0 +1,105 @@
+// An owner votes on the page.
+import test_tabs { BrowserTab, css }
+import server/scenarios { becomes_true, wait }
+import ../share/outcome { paper_of }
+import ./banksia { in_voting }
+import ./main { play }
+import ./voting
+
+with scenarios, test_tabs
+
+fn choose(tab: BrowserTab, question: Int, answer: Int) {
+  tab.click(css("#question-{question} input[value='{answer}']"))
+}
+
+fn choose_all(tab: BrowserTab, answers: [Int]) {
+  for i, answer in answers { choose(tab, i + 1, answer) }
+}
+
+test "an owner is shown every branch, and the job that their answers come to" {
+  play(() => {
+    b = in_voting()
+    tab = b.ann.open_tab("/ballots/{b.id}")
+    tab.click("Your vote")
+    expect tab.texts(css("#question-4 legend b")) == ["Install panels", "13.2 kW"]
+    expect tab.texts(css(".running-total")) == [
+      "$2,400 so far", "$0 in total", "$8,200 so far", "$13,600 so far", "$17,100 in total",
+      "$8,200 in total", "$29,100 in total", "$13,600 in total",
+    ]
+
+    choose_all(tab, [1, 2, 1])
+    expect tab.texts(css(".your-way dt")) == ["Install panels", "13.2 kW", "So far"]
+    choose(tab, 4, 2)
+    expect tab.texts(css(".your-way dd")) == ["$2,400", "$11,200", "$0", "$13,600"]
+    expect tab.count(css(".reassurance")) == 1
+      and tab.has_text(css("#question-3"), "You didn't pick “6.6 kW”")
+    tab.click("Send my vote")
+    expect tab.is_visible("Your vote is in.")
+    expect b.ann.send(Server.voting.my_paper(b.id)) == paper_of(1, 2, 1, 2)
+  })
+}
+
+test "an owner who says no to panels is taken to the questions that they've skipped" {
+  play(() => {
+    b = in_voting()
+    tab = b.ann.open_tab("/ballots/{b.id}/vote")
+    choose(tab, 1, 2)
+    tab.click("Send my vote")
+    expect tab.has_text(css(".your-way"), "1 of 4 answered") and tab.is_focused(css("#question-2"))
+    expect tab.count(css(".missing")) == 3 and tab.count(css(".reassurance")) == 3
+    expect b.ann.send(Server.voting.my_paper(b.id)) is none
+  })
+}
+
+test "an owner changes their vote, and can still read it after voting closes" {
+  play(() => {
+    b = in_voting()
+    b.ann.send(b.first_vote(paper_of(1, 1, 1, 1)))
+    tab = b.ann.open_tab("/ballots/{b.id}/vote")
+    choose(tab, 3, 2)
+    tab.click("Replace my vote")
+    _ = b.close()
+    tab.visit("/ballots/{b.id}/vote")
+    expect tab.texts(css(".your-way dd")) == ["$2,400", "$5,800", "$0", "$8,200"]
+    expect tab.is_disabled(css("#question-1 input[value='2']"))
+      and not tab.is_visible("Replace my vote")
+  })
+}
+
+test "an owner is asked before they leave a half-finished paper" {
+  play(() => {
+    b = in_voting()
+    tab = b.ann.open_tab("/ballots/{b.id}/vote")
+    choose_all(tab, [1, 2])
+    tab.click("Your buildings")
+    expect tab.browser_messages().any(it => it.contains("You haven't sent your vote yet."))
+    expect tab.has_text(css(".your-way"), "2 of 4 answered")
+  })
+}
+
+test "a vote is saved once, whatever the network does" {
+  play(() => {
+    b = in_voting()
+    tab = b.ann.open_tab("/ballots/{b.id}/vote")
+    choose_all(tab, [1, 1, 1, 1])
+    tab.set_network(each(:lost_request(1), :lost_reply(1), :repeat(5s)))
+    tab.click("Send my vote")
+    wait(45s)
+    expect tab.address() == "/ballots/{b.id}" and b.close().paper_count == 1
+  })
+}
+
+test "an owner whose vote arrives just too late is told that it wasn't counted" {
+  play(() => {
+    b = in_voting()
+    tab = b.ann.open_tab("/ballots/{b.id}/vote")
+    choose_all(tab, [1, 1, 1, 1])
+    tab.set_network(:late_request(2s))
+    tab.click("Send my vote")
+    expect b.close().paper_count == 0
+    expect becomes_true(
+      10s,
+      () => tab.has_text(css("body"), "Voting has closed, so this vote wasn't counted."),
+    )
+  })
+}
