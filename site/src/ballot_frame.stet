@@ -4,6 +4,7 @@ import router
 import widgets/tabs
 import ../../src/ballots
 import ./layout { Shell }
+import ./stage_badge { StageBadge }
 
 table Section | label: Str {
   overview    | "Overview"
@@ -33,6 +34,7 @@ pub view BallotFrame(id: Text, children: view()) at "/ballots/{id}" in Shell {
       <h1>{@ballot.building.name}</h1>
       <p>{@ballot.building.address}</p>
     </hgroup>
+    <StageBadge stage={@ballot.stage}/>
   </header>
   <tabs.Tabs
     id="ballot"

@@ -12,3 +12,6 @@
 
 /* The link covers its whole card. */
 .buildings h2 a::after { content: ""; position: absolute; inset: 0 }
+
+.buildings h2 { margin-top: 0.6rem }
+.next-step { display: flex; align-items: center; gap: 0.35rem; margin-top: auto; padding-top: 0.75rem; color: var(--primary-text); font-weight: 500 }

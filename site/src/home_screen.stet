@@ -2,8 +2,10 @@
 import icons { Icon }
 import router
 import widgets/dialog
+import ../../share/ballot { Part }
 import ../../src/ballots { Summary }
 import ./layout { Field, Shell }
+import ./stage_badge { StageBadge }
 
 view HomeScreen() at "/" in Shell {
   live summaries = await Server.ballots.list()
@@ -34,9 +36,31 @@ view HomeScreen() at "/" in Shell {
 
 view BuildingCard(summary: Summary) {
   <li class="card">
+    <div class="row">
+      <StageBadge stage={summary.stage}/>
+      <small class="muted end">"You're {summary.my_parts.map(describe).join(" and ")}"</small>
+    </div>
     <h2><a href="/ballots/{summary.id}">{summary.building.name}</a></h2>
     <p class="muted">{summary.building.address}</p>
+    <p class="next-step">{next_step(summary)}<Icon name={icons.arrow_right}/></p>
   </li>
+}
+
+table describe(part: Part) -> Text {
+  :chair => "the chair"
+  :owner => "an owner"
+  :electrician => "the electrician"
+}
+
+fn next_step(summary: Summary) -> Text {
+  if summary.allowed.has(:vote) and not summary.has_voted { return "Vote now" }
+  if summary.allowed.has(:write_quote) { return "Write the quote" }
+  match summary.stage {
+    :drafting => if summary.allowed.has(:arrange) { "Get ready to vote" } else { "See where it's up to" }
+    :quoted => if summary.allowed.has(:open) { "Read the quote and open voting" } else { "Read the quote" }
+    :voting => "{summary.paper_count} of {summary.owner_count} voted"
+    :closed => "See the result"
+  }
 }
 
 view StartDialog(on.close) {

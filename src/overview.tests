@@ -1,0 +1,62 @@
+// What each person is told to do next, and the chair's buttons.
+import test_tabs { css }
+import server/scenarios { becomes_true }
+import ../share/outcome { paper_of }
+import ./banksia { Banksia, drafting, in_voting, quoted }
+import ./main { play }
+
+with scenarios, test_tabs
+
+// What the list of buildings says to Cath, Eli and Ann.
+fn next_steps(b: Banksia) -> List<Text> {
+  [copy b.cath, copy b.eli, copy b.ann].flat_map(it => it.open_tab("/").texts(css(".next-step")))
+}
+
+test "the list of buildings tells each person what's next for them" {
+  play(() => {
+    b = drafting()
+    expect b.cath.open_tab("/").is_visible("You're the chair and an owner")
+    expect next_steps(b) == ["Get ready to vote", "Write the quote", "See where it's up to"]
+    b.send_usual_quote()
+    expect next_steps(b) == ["Read the quote and open voting", "Read the quote", "Read the quote"]
+    b.cath.send(b.opening())
+    b.cath.send(b.first_vote(paper_of(1, 1, 1, 1)))
+    expect next_steps(b) == ["1 of 3 voted", "1 of 3 voted", "Vote now"]
+    _ = b.close()
+    expect next_steps(b) == ["See the result", "See the result", "See the result"]
+  })
+}
+
+test "the chair opens voting, and an owner's screen follows" {
+  play(() => {
+    b = quoted()
+    (cath, ann) = (b.cath.open_tab("/ballots/{b.id}"), b.ann.open_tab("/ballots/{b.id}"))
+    expect cath.texts(css(".done h3"))
+      == ["Choose an electrician", "List the owners", "Get the quote"]
+    expect ann.count(css(".checklist button")) == 0
+    cath.click(css("button", text: "Open voting"))
+    expect cath.is_visible("3 owners will vote on 4 questions, with totals of $0 to $29,100.")
+    cath.type("Ask them to vote by (optional)", "2027-02-14")
+    cath.click("Lock it and open")
+    expect cath.is_visible("That date has passed.")
+    cath.type("Ask them to vote by (optional)", "2027-03-14")
+    cath.click("Lock it and open")
+    expect becomes_true(5s, () => ann.is_visible("Vote now"))
+    expect ann.has_text(css("main"), "votes by March 14, 2027.")
+  })
+}
+
+test "the chair watches the votes come in, and is told who's missing before closing" {
+  play(() => {
+    b = in_voting()
+    tab = b.cath.open_tab("/ballots/{b.id}")
+    b.ann.send(b.first_vote(paper_of(1, 1, 1, 1)))
+    expect becomes_true(5s, () => tab.is_visible("1 of 3 owners voted so far"))
+    expect tab.count(css(".lit")) == 1
+      and not b.ann.open_tab("/ballots/{b.id}").is_visible("Close voting")
+    tab.click("Close voting")
+    expect tab.has_text(css("dialog"), "2 owners haven't voted.")
+    tab.click("Close and count")
+    expect tab.is_visible("Voting has closed")
+  })
+}
