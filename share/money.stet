@@ -11,6 +11,14 @@ pub fn dollars(amount: Dollars) -> Text {
   if cents == 0 { "${whole.with_commas()}" } else { "${whole.with_commas()}.{cents.zero_pad(2)}" }
 }
 
+// One owner's part of a total, to the nearest dollar.
+pub fn even_share(total: Dollars, owners: Int) -> Dollars {
+  require owners > 0
+
+  Dollars.units((total.units + 50 * owners) / (100 * owners) * 100)
+}
+
+expect even_share(100, 3) == 33 and even_share(200, 3) == 67
 expect dollars(0) == "$0"
 expect dollars(12_400) == "$12,400"
 expect dollars(1_250.05) == "$1,250.05"

@@ -7,7 +7,8 @@ pub data Count { choice: Choice, votes: Int }
 pub data Tally { quote: Quote, paper_count: Int, counts: List<Count>, outcome: Outcome }
 
 pub fn Tally.new(quote: Quote, papers: [Paper]) -> Tally {
-  choices = quote.questions.flat_map(question => question.wording.answers.map(it => question.choice(it)))
+  choices =
+    quote.questions.flat_map(question => question.wording.answers.map(it => question.choice(it)))
   Tally {
     quote,
     paper_count: papers.size,
@@ -26,4 +27,10 @@ pub fn Tally.tied_answers(self) -> List<Answer> {
   answers = question.wording.answers
   most = answers.map(answer => @votes(question.choice(answer))).max()
   answers.filter(answer => @votes(question.choice(answer)) == most)
+}
+
+// The winning answers, in one line.
+pub fn Tally.job(self) -> Text {
+  if @outcome.steps.is_empty() { return "Nothing was decided" }
+  @outcome.steps.map(step => step.answer.label).join(" → ")
 }

@@ -43,7 +43,9 @@ pub view BallotFrame(id: Text, children: view()) at "/ballots/{id}" in Shell {
     selected={@section}
     on.select={open(value)}
   >
-    view label(tab) { {tab.label} }
+    view label(tab) {
+      if tab is :overview and @ballot.stage is :closed { "Result" } else { {tab.label} }
+    }
   </tabs.Tabs>
   <tabs.Panel id="ballot" class="stack ballot-body">children()</tabs.Panel>
 }

@@ -5,23 +5,29 @@ import ../../src/voting
 import ./ballot_frame { BallotFrame }
 import ./building_settings { BuildingSettings }
 import ./preparation { Preparation }
+import ./result { BallotResult }
 import ./turnout { Turnout }
 
 view OverviewScreen(id: Text) at "/ballots/{id}" in BallotFrame {
   live ballot = await Server.ballots.summary(id)
   live proposal = await Server.voting.proposal(id)
+  live closed = await Server.voting.tally(id)
 
-  <div class="with-aside">
-    <div class="stack">
-      if @ballot.stage.has_opened() {
-        <Turnout ballot={@ballot}/>
-      } else {
-        <Preparation ballot={@ballot} proposal={@proposal}/>
-      }
-      if @ballot.allowed.has(:arrange) { <BuildingSettings ballot={@ballot}/> }
+  if @closed is some(tally) {
+    <BallotResult ballot={@ballot} tally={tally}/>
+  } else {
+    <div class="with-aside">
+      <div class="stack">
+        if @ballot.stage.has_opened() {
+          <Turnout ballot={@ballot}/>
+        } else {
+          <Preparation ballot={@ballot} proposal={@proposal}/>
+        }
+        if @ballot.allowed.has(:arrange) { <BuildingSettings ballot={@ballot}/> }
+      </div>
+      <HowItWorks/>
     </div>
-    <HowItWorks/>
-  </div>
+  }
 }
 
 view HowItWorks() {

@@ -1,0 +1,36 @@
+.verdict {
+  display: flex;
+  flex-wrap: wrap;
+  align-items: end;
+  justify-content: space-between;
+  gap: 1.5rem 3rem;
+  padding: clamp(1.25rem, 4vw, 2.25rem);
+  border-radius: calc(var(--radius) * 2);
+  background: radial-gradient(28rem 16rem at 100% 0, rgb(240 167 20 / 0.3), transparent), var(--panel);
+  color: white;
+  print-color-adjust: exact;
+}
+
+.verdict > div { display: grid; flex: 1 1 20rem; gap: 0.4rem }
+.verdict > .sum { flex: 0 1 auto }
+.verdict h2 { color: inherit; font-size: clamp(1.5rem, 4vw, 2.1rem); line-height: 1.2; overflow-wrap: anywhere }
+.verdict strong { font: 700 clamp(2.2rem, 6vw, 3rem) / 1 var(--font-heading) }
+.kicker { color: #ffd57a; font-size: 0.8rem; font-weight: 600; letter-spacing: 0.06em; text-transform: uppercase }
+
+.chosen { display: grid; padding-block: 0.35rem }
+.chosen, .wrapping { white-space: normal; overflow-wrap: anywhere }
+.job-total { display: flex; justify-content: space-between; max-width: none; margin-top: -0.5rem; font-size: 1.15rem; font-weight: 700 }
+
+.every-question { margin-top: 1rem }
+.tied { flex: none; background: var(--sun); color: #2b1d00 }
+
+.votes { display: flex; align-items: center; gap: 0.6rem; font-size: 0.8rem; print-color-adjust: exact }
+.vote-count { min-width: 3.6em; text-align: end; white-space: nowrap }
+.bar { flex: 1; height: 0.45rem; overflow: hidden; border-radius: 1rem; background: color-mix(in srgb, var(--wire) 45%, transparent) }
+.bar > span { display: block; height: 100%; border-radius: inherit; background: var(--muted-foreground) }
+:global(.won > .answer) .bar > span { background: var(--sun) }
+
+@media print {
+  .print { display: none }
+  .every-question { break-before: page }
+}

@@ -1,0 +1,119 @@
+// The job that won and its total, and then how every question went.
+import fields
+import icons { Icon }
+import locale
+import extra/data_table
+import ../../share/money { dollars, even_share }
+import ../../share/quote { Choice, Question, Step }
+import ../../share/tally { Tally }
+import ../../src/ballots { Summary }
+import ./quote_tree { QuoteTree }
+
+pub view BallotResult(ballot: Summary, tally: Tally) {
+  <Verdict ballot={ballot} tally={tally}/>
+  if tally.outcome.tie is some(tied) and tally.paper_count > 0 { <TieNotice tally={tally} tied={tied}/> }
+  if not tally.outcome.steps.is_empty() { <JobSheet ballot={ballot} tally={tally}/> }
+  <section class="stack every-question">
+    <hgroup>
+      <h2>"How every question went"</h2>
+      <p>"The gold line is the winning path. Prices on the other branches aren't in the total."</p>
+    </hgroup>
+    <QuoteTree quote={tally.quote} path={tally.outcome.steps.map(step => step.choice())}>
+      view question_extra(question) {
+        if tally.outcome.tie?.id == question.id { <span class="badge tied">"Tied"</span> }
+      }
+      view answer_extra(choice) { <Votes tally={tally} choice={choice}/> }
+    </QuoteTree>
+  </section>
+}
+
+view Verdict(ballot: Summary, tally: Tally) {
+  live total = tally.outcome.total
+
+  <div class="verdict">
+    <div>
+      <p class="kicker">
+        if tally.paper_count == 0 { "Nobody voted" } else if tally.outcome.tie is none { "The owners have decided" } else { "The path stopped at a tie" }
+      </p>
+      <h2>{tally.job()}</h2>
+      <p>
+        "{tally.paper_count} of {ballot.owner_count.with_noun("owner", "owners")} voted."
+        if ballot.closed_at is some(closed) { " Closed on {locale.moment_date(closed, :long)}." }
+      </p>
+    </div>
+    <div class="sum">
+      <p class="kicker">
+        if tally.outcome.tie is none { "Total, including GST" } else { "Agreed so far, including GST" }
+      </p>
+      <strong>{dollars(@total)}</strong>
+      if @total > 0 and ballot.owner_count > 1 {
+        <p>"About {dollars(even_share(@total, ballot.owner_count))} per owner, if split evenly"</p>
+      }
+    </div>
+  </div>
+}
+
+view TieNotice(tally: Tally, tied: Question) {
+  live leaders = tally.tied_answers()
+
+  first = @leaders.first() else return
+  labels = locale.list(@leaders.map(answer => "“{answer.label}”"))
+  <p class="alert warning">
+    "At “{tied.wording.text}”, {labels} had {tally.votes(tied.choice(first)).with_noun("vote", "votes")} each. Nothing from there on is in the job or its total."
+  </p>
+}
+
+data Line { id: Int, answer: Text, detail: Text, question: Text, votes: Text, price: Text }
+
+Line is fields.Fields
+
+fn line_for(tally: Tally, step: Step) -> Line {
+  Line {
+    id: step.question.id,
+    answer: step.answer.label,
+    detail: step.answer.detail,
+    question: step.question.wording.text,
+    votes: "{tally.votes(step.choice())} of {tally.paper_count}",
+    price: dollars(step.answer.price),
+  }
+}
+
+view JobSheet(ballot: Summary, tally: Tally) {
+  live lines = tally.outcome.steps.map(step => line_for(tally, step))
+  live columns = [
+    data_table.column("answer", "Chosen", sortable: false),
+    data_table.column("question", "Question", sortable: false),
+    data_table.column("votes", "Votes", sortable: false, width: 110, numeric: true),
+    data_table.column("price", "Price", sortable: false, width: 130, numeric: true),
+  ]
+  live table = data_table.table(@lines, line => "{line.id}", @columns, is_paged: false)
+
+  <section class="stack job-sheet">
+    <div class="row">
+      <hgroup>
+        <h2>"The job"</h2>
+        <p>"As quoted by {ballot.electrician?.name else "the electrician"}, at the prices that were locked when voting opened."</p>
+      </hgroup>
+      <button class="end print" on.click={Window.print()}><Icon name={icons.printer}/>"Print"</button>
+    </div>
+    <data_table.Table table={@table} label="The job">
+      view cell(line, field) {
+        if field == "answer" {
+          <span class="chosen"><strong>{line.answer}</strong><small class="muted">{line.detail}</small></span>
+        } else {
+          <span class="wrapping">{@table.cell_text(line, field)}</span>
+        }
+      }
+    </data_table.Table>
+    <p class="job-total"><span>"Total"</span><span>{dollars(tally.outcome.total)}</span></p>
+  </section>
+}
+
+view Votes(tally: Tally, choice: Choice) {
+  live votes = tally.votes(choice)
+
+  <div class="votes">
+    <span class="bar"><span style.width="{100 * @votes / max(tally.paper_count, 1)}%"></span></span>
+    <span class="vote-count">{@votes.with_noun("vote", "votes")}</span>
+  </div>
+}
