@@ -15,9 +15,13 @@
 
 h2 { font-family: var(--font-heading); font-size: 1.35rem }
 
-progress { --primary: var(--sun); width: 100%; accent-color: var(--sun) }
+/* These screens space things with gaps, so they don't want the margins and rules of running text. */
+:is(h2, h3), [role=tabpanel] :is(p, .button) { margin-block: 0 }
+[role=tabpanel] hgroup p { margin-top: 0.25rem }
+[role=tabpanel] section { padding-top: 0; border-top: 0 }
+.stack > a.button { align-self: start; justify-self: start }
 
-.brand { font-family: var(--font-heading) }
+.brand { display: flex; align-items: center; gap: 0.5rem; color: inherit; font: 700 1.15rem var(--font-heading); text-decoration: none }
 .brand svg { color: var(--sun); fill: var(--sun) }
 .own-account { display: flex; align-items: center; gap: 0.5rem; color: inherit; text-decoration: none }
 .short-form { max-width: 30rem }

@@ -106,7 +106,9 @@ pub fn own_paper(db: State, user: User, id: Str) -> Paper? {
 
 // Returns none until voting has closed. The papers themselves never leave this function.
 pub fn tally(db: State, user: User, id: Str) -> Tally? {
-  claim if succeeds { (result is not none) == (db.ballots.row(id)?.stage == :closed) }
+  claim if succeeds {
+    (result is not none) == (db.ballots.row(id)?.stage == :closed)
+  }
 
   saved = ballot(db, user, id, :view)
   if saved.stage is not :closed { return none }

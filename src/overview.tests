@@ -42,7 +42,7 @@ test "the chair opens voting, and an owner's screen follows" {
     cath.type("Ask them to vote by (optional)", "2027-03-14")
     cath.click("Lock it and open")
     expect becomes_true(5s, () => ann.is_visible("Vote now"))
-    expect ann.has_text(css("main"), "votes by March 14, 2027.")
+    expect ann.has_text(css("main"), "votes by 14 March 2027.")
   })
 }
 

@@ -8,7 +8,7 @@ import ./stage_badge { StageBadge }
 
 table Section | label: Str {
   overview    | "Overview"
-  vote | "Your vote"
+  vote        | "Your vote"
   quote       | "Quote"
   people      | "People"
 }

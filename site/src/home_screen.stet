@@ -47,8 +47,8 @@ view BuildingCard(summary: Summary) {
 }
 
 table describe(part: Part) -> Text {
-  :chair => "the chair"
-  :owner => "an owner"
+  :chair       => "the chair"
+  :owner       => "an owner"
   :electrician => "the electrician"
 }
 
@@ -56,8 +56,16 @@ fn next_step(summary: Summary) -> Text {
   if summary.allowed.has(:vote) and not summary.has_voted { return "Vote now" }
   if summary.allowed.has(:write_quote) { return "Write the quote" }
   match summary.stage {
-    :drafting => if summary.allowed.has(:arrange) { "Get ready to vote" } else { "See where it's up to" }
-    :quoted => if summary.allowed.has(:open) { "Read the quote and open voting" } else { "Read the quote" }
+    :drafting => if summary.allowed.has(:arrange) {
+      "Get ready to vote"
+    } else {
+      "See where it's up to"
+    }
+    :quoted => if summary.allowed.has(:open) {
+      "Read the quote and open voting"
+    } else {
+      "Read the quote"
+    }
     :voting => "{summary.paper_count} of {summary.owner_count} voted"
     :closed => "See the result"
   }

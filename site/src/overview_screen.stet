@@ -35,7 +35,10 @@ view HowItWorks() {
     <h2>"How it's decided"</h2>
     <ul class="principles">
       <li><Icon name={icons.git_fork}/>"Every owner answers every question, on every branch."</li>
-      <li><Icon name={icons.route}/>"The answer with the most votes wins, and leads to the next question."</li>
+      <li>
+        <Icon name={icons.route}/>
+        "The answer with the most votes wins, and leads to the next question."
+      </li>
       <li><Icon name={icons.scale}/>"Lose one question, and you still count fully at the next."</li>
       <li><Icon name={icons.equal}/>"A tie stops the path where it is."</li>
       <li><Icon name={icons.receipt}/>"The total has only the prices on that path."</li>

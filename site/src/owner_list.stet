@@ -20,7 +20,11 @@ pub view OwnerTable(ballot: Summary, owners: List<ListedOwner>) {
           <Icon name={icons.x}/>
         </button>
       } else if field == "has_voted" {
-        if owner.has_voted == true { <span class="status success">"Voted"</span> } else { <span class="status">"No vote"</span> }
+        if owner.has_voted == true {
+          <span class="status success">"Voted"</span>
+        } else {
+          <span class="status">"No vote"</span>
+        }
       } else {
         "{@table.cell_text(owner, field)}"
       }

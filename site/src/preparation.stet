@@ -17,12 +17,16 @@ pub view Preparation(ballot: Summary, proposal: Proposal?) {
         <p>"{electrician.name} has been asked to quote."</p>
       } else {
         <p>"They write the questions, and put a price on each answer."</p>
-        if @is_arranging { <a class="button" href="/ballots/{ballot.id}/people">"Ask an electrician"</a> }
+        if @is_arranging {
+          <a class="button" href="/ballots/{ballot.id}/people">"Ask an electrician"</a>
+        }
       }
     </Task>
     <Task title="List the owners" is_done={ballot.owner_count > 0}>
       <p>"{ballot.owner_count.with_noun("owner is", "owners are")} listed."</p>
-      if @is_arranging { <a class="button" href="/ballots/{ballot.id}/people">"Add owners"</a> }
+      if @is_arranging {
+        <a class="button" href="/ballots/{ballot.id}/people">"Add owners"</a>
+      }
     </Task>
     <Task title="Get the quote" is_done={ballot.stage is :quoted}>
       if ballot.stage is :quoted {
@@ -45,7 +49,9 @@ pub view Preparation(ballot: Summary, proposal: Proposal?) {
 view Task(title: Str, is_done: Bool, children: view()) {
   <li class.done={is_done}>
     <span class="tick">
-      if is_done { <Icon name={icons.check}/> <span class="sr-only">"Done:"</span> }
+      if is_done {
+        <Icon name={icons.check}/> <span class="sr-only">"Done:"</span>
+      }
     </span>
     <h3>{title}</h3>
     children()
@@ -56,7 +62,9 @@ view OpenButton(id: Text, proposal: Proposal) {
   live decision = calls.deciding_on(proposal)
   var is_asking = false
 
-  <button class="primary" disabled={proposal.owners.is_empty()} on.click={@is_asking = true}>"Open voting"</button>
+  <button class="primary" disabled={proposal.owners.is_empty()} on.click={@is_asking = true}>
+    "Open voting"
+  </button>
   if @is_asking {
     <dialog.Dialog aria-label="Open voting?" on.close={@is_asking = false}>
       <form on.submit={await Server.voting.open(id, @decision.seen, form)}>
@@ -64,7 +72,9 @@ view OpenButton(id: Text, proposal: Proposal) {
         <p>
           "{proposal.owners.size.with_noun("owner", "owners")} will vote on {proposal.quote.questions.size.with_noun("question", "questions")}, with totals of {price_range(proposal.quote)}."
         </p>
-        <p class="alert warning">"From then on, nobody can change a price, or add, remove or correct an owner."</p>
+        <p class="alert warning">
+          "From then on, nobody can change a price, or add, remove or correct an owner."
+        </p>
         <Field label="Ask them to vote by (optional)" name="vote_by" type="date"/>
         <small class="muted">"Voting stays open until you close it, even after that date."</small>
         <footer>

@@ -61,7 +61,12 @@ view Branch(
           } else {
             <div class="ending">
               <span class="ending-total">
-                "Total " <b>{dollars(quote.cost_before(question) + answer.price)}</b>
+                if path is some(won) and not won.has(choice) {
+                  "Would have been "
+                } else {
+                  "Total "
+                }
+                <b>{dollars(quote.cost_before(question) + answer.price)}</b>
               </span>
               ending_extra(choice)
             </div>

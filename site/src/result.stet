@@ -11,7 +11,9 @@ import ./quote_tree { QuoteTree }
 
 pub view BallotResult(ballot: Summary, tally: Tally) {
   <Verdict ballot={ballot} tally={tally}/>
-  if tally.outcome.tie is some(tied) and tally.paper_count > 0 { <TieNotice tally={tally} tied={tied}/> }
+  if tally.outcome.tie is some(tied) and tally.paper_count > 0 {
+    <TieNotice tally={tally} tied={tied}/>
+  }
   if not tally.outcome.steps.is_empty() { <JobSheet ballot={ballot} tally={tally}/> }
   <section class="stack every-question">
     <hgroup>
@@ -33,7 +35,13 @@ view Verdict(ballot: Summary, tally: Tally) {
   <div class="verdict">
     <div>
       <p class="kicker">
-        if tally.paper_count == 0 { "Nobody voted" } else if tally.outcome.tie is none { "The owners have decided" } else { "The path stopped at a tie" }
+        if tally.paper_count == 0 {
+          "Nobody voted"
+        } else if tally.outcome.tie is none {
+          "The owners have decided"
+        } else {
+          "The path stopped at a tie"
+        }
       </p>
       <h2>{tally.job()}</h2>
       <p>
@@ -43,7 +51,11 @@ view Verdict(ballot: Summary, tally: Tally) {
     </div>
     <div class="sum">
       <p class="kicker">
-        if tally.outcome.tie is none { "Total, including GST" } else { "Agreed so far, including GST" }
+        if tally.outcome.tie is none {
+          "Total, including GST"
+        } else {
+          "Agreed so far, including GST"
+        }
       </p>
       <strong>{dollars(@total)}</strong>
       if @total > 0 and ballot.owner_count > 1 {
@@ -58,6 +70,7 @@ view TieNotice(tally: Tally, tied: Question) {
 
   first = @leaders.first() else return
   labels = locale.list(@leaders.map(answer => "“{answer.label}”"))
+
   <p class="alert warning">
     "At “{tied.wording.text}”, {labels} had {tally.votes(tied.choice(first)).with_noun("vote", "votes")} each. Nothing from there on is in the job or its total."
   </p>
@@ -92,14 +105,20 @@ view JobSheet(ballot: Summary, tally: Tally) {
     <div class="row">
       <hgroup>
         <h2>"The job"</h2>
-        <p>"As quoted by {ballot.electrician?.name else "the electrician"}, at the prices that were locked when voting opened."</p>
+        <p>
+          "As quoted by {ballot.electrician?.name else "the electrician"}, at the prices that were locked when voting opened."
+        </p>
       </hgroup>
-      <button class="end print" on.click={Window.print()}><Icon name={icons.printer}/>"Print"</button>
+      <button class="end print" on.click={Window.print()}>
+        <Icon name={icons.printer}/>"Print"
+      </button>
     </div>
     <data_table.Table table={@table} label="The job">
       view cell(line, field) {
         if field == "answer" {
-          <span class="chosen"><strong>{line.answer}</strong><small class="muted">{line.detail}</small></span>
+          <span class="chosen">
+            <strong>{line.answer}</strong><small class="muted">{line.detail}</small>
+          </span>
         } else {
           <span class="wrapping">{@table.cell_text(line, field)}</span>
         }

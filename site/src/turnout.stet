@@ -9,14 +9,18 @@ pub view Turnout(ballot: Summary) {
   <h2>"Voting is open"</h2>
   if ballot.allowed.has(:vote) { <OwnVote ballot={ballot}/> }
   <div class="card stack">
-    <h3 class="turnout">"{ballot.paper_count} of {ballot.owner_count.with_noun("owner", "owners")} voted so far"</h3>
+    <h3 class="turnout">
+      "{ballot.paper_count} of {ballot.owner_count.with_noun("owner", "owners")} voted so far"
+    </h3>
     <div class="suns" aria-hidden="true">
       for i in 0..ballot.owner_count {
         <span class.lit={i < ballot.paper_count}><Icon name={icons.sun}/></span>
       }
     </div>
     <p class="muted">
-      if ballot.vote_by is some(day) { "The chair has asked for votes by {locale.date(day, :long)}. " }
+      if ballot.vote_by is some(day) {
+        "The chair has asked for votes by {locale.date(day, :long)}. "
+      }
       "Nobody sees how the answers are going until voting closes."
     </p>
     if ballot.allowed.has(:close) { <ChairButtons ballot={ballot}/> }
@@ -30,8 +34,8 @@ view OwnVote(ballot: Summary) {
       <p class="muted">"You can change your answers until the chair closes voting."</p>
       <a class="button" href="/ballots/{ballot.id}/vote">"Review my vote"</a>
     } else {
-      <h3>"Your neighbours are waiting for your vote"</h3>
-      <p>"You answer every question in one sitting, so there's no need for a second meeting."</p>
+      <h3>"You haven't voted yet"</h3>
+      <p>"Answer all of the electrician's questions in one sitting. It takes a few minutes."</p>
       <a class="button primary" href="/ballots/{ballot.id}/vote">"Vote now"</a>
     }
   </div>
@@ -41,7 +45,12 @@ view ChairButtons(ballot: Summary) {
   live missing = ballot.owner_count - ballot.paper_count
 
   fn close() {
-    turnout: Text = if @missing == 0 { "Everyone has voted." } else { "{@missing.with_noun("owner hasn't", "owners haven't")} voted." }
+    turnout: Text = if @missing == 0 {
+      "Everyone has voted."
+    } else {
+      "{@missing.with_noun("owner hasn't", "owners haven't")} voted."
+    }
+
     is_sure = await dialog.confirm(
       "Close voting?",
       detail: "{turnout} Everyone will see the result, and voting can't be reopened.",

@@ -8,6 +8,8 @@ legend h3 { font-size: 1.15rem; overflow-wrap: anywhere }
 .condition { display: flex; flex-wrap: wrap; align-items: center; gap: 0.35rem; color: var(--muted-foreground); font-size: 0.85rem; font-weight: normal }
 .condition b { padding: 0.05rem 0.55rem; border-radius: 1rem; background: var(--muted); color: var(--foreground); font-weight: 500 }
 
+legend + p { margin-top: -0.5rem }
+
 .options { display: grid; grid-template-columns: repeat(auto-fit, minmax(min(15rem, 100%), 1fr)); gap: 0.6rem }
 
 .option {

@@ -50,7 +50,9 @@ pub view VoteQuestion(
         </label>
       }
     </div>
-    if @is_missing { <p class="danger" role="alert">"Choose an answer here too."</p> }
+    if @is_missing {
+      <p class="danger" role="alert">"Choose an answer here too."</p>
+    }
     if @route.first_where(step => is_opposed(paper, step)) is some(opposed) {
       <p class="reassurance">
         <Icon name={icons.scale}/>

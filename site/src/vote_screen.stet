@@ -23,7 +23,9 @@ view VoteScreen(id: Text) at "/ballots/{id}/vote" in BallotFrame {
     <p class="alert">"Voting has closed. These are your answers, as they were counted."</p>
     <div class="with-aside">
       <div class="stack">
-        for question in quote.branch(none) { <VoteQuestion quote={quote} question={question} paper={paper} is_locked={true}/> }
+        for question in quote.branch(none) {
+          <VoteQuestion quote={quote} question={question} paper={paper} is_locked={true}/>
+        }
       </div>
       <aside class="card stack your-way"><YourWay quote={quote} paper={paper}/></aside>
     </div>
@@ -74,10 +76,18 @@ view PaperForm(id: Text, quote: Quote, saved: Paper?) {
     <div class="stack">
       <hgroup>
         <h2>"Answer every question, even the ones you hope won't be reached"</h2>
-        <p>"If your neighbours take the building another way, you still have a full say in what happens next."</p>
+        <p>
+          "If your neighbours take the building another way, you still have a full say in what happens next."
+        </p>
       </hgroup>
       for question in @questions {
-        <VoteQuestion quote={quote} question={question} paper={@paper} shows_gap={@shows_gaps} on.choose={@paper[question.id] = value}/>
+        <VoteQuestion
+          quote={quote}
+          question={question}
+          paper={@paper}
+          shows_gap={@shows_gaps}
+          on.choose={@paper[question.id] = value}
+        />
       }
     </div>
     <aside class="card stack your-way">
@@ -89,7 +99,9 @@ view PaperForm(id: Text, quote: Quote, saved: Paper?) {
       <button class="primary">
         if saved is none { "Send my vote" } else { "Replace my vote" }
       </button>
-      <small class="muted">"You can change it until the chair closes voting. Nobody else is shown your answers."</small>
+      <small class="muted">
+        "You can change it until the chair closes voting. Nobody else is shown your answers."
+      </small>
     </aside>
   </form>
 }
