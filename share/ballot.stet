@@ -35,6 +35,7 @@ pub data Ballot {
   quote: Quote = Quote {},
   stage: Stage = :drafting,
   vote_by: time.Date? = none,
+  asked_at: Moment? = none,  // when the owners were last asked to vote
   closed_at: Moment? = none,
 } where is_fair_roll(chair, electrician, owners)
 

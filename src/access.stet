@@ -26,13 +26,13 @@ pub type Action =
   | write_quote
   | take_back_quote
   | open
-  | vote
+  | vote | remind
   | close
 
 table may(part: Part, action: Action) -> Bool {
   _                | :view                                    => true
   :chair or :owner | :see_owners                              => true
-  :chair           | :see_roll or :arrange or :open or :close => true
+  :chair           | :see_roll or :arrange or :open or :remind or :close => true
   :owner           | :vote                                    => true
   :electrician     | :write_quote or :take_back_quote         => true
   _                | _                                        => false
@@ -53,9 +53,9 @@ table bad_timing(action: Action, stage: Stage) -> Str? {
   :take_back_quote                 | :drafting            => "The quote is already back with you."
   :open                            | :drafting            => "The electrician is still working on the quote."
   :open                            | :voting              => "Voting is already open."
-  :vote or :close                  | :drafting or :quoted => "Voting hasn't opened yet."
+  :vote or :remind or :close                  | :drafting or :quoted => "Voting hasn't opened yet."
   :vote                            | :closed              => "Voting has closed, so this vote wasn't counted."
-  :open or :close                  | :closed              => "Voting has already closed."
+  :open or :remind or :close                  | :closed              => "Voting has already closed."
   _                                | _                    => none
 }
 

@@ -35,7 +35,9 @@ test "the chair opens voting, and an owner's screen follows" {
       == ["Choose an electrician", "List the owners", "Get the quote"]
     expect ann.count(css(".checklist button")) == 0
     cath.click(css("button", text: "Open voting"))
-    expect cath.is_visible("3 owners will vote on 4 questions, with totals of $0 to $29,100.")
+    expect cath.is_visible(
+      "3 owners will be emailed, and will vote on 4 questions, with totals of $0 to $29,100."
+    )
     cath.type("Ask them to vote by (optional)", "2027-02-14")
     cath.click("Lock it and open")
     expect cath.is_visible("That date has passed.")

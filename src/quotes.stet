@@ -1,10 +1,11 @@
 // The electrician writes the quote, and sends it to the chair.
 import calls { Edit, Seen }
-import server/backend { User }
+import server/backend { Tx, User }
 import ../share/ballot { Ballot }
 import ../share/quote { Choice, Question, Quote, Wording }
 import ../share/usual_quote { usual_quote }
 import ./access
+import ./notices
 import ./quote_edits
 import ./state { State }
 
@@ -71,11 +72,12 @@ export mutation copy_question(
   db.ballots.put(id, ballot)
 }
 
-export mutation send(user: User, edit db: State, id: Text, seen: Seen<Quote>) {
+export mutation send(user: User, edit db: State, edit tx: Tx, id: Text, seen: Seen<Quote>) {
   ballot = access.ballot(db, user, id, :write_quote)
   seen.check_unchanged(ballot.quote)
   if ballot.quote.is_empty() { fail calls.invalid("Write at least one question first.") }
   db.ballots.put(id, Ballot { ..ballot, stage: :quoted })
+  notices.queue(edit db, edit tx, id, :quote_sent, [ballot.chair.email])
 }
 
 export mutation take_back(user: User, edit db: State, id: Text) {

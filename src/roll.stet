@@ -2,10 +2,11 @@
 import calls { Seen }
 import email { Email }
 import fields
-import server/backend { User }
+import server/backend { Tx, User }
 import ../share/ballot { Ballot, Contact, Lot, Name, Owner, max_owners }
 import ../share/quote { Quote }
 import ./access
+import ./notices
 import ./state { State }
 
 // `number` is their place in the list. The last two fields are none if the user may not know them.
@@ -63,6 +64,7 @@ export mutation remove_owner(user: User, edit db: State, id: Text, email: Text) 
 export mutation appoint(
   user: User,
   edit db: State,
+  edit tx: Tx,
   id: Text,
   current: Seen<Contact?>,
   name: Name,
@@ -80,5 +82,6 @@ export mutation appoint(
   } else {
     // One electrician's prices aren't shown to another, or passed off as theirs.
     db.ballots.put(id, Ballot { ..ballot, electrician, quote: Quote {}, stage: :drafting })
+    notices.queue(edit db, edit tx, id, :quote_wanted, [electrician.email])
   }
 }

@@ -1,5 +1,6 @@
 // What the server saves, and the rules that every change has to follow. Rows are held in memory,
 // and each change is synced to a log on disk before the reply is sent.
+import time
 import server/members
 import server/private_rows { Private }
 import server/saved_state
@@ -13,6 +14,9 @@ import ./rules
 pub data Account { name: Name, email: Text }
 
 pub data Cast { paper: Paper }
+
+// How many emails someone has caused, on the last day that they caused any.
+pub data MailCount { day: time.Date, count: Int }
 
 pub data BallotIndexes { person: store.Index<Text> }
 
@@ -29,6 +33,7 @@ pub type State {
 
   // The key is the ballot's id and the owner's email address, so an owner can only have one paper.
   pub papers: store.Table<(Text, Text), Private<Cast>> = store.Table(),
+  pub mail_counts: store.Table<Text, MailCount> = store.Table(),  // by user id
 }
 
 pub State is store.Tables
@@ -53,7 +58,7 @@ pub State is saved_state.Stored {
   // This runs after every change, whichever mutation, job or sign-up made it. If a rule is broken,
   // nothing is saved. Each `proved require` has the prover show that no mutation breaks that rule.
   fn rules(before: State, after: State, edit tx: saved_state.Tx) {
-    State { accounts, ballots, papers } = after
+    State { accounts, ballots, papers, mail_counts: _ } = after
     caller = before.accounts.get(tx.user_id)?.email
 
     only_own_account = accounts.all_changes(before.accounts, (id, _, _) => id == tx.user_id)

@@ -1,13 +1,14 @@
 // The chair opens voting, each owner hands in a paper, and the chair closes it.
 import calls { Seen }
 import time
-import server/backend { Now, User }
+import server/backend { Tx, User }
 import server/private_rows { Private }
 import ../share/ballot { Ballot, Contact, Owner }
 import ../share/outcome { Paper, is_complete }
 import ../share/quote { Quote }
 import ../share/tally { Tally }
 import ./access
+import ./notices
 import ./state { Cast, State }
 
 // All that opening the vote will lock.
@@ -27,7 +28,7 @@ export query proposal(user: User, db: State, id: Text) -> Proposal? {
 export mutation open(
   user: User,
   edit db: State,
-  now: Now,
+  edit tx: Tx,
   id: Text,
   seen: Seen<Proposal>,
   vote_by: time.Date?,
@@ -38,11 +39,12 @@ export mutation open(
     fail calls.invalid("List the owners before you open voting.")
   }
 
-  if vote_by is some(day) and day < today_in_perth(now) {
+  if vote_by is some(day) and day < today_in_perth(tx.now) {
     fail calls.invalid("That date has passed.", field: "vote_by")
   }
 
-  db.ballots.put(id, Ballot { ..ballot, stage: :voting, vote_by })
+  db.ballots.put(id, Ballot { ..ballot, stage: :voting, vote_by, asked_at: tx.now })
+  notices.queue(edit db, edit tx, id, :voting_opened, ballot.owners.map(owner => owner.email))
 }
 
 const changed_message = "The quote or the owners have changed since you saw them. Check them again."
@@ -69,9 +71,25 @@ export mutation cast(user: User, edit db: State, id: Text, previous: Seen<Paper?
   db.papers.put((id, email), Private(email, Cast { paper }))
 }
 
-export mutation close(user: User, edit db: State, now: Now, id: Text) {
+// Emails the owners who haven't voted, and returns how many that is.
+export mutation remind(user: User, edit db: State, edit tx: Tx, id: Text) -> Int {
+  ballot = access.ballot(db, user, id, :remind)
+  if ballot.asked_at is some(asked_at) and tx.now - asked_at < 24h {
+    fail calls.invalid("The owners were emailed less than a day ago. Give them a little longer.")
+  }
+
+  missing = ballot.owners
+    .map(owner => owner.email)
+    .filter(email => access.has_voted(db, user, id, ballot, email) == false)
+  db.ballots.put(id, Ballot { ..ballot, asked_at: tx.now })
+  notices.queue(edit db, edit tx, id, :reminder, missing)
+  missing.size
+}
+
+export mutation close(user: User, edit db: State, edit tx: Tx, id: Text) {
   ballot = access.ballot(db, user, id, :close)
-  db.ballots.put(id, Ballot { ..ballot, stage: :closed, closed_at: now })
+  db.ballots.put(id, Ballot { ..ballot, stage: :closed, closed_at: tx.now })
+  notices.queue(edit db, edit tx, id, :voting_closed, ballot.everyone())
 }
 
 // Returns none until voting has closed.

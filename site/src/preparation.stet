@@ -70,7 +70,7 @@ view OpenButton(id: Text, proposal: Proposal) {
       <form on.submit={await Server.voting.open(id, @decision.seen, form)}>
         <h2>"Open voting?"</h2>
         <p>
-          "{proposal.owners.size.with_noun("owner", "owners")} will vote on {proposal.quote.questions.size.with_noun("question", "questions")}, with totals of {price_range(proposal.quote)}."
+          "{proposal.owners.size.with_noun("owner", "owners")} will be emailed, and will vote on {proposal.quote.questions.size.with_noun("question", "questions")}, with totals of {price_range(proposal.quote)}."
         </p>
         <p class="alert warning">
           "From then on, nobody can change a price, or add, remove or correct an owner."

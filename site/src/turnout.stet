@@ -2,6 +2,7 @@
 import icons { Icon }
 import locale
 import widgets/dialog
+import widgets/toasts
 import ../../src/ballots { Summary }
 import ../../src/voting
 
@@ -60,8 +61,14 @@ view ChairButtons(ballot: Summary) {
     if is_sure { await Server.voting.close(ballot.id) }
   }
 
+  fn remind() {
+    count = await Server.voting.remind(ballot.id)
+    toasts.show("Reminded {count.with_noun("owner", "owners")} by email.", kind: :success)
+  }
+
   <div class="row">
     <button class.primary={@missing == 0} on.click={await close()}>"Close voting"</button>
+    if @missing > 0 { <button class="ghost" on.click={await remind()}>"Remind the rest"</button> }
     <a class="button ghost" href="/ballots/{ballot.id}/people">"See who has voted"</a>
   </div>
 }

@@ -1,0 +1,106 @@
+// The emails that tell people when it's their turn. Each is queued in the change that causes it.
+// None has a price or a vote in it, since mail gets forwarded.
+import calls
+import json { Json }
+import smtp
+import time
+import server/backend { Tx }
+import server/jobs
+import server/mail
+import ../share/ballot { Ballot, Stage }
+import ./mail_settings { Mailer }
+import ./state { database, MailCount, State }
+
+pub type Kind = quote_wanted | quote_sent | voting_opened | reminder | voting_closed
+
+data Notice { ballot_id: Text, kind: Kind, to: Text }
+
+Notice is Json { is_saved = true }
+
+data Notices {}
+
+Notices is jobs.Queue {
+  name = "notices"
+  Value = Notice
+}
+
+// Anyone can start a ballot and list any address on it, so this keeps the site from being used to
+// send spam.
+const max_mails_a_day = 200
+
+pub fn queue(edit db: State, edit tx: Tx, ballot_id: Str, kind: Kind, recipients: [Text]) {
+  // Closing happens once for each opening, which was counted, and mustn't be held up.
+  if kind is not :voting_closed { count_mails(edit db, tx, recipients.size) }
+  for to in recipients {
+    Notices {}.add(edit tx, ballot_id, Notice { ballot_id, kind, to })
+  }
+}
+
+fn count_mails(edit db: State, tx: Tx, count: Int) {
+  day = time.date(tx.now)
+  earlier = if db.mail_counts.get(tx.user_id) is some(saved) and saved.day == day {
+    saved.count
+  } else {
+    0
+  }
+
+  if earlier + count > max_mails_a_day {
+    fail calls.invalid("That would send more emails than one person may in a day. Try tomorrow.")
+  }
+
+  db.mail_counts.put(tx.user_id, MailCount { day, count: earlier + count })
+}
+
+// Sends the queued mail until the server stops. If the settings are wrong, `send_links` logs why.
+pub fn send_queued() {
+  (mailer, site_url) = (mail_settings.mailer(), mail_settings.site_url()) catch _ { return }
+  Notices {}.run_calls(database, :one_peer, job => send(mailer, site_url, job.value))
+}
+
+// The ballot is read at each try, since it may have been deleted or moved on.
+fn send(mailer: Mailer, site_url: Href, notice: Notice) {
+  ballot = database.state().ballots.get(notice.ballot_id) else return
+  address = smtp.Address.parse(notice.to) else return
+  if ballot.parts_of(notice.to).is_empty() or not is_still_true(notice.kind, ballot.stage) {
+    return
+  }
+
+  link: Href = "{site_url}/ballots/{notice.ballot_id}"
+  message = smtp.Mail {
+    sender: smtp.Mailbox { name: "If We Go Solar", address: mailer.sender },
+    to: [smtp.Mailbox { name: "", address }],
+    subject: "{ballot.building.name}: {subject(notice.kind)}",
+    text: "{news(notice.kind, ballot)}\n\n{link}\n\nSign in, or create an account, as {notice.to}.\n",
+  }
+
+  with mail.Transport = mailer.relay { jobs.require_sent(mail.try_send("", message)) }
+}
+
+table is_still_true(kind: Kind, stage: Stage) -> Bool {
+  :quote_wanted               | :drafting => true
+  :quote_sent                 | :quoted   => true
+  :voting_opened or :reminder | :voting   => true
+  :voting_closed              | :closed   => true
+  _                           | _         => false
+}
+
+table subject(kind: Kind) -> Str {
+  :quote_wanted  => "please quote for solar"
+  :quote_sent    => "the solar quote is in"
+  :voting_opened => "vote on solar"
+  :reminder      => "you haven't voted on solar yet"
+  :voting_closed => "the result of the solar vote"
+}
+
+fn news(kind: Kind, ballot: Ballot) -> Text {
+  chair = ballot.chair.name
+  by: Text = if ballot.vote_by is some(day) { " by {day.day}/{day.month}/{day.year}" } else { "" }
+  match kind {
+    :quote_wanted =>
+      "{chair} has asked you to write the options for their roof, with a price for each."
+    :quote_sent => "The electrician has sent their questions and prices. Read them, and open voting when you're ready."
+    :voting_opened | :reminder =>
+      "{chair} asks you to vote{by}. You answer all of the electrician's questions in one sitting."
+    :voting_closed => "Voting has closed. The winning path and its total are ready to see."
+  }
+}

@@ -1,0 +1,82 @@
+import calls { Seen }
+import test_tabs { css }
+import server/saved_state
+import server/scenarios { Checkpoint, checkpoint, last_as_reply, wait }
+import ../share/ballot { Building }
+import ../share/outcome { paper_of }
+import ./banksia { drafting, email_of, in_voting, quoted }
+import ./main { play }
+import ./voting
+import ./ballots
+
+with scenarios
+
+// Returns who is sent a link to a ballot once `act` has run.
+fn mailed_after(act: fn()) -> List<Text> {
+  wait(10s)
+  since = checkpoint()
+  act()
+  wait(10s)
+  names: List<Text> = ["cath", "eli", "ann", "bo"]
+  names.flat_map(name => mails_to(name, since).map(_ => name))
+}
+
+fn mails_to(name: Str, since: Checkpoint) -> List<Text> {
+  since.outgoing_calls("MAIL {name}@example.com")
+    .map(it => it.body)
+    .filter(it => it.contains("/ballots/"))
+}
+
+test "each step emails the people whose turn it is" {
+  play(() => {
+    start = checkpoint()
+    b = drafting()
+    expect mailed_after(() => b.send_usual_quote()) == ["cath"]
+    expect mails_to("eli", start).size == 1
+    expect mailed_after(() => b.cath.send(b.opening(time.Date.of(2027, 3, 14))))
+      == ["cath", "ann", "bo"]
+    invitation = copy mails_to("ann", start)[0]
+    expect invitation.contains("vote by 14/3/2027")
+      and invitation.contains("https://app.example/ballots/{b.id}")
+    expect mailed_after(() => _ = b.close()) == ["cath", "eli", "ann", "bo"]
+  })
+}
+
+test "a reminder goes only to those who haven't voted, and at most once a day" with test_tabs {
+  play(() => {
+    b = in_voting()
+    b.ann.send(b.first_vote(paper_of(1, 1, 1, 1)))
+    expect b.cath.send(Server.voting.remind(b.id)) fails e
+      and e.message.contains("less than a day ago")
+    wait(24h)
+    tab = b.cath.open_tab("/ballots/{b.id}")
+    reminded = mailed_after(() => {
+      tab.click("Remind the rest")
+      expect tab.is_visible("Reminded 2 owners by email.")
+    })
+
+    expect reminded == ["cath", "bo"]
+    expect b.cath.send(Server.voting.remind(b.id)) fails e
+      and e.message.contains("less than a day ago")
+  })
+}
+
+test "a line break in the building's name doesn't stop its mail" {
+  play(() => {
+    b = quoted()
+    was = b.cath.send(Server.ballots.summary(b.id)).building
+    odd = Building { name: "Banksia\r\nBcc: eli@example.com", address: "" }
+    _ = b.cath.send(Server.ballots.rename(b.id, calls.Edit.of(was, odd)))
+    expect mailed_after(() => b.cath.send(b.opening())) == ["cath", "ann", "bo"]
+  })
+}
+
+test "one person can only cause so many emails in a day" {
+  var db = State {}
+  monday = saved_state.fake_tx("mal", Moment.epoch())
+  count_mails(edit db, monday, 150)
+  count_mails(edit db, monday, 50)
+  expect count_mails(edit db, monday, 1) fails _
+  count_mails(edit db, saved_state.fake_tx("cath", Moment.epoch()), 1)
+  count_mails(edit db, saved_state.fake_tx("mal", Moment.epoch() + 24h), 200)
+}
