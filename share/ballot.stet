@@ -29,6 +29,7 @@ pub fn Stage.has_opened(self) -> Bool { self is :voting | :closed }
 
 pub data Ballot {
   building: Building,
+  round: Int = 1,
   chair: Contact,
   electrician: Contact? = none,
   owners: List<Owner> = [],
@@ -67,4 +68,8 @@ pub fn Ballot.everyone(self) -> List<Text> {
   if not emails.has(@chair.email) { emails.push(@chair.email) }
   if @electrician is some(electrician) { emails.push(electrician.email) }
   emails
+}
+
+pub fn ballot_title(building: Str, round: Int) -> Text {
+  if round == 1 { building } else { "{building}, round {round}" }
 }

@@ -27,12 +27,12 @@ pub type Action =
   | take_back_quote
   | open
   | vote | remind
-  | close
+  | close | run_again
 
 table may(part: Part, action: Action) -> Bool {
   _                | :view                                    => true
   :chair or :owner | :see_owners                              => true
-  :chair           | :see_roll or :arrange or :open or :remind or :close => true
+  :chair           | :see_roll or :arrange or :open or :remind or :close or :run_again => true
   :owner           | :vote                                    => true
   :electrician     | :write_quote or :take_back_quote         => true
   _                | _                                        => false
@@ -56,7 +56,8 @@ table bad_timing(action: Action, stage: Stage) -> Str? {
   :vote or :remind or :close                  | :drafting or :quoted => "Voting hasn't opened yet."
   :vote                            | :closed              => "Voting has closed, so this vote wasn't counted."
   :open or :remind or :close                  | :closed              => "Voting has already closed."
-  _                                | _                    => none
+  :run_again | :drafting or :quoted or :voting => "This round has to close before another can start."
+  _ | _ => none
 }
 
 // Returns why someone may not do `action`, or none if they may.
@@ -90,6 +91,12 @@ pub fn quote(db: State, user: User, id: Str) -> Quote? {
   }
 
   saved.quote
+}
+
+// Returns the ballots that the user has written a quote for, with their ids, newest first.
+pub fn own_quotes(db: State, user: User) -> List<(Text, Ballot)> {
+  email = account(db, user).email
+  ballots(db, user).filter(((_, it)) => it.has_part(email, :electrician) and not it.quote.is_empty())
 }
 
 // Returns none if the user hasn't voted.

@@ -4,11 +4,13 @@ import time
 import server/backend { Tx, User }
 import ../share/ballot { Ballot, Building, Contact, Part, Stage }
 import ./access
+import ./notices
 import ./state { Account, State }
 
 pub data Summary {
   key id: Text,
   building: Building,
+  round: Int,
   stage: Stage,
   chair: Contact,
   electrician: Contact?,
@@ -26,6 +28,7 @@ fn summarize(db: State, user: User, id: Str, ballot: Ballot) -> Summary {
   Summary {
     id,
     building: ballot.building,
+    round: ballot.round,
     stage: ballot.stage,
     chair: ballot.chair,
     electrician: ballot.electrician,
@@ -49,9 +52,40 @@ export query summary(user: User, db: State, id: Text) -> Summary {
 
 // Returns the new ballot's id.
 export mutation start(user: User, edit db: State, edit tx: Tx, building: Building) -> Text {
-  id = tx.new_id()
   Account { name, email } = access.account(db, user)
-  db.ballots.insert(id, Ballot { building, chair: Contact { name, email } })
+  add(user, edit db, edit tx, Ballot { building, chair: Contact { name, email } })
+}
+
+// Starts another round with the same people, as after a tie, and returns its id. The old result
+// stands, and the electrician quotes afresh.
+export mutation run_again(user: User, edit db: State, edit tx: Tx, id: Text) -> Text {
+  Ballot { building, round, chair, electrician, owners, .. } =
+    access.ballot(db, user, id, :run_again)
+  new_id =
+    add(user, edit db, edit tx, Ballot { building, round: round + 1, chair, electrician, owners })
+  if electrician is some(asked) {
+    notices.queue(edit db, edit tx, new_id, :quote_wanted, [asked.email])
+  }
+
+  new_id
+}
+
+// This keeps one account from filling the server.
+const max_unopened = 20
+
+fn add(user: User, edit db: State, edit tx: Tx, ballot: Ballot) -> Text {
+  unopened = access.ballots(db, user).count(((_, other)) => {
+    other.chair.email == ballot.chair.email and not other.stage.has_opened()
+  })
+
+  if unopened >= max_unopened {
+    fail calls.invalid(
+      "You're chairing {max_unopened} votes that haven't opened. Open or delete one first."
+    )
+  }
+
+  id = tx.new_id()
+  db.ballots.insert(id, ballot)
   id
 }
 

@@ -18,6 +18,20 @@ export mutation start_from_usual(user: User, edit db: State, id: Text) {
   db.ballots.put(id, ballot)
 }
 
+pub data EarlierQuote { key id: Text, building: Text, round: Int }
+
+export query earlier(user: User, db: State) -> List<EarlierQuote> {
+  access.own_quotes(db, user).map(((id, ballot)) => EarlierQuote { id, building: ballot.building.name, round: ballot.round })
+}
+
+export mutation start_from_earlier(user: User, edit db: State, id: Text, earlier_id: Text) {
+  var ballot = access.ballot(db, user, id, :write_quote)
+  (_, source) = access.own_quotes(db, user).first_where(((other_id, _)) => other_id == earlier_id)
+    else fail calls.not_found("That isn't one of your quotes any more.")
+  quote_edits.graft(edit ballot.quote, none, source.quote.branch(none))
+  db.ballots.put(id, ballot)
+}
+
 export mutation add_question(
   user: User,
   edit db: State,

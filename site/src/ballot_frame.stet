@@ -2,6 +2,7 @@
 import icons { Icon }
 import router
 import widgets/tabs
+import ../../share/ballot { ballot_title }
 import ../../src/ballots
 import ./layout { Shell }
 import ./stage_badge { StageBadge }
@@ -31,7 +32,7 @@ pub view BallotFrame(id: Text, children: view()) at "/ballots/{id}" in Shell {
   <header class="ballot-heading">
     <hgroup>
       <a class="back" href="/"><Icon name={icons.chevron_left}/>"Your buildings"</a>
-      <h1>{@ballot.building.name}</h1>
+      <h1>{ballot_title(@ballot.building.name, @ballot.round)}</h1>
       <p>{@ballot.building.address}</p>
     </hgroup>
     <StageBadge stage={@ballot.stage}/>

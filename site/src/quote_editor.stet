@@ -3,6 +3,7 @@ import calls
 import icons { Icon }
 import widgets/dialog
 import widgets/menus
+import ../../share/ballot { ballot_title }
 import ../../share/quote { Choice, Question, Quote }
 import ../../src/quotes
 import ./question_form { EditQuestionDialog, NewQuestionDialog }
@@ -64,6 +65,8 @@ fn label_of(quote: Quote, choice: Choice) -> Text {
 }
 
 view BlankQuote(id: Text, on.write) {
+  live earlier = Server.quotes.earlier()
+
   <div class="empty">
     <Icon name={icons.git_fork}/>
     <h2>"Write the quote as a tree of questions"</h2>
@@ -74,6 +77,16 @@ view BlankQuote(id: Text, on.write) {
       <button class="primary" on.click={await Server.quotes.start_from_usual(id)}>
         "Start from the usual questions"
       </button>
+      if @earlier is some(choices) and not choices.is_empty() {
+        <menus.Menu>
+          view label() { "Copy an earlier quote" }
+          for choice in choices {
+            <menus.MenuItem on.click={await Server.quotes.start_from_earlier(id, choice.id)}>
+              {ballot_title(choice.building, choice.round)}
+            </menus.MenuItem>
+          }
+        </menus.Menu>
+      }
       <button on.click={on.write()}>"Write my own"</button>
     </div>
   </div>

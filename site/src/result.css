@@ -31,6 +31,6 @@
 :global(.won > .answer) .bar > span { background: var(--sun) }
 
 @media print {
-  .print { display: none }
+  .print, .run-again { display: none }
   .every-question { break-before: page }
 }

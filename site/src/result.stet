@@ -2,7 +2,9 @@
 import fields
 import icons { Icon }
 import locale
+import router
 import extra/data_table
+import widgets/dialog
 import ../../share/money { dollars, even_share }
 import ../../share/quote { Choice, Question, Step }
 import ../../share/tally { Tally }
@@ -14,6 +16,7 @@ pub view BallotResult(ballot: Summary, tally: Tally) {
   if tally.outcome.tie is some(tied) and tally.paper_count > 0 {
     <TieNotice tally={tally} tied={tied}/>
   }
+  if ballot.allowed.has(:run_again) { <RunAgain id={ballot.id}/> }
   if not tally.outcome.steps.is_empty() { <JobSheet ballot={ballot} tally={tally}/> }
   <section class="stack every-question">
     <hgroup>
@@ -74,6 +77,25 @@ view TieNotice(tally: Tally, tied: Question) {
   <p class="alert warning">
     "At “{tied.wording.text}”, {labels} had {tally.votes(tied.choice(first)).with_noun("vote", "votes")} each. Nothing from there on is in the job or its total."
   </p>
+}
+
+view RunAgain(id: Text) {
+  fn start_round() {
+    is_sure = await dialog.confirm(
+      "Start another round?",
+      detail: "This result stays on record. The new round has the same people, and the electrician is asked to quote again.",
+      accept: "Start it",
+    )
+
+    if not is_sure { return }
+    new_id = await Server.ballots.run_again(id)
+    router.push("/ballots/{new_id}")
+  }
+
+  <div class="row run-again">
+    <p class="muted">"Need to settle a tie, or vote on new prices?"</p>
+    <button on.click={await start_round()}>"Start another round"</button>
+  </div>
 }
 
 data Line { id: Int, answer: Text, detail: Text, question: Text, votes: Text, price: Text }

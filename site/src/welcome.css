@@ -10,7 +10,7 @@
   color: white;
 }
 
-.pitch h1 { max-width: 12em; color: inherit; font-size: clamp(1.9rem, 4.5vw, 3.4rem); line-height: 1.1 }
+.pitch h1 { max-width: 10em; margin: 0; text-wrap: wrap; color: inherit; font-size: clamp(1.9rem, 4.5vw, 3.4rem); line-height: 1.1 }
 .pitch p { max-width: 32em; font-size: 1.1rem }
 .pitch svg { width: 100%; max-width: 36rem; height: auto; margin-top: auto }
 
