@@ -3,10 +3,11 @@
 import calls
 import server/backend { User }
 import server/private_rows
-import ../share/ballot { Ballot, Part, Stage }
+import ../share/ballot { Ballot }
 import ../share/outcome { Paper }
 import ../share/quote { Quote }
 import ../share/tally { Tally }
+import ./permissions { Action, refusal }
 import ./state { Account, State }
 
 pub fn account(db: State, user: User) -> Account {
@@ -16,54 +17,6 @@ pub fn account(db: State, user: User) -> Account {
 // Returns the ballots that the user has a place on, with their ids, newest first.
 pub fn ballots(db: State, user: User) -> List<(Text, Ballot)> {
   db.ballots.all_with_key(it => it.person, account(db, user).email).to_list().reversed()
-}
-
-pub type Action =
-  | view
-  | see_owners
-  | see_roll
-  | arrange
-  | write_quote
-  | take_back_quote
-  | open
-  | vote | remind
-  | close | run_again
-
-table may(part: Part, action: Action) -> Bool {
-  _                | :view                                    => true
-  :chair or :owner | :see_owners                              => true
-  :chair           | :see_roll or :arrange or :open or :remind or :close or :run_again => true
-  :owner           | :vote                                    => true
-  :electrician     | :write_quote or :take_back_quote         => true
-  _                | _                                        => false
-}
-
-table who_may(action: Action) -> Str {
-  :write_quote or :take_back_quote => "Only the electrician can change the quote."
-  :vote                            => "Only the owners can vote."
-  else                             => "Only the chair can do that."
-}
-
-// Says why it's too early or too late for an action, or gives none. The first row that matches
-// wins.
-table bad_timing(action: Action, stage: Stage) -> Str? {
-  :arrange                         | :voting or :closed   => "Voting has opened, so the building and its people can't change."
-  :write_quote or :take_back_quote | :voting or :closed   => "Voting has opened, so the questions and prices are locked."
-  :write_quote                     | :quoted              => "The quote is with the chair. Take it back to change it."
-  :take_back_quote                 | :drafting            => "The quote is already back with you."
-  :open                            | :drafting            => "The electrician is still working on the quote."
-  :open                            | :voting              => "Voting is already open."
-  :vote or :remind or :close                  | :drafting or :quoted => "Voting hasn't opened yet."
-  :vote                            | :closed              => "Voting has closed, so this vote wasn't counted."
-  :open or :remind or :close                  | :closed              => "Voting has already closed."
-  :run_again | :drafting or :quoted or :voting => "This round has to close before another can start."
-  _ | _ => none
-}
-
-// Returns why someone may not do `action`, or none if they may.
-fn refusal(ballot: Ballot, email: Str, action: Action) -> Str? {
-  has_say = Part.all.any(part => ballot.has_part(email, part) and may(part, action))
-  if has_say { bad_timing(action, ballot.stage) } else { who_may(action) }
 }
 
 // The page is sent this, so that it offers only what the server would allow.

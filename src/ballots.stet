@@ -5,6 +5,7 @@ import server/backend { Tx, User }
 import ../share/ballot { Ballot, Building, Contact, Part, Stage }
 import ./access
 import ./notices
+import ./permissions { Action }
 import ./state { Account, State }
 
 pub data Summary {
@@ -20,7 +21,7 @@ pub data Summary {
   closed_at: Moment?,
   has_voted: Bool,
   my_parts: List<Part>,
-  allowed: List<access.Action>,
+  allowed: List<Action>,
 }
 
 fn summarize(db: State, user: User, id: Str, ballot: Ballot) -> Summary {
