@@ -49,7 +49,8 @@ pub fn quote(db: State, user: User, id: Str) -> Quote? {
 // Returns the ballots that the user has written a quote for, with their ids, newest first.
 pub fn own_quotes(db: State, user: User) -> List<(Text, Ballot)> {
   email = account(db, user).email
-  ballots(db, user).filter(((_, it)) => it.has_part(email, :electrician) and not it.quote.is_empty())
+  ballots(db, user)
+    .filter(((_, it)) => it.has_part(email, :electrician) and not it.quote.is_empty())
 }
 
 // Returns none if the user hasn't voted.

@@ -1,9 +1,17 @@
+import calls { Edit, Seen }
 import server/access_test { Customer }
-import server/scenarios { anonymous }
+import server/scenarios { TestClient, anonymous }
 import server/two_worlds
+import ../share/ballot { Building, Stage }
+import ../share/outcome { paper_of }
+import ../share/quote { answer_to, yes_or_no }
+import ./banksia { Banksia, email_of }
 import ./account { joined, signed_in }
 import ./main { play }
 import ./people { invited }
+import ./quotes
+import ./roll
+import ./ballots
 
 // This fails if a user can see or change what's another's, or use what's only for staff. It finds
 // each export by itself, and what's meant for everyone is listed here.
@@ -12,12 +20,13 @@ test "each route keeps users apart" with scenarios {
   access_test.run(play, set_up_users, [
     :shared("/_calls/account/join"),
     :shared("/_calls/reset/*"),
+    :untested("POST /_calls/voting/remind"),  // It takes a day to work. permissions.tests tries it.
   ])
 }
 
 // The test above lets a `:shared` route send anything. This one plays a scene twice, changing only
-// a secret, and fails if any route then sends an outsider something different. Copy it for each
-// thing that your app hides, such as a private title or a bid.
+// a secret, and fails if any route then sends an outsider something different. So do those that
+// follow it.
 test "only staff can tell what a member's email address is" with scenarios {
   set_time_limit(5m)
   two_worlds.run(play, worlds => {
@@ -27,6 +36,69 @@ test "only staff can tell what a member's email address is" with scenarios {
       outsiders: [bo, anonymous()],
       () => admin.post_call(Server.people.invite("Ann", "ann@example.com", :member)),
       () => admin.post_call(Server.people.invite("Ann", "amy@example.com", :member)),
+    )
+  })
+}
+
+test "while voting is open, nobody else can tell what an owner answered" with scenarios {
+  set_time_limit(5m)
+  two_worlds.run(
+    play,
+    worlds => {
+      b = banksia.in_voting()
+      _ = worlds.secretly_either(
+        owner: b.ann,
+        outsiders: [copy b.cath, copy b.eli, copy b.bo],
+        () => b.ann.post_call(b.first_vote(paper_of(1, 1, 1, 1))),
+        () => b.ann.post_call(b.first_vote(paper_of(2, 2, 2, 2))),
+      )
+    },
+    except: ["POST /_calls/voting/close"],
+  )
+}
+
+test "after voting closes, nobody else can tell which owner gave which answers" with scenarios {
+  set_time_limit(5m)
+  two_worlds.run(play, worlds => {
+    b = banksia.in_voting()
+    (yes, no) = (b.first_vote(paper_of(1, 1, 1, 1)), b.first_vote(paper_of(2, 2, 2, 2)))
+    _ = worlds.secretly_either(
+      owner: b.ann,
+      outsiders: [copy b.cath, copy b.eli],
+      () => {
+        b.bo.send(no)
+        b.ann.post_call(yes)
+      },
+      () => {
+        b.bo.send(yes)
+        b.ann.post_call(no)
+      },
+    )
+    _ = b.close()
+  })
+}
+
+test "only the electrician can tell what's in a draft" with scenarios {
+  set_time_limit(5m)
+  two_worlds.run(play, worlds => {
+    b = banksia.drafting()
+    _ = worlds.secretly(
+      owner: b.eli,
+      outsiders: [copy b.cath, copy b.ann],
+      () => b.eli.post_call(Server.quotes.add_question(b.id, none, yes_or_no("Panels?"))),
+    )
+  })
+}
+
+test "only the chair can tell what an owner's email address is" with scenarios {
+  set_time_limit(5m)
+  two_worlds.run(play, worlds => {
+    b = banksia.quoted()
+    _ = worlds.secretly_either(
+      owner: b.cath,
+      outsiders: [copy b.eli, copy b.ann],
+      () => b.cath.post_call(Server.roll.add_owner(b.id, "Unit 4", "Di", email_of("di"))),
+      () => b.cath.post_call(Server.roll.add_owner(b.id, "Unit 4", "Di", email_of("dj"))),
     )
   })
 }
@@ -44,11 +116,50 @@ fn set_up_users(name: Str) -> Customer {
   expect signed_out.post("/_calls/sign_out", "").status() == 204
   ((clerk, _), (leaver, leaver_id)) =
     (invited("clerk-{name}", :staff), invited("left-{name}", :staff))
+  (electrician, owner) = (joined("sparky-{name}"), joined("owner-{name}"))
+  for stage in Stage.all.reversed() { set_up_ballot(user, electrician, owner, name, stage) }
   Customer {
-    people: [user],
+    people: [copy user, electrician, owner],
     staff: [copy admin, copy clerk],  // They may see every user's data.
     staff_only: ["/_calls/people/*"],
     refused: [(signed_out, "/_calls/account/my_name"), (clerk, only_for_admins)],
     leavers: [(leaver, admin.new_call(Server.people.set_disabled(leaver_id, true)))],
   }
+}
+
+// Leaves a ballot at `stage`, having made each call on the way there.
+fn set_up_ballot(
+  chair: TestClient,
+  electrician: TestClient,
+  owner: TestClient,
+  name: Str,
+  stage: Stage,
+) {
+  id = chair.send(Server.ballots.start(Building { name: "{name} Court", address: "" }))
+  chair.send(Server.roll.appoint(id, Seen.of(none), "sparky-{name}", email_of("sparky-{name}")))
+  chair.send(Server.roll.add_owner(id, "Unit 1", "owner-{name}", email_of("owner-{name}")))
+  b = Banksia { id, cath: chair, eli: electrician, ann: owner, bo: owner }
+  if stage is :drafting {
+    earlier = electrician.send(Server.quotes.earlier())
+    return electrician.send(Server.quotes.start_from_earlier(id, earlier[0].id))
+  }
+
+  write_quote(b, name)
+  electrician.send(Server.quotes.send(id, Seen.of(b.quote())))
+  if stage is :quoted { return }
+
+  chair.send(b.opening())
+  owner.send(b.first_vote(Map.of(b.quote().questions, it => (it.id, 1))))
+  if stage is :closed { _ = b.close() }
+}
+
+fn write_quote(b: Banksia, name: Str) {
+  b.eli.send(Server.quotes.start_from_usual(b.id))
+  wording = yes_or_no("Extras for {name}?")
+  b.eli.send(Server.quotes.add_question(b.id, answer_to(3, 1), wording))
+  _ = b.eli.send(
+    Server.quotes.edit_question(b.id, 5, Edit.of(wording, yes_or_no("More for {name}?")))
+  )
+  b.eli.send(Server.quotes.copy_question(b.id, 5, answer_to(4, 1)))
+  b.eli.send(Server.quotes.remove_question(b.id, 6, Seen.of(b.quote().branch(answer_to(4, 1)))))
 }
