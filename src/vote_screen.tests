@@ -66,11 +66,13 @@ test "an owner changes their vote, and can still read it after voting closes" {
   })
 }
 
-test "an owner is asked before they leave a half-finished paper" {
+test "a half-finished paper outlasts a look at the quote, and leaving it asks first" {
   play(() => {
     b = in_voting()
     tab = b.ann.open_tab("/ballots/{b.id}/vote")
     choose_all(tab, [1, 2])
+    tab.click("Quote")
+    tab.click("Your vote")
     tab.click("Your buildings")
     expect tab.browser_messages().any(it => it.contains("You haven't sent your vote yet."))
     expect tab.has_text(css(".your-way"), "2 of 4 answered")

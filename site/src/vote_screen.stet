@@ -45,19 +45,26 @@ view VoteScreen(id: Text) at "/ballots/{id}/vote" in BallotFrame {
   }
 }
 
+// The answers that haven't been sent, by ballot id. They're kept here so that an owner can look at
+// another tab and come back, and not on the device, which a household may share.
+var unsent = Map<Text, Paper>()
+
 view PaperForm(id: Text, quote: Quote, saved: Paper?) {
-  var paper: Paper = saved else Map()
+  live paper: Paper = @unsent.get(id) else saved else Map()
   var shows_gaps = false
   live decision = calls.deciding_on(saved)
   live questions = quote.branch(none)
   live answered = @questions.count(question => is_answered(@paper, question))
   live is_unsent = @paper != (saved else Map())
 
-  // A paper isn't kept on the device, which a household may share, so leaving would lose it.
   task warn_of_unsent {
     run while @is_unsent
 
     await router.ask_before_leaving("You haven't sent your vote yet. Leave without it?")
+  }
+
+  fn choose(question_id: Int, answer_id: Int) {
+    @unsent.get_or_insert(id, @paper)[question_id] = answer_id
   }
 
   fn send() {
@@ -68,6 +75,7 @@ view PaperForm(id: Text, quote: Quote, saved: Paper?) {
     }
 
     await Server.voting.cast(id, @decision.seen, @paper)
+    _ = @unsent.swap_remove(id)
     toasts.show("Your vote is in.", kind: :success)
     router.push("/ballots/{id}")
   }
@@ -86,7 +94,7 @@ view PaperForm(id: Text, quote: Quote, saved: Paper?) {
           question={question}
           paper={@paper}
           shows_gap={@shows_gaps}
-          on.choose={@paper[question.id] = value}
+          on.choose={choose(question.id, value)}
         />
       }
     </div>
