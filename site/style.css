@@ -38,3 +38,6 @@ fieldset[name=code] { display: contents }
 .with-aside { display: grid; grid-template-columns: minmax(0, 1fr); gap: 2rem; align-items: start }
 
 @media (min-width: 56rem) { .with-aside { grid-template-columns: minmax(0, 1fr) 20rem } }
+
+/* On a phone each row is a card, in which an address needs a line to itself. */
+.email-cell { grid-column: 1 / -1; order: 1 }

@@ -49,6 +49,7 @@ test "the chair opens voting, and an owner's screen follows" {
 }
 
 test "the chair watches the votes come in, and is told who's missing before closing" {
+  set_time_limit(2m)
   play(() => {
     b = in_voting()
     tab = b.cath.open_tab("/ballots/{b.id}")

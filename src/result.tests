@@ -58,3 +58,18 @@ test "if nobody votes, there's no job" {
     expect tab.count(css(".won, .job-sheet")) == 0
   })
 }
+
+test "every tab fits a phone" {
+  set_time_limit(2m)
+  play(() => {
+    b = in_voting()
+    b.cath.send(b.first_vote(paper_of(1, 2, 1, 1)))
+    _ = b.close()
+    tab = b.cath.open_tab("/ballots/{b.id}")
+    tab.resize(360, 740)
+    for name in ["Your vote", "Quote", "People", "Result"] {
+      tab.click(name)
+      expect not tab.overflows_horizontally(css("html"))
+    }
+  })
+}

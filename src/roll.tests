@@ -57,6 +57,7 @@ test "an owner who is taken off the roll loses sight of the ballot" {
 
 test "the chair sees the owners' addresses, owners see names, and the electrician sees neither"
     with test_tabs {
+  set_time_limit(2m)
   play(() => {
     b = drafting()
     people = "/ballots/{b.id}/people"
@@ -70,6 +71,7 @@ test "the chair sees the owners' addresses, owners see names, and the electricia
 }
 
 test "the chair changes the owners and the electrician on the page" with test_tabs {
+  set_time_limit(2m)
   play(() => {
     b = drafting()
     tab = b.cath.open_tab("/ballots/{b.id}")

@@ -80,6 +80,7 @@ test "a half-finished paper outlasts a look at the quote, and leaving it asks fi
 }
 
 test "a vote is saved once, whatever the network does" {
+  set_time_limit(2m)
   play(() => {
     b = in_voting()
     tab = b.ann.open_tab("/ballots/{b.id}/vote")

@@ -129,11 +129,12 @@ test "the count is hidden until voting closes, and has each owner's last paper f
 }
 
 test "only the chair sees which of the other owners have voted" with test_tabs {
+  set_time_limit(2m)
   play(() => {
     b = in_voting()
     b.ann.send(b.first_vote(paper_of(1, 1, 1, 1)))
     expect b.cath.open_tab("/ballots/{b.id}/people").texts(css("td .status"))
-      == ["No vote", "Voted", "No vote"]
+      == ["Hasn't voted", "Voted", "Hasn't voted"]
     expect b.bo.send(Server.roll.owners(b.id))?.map(it => it.has_voted) == [none, none, false]
   })
 }

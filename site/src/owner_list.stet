@@ -23,7 +23,7 @@ pub view OwnerTable(ballot: Summary, owners: List<ListedOwner>) {
         if owner.has_voted == true {
           <span class="status success">"Voted"</span>
         } else {
-          <span class="status">"No vote"</span>
+          <span class="status">"Hasn't voted"</span>
         }
       } else {
         "{@table.cell_text(owner, field)}"
@@ -36,7 +36,7 @@ fn columns_for(ballot: Summary) -> List<data_table.Column> {
   var columns: List<data_table.Column> = [
     data_table.column("name", "Owner"), data_table.column("lot", "Lot"),
   ]
-  if ballot.allowed.has(:see_roll) { columns.push(data_table.column("email", "Email")) }
+  if ballot.allowed.has(:see_roll) { columns.push(data_table.column("email", "Email", cell_class: "email-cell")) }
   if ballot.allowed.has(:see_roll) and ballot.stage.has_opened() {
     columns.push(data_table.column("has_voted", "Vote"))
   }

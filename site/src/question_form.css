@@ -5,7 +5,7 @@
 
 .answer-fields {
   display: grid;
-  grid-template-columns: minmax(0, 1fr) minmax(6rem, 28%) auto;
+  grid-template-columns: minmax(0, 1fr) minmax(7.75rem, 28%) auto;
   align-items: start;
   gap: 0.5rem;
   padding: 0.75rem;

@@ -9,6 +9,7 @@
   align-items: start;
   justify-content: space-between;
   gap: 0.25rem;
+  max-width: var(--box);
   min-height: 2.8rem;
   padding: 0.7rem 0.85rem;
   border-radius: var(--radius);
@@ -26,7 +27,7 @@ li {
   --line: 2px solid var(--wire);
   position: relative;
   display: grid;
-  grid-template-columns: minmax(0, 1fr);
+  grid-template-columns: minmax(0, calc(var(--box) - var(--indent) - 0.5rem)) minmax(0, 1fr);
   align-items: start;
   padding: 0.6rem 0 0 calc(var(--indent) + 0.5rem);
 }
@@ -61,6 +62,7 @@ li.won::before, li:has(~ .won)::after { z-index: 2; border-color: var(--sun) }
 .answer-text small { grid-column: 1 / -1; color: var(--muted-foreground); font-weight: normal }
 .added-price { font-variant-numeric: tabular-nums; white-space: nowrap }
 
+li > :is(.branch, .ending) { grid-column: 1 / -1 }
 li > .branch { margin-top: 0.6rem }
 
 /* A short line joins an answer to its follow-up. */
@@ -79,27 +81,17 @@ li.won > .answer::after { border-color: var(--sun) }
 .ending-total { color: var(--muted-foreground); font-size: 0.875rem; white-space: nowrap }
 .ending-total b { color: var(--foreground); font-variant-numeric: tabular-nums }
 
-@container (min-width: 18rem) {
-  .question { max-width: var(--box) }
-  li { grid-template-columns: calc(var(--box) - var(--indent) - 0.5rem) }
-}
-
 /* A narrow window has no columns to line up with, so its boxes fill it. */
-@media (max-width: 40rem) {
-  .question { max-width: none }
-  li { grid-template-columns: minmax(0, 1fr) }
-}
+@media (max-width: 40rem) { .tree { --box: 40rem } }
 
 @container (min-width: 28rem) {
   @media (min-width: 40.01rem) {
-    li:has(> .ending) { grid-template-columns: calc(var(--box) - var(--indent) - 0.5rem) minmax(0, 1fr) }
-    .ending { min-height: 2.7rem; padding-block: 0; padding-inline-end: 0 }
+    li > .ending { grid-column: 2; min-height: 2.7rem; padding: 0 0 0 0.8rem }
   }
 }
 
-@container (min-width: 36rem) {
-  li:has(> .branch) { grid-template-columns: calc(var(--box) - var(--indent) - 0.5rem) minmax(0, 1fr); column-gap: var(--link) }
-  li > .branch { margin-top: 0 }
+@container (min-width: 38rem) {
+  li > .branch { grid-column: 2; margin: 0 0 0 var(--link) }
 
   li:has(> .branch) > .answer::after {
     top: calc(1.4rem - 3px);

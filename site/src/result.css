@@ -17,6 +17,8 @@
 .verdict strong { font: 700 clamp(2.2rem, 6vw, 3rem) / 1 var(--font-heading) }
 .kicker { color: #ffd57a; font-size: 0.8rem; font-weight: 600; letter-spacing: 0.06em; text-transform: uppercase }
 
+.alert { max-width: none }
+
 .chosen { display: grid; padding-block: 0.35rem }
 .chosen, .wrapping { white-space: normal; overflow-wrap: anywhere }
 .job-total { display: flex; justify-content: space-between; max-width: none; margin-top: -0.5rem; font-size: 1.15rem; font-weight: 700 }
