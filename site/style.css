@@ -24,6 +24,7 @@ h2 { font-family: var(--font-heading); font-size: 1.35rem }
 .brand { display: flex; align-items: center; gap: 0.5rem; color: inherit; font: 700 1.15rem var(--font-heading); text-decoration: none }
 .brand svg { color: var(--sun); fill: var(--sun) }
 .own-account { display: flex; align-items: center; gap: 0.5rem; color: inherit; text-decoration: none }
+.doorway { max-width: 30rem; margin-inline: auto }
 .short-form { max-width: 30rem }
 
 .sign-in { width: 100%; max-width: 24rem; margin-inline: auto }
@@ -40,4 +41,4 @@ fieldset[name=code] { display: contents }
 @media (min-width: 56rem) { .with-aside { grid-template-columns: minmax(0, 1fr) 20rem } }
 
 /* On a phone each row is a card, in which an address needs a line to itself. */
-.email-cell { grid-column: 1 / -1; order: 1 }
+.email-cell { flex: 1 0 100%; order: 1 }

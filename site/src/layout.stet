@@ -43,7 +43,7 @@ pub view Shell(children: view()) in Layout {
 
 // Goes around the screens for someone who can't sign in yet.
 pub view Doorway(children: view()) in Layout {
-  <main class="flow narrow"><Brand/> children()</main>
+  <main class="flow doorway"><Brand/> children()</main>
 }
 
 pub view Brand() {
