@@ -61,9 +61,7 @@ pub fn send_queued() {
 fn send(mailer: Mailer, site_url: Href, notice: Notice) {
   ballot = database.state().ballots.get(notice.ballot_id) else return
   address = smtp.Address.parse(notice.to) else return
-  if ballot.parts_of(notice.to).is_empty() or not is_still_true(notice.kind, ballot.stage) {
-    return
-  }
+  if not is_due(notice, ballot) { return }
 
   link: Href = "{site_url}/ballots/{notice.ballot_id}"
   message = smtp.Mail {
@@ -74,6 +72,10 @@ fn send(mailer: Mailer, site_url: Href, notice: Notice) {
   }
 
   with mail.Transport = mailer.relay { jobs.require_sent(mail.try_send("", message)) }
+}
+
+fn is_due(notice: Notice, ballot: Ballot) -> Bool {
+  not ballot.parts_of(notice.to).is_empty() and is_still_true(notice.kind, ballot.stage)
 }
 
 table is_still_true(kind: Kind, stage: Stage) -> Bool {

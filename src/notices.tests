@@ -2,7 +2,7 @@ import calls { Seen }
 import test_tabs { css }
 import server/saved_state
 import server/scenarios { Checkpoint, checkpoint, last_as_reply, wait }
-import ../share/ballot { Building }
+import ../share/ballot { Building, Contact }
 import ../share/outcome { paper_of }
 import ./banksia { drafting, email_of, in_voting, quoted }
 import ./main { play }
@@ -79,4 +79,16 @@ test "one person can only cause so many emails in a day" {
   expect count_mails(edit db, monday, 1) fails _
   count_mails(edit db, saved_state.fake_tx("cath", Moment.epoch()), 1)
   count_mails(edit db, saved_state.fake_tx("mal", Moment.epoch() + 24h), 200)
+}
+
+test "a delayed email is dropped if its reader has been replaced, or the ballot has moved on" {
+  ballot = Ballot {
+    building: Building { name: "Banksia Court", address: "" },
+    chair: Contact { name: "Cath", email: "cath@example.com" },
+    electrician: Contact { name: "Eli", email: "eli@example.com" },
+  }
+
+  notice = Notice { ballot_id: "1", kind: :quote_wanted, to: "eli@example.com" }
+  expect is_due(notice, ballot) and not is_due(notice, Ballot { ..ballot, stage: :quoted })
+  expect not is_due(notice, Ballot { ..ballot, electrician: none })
 }

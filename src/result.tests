@@ -30,6 +30,9 @@ test "the result has the job, its total and every count, and an opponent decides
       == ["2 votes", "1 vote", "3 votes", "0 votes", "2 votes", "2 votes", "1 vote", "1 vote"]
     expect tab.texts(css(".won > .answer strong"))
       == ["Install panels", "13.2 kW", "20 kWh battery"]
+    expect tab.texts(css(".passed-by .ending"))
+      == ["Would have been $17,100", "Would have been $8,200"]
+    expect tab.texts(css(".won > .ending")) == ["Total $29,100"]
     expect tab.count(css(".bar > [style*='66%']")) == 3 and tab.count(css(".tied")) == 0
   })
 }

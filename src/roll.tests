@@ -95,3 +95,11 @@ test "the chair changes the owners and the electrician on the page" with test_ta
     expect b.eli.send(Server.ballots.summary(b.id)) fails e and e.kind is :not_found
   })
 }
+
+test "a screen that shows no electrician can't replace one who has been asked since" {
+  play(() => {
+    b = drafting()
+    expect b.cath.send(Server.roll.appoint(b.id, Seen.of(none), "Rival", email_of("rival"))) fails e
+      and e.code == "changed_elsewhere"
+  })
+}

@@ -104,6 +104,7 @@ test "the electrician sends, and the chair opens and closes" {
 test "prices and people are locked once voting opens" {
   was = sample(each(:voting, :closed))
   expect who_may_change(was, repriced(was)).is_empty()
+  expect not rules.stays_locked(was, repriced(was))  // Another rule refuses that change too.
   expect who_may_change(was, Ballot { ..was, owners: [owner("ann")] }).is_empty()
   expect who_may_change(was, Ballot { ..was, electrician: contact("mal"), quote: Quote {} })
     .is_empty()

@@ -180,3 +180,8 @@ test "a vote is counted once, even if the server crashes or its disk fails" {
     expect b.close().counts.map(it => it.votes) == [1, 0, 1, 0, 1, 0, 1, 0]
   })
 }
+
+test "a day has passed once it's midnight in Perth" {
+  expect "{today_in_perth(Moment.epoch() + 16h - 1s)}" == "1970-01-01"
+  expect "{today_in_perth(Moment.epoch() + 16h)}" == "1970-01-02"
+}
