@@ -7,6 +7,7 @@ A *ballot* is one building's vote on one *quote*, which is the electrician's tre
 - **Is there a quorum?** The brief has none. The chair may close at any turnout, and the result says how many voted.
 - **Is "the majority" more than half?** The brief's rule is "the most supported answer", so 3 votes beat 2 and 2.
 - **May an owner skip a question?** The brief says that they vote on every branch, so a paper with a gap is refused.
+- **Can an owner's mistyped address be corrected once voting opens?** No, since that would let the chair give someone's vote away. The chair can close the round and start another.
 - **Can a price be negative, as a rebate is?** The brief says "an added price", so it's $0 or more, after any rebate.
 
 ## Rules that must always hold
@@ -19,7 +20,7 @@ The result:
 The quote:
 - Only the electrician writes the questions and prices.
 - Once voting opens, nobody can change a question, a price, the electrician or who may vote, or delete the ballot.
-- Voting opens on just the quote and the owners that the chair was looking at.
+- Voting doesn't open from a screen that has an older quote, or an older list of owners.
 
 Voting:
 - Only the chair opens and closes voting, and a closed ballot never reopens.
@@ -31,9 +32,21 @@ Who sees what:
 - Only its chair, its electrician and its owners can see a ballot. The site's admins and staff can't.
 - Nobody is shown another person's paper, and nobody sees a count of answers until voting has closed.
 - Only the electrician sees the quote while it's being drafted.
-- Only the chair sees the owners' email addresses, and which of them have voted. Owners see each other's names and lots, and the electrician sees only how many there are.
+- Only the chair sees the other owners' email addresses, and which of them have voted. Owners see each other's names and lots, and the electrician sees only how many there are.
 
 ## Other rules
 - Anyone who is signed in can start a ballot, and is its chair.
 - The chair lists people by email address. Whoever has confirmed that address has the place, even if they join later.
 - Prices are in Australian dollars, and include GST.
+- Everyone on a ballot sees the chair's and the electrician's names and email addresses, and how many owners have voted.
+- The electrician can take a quote back until voting opens. Changing the electrician deletes the quote.
+- An answer can't be removed while a question follows it. Removing a question removes all that follow it.
+- Two answers to one question can't read the same.
+- The chair's "vote by" date is a request, and doesn't close voting. It can't be a day that has ended in Perth.
+- A half-finished paper isn't kept on the device, so the page asks before a reload loses it.
+- If nobody votes, nothing is decided, and the total is $0.
+- The share per owner is the total split evenly among all the listed owners, to the nearest dollar.
+- Another round is a new ballot with the same people and no quote. The electrician can copy any quote of their own into it.
+- Emails go to the electrician when they're asked, the chair when the quote is sent, the owners when voting opens, and everyone when it closes. The chair can remind those who haven't voted, a day after they were last asked.
+- A ballot has at most 60 owners and 40 questions. A question has 2 to 8 answers, and a price is at most $1,000,000.
+- One person can chair at most 20 ballots that haven't opened, and cause at most 200 emails in a day (UTC), apart from those about a result.

@@ -21,7 +21,8 @@ export mutation start_from_usual(user: User, edit db: State, id: Text) {
 pub data EarlierQuote { key id: Text, building: Text, round: Int }
 
 export query earlier(user: User, db: State) -> List<EarlierQuote> {
-  access.own_quotes(db, user).map(((id, ballot)) => EarlierQuote { id, building: ballot.building.name, round: ballot.round })
+  access.own_quotes(db, user)
+    .map(((id, ballot)) => EarlierQuote { id, building: ballot.building.name, round: ballot.round })
 }
 
 export mutation start_from_earlier(user: User, edit db: State, id: Text, earlier_id: Text) {

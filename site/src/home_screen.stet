@@ -40,7 +40,9 @@ view BuildingCard(summary: Summary) {
       <StageBadge stage={summary.stage}/>
       <small class="muted end">"You're {summary.my_parts.map(describe).join(" and ")}"</small>
     </div>
-    <h2><a href="/ballots/{summary.id}">{ballot_title(summary.building.name, summary.round)}</a></h2>
+    <h2>
+      <a href="/ballots/{summary.id}">{ballot_title(summary.building.name, summary.round)}</a>
+    </h2>
     <p class="muted">{summary.building.address}</p>
     <p class="next-step">{next_step(summary)}<Icon name={icons.arrow_right}/></p>
   </li>

@@ -36,7 +36,10 @@ fn columns_for(ballot: Summary) -> List<data_table.Column> {
   var columns: List<data_table.Column> = [
     data_table.column("name", "Owner"), data_table.column("lot", "Lot"),
   ]
-  if ballot.allowed.has(:see_roll) { columns.push(data_table.column("email", "Email", cell_class: "email-cell")) }
+  if ballot.allowed.has(:see_roll) {
+    columns.push(data_table.column("email", "Email", cell_class: "email-cell"))
+  }
+
   if ballot.allowed.has(:see_roll) and ballot.stage.has_opened() {
     columns.push(data_table.column("has_voted", "Vote"))
   }

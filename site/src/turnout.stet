@@ -68,7 +68,9 @@ view ChairButtons(ballot: Summary) {
 
   <div class="row">
     <button class.primary={@missing == 0} on.click={await close()}>"Close voting"</button>
-    if @missing > 0 { <button class="ghost" on.click={await remind()}>"Remind the rest"</button> }
+    if @missing > 0 {
+      <button class="ghost" on.click={await remind()}>"Remind the rest"</button>
+    }
     <a class="button ghost" href="/ballots/{ballot.id}/people">"See who has voted"</a>
   </div>
 }
