@@ -43,17 +43,7 @@ fn winner(question: Question, papers: [Paper]) -> Answer? {
 pub data Outcome { steps: List<Step>, tie: Question?, total: Dollars }
 
 pub fn trace(quote: Quote, papers: [Paper]) -> Outcome {
-  // The path begins at the first question, and takes the most supported answer at each.
-  claim is_winning_path(quote, papers, result.steps)
-
-  // It goes on until there are no more questions, or else it stops at a tie.
-  claim if result.tie is some(tied) {
-    quote.questions.has(tied) and comes_after(tied, result.steps) and is_tied(tied, papers)
-  } else {
-    every question in quote.questions { not comes_after(question, result.steps) }
-  }
-
-  claim result.total == result.steps.sum(step => step.answer.price)
+  claim is_outcome_of(result, quote, papers)
 
   // The building is never charged for something that no owner voted for.
   claim every step in result.steps { support(papers, step.question, step.answer) > 0 }
@@ -71,9 +61,24 @@ pub fn trace(quote: Quote, papers: [Paper]) -> Outcome {
 // ## What the claims mean
 // These are written from the brief, and share no helper with the code above.
 
+// The path begins at the first question, and takes the most supported answer at each. It goes on
+// until there are no more questions, or else it stops at a tie. Only its own prices are totalled.
+pub spec fn is_outcome_of(outcome: Outcome, quote: Quote, papers: [Paper]) -> Bool {
+  Outcome { steps, tie, total } = outcome
+  stops_rightly = if tie is some(tied) {
+    quote.questions.has(tied) and comes_after(tied, steps) and is_tied(tied, papers)
+  } else {
+    every question in quote.questions { not comes_after(question, steps) }
+  }
+
+  is_winning_path(quote, papers, steps)
+    and stops_rightly
+    and total == steps.sum(step => step.answer.price)
+}
+
 // Every paper counts, and only what it says at this question matters. So an owner who opposed an
 // earlier step has as much say here as anyone.
-spec fn support(papers: [Paper], question: Question, answer: Answer) -> Int {
+pub spec fn support(papers: [Paper], question: Question, answer: Answer) -> Int {
   papers.count(paper => paper.get(question.id) == answer.id)
 }
 

@@ -1,12 +1,14 @@
 // What everyone is shown once voting has closed. It has the counts, and none of the papers.
-import ./outcome { Outcome, Paper, trace, votes_for }
-import ./quote { Answer, Choice, Quote }
+import ./outcome { Outcome, Paper, is_outcome_of, support, trace, votes_for }
+import ./quote { Answer, Choice, Question, Quote }
 
 pub data Count { choice: Choice, votes: Int }
 
 pub data Tally { quote: Quote, paper_count: Int, counts: List<Count>, outcome: Outcome }
 
 pub fn Tally.new(quote: Quote, papers: [Paper]) -> Tally {
+  claim result.quote == quote and is_count_of(result, papers)
+
   choices =
     quote.questions.flat_map(question => question.wording.answers.map(it => question.choice(it)))
   Tally {
@@ -18,6 +20,9 @@ pub fn Tally.new(quote: Quote, papers: [Paper]) -> Tally {
 }
 
 pub fn Tally.votes(self, choice: Choice) -> Int {
+  require @counts.any(it => it.choice == choice)
+  claim never panics
+
   @counts.first_where(it => it.choice == choice)?.votes else panic("every answer is counted")
 }
 
@@ -33,4 +38,65 @@ pub fn Tally.tied_answers(self) -> List<Answer> {
 pub fn Tally.job(self) -> Text {
   if @outcome.steps.is_empty() { return "Nothing was decided" }
   @outcome.steps.map(step => step.answer.label).join(" → ")
+}
+
+// ## What's proved about a Tally
+
+// The turnout, every count and the outcome all come from these papers.
+pub spec fn is_count_of(tally: Tally, papers: [Paper]) -> Bool {
+  tally.paper_count == papers.size
+    and is_outcome_of(tally.outcome, tally.quote, papers)
+    and every count in tally.counts {
+      count.votes == papers.count(paper => paper.get(count.choice.question) == count.choice.answer)
+    }
+    and every question in tally.quote.questions {
+      every answer in question.wording.answers {
+        any count in tally.counts {
+          count.choice == Choice { question: question.id, answer: answer.id }
+        }
+      }
+    }
+}
+
+// The page reads each count with `votes`.
+pub proof fn shows_each_count(tally: Tally, papers: [Paper], question: Question, answer: Answer) {
+  require is_count_of(tally, papers)
+  require tally.quote.questions.has(question) and question.wording.answers.has(answer)
+
+  claim tally.votes(question.choice(answer)) == support(papers, question, answer)
+}
+
+// A tie names just the answers that no other beat.
+pub proof fn names_the_tied_answers(tally: Tally, papers: [Paper]) {
+  require is_count_of(tally, papers)
+
+  claim if tally.tied_answers() returns named {
+    if tally.outcome.tie is some(tied) {
+      named == tied.wording.answers.filter(it => is_unbeaten(tied, it, papers))
+    } else {
+      named.is_empty()
+    }
+  }
+
+  if tally.outcome.tie is some(tied) {
+    answers = tied.wording.answers
+    prove every answer in answers {
+      tally.votes(tied.choice(answer)) == support(papers, tied, answer)
+    } by {
+      shows_each_count(tally, papers, tied, answer)
+    }
+
+    most = answers.map(answer => tally.votes(tied.choice(answer))).max()
+    filter_same(
+      answers,
+      it => tally.votes(tied.choice(it)) == most,
+      it => is_unbeaten(tied, it, papers),
+    )
+  }
+}
+
+spec fn is_unbeaten(question: Question, answer: Answer, papers: [Paper]) -> Bool {
+  every other in question.wording.answers {
+    support(papers, question, other) <= support(papers, question, answer)
+  }
 }

@@ -1,4 +1,6 @@
-import ./quote { Question, Wording }
+import ./outcome { paper_of }
+import ./quote { Wording }
+import ./usual_quote { usual_quote }
 
 test "only the answers that share first place are named in a tie" {
   answers = [1, 2, 3].map(id => Answer { id, label: "Size {id}", price: 100 })
@@ -6,4 +8,10 @@ test "only the answers that share first place are named in a tie" {
   papers = [1, 3, 2, 3, 1].map(answer => Map.of([answer], id => (1, id)))
   tally = Tally(Quote { questions: [sizes], next_id: 2 }, papers)
   expect tally.tied_answers().map(it => it.id) == [1, 3]
+}
+
+test "the job is named by its winning answers, in order" {
+  expect Tally(usual_quote(), [paper_of(1, 2, 1, 2)]).job()
+    == "Install panels → 13.2 kW → No battery"
+  expect Tally(usual_quote(), []).job() == "Nothing was decided"
 }
