@@ -2,13 +2,13 @@
 // test the user themselves.
 import calls
 import server/backend { User }
-import server/private_rows
+import server/private_rows { Private }
 import ../share/ballot { Ballot }
 import ../share/outcome { Paper }
 import ../share/quote { Quote }
-import ../share/tally { Tally }
+import ../share/tally { Tally, is_count_of }
 import ./permissions { Action, refusal }
-import ./state { Account, State }
+import ./state { Account, Cast, State }
 
 pub fn account(db: State, user: User) -> Account {
   db.accounts.get(user.id) else panic("every way of joining saves an account")
@@ -67,13 +67,12 @@ pub fn own_paper(db: State, user: User, id: Str) -> Paper? {
 
 // Returns none until voting has closed. The papers themselves never leave this function.
 pub fn tally(db: State, user: User, id: Str) -> Tally? {
-  claim if succeeds {
-    (result is not none) == (db.ballots.row(id)?.stage == :closed)
-  }
+  claim succeeds == is_on_ballot(db, user, id)
+  claim if succeeds { is_tally_of(result, db, id) }
 
   saved = ballot(db, user, id, :view)
   if saved.stage is not :closed { return none }
-  papers = db.papers.all().under(id).values().map(stored => {
+  papers = db.papers.all().under(id).to_list().map(((_, stored)) => {
     stored.read(private_rows.read_as(stored.owner))?.paper else panic("its owner can read it")
   })
 
@@ -89,3 +88,50 @@ pub fn has_voted(db: State, user: User, id: Str, ballot: Ballot, owner_email: St
   if email != owner_email and not ballot.has_part(email, :chair) { return none }
   db.papers.has((id, owner_email))
 }
+
+// ## What the claims mean
+
+// Whether the address on the user's account is the chair's, the electrician's or an owner's.
+pub spec fn is_on_ballot(db: State, user: User, id: Str) -> Bool {
+  db.accounts.row(user.id) is some(own) and db.ballots.row(id) is some(saved) and (
+    saved.chair.email == own.email
+      or saved.electrician?.email == own.email
+      or any owner in saved.owners { owner.email == own.email }
+  )
+}
+
+// There's a tally just when voting has closed, and it counts this ballot's papers on its own quote.
+pub spec fn is_tally_of(found: Tally?, db: State, id: Str) -> Bool {
+  saved = db.ballots.row(id) else return false
+  shown = found else return saved.stage is not :closed
+  saved.stage is :closed
+    and shown.quote == saved.quote
+    and is_count_of(shown, papers_on(db, id))
+    and shown.paper_count == db.papers.count_in(:under(id))
+}
+
+// Every paper that's saved for this ballot, once each, and no other.
+pub spec fn papers_on(db: State, id: Str) -> [Paper] {
+  rows_on(db, id).map(((_, stored)) => paper_in(stored))
+}
+
+spec fn rows_on(db: State, id: Str) -> [((Text, Text), Private<Cast>)] {
+  claim every (key, stored) in result { key.0 == id and identical(db.papers.row(key), some(stored)) }
+  claim every email: Text {
+    db.papers.row((id, email)) is none or any (key, _) in result { key.1 == email }
+  }
+
+  claim every i in 0..result.size { every j in 0..i { result[i].0 != result[j].0 } }
+  claim result.size == db.papers.count_in(:under(id))
+
+  db.papers.all().under(id).to_list()
+}
+
+// A row's owner can always read it, so the result is never the blank.
+pub spec fn paper_in(stored: Private<Cast>) -> Paper {
+  claim stored.read(private_rows.read_as(stored.owner))?.paper == result
+
+  stored.read(private_rows.read_as(stored.owner))?.paper else blank
+}
+
+const blank: Paper = Map()

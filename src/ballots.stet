@@ -48,6 +48,12 @@ export query list(user: User, db: State) -> List<Summary> {
 }
 
 export query summary(user: User, db: State, id: Text) -> Summary {
+  claim succeeds == access.is_on_ballot(db, user, id)
+  claim if succeeds {
+    result.paper_count == db.papers.count_in(:under(id))
+      and result.owner_count == db.ballots.row(id)?.owners.size
+  }
+
   summarize(db, user, id, access.ballot(db, user, id, :view))
 }
 

@@ -93,4 +93,9 @@ export mutation close(user: User, edit db: State, edit tx: Tx, id: Text) {
 }
 
 // Returns none until voting has closed.
-export query tally(user: User, db: State, id: Text) -> Tally? { access.tally(db, user, id) }
+export query tally(user: User, db: State, id: Text) -> Tally? {
+  claim succeeds == access.is_on_ballot(db, user, id)
+  claim if succeeds { access.is_tally_of(result, db, id) }
+
+  access.tally(db, user, id)
+}
