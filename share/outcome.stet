@@ -7,12 +7,11 @@ pub type Paper = Map<Int, Int>
 
 // Whether the paper gives one of the offered answers to every question, and has nothing else.
 pub fn is_complete(paper: Paper, quote: Quote) -> Bool {
-  claim if result {
-    every question in quote.questions {
-      any answer in question.wording.answers { paper.get(question.id) == answer.id }
-    }
-  }
+  claim result == answers_it_all(paper, quote)
 
+  // No two questions share an id, so counting the keys shows that the paper has nothing else.
+  prove quote.questions.all_distinct(it => it.id)
+  proof has_just_these_keys(paper, quote.questions)
   paper.size == quote.questions.size and quote.questions.all(it => is_answered(paper, it))
 }
 
@@ -61,6 +60,16 @@ pub fn trace(quote: Quote, papers: [Paper]) -> Outcome {
 // ## What the claims mean
 // These are written from the brief, and share no helper with the code above.
 
+pub spec fn answers_it_all(paper: Paper, quote: Quote) -> Bool {
+  has_no_gap = every question in quote.questions {
+    any answer in question.wording.answers { paper.get(question.id) == answer.id }
+  }
+
+  has_no_gap and every id, _ in paper {
+    any question in quote.questions { question.id == id }
+  }
+}
+
 // The path begins at the first question, and takes the most supported answer at each. It goes on
 // until there are no more questions, or else it stops at a tie. Only its own prices are totalled.
 pub spec fn is_outcome_of(outcome: Outcome, quote: Quote, papers: [Paper]) -> Bool {
@@ -105,5 +114,24 @@ spec fn is_winning_path(quote: Quote, papers: [Paper], steps: [Step]) -> Bool {
     quote.questions.has(steps[i].question)
       and comes_after(steps[i].question, steps[..i])
       and wins(steps[i].question, steps[i].answer, papers)
+  }
+}
+
+proof fn has_just_these_keys(paper: Paper, questions: [Question]) {
+  require questions.all_distinct(it => it.id)
+
+  claim if every question in questions { paper.has(question.id) } {
+    (paper.size == questions.size) == every id, _ in paper {
+      any question in questions { question.id == id }
+    }
+  }
+
+  if every question in questions { paper.has(question.id) } {
+    pigeonhole(questions, it => it.id, paper.keys())
+    if every id, _ in paper {
+      any question in questions { question.id == id }
+    } {
+      pigeonhole(paper.keys(), id => id, questions.map(it => it.id))
+    }
   }
 }

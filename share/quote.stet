@@ -52,6 +52,8 @@ pub data Quote { questions: List<Question> = [], next_id: Int = 1 }
 // Each question hangs from an answer to an earlier one, and no answer leads to two. So there are no
 // loops, and every question can be reached from the first.
 fn is_tree(questions: [Question]) -> Bool {
+  claim result == every i in 0..questions.size { has_a_place(questions, i) }
+
   for position, question in questions {
     earlier = questions[..position]
     if earlier.any(other => other.id == question.id or other.follows == question.follows) {
@@ -109,4 +111,22 @@ pub fn Quote.possible_totals(self) -> List<Dollars> {
     endings = question.wording.answers.filter(answer => @after(question.choice(answer)) is none)
     endings.map(answer => @cost_before(question) + answer.price)
   })
+}
+
+// ## What the claims mean
+
+// Question `i` has an id and a place of its own, which is first or after an earlier one's answer.
+pub spec fn has_a_place(questions: [Question], i: Int) -> Bool {
+  require 0 <= i < questions.size
+
+  question = questions[i]
+  is_apart = every j in 0..i {
+    questions[j].id != question.id and questions[j].follows != question.follows
+  }
+
+  choice = question.follows else return is_apart
+  is_apart and any j in 0..i {
+    questions[j].id == choice.question
+      and any answer in questions[j].wording.answers { answer.id == choice.answer }
+  }
 }

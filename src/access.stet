@@ -59,6 +59,8 @@ pub fn own_paper(db: State, user: User, id: Str) -> Paper? {
     db.accounts.row(user.id) is some(own) and db.papers.row((id, own.email))?.owner == own.email
   }
 
+  claim if succeeds { identical(result, paper_of_user(db, user, id)) }
+
   _ = ballot(db, user, id, :view)
   email = account(db, user).email
   stored = try db.papers.get((id, email))
@@ -93,11 +95,17 @@ pub fn has_voted(db: State, user: User, id: Str, ballot: Ballot, owner_email: St
 
 // Whether the address on the user's account is the chair's, the electrician's or an owner's.
 pub spec fn is_on_ballot(db: State, user: User, id: Str) -> Bool {
-  db.accounts.row(user.id) is some(own) and db.ballots.row(id) is some(saved) and (
-    saved.chair.email == own.email
+  db.accounts.row(user.id) is some(own)
+    and db.ballots.row(id) is some(saved)
+    and (saved.chair.email == own.email
       or saved.electrician?.email == own.email
-      or any owner in saved.owners { owner.email == own.email }
-  )
+      or any owner in saved.owners { owner.email == own.email })
+}
+
+pub spec fn paper_of_user(db: State, user: User, id: Str) -> Paper? {
+  own = try db.accounts.row(user.id)
+  stored = try db.papers.row((id, own.email))
+  if stored.owner == own.email { paper_in(stored) } else { none }
 }
 
 // There's a tally just when voting has closed, and it counts this ballot's papers on its own quote.
@@ -116,12 +124,18 @@ pub spec fn papers_on(db: State, id: Str) -> [Paper] {
 }
 
 spec fn rows_on(db: State, id: Str) -> [((Text, Text), Private<Cast>)] {
-  claim every (key, stored) in result { key.0 == id and identical(db.papers.row(key), some(stored)) }
+  claim every (key, stored) in result {
+    key.0 == id and identical(db.papers.row(key), some(stored))
+  }
+
   claim every email: Text {
     db.papers.row((id, email)) is none or any (key, _) in result { key.1 == email }
   }
 
-  claim every i in 0..result.size { every j in 0..i { result[i].0 != result[j].0 } }
+  claim every i in 0..result.size {
+    every j in 0..i { result[i].0 != result[j].0 }
+  }
+
   claim result.size == db.papers.count_in(:under(id))
 
   db.papers.all().under(id).to_list()

@@ -4,7 +4,7 @@ import time
 import server/backend { Tx, User }
 import server/private_rows { Private }
 import ../share/ballot { Ballot, Contact, Owner }
-import ../share/outcome { Paper, is_complete }
+import ../share/outcome { Paper, answers_it_all, is_complete }
 import ../share/quote { Quote }
 import ../share/tally { Tally }
 import ./access
@@ -33,6 +33,15 @@ export mutation open(
   seen: Seen<Proposal>,
   vote_by: time.Date?,
 ) {
+  // What's locked is what the chair was looking at.
+  claim if succeeds {
+    db.ballots.row(id) is some(opened)
+      and opened.stage is :voting
+      and opened.quote == seen.value.quote
+      and opened.owners == seen.value.owners
+      and opened.electrician == seen.value.electrician
+  }
+
   ballot = access.ballot(db, user, id, :open)
   seen.check_unchanged(proposal_in(ballot), message: changed_message)
   if ballot.owners.is_empty() {
@@ -52,10 +61,29 @@ const changed_message = "The quote or the owners have changed since you saw them
 // Perth is the last of the capitals to finish each day, and it has no daylight saving.
 fn today_in_perth(now: Moment) -> time.Date { time.date(now + 8h) }
 
-export query my_paper(user: User, db: State, id: Text) -> Paper? { access.own_paper(db, user, id) }
+export query my_paper(user: User, db: State, id: Text) -> Paper? {
+  claim succeeds == access.is_on_ballot(db, user, id)
+  claim if succeeds { identical(result, access.paper_of_user(db, user, id)) }
+
+  access.own_paper(db, user, id)
+}
 
 // `previous` is the paper that this one replaces, so a vote that's delayed can't undo a later one.
 export mutation cast(user: User, edit db: State, id: Text, previous: Seen<Paper?>, paper: Paper) {
+  claim succeeds
+    == (is_valid_vote(old db, user, id, paper)
+      and previous.value == access.paper_of_user(old db, user, id))
+
+  // It's saved exactly as it was sent, and nothing else changes.
+  claim if succeeds {
+    identical(access.paper_of_user(db, user, id), some(paper))
+      and db.accounts.row(user.id) is some(own)
+      and db.papers.differs_only_at((old db).papers, (id, own.email))
+      and identical(db, State { ..old db, papers: db.papers })
+  }
+
+  claim never panics except [access.account]
+
   ballot = access.ballot(db, user, id, :vote)
   previous.check_unchanged(
     access.own_paper(db, user, id),
@@ -69,6 +97,15 @@ export mutation cast(user: User, edit db: State, id: Text, previous: Seen<Paper?
 
   email = access.account(db, user).email
   db.papers.put((id, email), Private(email, Cast { paper }))
+}
+
+// A listed owner is handing in a complete paper, while voting is open.
+spec fn is_valid_vote(db: State, user: User, id: Str, paper: Paper) -> Bool {
+  db.accounts.row(user.id) is some(own)
+    and db.ballots.row(id) is some(ballot)
+    and ballot.stage is :voting
+    and answers_it_all(paper, ballot.quote)
+    and any owner in ballot.owners { owner.email == own.email }
 }
 
 // Emails the owners who haven't voted, and returns how many that is.
@@ -87,6 +124,15 @@ export mutation remind(user: User, edit db: State, edit tx: Tx, id: Text) -> Int
 }
 
 export mutation close(user: User, edit db: State, edit tx: Tx, id: Text) {
+  claim succeeds
+    == ((old db).ballots.row(id) is some(was)
+      and was.stage is :voting
+      and (old db).accounts.row(user.id)?.email == was.chair.email)
+
+  claim if succeeds {
+    db.ballots.row(id)?.stage == :closed and identical(db.papers, (old db).papers)
+  }
+
   ballot = access.ballot(db, user, id, :close)
   db.ballots.put(id, Ballot { ..ballot, stage: :closed, closed_at: tx.now })
   notices.queue(edit db, edit tx, id, :voting_closed, ballot.everyone())
