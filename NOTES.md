@@ -23,7 +23,8 @@ The quote:
 - Voting doesn't open from a screen that has an older quote, or an older list of owners.
 
 Voting:
-- Only the chair opens and closes voting, and a closed ballot never reopens.
+- Only the chair opens and closes voting, and sets its dates. It doesn't open without an owner and a question.
+- A closed ballot never reopens, or changes in any other way. A ballot's round never changes.
 - Only a listed owner votes, only for themselves, and only while voting is open.
 - An owner has one paper, which answers every question. Voting again replaces it.
 - The electrician is never the chair or an owner on the same ballot. The chair may be an owner.

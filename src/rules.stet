@@ -29,7 +29,7 @@ pub fn moves_in_order(was: Ballot?, now: Ballot?, caller: Text?) -> Bool {
   match (before.stage, after.stage) {
     (:drafting, :quoted) => is_electrician(before, caller)
     (:quoted, :drafting) =>
-      is_electrician(before, caller) or after.electrician != before.electrician
+      is_electrician(before, caller) or after.electrician?.email != before.electrician?.email
     (:quoted, :voting) | (:voting, :closed) => caller == before.chair.email
     (from, to) => from == to
   }
@@ -42,6 +42,37 @@ pub fn stays_locked(was: Ballot?, now: Ballot?) -> Bool {
   is_open = before.stage.has_opened() or after.stage.has_opened()
   not is_open or (after.quote == before.quote and has_same_people(before, after))
 }
+
+// Nobody is sent an empty quote, and no vote opens that nobody could decide.
+pub fn is_ready_to_move(was: Ballot?, now: Ballot?) -> Bool {
+  after = now else return true
+  if was?.stage == after.stage { return true }
+  match after.stage {
+    :quoted => not after.quote.is_empty()
+    :voting => not after.quote.is_empty() and not after.owners.is_empty()
+    :drafting | :closed => true
+  }
+}
+
+pub fn keeps_round(was: Ballot?, now: Ballot?) -> Bool {
+  was is none or now is none or was?.round == now?.round
+}
+
+pub fn is_dated_by_chair(was: Ballot?, now: Ballot?, caller: Text?) -> Bool {
+  after = now else return true
+  before = was else return true
+  caller == before.chair.email
+    or (after.vote_by == before.vote_by and after.asked_at == before.asked_at)
+}
+
+pub fn has_true_closing_time(was: Ballot?, now: Ballot?, time: Moment) -> Bool {
+  after = now else return true
+  is_closing = after.stage is :closed and was?.stage != :closed
+  if is_closing { after.closed_at == time } else { after.closed_at == was?.closed_at }
+}
+
+// This compares whole rows, so it covers any field that's added later.
+pub fn stays_closed(was: Ballot?, now: Ballot?) -> Bool { was?.stage != :closed or now == was }
 
 pub fn may_vote(ballot: Ballot?, email: Str) -> Bool {
   current = ballot else return false

@@ -102,6 +102,33 @@ pub State is saved_state.Stored {
     kept_lock = tx.keeps_rule("prices and people are locked once voting opens", is_locked)
     proved require kept_lock
 
+    is_ready =
+      ballots.all_changes(before.ballots, (_, was, now) => rules.is_ready_to_move(was, now))
+    kept_ready = tx.keeps_rule("a quote is sent with questions, and opens with owners", is_ready)
+    proved require kept_ready
+
+    same_round = ballots.all_changes(before.ballots, (_, was, now) => rules.keeps_round(was, now))
+    kept_round = tx.keeps_rule("a ballot's round never changes", same_round)
+    proved require kept_round
+
+    is_dated = ballots.all_changes(before.ballots, (_, was, now) => {
+      rules.is_dated_by_chair(was, now, caller)
+    })
+
+    kept_dating = tx.keeps_rule("only the chair sets a date, or asks the owners again", is_dated)
+    proved require kept_dating
+
+    is_timed = ballots.all_changes(before.ballots, (_, was, now) => {
+      rules.has_true_closing_time(was, now, tx.now)
+    })
+
+    kept_time = tx.keeps_rule("the closing time is when voting closed", is_timed)
+    proved require kept_time
+
+    is_final = ballots.all_changes(before.ballots, (_, was, now) => rules.stays_closed(was, now))
+    kept_final = tx.keeps_rule("a closed ballot never changes", is_final)
+    proved require kept_final
+
     by_owner = papers.all_changes(before.papers, ((id, voter), _, now) => {
       now?.owner == voter and caller == voter and rules.may_vote(ballots.get(id), voter)
     })

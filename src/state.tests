@@ -6,6 +6,8 @@ import ../share/outcome { paper_of }
 import ../share/quote { Quote }
 import ../share/usual_quote { usual_quote }
 
+const test_time = Moment.epoch()
+
 fn contact(name: Str) -> Contact { Contact { name, email: "{name}@example.com" } }
 
 fn account(name: Str) -> Account { Account { name, email: "{name}@example.com" } }
@@ -20,6 +22,7 @@ fn sample(stage: Stage = :drafting) -> Ballot {
     owners: [owner("ann"), owner("bo")],
     quote: usual_quote(),
     stage,
+    closed_at: if stage is :closed { test_time } else { none },
   }
 }
 
@@ -29,7 +32,7 @@ fn is_allowed(user_id: Str, saved: Ballot, role: Int = 0, make_edit: fn(edit Sta
   for name in everyone { before.accounts.insert(name, account(name)) }
   before.ballots.insert("1", saved)
   if saved.stage.has_opened() { cast(edit before, "bo", paper_of(1, 1, 1, 1)) }
-  var after = copy before, tx = saved_state.fake_tx(user_id, Moment.epoch(), role)
+  var after = copy before, tx = saved_state.fake_tx(user_id, test_time, role)
   make_edit(edit after)
   saved_state.run_rules(before, after, edit tx)
   tx.broken_rule is none
@@ -101,6 +104,13 @@ test "the electrician sends, and the chair opens and closes" {
   expect who_may_change(sample(from), sample(to)) == expected
 }
 
+test "correcting the electrician's name doesn't let the chair take their quote back" {
+  renamed = Contact { ..contact("eli"), name: "Elias" }
+  expect who_may_change(sample(:quoted), Ballot { ..sample(:quoted), electrician: renamed })
+    == ["cath"]
+  expect who_may_change(sample(:quoted), Ballot { ..sample(), electrician: renamed }).is_empty()
+}
+
 test "prices and people are locked once voting opens" {
   was = sample(each(:voting, :closed))
   expect who_may_change(was, repriced(was)).is_empty()
@@ -111,6 +121,46 @@ test "prices and people are locked once voting opens" {
   expect who_may(was, db => db.ballots.remove("1")).is_empty()
   expect who_may_change(sample(:quoted), Ballot { ..sample(:voting), owners: [owner("ann")] })
     .is_empty()
+}
+
+test "a quote is sent with questions, and opens with owners" {
+  for (from, to) in [(Stage.drafting, Stage.quoted), (:quoted, :voting)] {
+    was = Ballot { ..sample(from), quote: Quote {} }
+    expect who_may_change(was, Ballot { ..was, stage: to }).is_empty()
+  }
+
+  unlisted = Ballot { ..sample(), owners: [] }
+  quoted = Ballot { ..unlisted, stage: :quoted }
+  expect who_may_change(unlisted, quoted) == ["eli"]
+  expect who_may_change(quoted, Ballot { ..quoted, stage: :voting }).is_empty()
+}
+
+test "a ballot's round never changes" {
+  was = sample(each(Stage.all))
+  expect who_may_change(was, Ballot { ..was, round: 2 }).is_empty()
+}
+
+test "only the chair sets a date, or asks the owners again" {
+  was = sample(each(:drafting, :quoted, :voting))
+  expect who_may_change(was, Ballot { ..was, vote_by: time.date(test_time) }) == ["cath"]
+  expect who_may_change(was, Ballot { ..was, asked_at: test_time }) == ["cath"]
+}
+
+test "the closing time is when voting closed" {
+  for closed_at in [none, some(test_time - 1s), some(test_time + 1s)] {
+    expect who_may_change(sample(:voting), Ballot { ..sample(:closed), closed_at }).is_empty()
+  }
+
+  was = sample(each(Stage.all))
+  expect who_may_change(was, Ballot { ..was, closed_at: test_time + 1s }).is_empty()
+  born_closed = Ballot { ..sample(), quote: Quote {}, closed_at: test_time }
+  expect who_may(was, db => db.ballots.put("2", born_closed)).is_empty()
+}
+
+test "a closed ballot never changes" {
+  was = sample(:closed)
+  expect who_may_change(was, Ballot { ..was, vote_by: time.date(test_time) }).is_empty()
+  expect who_may_change(was, Ballot { ..was, asked_at: test_time }).is_empty()
 }
 
 test "an owner votes for themselves, while voting is open" {

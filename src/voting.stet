@@ -44,6 +44,7 @@ export mutation open(
 
   ballot = access.ballot(db, user, id, :open)
   seen.check_unchanged(proposal_in(ballot), message: changed_message)
+  if ballot.quote.is_empty() { fail calls.invalid("The quote has no questions.") }
   if ballot.owners.is_empty() {
     fail calls.invalid("List the owners before you open voting.")
   }
