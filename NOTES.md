@@ -30,6 +30,7 @@ Voting:
 - The electrician is never the chair or an owner on the same ballot. The chair may be an owner.
 
 Who sees what:
+- An account has the address that was confirmed when it was made, and that never changes.
 - Only its chair, its electrician and its owners can see a ballot. The site's admins and staff can't.
 - Nobody is shown another person's paper, and nobody sees a count of answers until voting has closed.
 - Only the electrician sees the quote while it's being drafted.

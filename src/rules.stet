@@ -1,7 +1,15 @@
 // How a saved row may change. `State.rules` asks these about every row that a change touches. `was`
 // is none for a row that's being added, and `now` for one that's being removed. `caller` is the
 // email address of whoever is making the change.
+import server/members { Member }
 import ../share/ballot { Ballot }
+
+// `member` is who signs in to an account, and `email` is none if that account is being removed. No
+// two members share an address, whatever its case.
+pub fn is_confirmed_by(member: Member?, email: Text?) -> Bool {
+  holder = member else return email is none
+  not holder.unconfirmed and email == holder.name.lower_ascii()
+}
 
 pub fn is_arranged_by_chair(was: Ballot?, now: Ballot?, caller: Text?) -> Bool {
   before = was else return true

@@ -74,6 +74,12 @@ pub State is saved_state.Stored {
 
     tx.guard_rule("an account's email address never changes", keeps_address)
 
+    are_confirmed = accounts.all_changes(before.accounts, (id, _, now) => {
+      rules.is_confirmed_by(tx.members.get(id), now?.email)
+    })
+
+    tx.guard_rule("an account has the address that its member confirmed", are_confirmed)
+
     is_chair =
       ballots.all_new_values(before.ballots, ballot => ballot.chair.email, email => caller == email)
     kept_chair = tx.keeps_rule("whoever starts a ballot is its chair", is_chair)

@@ -53,15 +53,61 @@ fn who_may_change(was: Ballot, now: Ballot) -> List<Text> {
   who_may(was, db => db.ballots.put("1", now))
 }
 
+// Returns a change in which Di becomes a member, and her id.
+fn joining(by: Role = :member) -> (saved_state.Tx, Text) {
+  var tx = saved_state.fake_tx("mal", test_time, by.rank())
+  di = members.add_account(edit tx, "Di@example.com", members.no_password(), database)
+  (tx, di.id)
+}
+
+// Returns the rule that's broken by changing the account `id` in this way, if one is.
+fn broken_by(take tx: saved_state.Tx, id: Str, was: Account?, now: Account?) -> Text? {
+  var before = State {}, after = State {}
+  if was is some(saved) { before.accounts.put(id, saved) }
+  if now is some(saved) { after.accounts.put(id, saved) }
+  saved_state.run_rules(before, after, edit tx)
+  tx.broken_rule.map(rule => Text(rule.text()))
+}
+
 test "only staff can set up someone else's account" {
-  expect is_allowed("di", sample(), db => db.accounts.put("di", account("di")))
-  expect not is_allowed("mal", sample(), db => db.accounts.put("di", account("di")))
-  expect is_allowed("mal", sample(), Role.staff.rank(), db => db.accounts.put("di", account("di")))
+  var (own_tx, own_id) = joining()
+  saved_state.act_as(edit own_tx, own_id)
+  expect broken_by(own_tx, own_id, none, account("di")) is none
+
+  role = each(Role.member, Role.staff)
+  (tx, id) = joining(by: role)
+  expect broken_by(tx, id, none, account("di"))
+    == if role is :staff { none } else { "only staff can set up someone else's account" }
 }
 
 test "an account's email address never changes" {
   role = each(Role.member, Role.admin).rank()
   expect not is_allowed("mal", sample(), role, db => db.accounts.put("mal", account("cath")))
+
+  // It stays even if the member is given another address to sign in with.
+  (tx, id) = joining(by: :admin)
+  expect broken_by(tx, id, account("ann"), account("di"))
+    == "an account's email address never changes"
+}
+
+const only_confirmed = "an account has the address that its member confirmed"
+
+test "a new account can't take someone else's address, whoever saves it" {
+  expect not is_allowed("di", sample(), db => db.accounts.put("di", account("cath")))
+
+  var (tx, id) = joining(by: each(Role.member, Role.admin))
+  saved_state.act_as(edit tx, id)
+  expect broken_by(tx, id, none, account(each("cath", "Di"))) == only_confirmed
+}
+
+test "an account needs a member who has confirmed its address, and lasts as long as they do" {
+  only_typed = members.Member { id: "di", name: "di@example.com", role: 0, unconfirmed: true }
+  expect not rules.is_confirmed_by(only_typed, "di@example.com")
+  expect broken_by(joining(by: :admin).0, "nobody", none, account("di")) == only_confirmed
+
+  (tx, id) = joining(by: :admin)
+  expect broken_by(tx, id, account("di"), none) == only_confirmed
+  expect broken_by(joining(by: :admin).0, "withdrawn", account("di"), none) is none
 }
 
 test "whoever starts a ballot is its chair" {
