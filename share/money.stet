@@ -13,7 +13,11 @@ pub fn dollars(amount: Dollars) -> Text {
 
 // One owner's part of a total, to the nearest dollar.
 pub fn even_share(total: Dollars, owners: Int) -> Dollars {
-  require owners > 0
+  require owners > 0, total >= 0
+
+  // It's whole dollars, and within 50 cents of the exact share. A half rounds up.
+  claim result.units % 100 == 0
+  claim -50 * owners < result.units * owners - total.units <= 50 * owners
 
   Dollars.units((total.units + 50 * owners) / (100 * owners) * 100)
 }
@@ -23,3 +27,8 @@ expect dollars(0) == "$0"
 expect dollars(12_400) == "$12,400"
 expect dollars(1_250.05) == "$1,250.05"
 expect dollars(0.5) == "$0.50"
+
+test "an amount reads back from how it's written" (cents: u32) {
+  written = dollars(Dollars.units(cents))
+  expect Dollars.read(written.replace("$", "").replace(",", "")) == Dollars.units(cents)
+}

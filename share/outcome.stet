@@ -1,6 +1,6 @@
 // Following the most supported answers through a quote, to a single job.
 import ./money { Dollars }
-import ./quote { Answer, Choice, Question, Quote, Step }
+import ./quote { Answer, Choice, Question, Quote, Step, comes_after, is_route }
 
 // One owner's answers. Each key is a question's id, and its value is the id of their answer.
 pub type Paper = Map<Int, Int>
@@ -57,6 +57,23 @@ pub fn trace(quote: Quote, papers: [Paper]) -> Outcome {
   Outcome { steps, tie: next, total }
 }
 
+// The totals that owners vote by are the ones that the result would have.
+pub proof fn costs_what_was_shown(outcome: Outcome, quote: Quote, papers: [Paper]) {
+  require is_outcome_of(outcome, quote, papers)
+
+  // A job that ends at an answer costs what was shown beside that answer.
+  claim if outcome.steps.last() is some(last) and quote.cost_before(last.question) returns cost {
+    outcome.total == cost + last.answer.price
+  }
+
+  // So the range of prices on a quote covers any job that doesn't stop at a tie.
+  claim if outcome.tie is none and not quote.is_empty() and quote.possible_totals() returns totals {
+    totals.has(outcome.total)
+  }
+
+  prove is_route(quote, outcome.steps)
+}
+
 // ## What the claims mean
 // These are written from the brief, and share no helper with the code above.
 
@@ -99,14 +116,6 @@ spec fn wins(question: Question, answer: Answer, papers: [Paper]) -> Bool {
 
 spec fn is_tied(question: Question, papers: [Paper]) -> Bool {
   every answer in question.wording.answers { not wins(question, answer, papers) }
-}
-
-spec fn comes_after(question: Question, steps: [Step]) -> Bool {
-  if steps.last() is some(last) {
-    question.follows == Choice { question: last.question.id, answer: last.answer.id }
-  } else {
-    question.follows is none
-  }
 }
 
 spec fn is_winning_path(quote: Quote, papers: [Paper], steps: [Step]) -> Bool {

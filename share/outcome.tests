@@ -52,3 +52,19 @@ test "a paper is complete with one offered answer to each question" {
   _ = paper.swap_remove(4)
   expect not is_complete(paper, usual_quote())
 }
+
+test "every total that a quote shows is the result of voting for it" (growths: quote.Growths) {
+  tree = quote.grown(growths)
+  var totals = List<Dollars>()
+  for question in tree.questions {
+    for answer in question.wording.answers {
+      if tree.after(question.choice(answer)) is not none { continue }
+      steps = tree.route_to(question) + [Step { question, answer }]
+      outcome = trace(tree, [Map.of(steps, step => (step.question.id, step.answer.id))])
+      expect outcome.steps == steps and outcome.total == tree.cost_before(question) + answer.price
+      totals.push(outcome.total)
+    }
+  }
+
+  expect tree.possible_totals() == totals
+}

@@ -20,6 +20,8 @@ pub type Answers = List<Answer>
   where 2 <= it.size <= max_answers and has_distinct_ids(it), "Give from 2 to 8 different answers."
 
 fn has_distinct_ids(answers: [Answer]) -> Bool {
+  claim result == answers.all_distinct(answer => answer.id)
+
   answers.all(answer => answers.count(other => other.id == answer.id) == 1)
 }
 
@@ -92,6 +94,8 @@ pub fn Quote.branch(self, choice: Choice?) -> List<Question> {
 
 // Returns the answers that have to win for `question` to be reached, from the first on.
 pub fn Quote.route_to(self, question: Question) -> List<Step> {
+  claim is_route(self, result) and comes_after(question, result)
+
   choice = question.follows else return []
   parent = @question(choice.question) else panic("a question follows an earlier one")
   answer = parent.answer(choice.answer) else panic("a question follows an answer that's offered")
@@ -102,11 +106,35 @@ pub fn Quote.route_to(self, question: Question) -> List<Step> {
 
 // What the job has cost by the time that `question` is reached.
 pub fn Quote.cost_before(self, question: Question) -> Dollars {
-  @route_to(question).sum(step => step.answer.price)
+  claim is_cost_before(self, question, result)
+  claim every steps: List<Step> {
+    if is_route(self, steps) and comes_after(question, steps) { result == price_of(steps) }
+  }
+
+  route = @route_to(question)
+  prove every steps: List<Step> {
+    if is_route(self, steps) and comes_after(question, steps) { steps == route }
+  } by {
+    has_one_route(self, question, steps, route)
+  }
+
+  route.sum(step => step.answer.price)
 }
 
 // The total for each answer that ends the job.
 pub fn Quote.possible_totals(self) -> List<Dollars> {
+  claim every steps: List<Step> {
+    if is_whole_job(self, steps) { result.has(price_of(steps)) }
+  }
+
+  claim every total in result {
+    any question in @questions {
+      any answer in question.wording.answers {
+        is_ending(self, question, answer) and is_cost_before(self, question, total - answer.price)
+      }
+    }
+  }
+
   @questions.flat_map(question => {
     endings = question.wording.answers.filter(answer => @after(question.choice(answer)) is none)
     endings.map(answer => @cost_before(question) + answer.price)
@@ -128,5 +156,54 @@ pub spec fn has_a_place(questions: [Question], i: Int) -> Bool {
   is_apart and any j in 0..i {
     questions[j].id == choice.question
       and any answer in questions[j].wording.answers { answer.id == choice.answer }
+  }
+}
+
+pub spec fn comes_after(question: Question, steps: [Step]) -> Bool {
+  if steps.last() is some(last) {
+    question.follows == Choice { question: last.question.id, answer: last.answer.id }
+  } else {
+    question.follows is none
+  }
+}
+
+// The steps begin at the first question, and each takes an answer that leads to the next.
+pub spec fn is_route(quote: Quote, steps: [Step]) -> Bool {
+  every i in 0..steps.size {
+    quote.questions.has(steps[i].question)
+      and steps[i].question.wording.answers.has(steps[i].answer)
+      and comes_after(steps[i].question, steps[..i])
+  }
+}
+
+pub spec fn is_whole_job(quote: Quote, steps: [Step]) -> Bool {
+  steps.size > 0
+    and is_route(quote, steps)
+    and every question in quote.questions { not comes_after(question, steps) }
+}
+
+spec fn is_ending(quote: Quote, question: Question, answer: Answer) -> Bool {
+  every next in quote.questions {
+    next.follows != Choice { question: question.id, answer: answer.id }
+  }
+}
+
+spec fn is_cost_before(quote: Quote, question: Question, cost: Dollars) -> Bool {
+  any steps: List<Step> {
+    is_route(quote, steps) and comes_after(question, steps) and cost == price_of(steps)
+  }
+}
+
+pub spec fn price_of(steps: [Step]) -> Dollars { steps.sum(step => step.answer.price) }
+
+proof fn has_one_route(quote: Quote, question: Question, a: [Step], b: [Step]) {
+  require is_route(quote, a), is_route(quote, b), comes_after(question, a), comes_after(question, b)
+
+  claim a == b
+
+  if a.last() is some(last_a) and b.last() is some(last_b) {
+    prove last_a.question == last_b.question
+    prove last_a.answer == last_b.answer
+    has_one_route(quote, last_a.question, a[..a.size - 1], b[..b.size - 1])
   }
 }
