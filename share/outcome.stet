@@ -47,8 +47,12 @@ pub fn trace(quote: Quote, papers: [Paper]) -> Outcome {
   // The building is never charged for something that no owner voted for.
   claim every step in result.steps { support(papers, step.question, step.answer) > 0 }
 
+  claim terminates
+
   var steps = List<Step>(), next = quote.after(none)
   while next is some(question) and winner(question, papers) is some(answer) {
+    decreases questions_from(quote, next)
+
     steps.push(Step { question, answer })
     next = quote.after(question.choice(answer))
   }
@@ -116,6 +120,11 @@ spec fn wins(question: Question, answer: Answer, papers: [Paper]) -> Bool {
 
 spec fn is_tied(question: Question, papers: [Paper]) -> Bool {
   every answer in question.wording.answers { not wins(question, answer, papers) }
+}
+
+spec fn questions_from(quote: Quote, next: Question?) -> Int {
+  question = next else return 0
+  quote.questions.size - (quote.questions.find(question) else 0)
 }
 
 spec fn is_winning_path(quote: Quote, papers: [Paper], steps: [Step]) -> Bool {
