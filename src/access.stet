@@ -7,7 +7,7 @@ import ../share/ballot { Ballot }
 import ../share/outcome { Paper }
 import ../share/quote { Quote }
 import ../share/tally { Tally, is_count_of }
-import ./permissions { Action, refusal }
+import ./permissions { Action, allowed_for, refusal }
 import ./state { Account, Cast, State }
 
 pub fn account(db: State, user: User) -> Account {
@@ -21,8 +21,7 @@ pub fn ballots(db: State, user: User) -> List<(Text, Ballot)> {
 
 // The page is sent this, so that it offers only what the server would allow.
 pub fn allowed(db: State, user: User, ballot: Ballot) -> List<Action> {
-  email = account(db, user).email
-  Action.all.filter(action => refusal(ballot, email, action) is none)
+  allowed_for(ballot, account(db, user).email)
 }
 
 // Returns the ballot if the user may do `action` to it. A stranger can't tell that it exists.
@@ -74,11 +73,18 @@ pub fn tally(db: State, user: User, id: Str) -> Tally? {
 
   saved = ballot(db, user, id, :view)
   if saved.stage is not :closed { return none }
+  count(db, id, saved.quote)
+}
+
+fn count(db: State, id: Str, on: Quote) -> Tally {
+  claim result.quote == on and is_count_of(result, papers_on(db, id))
+  claim result.paper_count == db.papers.count_in(:under(id))
+
   papers = db.papers.all().under(id).to_list().map(((_, stored)) => {
     stored.read(private_rows.read_as(stored.owner))?.paper else panic("its owner can read it")
   })
 
-  Tally(saved.quote, papers)
+  Tally(on, papers)
 }
 
 // Everyone on a ballot may know how many have voted.

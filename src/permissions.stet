@@ -30,6 +30,10 @@ pub fn refusal(ballot: Ballot, email: Str, action: Action) -> Str? {
   if has_say { bad_timing(action, ballot.stage) } else { who_may(action) }
 }
 
+pub fn allowed_for(ballot: Ballot, email: Str) -> List<Action> {
+  Action.all.filter(action => refusal(ballot, email, action) is none)
+}
+
 table may(part: Part, action: Action) -> Bool {
   _                | :view                                    => true
   :chair or :owner | :see_owners                              => true

@@ -16,18 +16,37 @@ pub ListedOwner is fields.Fields
 
 // Returns none for the electrician, who isn't told who the owners are.
 export query owners(user: User, db: State, id: Text) -> List<ListedOwner>? {
+  claim if succeeds { is_roll_for(result, db, user, id) }
+
   ballot = access.ballot(db, user, id, :view)
   allowed = access.allowed(db, user, ballot)
   if not allowed.has(:see_owners) { return none }
 
-  var listed = List<ListedOwner>()
-  for number, owner in ballot.owners {
+  List.filled_by(ballot.owners.size, number => {
+    owner = ballot.owners[number]
     email: Text? = if allowed.has(:see_roll) { owner.email } else { none }
     has_voted = access.has_voted(db, user, id, ballot, owner.email)
-    listed.push(ListedOwner { number, lot: owner.lot, name: owner.name, email, has_voted })
-  }
+    ListedOwner { number, lot: owner.lot, name: owner.name, email, has_voted }
+  })
+}
 
-  listed
+spec fn is_roll_for(found: List<ListedOwner>?, db: State, user: User, id: Str) -> Bool {
+  ballot = db.ballots.row(id) else return false
+  own = db.accounts.row(user.id) else return false
+  listed = found else return ballot.electrician?.email == own.email
+  is_chair = own.email == ballot.chair.email
+  ballot.electrician?.email != own.email
+    and listed.size == ballot.owners.size
+    and every i, owner in ballot.owners {
+      has_voted = db.papers.row((id, owner.email)) is not none
+      listed[i] == ListedOwner {
+        number: i,
+        lot: owner.lot,
+        name: owner.name,
+        email: if is_chair { some(owner.email) } else { none },
+        has_voted: if is_chair or own.email == owner.email { some(has_voted) } else { none },
+      }
+    }
 }
 
 export mutation add_owner(

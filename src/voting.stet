@@ -20,6 +20,11 @@ fn proposal_in(ballot: Ballot) -> Proposal {
 
 // Returns none unless the user may open voting now.
 export query proposal(user: User, db: State, id: Text) -> Proposal? {
+  claim if succeeds and db.ballots.row(id) is some(saved) {
+    may_open = saved.stage is :quoted and db.accounts.row(user.id)?.email == saved.chair.email
+    result == if may_open { some(proposal_in(saved)) } else { none }
+  }
+
   ballot = access.ballot(db, user, id, :view)
   if access.allowed(db, user, ballot).has(:open) { proposal_in(ballot) } else { none }
 }
