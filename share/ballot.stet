@@ -64,10 +64,18 @@ pub fn Ballot.parts_of(self, email: Str) -> List<Part> {
 
 // Returns each person's email address once.
 pub fn Ballot.everyone(self) -> List<Text> {
+  claim every email: Text { result.has(email) == @lists(email) }
+
   var emails = @owners.map(owner => owner.email)
   if not emails.has(@chair.email) { emails.push(@chair.email) }
   if @electrician is some(electrician) { emails.push(electrician.email) }
   emails
+}
+
+pub spec fn Ballot.lists(self, email: Str) -> Bool {
+  @chair.email == email
+    or @electrician?.email == email
+    or any owner in @owners { owner.email == email }
 }
 
 pub fn ballot_title(building: Str, round: Int) -> Text {

@@ -16,6 +16,16 @@ pub fn account(db: State, user: User) -> Account {
 
 // Returns the ballots that the user has a place on, with their ids, newest first.
 pub fn ballots(db: State, user: User) -> List<(Text, Ballot)> {
+  claim every (id, saved) in result {
+    is_on_ballot(db, user, id) and identical(db.ballots.row(id), some(saved))
+  }
+
+  claim every id: Text {
+    if is_on_ballot(db, user, id) {
+      any (found, _) in result { found == id }
+    }
+  }
+
   db.ballots.all_with_key(it => it.person, account(db, user).email).to_list().reversed()
 }
 
@@ -101,11 +111,7 @@ pub fn has_voted(db: State, user: User, id: Str, ballot: Ballot, owner_email: St
 
 // Whether the address on the user's account is the chair's, the electrician's or an owner's.
 pub spec fn is_on_ballot(db: State, user: User, id: Str) -> Bool {
-  db.accounts.row(user.id) is some(own)
-    and db.ballots.row(id) is some(saved)
-    and (saved.chair.email == own.email
-      or saved.electrician?.email == own.email
-      or any owner in saved.owners { owner.email == own.email })
+  db.accounts.row(user.id) is some(own) and db.ballots.row(id)?.lists(own.email) == true
 }
 
 pub spec fn paper_of_user(db: State, user: User, id: Str) -> Paper? {

@@ -44,6 +44,15 @@ fn summarize(db: State, user: User, id: Str, ballot: Ballot) -> Summary {
 }
 
 export query list(user: User, db: State) -> List<Summary> {
+  // It has just the user's ballots, and says no more of each than `summary` does.
+  claim succeeds and every listed in result {
+    db.ballots.row(listed.id) is some(saved) and listed == summarize(db, user, listed.id, saved)
+  }
+
+  claim succeeds and every id: Text {
+    access.is_on_ballot(db, user, id) == any listed in result { listed.id == id }
+  }
+
   access.ballots(db, user).map(((id, ballot)) => summarize(db, user, id, ballot))
 }
 

@@ -21,11 +21,21 @@ export mutation start_from_usual(user: User, edit db: State, id: Text) {
 pub data EarlierQuote { key id: Text, building: Text, round: Int }
 
 export query earlier(user: User, db: State) -> List<EarlierQuote> {
+  claim succeeds and every listed in result {
+    is_electrician(db, user, listed.id)
+      and db.ballots.row(listed.id) is some(saved)
+      and listed
+        == EarlierQuote { id: listed.id, building: saved.building.name, round: saved.round }
+  }
+
   access.own_quotes(db, user)
     .map(((id, ballot)) => EarlierQuote { id, building: ballot.building.name, round: ballot.round })
 }
 
 export mutation start_from_earlier(user: User, edit db: State, id: Text, earlier_id: Text) {
+  // Nobody can read another's prices by copying them.
+  claim if succeeds { is_electrician(old db, user, earlier_id) }
+
   var ballot = access.ballot(db, user, id, :write_quote)
   (_, source) = access.own_quotes(db, user).first_where(((other_id, _)) => other_id == earlier_id)
     else fail calls.not_found("That isn't one of your quotes any more.")
@@ -98,4 +108,8 @@ export mutation send(user: User, edit db: State, edit tx: Tx, id: Text, seen: Se
 export mutation take_back(user: User, edit db: State, id: Text) {
   ballot = access.ballot(db, user, id, :take_back_quote)
   db.ballots.put(id, Ballot { ..ballot, stage: :drafting })
+}
+
+spec fn is_electrician(db: State, user: User, id: Str) -> Bool {
+  db.accounts.row(user.id) is some(own) and db.ballots.row(id)?.electrician?.email == own.email
 }

@@ -22,6 +22,10 @@ pub data BallotIndexes { person: store.Index<Text> }
 
 pub BallotIndexes is store.Indexes<Text, Ballot> {
   fn add_keys(edit self, _id: Text, ballot: Ballot) {
+    claim every email: Text {
+      @person.has(email) == ((old @person).has(email) or ballot.lists(email))
+    }
+
     for email in ballot.everyone() { @person.add(email) }
   }
 }
