@@ -1,10 +1,10 @@
 import calls { Edit, Seen }
 import server/access_test { Customer }
-import server/scenarios { TestClient, anonymous }
+import server/scenarios { TestClient, anonymous, wait }
 import server/two_worlds
 import ../share/ballot { Building, Stage }
 import ../share/outcome { paper_of }
-import ../share/quote { answer_to, yes_or_no }
+import ../share/quote { Question, answer_to, yes_or_no }
 import ./banksia { Banksia, email_of }
 import ./account { joined, signed_in }
 import ./main { play }
@@ -12,6 +12,7 @@ import ./people { invited }
 import ./quotes
 import ./roll
 import ./ballots
+import ./voting
 
 // This fails if a user can see or change what's another's, or use what's only for staff. It finds
 // each export by itself, and what's meant for everyone is listed here.
@@ -20,7 +21,6 @@ test "each route keeps users apart" with scenarios {
   access_test.run(play, set_up_users, [
     :shared("/_calls/account/join"),
     :shared("/_calls/reset/*"),
-    :untested("POST /_calls/voting/remind"),  // It takes a day to work. permissions.tests tries it.
   ])
 }
 
@@ -52,6 +52,10 @@ test "while voting is open, nobody else can tell what an owner answered" with sc
         () => b.ann.post_call(b.first_vote(paper_of(1, 1, 1, 1))),
         () => b.ann.post_call(b.first_vote(paper_of(2, 2, 2, 2))),
       )
+
+      // A vote names the paper that it replaces, which mustn't be a way to guess Ann's.
+      guess = Server.voting.cast(b.id, Seen.of(some(paper_of(1, 1, 1, 1))), paper_of(1, 1, 1, 1))
+      for person in [copy b.cath, copy b.eli, copy b.bo] { _ = person.post_call(guess) }
     },
     except: ["POST /_calls/voting/close"],
   )
@@ -87,6 +91,15 @@ test "only the electrician can tell what's in a draft" with scenarios {
       outsiders: [copy b.cath, copy b.ann],
       () => b.eli.post_call(Server.quotes.add_question(b.id, none, yes_or_no("Panels?"))),
     )
+
+    // These would only work if the question were there, so the refusal mustn't depend on that.
+    wording = yes_or_no("Panels?")
+    guess = Question { id: 1, follows: none, wording }
+    for person in [copy b.cath, copy b.ann] {
+      _ = person.post_call(Server.quotes.add_question(b.id, answer_to(1, 1), wording))
+      _ = person.post_call(Server.quotes.edit_question(b.id, 1, Edit.of(wording, wording)))
+      _ = person.post_call(Server.quotes.remove_question(b.id, 1, Seen.of([guess])))
+    }
   })
 }
 
@@ -100,6 +113,41 @@ test "only the chair can tell what an owner's email address is" with scenarios {
       () => b.cath.post_call(Server.roll.add_owner(b.id, "Unit 4", "Di", email_of("di"))),
       () => b.cath.post_call(Server.roll.add_owner(b.id, "Unit 4", "Di", email_of("dj"))),
     )
+  })
+}
+
+test "only the chair can tell which of the other owners have voted" with scenarios {
+  set_time_limit(5m)
+  is_closed = each(false, true)
+  two_worlds.run(play, worlds => {
+    b = banksia.in_voting()
+    vote = b.first_vote(paper_of(1, 1, 1, 1))
+    _ = worlds.secretly_either(
+      owner: b.cath,
+      outsiders: [copy b.eli, copy b.bo],
+      () => b.ann.post_call(vote),
+      () => b.cath.post_call(vote),
+    )
+    _ = b.bo.post_call(b.first_vote(paper_of(2, 1, 1, 1)))
+    if is_closed { _ = b.close() }
+  })
+}
+
+test "the electrician can't tell who the owners are" with scenarios {
+  set_time_limit(5m)
+  two_worlds.run(play, worlds => {
+    b = banksia.drafting()
+    _ = worlds.secretly_either(
+      owner: b.cath,
+      outsiders: [copy b.eli],
+      () => b.cath.post_call(Server.roll.add_owner(b.id, "Unit 4", "Di", email_of("di"))),
+      () => b.cath.post_call(Server.roll.add_owner(b.id, "Shop", "Jo", email_of("jo"))),
+    )
+    write_quote(b, "Di")
+    b.eli.send(Server.quotes.send(b.id, Seen.of(b.quote())))
+    b.cath.send(b.opening())
+    b.ann.send(b.first_vote(Map.of(b.quote().questions, it => (it.id, 1))))
+    _ = b.close()
   })
 }
 
@@ -118,6 +166,7 @@ fn set_up_users(name: Str) -> Customer {
     (invited("clerk-{name}", :staff), invited("left-{name}", :staff))
   (electrician, owner) = (joined("sparky-{name}"), joined("owner-{name}"))
   for stage in Stage.all.reversed() { set_up_ballot(user, electrician, owner, name, stage) }
+  wait(24h)  // Until then, the chair can't remind anyone.
   Customer {
     people: [copy user, electrician, owner],
     staff: [copy admin, copy clerk],  // They may see every user's data.
