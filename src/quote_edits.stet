@@ -5,6 +5,10 @@ import ../share/quote { Choice, Question, Quote, Wording, max_questions }
 
 // Adds a question after an answer, or as the first if `follows` is none. Returns its id.
 pub fn add(edit quote: Quote, follows: Choice?, wording: Wording) -> Int {
+  claim if succeeds {
+    quote.questions == (old quote).questions + [Question { id: result, follows, wording }]
+  }
+
   check_is_free(quote, follows)
   check_labels(wording)
   if quote.questions.size >= max_questions {
@@ -21,6 +25,16 @@ pub fn add(edit quote: Quote, follows: Choice?, wording: Wording) -> Int {
 }
 
 pub fn reword(edit quote: Quote, id: Int, wording: Wording) {
+  // That question says just what was sent, and no other price changes.
+  claim if succeeds {
+    quote.question(id)?.wording == wording
+      and quote.questions.size == (old quote).questions.size
+      and every i, earlier in (old quote).questions {
+        quote.questions[i]
+          == if earlier.id == id { Question { ..earlier, wording } } else { earlier }
+      }
+  }
+
   was = find(quote, id)
   check_labels(wording)
   for answer in was.wording.answers {

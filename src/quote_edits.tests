@@ -1,4 +1,4 @@
-import ../share/quote { Answer, answer_to, yes_or_no }
+import ../share/quote { Answer, Growths, answer_to, grown, yes_or_no }
 import ../share/usual_quote { usual_quote }
 
 test "a question is only added after an answer that leads nowhere yet" {
@@ -62,6 +62,27 @@ test "after any edits, every question can be reached from the first" (changes: L
     edited = next
     expect edited.branch(none).map(it => it.id).sorted() == edited.questions.map(it => it.id)
   }
+}
+
+test "removing a question takes just those that are reached through it" (
+  growths: Growths,
+  pick: u8,
+) {
+  was = grown(growths)
+  removed = was.questions.get(Int(pick) % max(was.questions.size, 1)) else return
+  var edited = copy was
+  remove(edit edited, removed.id)
+  expect edited.questions == was.questions.filter(it => {
+    it != removed and was.route_to(it).all(step => step.question != removed)
+  })
+}
+
+test "a copy of a quote has the same jobs, at the same prices" (growths: Growths) {
+  source = grown(growths)
+  var copied = Quote {}
+  graft(edit copied, none, source.branch(none))
+  expect copied.branch(none).map(it => it.wording) == source.branch(none).map(it => it.wording)
+  expect copied.possible_totals().sorted() == source.possible_totals().sorted()
 }
 
 fn apply(edit edited: Quote, change: Change) {
