@@ -1,0 +1,94 @@
+// Plays generated votes on two ballots against the real server, and against a plain model that's
+// written from the brief. This covers what the proofs don't: sign-in, the wire and the disk.
+import calls { Seen }
+import server/scenarios { kill, start }
+import ../share/outcome { Paper, paper_of }
+import ./banksia { in_voting }
+import ./main { play }
+import ./voting
+
+type Person = cath | ann | bo | eli
+type Roof = ours | next_door
+
+// True is the first answer: panels, the small size, and a battery for each size.
+data Wishes { panels: Bool, small: Bool, small_battery: Bool, large_battery: Bool }
+
+type Move = vote(Roof, Person, Wishes) | close(Roof, Person) | restart
+type Moves = List<Move> where it.size <= 14
+
+data Model { wishes: Map<Person, Wishes> = Map(), is_closed: Bool = false }
+
+fn Wishes.paper(self) -> Paper {
+  ids = [@panels, @small, @small_battery, @large_battery].map(it => if it { 1 } else { 2 })
+  paper_of(ids[0], ids[1], ids[2], ids[3])
+}
+
+// Returns none for a tie.
+fn majority(all: [Wishes], wants: fn(Wishes) -> Bool) -> Bool? {
+  ayes = all.count(wants)
+  if 2 * ayes == all.size { none } else { 2 * ayes > all.size }
+}
+
+// The usual quote's total in dollars, and whether its path stops at a tie.
+fn expected_job(all: [Wishes]) -> (Int, Bool) {
+  panels = majority(all, it => it.panels) else return (0, true)
+  if not panels { return (0, false) }
+  small = majority(all, it => it.small) else return (2_400, true)
+  (system, battery) = if small { (8_200, 8_900) } else { (13_600, 15_500) }
+  wants_battery = majority(all, it => if small { it.small_battery } else { it.large_battery })
+    else return (system, true)
+  (if wants_battery { system + battery } else { system }, false)
+}
+
+fn agrees_with_model(moves: List<Move>) {
+  play(() => {
+    b = in_voting()
+    ids = [copy b.id, b.another_in_voting().id]
+    people = [copy b.cath, copy b.ann, copy b.bo, copy b.eli]
+    var models = [Model {}, Model {}]
+    for move in moves + [Move.close(:ours, :cath), :close(:next_door, :cath)] {
+      match move {
+        :vote(roof, person, wishes) => {
+          edit model = models[Int(roof)]
+          previous = Seen.of(model.wishes.get(person)?.paper())
+          vote = Server.voting.cast(ids[Int(roof)], previous, wishes.paper())
+          may_vote = person is not :eli and not model.is_closed
+          expect people[Int(person)].post_call(vote).status() == if may_vote { 200 } else { 403 }
+          if may_vote { model.wishes[person] = wishes }
+        }
+        :close(roof, person) => {
+          may_close = person is :cath and not models[Int(roof)].is_closed
+          status = people[Int(person)].post_call(Server.voting.close(ids[Int(roof)])).status()
+          expect status == if may_close { 200 } else { 403 }
+          if may_close { models[Int(roof)].is_closed = true }
+        }
+        :restart => {
+          kill()
+          start([])
+        }
+      }
+
+      for i, model in models {
+        shown = b.eli.send(Server.voting.tally(ids[i]))
+        expect (shown is not none) == model.is_closed
+        tally = shown else continue
+        all = model.wishes.values()
+        (total, is_tied) = expected_job(all)
+        expect tally.paper_count == all.size
+        expect tally.outcome.total.units == 100 * total
+          and (tally.outcome.tie is not none) == is_tied
+      }
+    }
+  })
+}
+
+test "the server's results agree with a plain model" (moves: Moves) with scenarios {
+  set_time_limit(5m)
+  agrees_with_model(moves)
+}
+
+// Generated moves seldom get three owners to the end of a branch.
+test "they agree when every owner votes" (cath: Wishes, ann: Wishes, bo: Wishes) with scenarios {
+  set_time_limit(5m)
+  agrees_with_model([:vote(:ours, :cath, cath), :vote(:ours, :ann, ann), :vote(:ours, :bo, bo)])
+}
