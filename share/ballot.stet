@@ -42,9 +42,11 @@ pub data Ballot {
 
 // Nobody is listed twice, and the electrician has no say in their own quote.
 fn is_fair_roll(chair: Contact, electrician: Contact?, owners: [Owner]) -> Bool {
-  claim result == (owners.all_distinct(owner => owner.email) and if electrician is some(quoting) {
-    quoting.email != chair.email and every owner in owners { owner.email != quoting.email }
-  })
+  claim result
+    == (owners.all_distinct(owner => owner.email)
+      and if electrician is some(quoting) {
+        quoting.email != chair.email and every owner in owners { owner.email != quoting.email }
+      })
 
   electrician?.email != chair.email
     and owners.all(owner => electrician?.email != owner.email)

@@ -54,6 +54,7 @@ pub fn trace(quote: Quote, papers: [Paper]) -> Outcome {
     decreases questions_from(quote, next)
 
     steps.push(Step { question, answer })
+    proof comes_later(quote, question, quote.after(question.choice(answer)))
     next = quote.after(question.choice(answer))
   }
 
@@ -133,6 +134,16 @@ spec fn is_winning_path(quote: Quote, papers: [Paper], steps: [Step]) -> Bool {
       and comes_after(steps[i].question, steps[..i])
       and wins(steps[i].question, steps[i].answer, papers)
   }
+}
+
+// A question is listed after the one that it follows, so a path can't go round in a loop.
+proof fn comes_later(quote: Quote, question: Question, next: Question?) {
+  require quote.questions.has(question)
+  require if next is some(later) {
+    quote.questions.has(later) and later.follows?.question == question.id
+  }
+
+  claim 0 <= questions_from(quote, next) < questions_from(quote, question)
 }
 
 proof fn has_just_these_keys(paper: Paper, questions: [Question]) {

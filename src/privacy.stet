@@ -10,7 +10,7 @@ import ../share/quote { Quote }
 import ../share/tally { Tally }
 import ./access
 import ./ballots { Summary }
-import ./permissions { Action, allowed_for }
+import ./permissions { Action, allowed_for, refusal }
 import ./quotes
 import ./roll { ListedOwner }
 import ./state { Cast, State }
@@ -216,4 +216,10 @@ proof fn has_same_rights(a: Ballot, b: Ballot, email: Str) {
 
   claim identical(a.parts_of(email), b.parts_of(email))
   claim identical(allowed_for(a, email), allowed_for(b, email))
+
+  prove every part: Part { a.has_part(email, part) == b.has_part(email, part) }
+  prove every action: Action { refusal(a, email, action) == refusal(b, email, action) }
+
+  filter_same(Part.all, it => a.has_part(email, it), it => b.has_part(email, it))
+  filter_same(Action.all, it => refusal(a, email, it) is none, it => refusal(b, email, it) is none)
 }

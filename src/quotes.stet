@@ -28,6 +28,11 @@ export query earlier(user: User, db: State) -> List<EarlierQuote> {
         == EarlierQuote { id: listed.id, building: saved.building.name, round: saved.round }
   }
 
+  claim succeeds and every id: Text {
+    has_questions = db.ballots.row(id)?.quote.is_empty() == false
+    (has_questions and is_electrician(db, user, id)) == any listed in result { listed.id == id }
+  }
+
   access.own_quotes(db, user)
     .map(((id, ballot)) => EarlierQuote { id, building: ballot.building.name, round: ballot.round })
 }
