@@ -8,6 +8,7 @@ A *ballot* is one building's vote on one *quote*, which is the electrician's tre
 - **Is "the majority" more than half?** The brief's rule is "the most supported answer", so 3 votes beat 2 and 2.
 - **May an owner skip a question?** The brief says that they vote on every branch, so a paper with a gap is refused.
 - **Can an owner's mistyped address be corrected once voting opens?** No, since that would let the chair give someone's vote away. The chair can close the round and start another.
+- **Should the turnout be hidden in a very small building?** Everyone sees how many have voted, so with two owners each can tell whether the other has.
 - **Can a price be negative, as a rebate is?** The brief says "an added price", so it's $0 or more, after any rebate.
 
 ## Rules that must always hold
@@ -16,6 +17,7 @@ The result:
 - It stops at a tie for first place. None of the tied answers, and nothing after them, is in the job.
 - The total is the sum of the prices on that path, and of no others.
 - Every paper counts in full at every question, whatever it said at the others.
+- The total that's shown beside an answer is what the result would be if its path ended there.
 
 The quote:
 - Only the electrician writes the questions and prices.
@@ -26,7 +28,7 @@ Voting:
 - Only the chair opens and closes voting, and sets its dates. It doesn't open without an owner and a question.
 - A closed ballot never reopens, or changes in any other way. A ballot's round never changes.
 - Only a listed owner votes, only for themselves, and only while voting is open.
-- An owner has one paper, which answers every question. Voting again replaces it.
+- An owner has one paper, which answers every question and is saved as it was sent. Voting again replaces it.
 - The electrician is never the chair or an owner on the same ballot. The chair may be an owner.
 
 Who sees what:

@@ -19,27 +19,50 @@ It's written in Stet, and needs Node 22.15 or later.
 To try it alone, create two accounts in two browser profiles, with the codes that it prints. Make one the chair and an owner, and the other the electrician.
 
 ## What's proved
-For every quote and every set of papers (share/outcome.stet):
+The proofs take the store's word for how rows are saved and read, and sign-in's for who is calling. They're about calls that return, so they don't rule out a panic unless they say so.
+
+**The result,** for every quote and every set of papers (share/outcome.stet, share/tally.stet and `voting.tally`):
 - The path begins at the first question, and takes the answer with the most votes at each. Every paper counts at every question, whatever it said at the others.
-- It stops at a tie for first place, or else at the end of a branch, and nowhere else.
+- It always ends: at a tie for first place, or else at the end of a branch, and nowhere else.
 - The total is the sum of the prices on that path, and nothing is on it that nobody voted for.
+- Everyone on a ballot is sent its result once voting has closed, and not before. It counts each paper that's saved for that ballot once, and no others, on that ballot's quote.
+- The turnout, each answer's count and the answers that are named in a tie all agree with those papers.
 
-Fetching the right papers for that count, and drawing its result, are only tested.
+**The prices that owners vote by** (share/quote.stet, share/money.stet and `costs_what_was_shown`):
+- The cost before a question, plus an answer's price, is the total that the result has if its path ends at that answer.
+- A quote's possible totals are those of its whole branches, and no others. A result that doesn't stop at a tie has one of them.
+- The share per owner is the total split evenly, to the nearest dollar.
 
-For every mutation, and checked again on each save (src/state.stet and src/rules.stet):
+The page adds the answer's price, picks the range's ends and draws all of these figures, which is only tested.
+
+**Voting** (src/voting.stet):
+- A vote is accepted just when it's from a listed owner, voting is open, it answers every question and has nothing else, and it names the paper that it replaces. It's saved exactly as sent, and no other row changes. It can't panic if the caller has an account.
+- The chair can always close a vote that's open, and that changes no paper.
+- Opening locks the quote, the owners and the electrician that the chair's screen sent. That a ready ballot does open is only tested.
+
+**Every change,** by any mutation, and checked again on each save (src/state.stet and src/rules.stet):
 - Once voting opens, the questions, the prices and the people can't change, and the ballot can't be deleted.
 - Only the electrician writes the quote, though the chair clears it by changing the electrician.
-- Only the chair changes the building and its people, opens voting and closes it. A closed ballot never reopens.
+- Only the chair changes the building, its people and its dates, opens voting and closes it.
+- A quote isn't sent without a question, and voting doesn't open without a question and an owner.
+- A ballot's round never changes, its closing time is when it closed, and after that nothing in it changes.
 - A paper is saved only by the listed owner whose it is, only while voting is open, and only if it answers every question. It's never removed.
 
-About access (src/permissions.stet and src/access.stet):
-- A listed owner always has permission to vote while voting is open, and the chair to close it. That the vote is then saved is only tested.
-- The function that counts the papers gives nothing until voting has closed. The compiler checks that the only other code that can open a paper is the rules, and the function that fetches one's own.
+These cover this build's changes, and not rows that were saved some other way.
+
+**Who sees what** (src/privacy.stet). None of these makes a difference to the reply to any of the six queries that take a ballot's id, or to the refusal of someone who lacks a permission:
+- To a stranger, whatever their role on the site: whether the ballot exists.
+- To anyone but the electrician: what's in a draft.
+- To the electrician: anything about the owners, apart from how many there are and how many have voted.
+- To anyone but the chair: another owner's email address, or which of the other owners have voted.
+- To anyone else: an owner's answers.
+
+The last two leave out a closed ballot's result, which depends on the papers. That it doesn't show whose is whose is only tested. The list of ballots has just the caller's, each as its own summary has it, and an electrician can list and copy only their own quotes. The compiler checks that the only code that can open a paper is the count, the rules and the function that fetches one's own.
 
 ## What isn't proved
-- **Checked on every save:** a quote is a tree, no owner is listed twice, the electrician is neither the chair nor an owner, and an account's address never changes.
-- **Only tested:** who sees what, the emails, the editing of a quote and everything on the page. The tests include stale screens, races, lost replies, crashes and the largest ballot that's allowed.
-- **Not promised:** an anonymous vote. A unanimous count shows how everyone voted, and whoever runs the server can read its files. The chair is trusted to list the real owners.
+- **Checked on every save:** a new account has the address that its member confirmed, that address never changes, and only staff set up someone else's account. A quote is a tree, no owner is listed twice, and the electrician is neither the chair nor an owner.
+- **Only tested:** that each mutation asks for its permission first, and that the rest of its reply gives nothing away. So are sign-in, the limits, the emails, most of the editing of a quote, and everything on the page. The tests include a plain model of a vote, scenes played twice with different secrets, stale screens, races, lost replies, crashes and the largest ballot that's allowed.
+- **Not promised:** an anonymous vote. A unanimous count shows how everyone voted, the turnout can show who did, and whoever runs the server can read its files. The chair is trusted to list the real owners.
 
 ## Finding your way
 - share/ has what the server and the page both use: the quote's tree, the ballot and the count.
