@@ -10,16 +10,27 @@ import server/compression
 import server/config
 import server/earlier_pages
 import server/http
+import server/jobs
 import server/private_rows
 import server/saved_state
+import server/store
 import ./access
+import ./account
 import ./people
 import ./privacy
+import ./reset
 import ./routes
 import ./state { database }
 
 // Only these can look inside a saved paper. Each of them says when it does.
 claim never uses private_rows.read_as except [access.own_paper, access.tally, state.State.rules]
+
+// Anyone can list an address on any number of ballots, and each can be 700 KB. So nothing loads all
+// of a walk's rows at once, apart from the count of at most 60 papers, and the library's mail
+// queues.
+claim never uses store.Iter.to_list except [access.tally]
+claim never uses store.Iter.to_map
+claim never uses store.Iter.values except [jobs.Queue.run_calls, account.join, reset.send_link]
 
 fn main() {
   system.private_file_modes()  // so that this machine's other users can't read what it saves
