@@ -14,19 +14,12 @@ pub fn account(db: State, user: User) -> Account {
   db.accounts.get(user.id) else panic("every way of joining saves an account")
 }
 
-// Returns the ballots that the user has a place on, with their ids, newest first.
-pub fn ballots(db: State, user: User) -> List<(Text, Ballot)> {
-  claim every (id, saved) in result {
-    is_on_ballot(db, user, id) and identical(db.ballots.row(id), some(saved))
-  }
+// Returns the ids of the ballots that the user has a place on, newest first. There may be too many
+// to hold in memory, so read one at a time.
+pub fn ballot_ids(db: State, user: User) -> List<Text> {
+  claim every id: Text { result.has(id) == is_on_ballot(db, user, id) }
 
-  claim every id: Text {
-    if is_on_ballot(db, user, id) {
-      any (found, _) in result { found == id }
-    }
-  }
-
-  db.ballots.all_with_key(it => it.person, account(db, user).email).to_list().reversed()
+  db.ballots.all_with_key(it => it.person, account(db, user).email).keys().reversed()
 }
 
 // The page is sent this, so that it offers only what the server would allow.
@@ -55,11 +48,11 @@ pub fn quote(db: State, user: User, id: Str) -> Quote? {
   saved.quote
 }
 
-// Returns the ballots that the user has written a quote for, with their ids, newest first.
-pub fn own_quotes(db: State, user: User) -> List<(Text, Ballot)> {
+// Returns the ballot if the user has written a quote for it.
+pub fn quoted_ballot(db: State, user: User, id: Str) -> Ballot? {
   email = account(db, user).email
-  ballots(db, user)
-    .filter(((_, it)) => it.has_part(email, :electrician) and not it.quote.is_empty())
+  saved = try db.ballots.get(id)
+  if saved.has_part(email, :electrician) and not saved.quote.is_empty() { saved } else { none }
 }
 
 // Returns none if the user hasn't voted.

@@ -53,7 +53,7 @@ export query list(user: User, db: State) -> List<Summary> {
     access.is_on_ballot(db, user, id) == any listed in result { listed.id == id }
   }
 
-  access.ballots(db, user).map(((id, ballot)) => summarize(db, user, id, ballot))
+  access.ballot_ids(db, user).map(id => summary(user, db, id))
 }
 
 export query summary(user: User, db: State, id: Text) -> Summary {
@@ -69,7 +69,7 @@ export query summary(user: User, db: State, id: Text) -> Summary {
 // Returns the new ballot's id.
 export mutation start(user: User, edit db: State, edit tx: Tx, building: Building) -> Text {
   Account { name, email } = access.account(db, user)
-  add(user, edit db, edit tx, Ballot { building, chair: Contact { name, email } })
+  add(edit db, edit tx, Ballot { building, chair: Contact { name, email } })
 }
 
 // Starts another round with the same people, as after a tie, and returns its id. The old result
@@ -77,8 +77,7 @@ export mutation start(user: User, edit db: State, edit tx: Tx, building: Buildin
 export mutation run_again(user: User, edit db: State, edit tx: Tx, id: Text) -> Text {
   Ballot { building, round, chair, electrician, owners, .. } =
     access.ballot(db, user, id, :run_again)
-  new_id =
-    add(user, edit db, edit tx, Ballot { building, round: round + 1, chair, electrician, owners })
+  new_id = add(edit db, edit tx, Ballot { building, round: round + 1, chair, electrician, owners })
   if electrician is some(asked) {
     notices.queue(edit db, edit tx, new_id, :quote_wanted, [asked.email])
   }
@@ -86,15 +85,11 @@ export mutation run_again(user: User, edit db: State, edit tx: Tx, id: Text) -> 
   new_id
 }
 
-// This keeps one account from filling the server.
+// This limits what one account can leave unfinished, but not how many ballots it opens.
 const max_unopened = 20
 
-fn add(user: User, edit db: State, edit tx: Tx, ballot: Ballot) -> Text {
-  unopened = access.ballots(db, user).count(((_, other)) => {
-    other.chair.email == ballot.chair.email and not other.stage.has_opened()
-  })
-
-  if unopened >= max_unopened {
+fn add(edit db: State, edit tx: Tx, ballot: Ballot) -> Text {
+  if db.ballots.count_by(it => it.preparing_chair, ballot.chair.email) >= max_unopened {
     fail calls.invalid(
       "You're chairing {max_unopened} votes that haven't opened. Open or delete one first."
     )

@@ -83,3 +83,15 @@ test "one account can only have so many votes waiting to open" {
     expect mal.send(starting) fails e and e.message.starts_with("You're chairing 20 votes")
   })
 }
+
+test "only a chair's own ballots that haven't opened count toward that limit" {
+  play(() => {
+    b = banksia.quoted()
+    starting = Server.ballots.start(Building { name: "Another", address: "" })
+    for _ in 0..19 { _ = b.cath.send(starting) }
+    expect b.cath.send(starting) fails e and e.message.starts_with("You're chairing 20 votes")
+    for _ in 0..20 { _ = b.ann.send(starting) }
+    b.cath.send(b.opening())
+    _ = b.cath.send(starting)
+  })
+}

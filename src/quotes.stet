@@ -33,8 +33,10 @@ export query earlier(user: User, db: State) -> List<EarlierQuote> {
     (has_questions and is_electrician(db, user, id)) == any listed in result { listed.id == id }
   }
 
-  access.own_quotes(db, user)
-    .map(((id, ballot)) => EarlierQuote { id, building: ballot.building.name, round: ballot.round })
+  access.ballot_ids(db, user).filter_map(id => {
+    ballot = try access.quoted_ballot(db, user, id)
+    EarlierQuote { id, building: ballot.building.name, round: ballot.round }
+  })
 }
 
 export mutation start_from_earlier(user: User, edit db: State, id: Text, earlier_id: Text) {
@@ -42,7 +44,7 @@ export mutation start_from_earlier(user: User, edit db: State, id: Text, earlier
   claim if succeeds { is_electrician(old db, user, earlier_id) }
 
   var ballot = access.ballot(db, user, id, :write_quote)
-  (_, source) = access.own_quotes(db, user).first_where(((other_id, _)) => other_id == earlier_id)
+  source = access.quoted_ballot(db, user, earlier_id)
     else fail calls.not_found("That isn't one of your quotes any more.")
   quote_edits.graft(edit ballot.quote, none, source.quote.branch(none))
   db.ballots.put(id, ballot)

@@ -18,7 +18,8 @@ pub data Cast { paper: Paper }
 // How many emails someone has caused, on the last day that they caused any.
 pub data MailCount { day: time.Date, count: Int }
 
-pub data BallotIndexes { person: store.Index<Text> }
+// Both are by email address. A ballot has a `preparing_chair` until its voting opens.
+pub data BallotIndexes { person: store.Index<Text>, preparing_chair: store.Index<Text> }
 
 pub BallotIndexes is store.Indexes<Text, Ballot> {
   fn add_keys(edit self, _id: Text, ballot: Ballot) {
@@ -27,6 +28,7 @@ pub BallotIndexes is store.Indexes<Text, Ballot> {
     }
 
     for email in ballot.everyone() { @person.add(email) }
+    if not ballot.stage.has_opened() { @preparing_chair.add(ballot.chair.email) }
   }
 }
 
