@@ -106,3 +106,28 @@ test "an owner whose vote arrives just too late is told that it wasn't counted" 
     )
   })
 }
+
+test "a reload from another of the ballot's tabs asks before it loses a half-finished paper" {
+  play(() => {
+    b = in_voting()
+    tab = b.ann.open_tab("/ballots/{b.id}/vote")
+    choose_all(tab, [1, 2])
+    tab.click("Quote")
+    tab.reload()
+    expect tab.browser_messages().any(it => it.contains("Leave site?"))
+  })
+}
+
+test "an owner who leaves without sending a change is later shown the vote that will count" {
+  play(() => {
+    b = in_voting()
+    b.ann.send(b.first_vote(paper_of(1, 1, 1, 1)))
+    tab = b.ann.open_tab("/ballots/{b.id}/vote")
+    choose(tab, 1, 2)
+    tab.set_allowed(:dialogs, true)
+    tab.click("Your buildings")
+    tab.click("Banksia Court")
+    tab.click("Review my vote")
+    expect tab.is_checked(css("#question-1 input[value='1']"))
+  })
+}
