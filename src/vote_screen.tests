@@ -1,16 +1,16 @@
 // An owner votes on the page.
 import test_tabs { BrowserTab, css }
 import server/scenarios { becomes_true, wait }
-import ../share/outcome { paper_of }
+import ../share/outcome { Paper, paper_of }
 import ./banksia { in_voting }
 import ./main { play }
 import ./voting
 
 with scenarios, test_tabs
 
-fn choose(tab: BrowserTab, question: Int, answer: Int) {
-  tab.click(css("#question-{question} input[value='{answer}']"))
-}
+fn radio(question: Int, answer: Int) -> Text { css("#question-{question} input[value='{answer}']") }
+
+fn choose(tab: BrowserTab, question: Int, answer: Int) { tab.click(radio(question, answer)) }
 
 fn choose_all(tab: BrowserTab, answers: [Int]) {
   for i, answer in answers { choose(tab, i + 1, answer) }
@@ -128,6 +128,91 @@ test "an owner who leaves without sending a change is later shown the vote that 
     tab.click("Your buildings")
     tab.click("Banksia Court")
     tab.click("Review my vote")
-    expect tab.is_checked(css("#question-1 input[value='1']"))
+    expect tab.is_checked(radio(1, 1))
   })
+}
+
+// ## Unsent answers, wherever an owner goes
+
+type Tab = overview | vote | quote
+type QuestionId = Int where 1 <= it <= 4
+type AnswerId = Int where 1 <= it <= 2
+type Move = choose(QuestionId, AnswerId) | send | open(Tab) | follow_link | reload | leave
+type Moves = List<Move> where it.size <= 10
+
+table label(tab: Tab) -> Str {
+  :overview => "Overview"
+  :vote     => "Your vote"
+  :quote    => "Quote"
+}
+
+// Unsent answers have to be marked as that, and lost only by a move that asks first.
+fn agrees_with_model(has_voted: Bool, moves: List<Move>) {
+  play(() => {
+    b = in_voting()
+    var sent: Paper = if has_voted { paper_of(1, 1, 1, 1) } else { Map() }
+    if has_voted { b.ann.send(b.first_vote(sent)) }
+    var chosen = copy sent
+    tab = b.ann.open_tab("/ballots/{b.id}")
+    tab.set_allowed(:dialogs, true)
+
+    for move in moves + [Move.open(:vote)] {
+      questions_asked = tab.browser_messages().size
+      loses_answers = move is :reload | :leave and chosen != sent
+      match move {
+        :choose(question, answer) => {
+          tab.click("Your vote")
+          choose(tab, question, answer)
+          chosen[question] = answer
+        }
+        :send => {
+          tab.click("Your vote")
+          wait(1s)  // A quicker press would be taken for a double click.
+          tab.click(css(".your-way button"))
+          if chosen.size == 4 { sent = copy chosen }
+        }
+        :open(other) => tab.click(label(other))
+        :follow_link => {
+          tab.click("Overview")
+          tab.click(if sent.is_empty() { "Vote now" } else { "Review my vote" })
+        }
+        :reload => tab.reload()
+        :leave => {
+          tab.click("Your buildings")
+          tab.click("Banksia Court")
+        }
+      }
+
+      if loses_answers { chosen = copy sent }
+      expect (tab.browser_messages().size > questions_asked) == loses_answers
+      expect tab.has_text(css("main"), "answers that you haven't sent") == (chosen != sent)
+      expect (b.ann.send(Server.voting.my_paper(b.id)) else Map()) == sent
+      if tab.address().ends_with("/vote") { expect ticked(tab) == chosen }
+    }
+  })
+}
+
+test "unsent answers agree with a plain model" (has_voted: Bool, moves: Moves) {
+  set_time_limit(5m)
+  agrees_with_model(has_voted, moves)
+}
+
+// Few generated walks are run, so this makes every move from every tab with an answer unsent.
+test "they agree for each move that an owner can make next" {
+  set_time_limit(5m)
+  from = each(Tab.all)
+  next: List<Move> = [:follow_link, :reload, :leave, :send]
+  moves = next.flat_map(move => [Move.choose(1, 2), :open(from), move, :open(:vote)])
+  agrees_with_model(each(false, true), moves)
+}
+
+fn ticked(tab: BrowserTab) -> Paper {
+  var paper: Paper = Map()
+  for question in 1..=4 {
+    for answer in 1..=2 {
+      if tab.is_checked(radio(question, answer)) { paper[question] = answer }
+    }
+  }
+
+  paper
 }
