@@ -2,6 +2,7 @@
 import test_tabs { BrowserTab, css }
 import server/scenarios { becomes_true, wait }
 import ../share/outcome { Paper, paper_of }
+import ./account
 import ./banksia { in_voting }
 import ./main { play }
 import ./voting
@@ -215,4 +216,29 @@ fn ticked(tab: BrowserTab) -> Paper {
   }
 
   paper
+}
+
+test "a half-finished paper outlasts the end of a session" {
+  play(() => {
+    b = in_voting()
+    tab = b.ann.open_tab("/ballots/{b.id}/vote")
+    choose_all(tab, [1, 2])
+    expect b.ann.post("/_calls/sign_out", "").status() == 204
+    expect becomes_true(1m, () => tab.is_visible("Your session has ended."))
+    account.sign_in_by_form(tab, "ann", "a-password")
+    expect tab.has_text(css(".your-way"), "2 of 4 answered")
+  })
+}
+
+test "once voting has closed, nothing warns of answers that can't be sent" {
+  play(() => {
+    b = in_voting()
+    tab = b.ann.open_tab("/ballots/{b.id}/vote")
+    choose(tab, 1, 2)
+    tab.click("Quote")
+    _ = b.close()
+    expect becomes_true(5s, () => not tab.has_text(css("main"), "answers that you haven't sent"))
+    tab.reload()
+    expect tab.browser_messages().is_empty()
+  })
 }

@@ -4,8 +4,10 @@ import router
 import widgets/tabs
 import ../../share/ballot { ballot_title }
 import ../../src/ballots
+import ../../src/voting
 import ./layout { Shell }
 import ./stage_badge { StageBadge }
+import ./unsent_vote { UnsentWarning, has_unsent }
 
 table Section | label: Str {
   overview    | "Overview"
@@ -16,6 +18,7 @@ table Section | label: Str {
 
 pub view BallotFrame(id: Text, children: view()) at "/ballots/{id}" in Shell {
   live ballot = await Server.ballots.summary(id)
+  live saved = await Server.voting.my_paper(id)
   live section = Section.from_name(router.segments().get(2) else "") else Section.overview
   live is_voter = @ballot.my_parts.has(:owner) and @ballot.stage.has_opened()
   live sections = Section.all.filter(it => it is not :vote or @is_voter or it == @section)
@@ -48,5 +51,11 @@ pub view BallotFrame(id: Text, children: view()) at "/ballots/{id}" in Shell {
       if tab is :overview and @ballot.stage is :closed { "Result" } else { {tab.label} }
     }
   </tabs.Tabs>
-  <tabs.Panel id="ballot" class="stack ballot-body">children()</tabs.Panel>
+  <tabs.Panel id="ballot" class="stack ballot-body">
+    // The paper has this beside its button, where it doesn't move the questions as it appears.
+    if @section is not :vote and @ballot.allowed.has(:vote) and has_unsent(id, @saved) {
+      <UnsentWarning/>
+    }
+    children()
+  </tabs.Panel>
 }

@@ -5,6 +5,7 @@ import widgets/dialog
 import widgets/toasts
 import ../../src/ballots { Summary }
 import ../../src/voting
+import ./unsent_vote { TabLink }
 
 pub view Turnout(ballot: Summary) {
   <h2>"Voting is open"</h2>
@@ -33,11 +34,11 @@ view OwnVote(ballot: Summary) {
     if ballot.has_voted {
       <h3 class="status success">"You've voted"</h3>
       <p class="muted">"You can change your answers until the chair closes voting."</p>
-      <a class="button" href="/ballots/{ballot.id}/vote">"Review my vote"</a>
+      <TabLink class="button" href="/ballots/{ballot.id}/vote">"Review my vote"</TabLink>
     } else {
       <h3>"You haven't voted yet"</h3>
       <p>"Answer all of the electrician's questions in one sitting. It takes a few minutes."</p>
-      <a class="button primary" href="/ballots/{ballot.id}/vote">"Vote now"</a>
+      <TabLink class="button primary" href="/ballots/{ballot.id}/vote">"Vote now"</TabLink>
     }
   </div>
 }
@@ -71,6 +72,6 @@ view ChairButtons(ballot: Summary) {
     if @missing > 0 {
       <button class="ghost" on.click={await remind()}>"Remind the rest"</button>
     }
-    <a class="button ghost" href="/ballots/{ballot.id}/people">"See who has voted"</a>
+    <TabLink class="button ghost" href="/ballots/{ballot.id}/people">"See who has voted"</TabLink>
   </div>
 }

@@ -10,6 +10,7 @@ import ../../src/ballots
 import ../../src/quotes
 import ../../src/voting
 import ./ballot_frame { BallotFrame }
+import ./unsent_vote { UnsentWarning }
 import ./vote_question { VoteQuestion }
 
 view VoteScreen(id: Text) at "/ballots/{id}/vote" in BallotFrame {
@@ -45,27 +46,12 @@ view VoteScreen(id: Text) at "/ballots/{id}/vote" in BallotFrame {
   }
 }
 
-// The answers that haven't been sent, by ballot id. They're kept here so that an owner can look at
-// another tab and come back, and not on the device, which a household may share.
-var unsent = Map<Text, Paper>()
-
 view PaperForm(id: Text, quote: Quote, saved: Paper?) {
-  live paper: Paper = @unsent.get(id) else saved else Map()
+  live paper = unsent_vote.current_paper(id, saved)
   var shows_gaps = false
   live decision = calls.deciding_on(saved)
   live questions = quote.branch(none)
   live answered = @questions.count(question => is_answered(@paper, question))
-  live is_unsent = @paper != (saved else Map())
-
-  task warn_of_unsent {
-    run while @is_unsent
-
-    await router.ask_before_leaving("You haven't sent your vote yet. Leave without it?")
-  }
-
-  fn choose(question_id: Int, answer_id: Int) {
-    @unsent.get_or_insert(id, @paper)[question_id] = answer_id
-  }
 
   fn send() {
     if @questions.first_where(question => not is_answered(@paper, question)) is some(gap) {
@@ -75,7 +61,7 @@ view PaperForm(id: Text, quote: Quote, saved: Paper?) {
     }
 
     await Server.voting.cast(id, @decision.seen, @paper)
-    _ = @unsent.swap_remove(id)
+    unsent_vote.forget(id)
     toasts.show("Your vote is in.", kind: :success)
     router.push("/ballots/{id}")
   }
@@ -94,7 +80,7 @@ view PaperForm(id: Text, quote: Quote, saved: Paper?) {
           question={question}
           paper={@paper}
           shows_gap={@shows_gaps}
-          on.choose={choose(question.id, value)}
+          on.choose={unsent_vote.choose(id, saved, question.id, value)}
         />
       }
     </div>
@@ -107,6 +93,7 @@ view PaperForm(id: Text, quote: Quote, saved: Paper?) {
       <button class="primary">
         if saved is none { "Send my vote" } else { "Replace my vote" }
       </button>
+      if unsent_vote.has_unsent(id, saved) { <UnsentWarning/> }
       <small class="muted">
         "You can change it until the chair closes voting. Nobody else is shown your answers."
       </small>
