@@ -1,9 +1,11 @@
 // What each person is told to do next, and the chair's buttons.
+import calls { Edit, Seen }
 import test_tabs { css }
 import server/scenarios { becomes_true }
 import ../share/outcome { paper_of }
 import ./banksia { Banksia, drafting, in_voting, quoted }
 import ./main { play }
+import ./quotes
 
 with scenarios, test_tabs
 
@@ -45,6 +47,27 @@ test "the chair opens voting, and an owner's screen follows" {
     cath.click("Lock it and open")
     expect becomes_true(5s, () => ann.is_visible("Vote now"))
     expect ann.has_text(css("main"), "votes by 14 March 2027.")
+  })
+}
+
+test "a price that's raised after the chair has read the quote is shown before it's locked" {
+  play(() => {
+    b = quoted()
+    tab = b.cath.open_tab("/ballots/{b.id}/quote")
+    tab.click("Overview")
+
+    // This leaves the cheapest and the dearest jobs as they were.
+    was = b.quote().questions[2].wording
+    var dearer = copy was
+    dearer.answers[0].price = 19_000
+    b.eli.send(Server.quotes.take_back(b.id))
+    scenarios.wait(5s)
+    _ = b.eli.send(Server.quotes.edit_question(b.id, 3, Edit.of(was, dearer)))
+    b.eli.send(Server.quotes.send(b.id, Seen.of(b.quote())))
+    scenarios.wait(5s)
+
+    tab.click(css("button", text: "Open voting"))
+    expect tab.has_text(css("dialog"), "+$19,000")
   })
 }
 
