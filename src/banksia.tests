@@ -11,6 +11,7 @@ import ../share/tally { Tally }
 import ./account { joined }
 import ./ballots
 import ./roll
+import ./quote_edits
 import ./quotes
 import ./voting
 
@@ -44,6 +45,15 @@ pub fn quoted() -> Banksia {
 pub fn Banksia.send_usual_quote(self) {
   @eli.send(Server.quotes.start_from_usual(@id))
   @eli.send(Server.quotes.send(@id, Seen.of(@quote())))
+}
+
+// Has Eli write these questions, in a quote that has none yet.
+pub fn Banksia.write(self, quote: Quote) {
+  var copied = Quote {}
+  quote_edits.graft(edit copied, none, quote.branch(none))
+  for question in copied.questions {
+    @eli.send(Server.quotes.add_question(@id, question.follows, question.wording))
+  }
 }
 
 pub fn Banksia.quote(self) -> Quote {

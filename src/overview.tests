@@ -3,9 +3,13 @@ import calls { Edit, Seen }
 import test_tabs { css }
 import server/scenarios { becomes_true }
 import ../share/outcome { paper_of }
+import ../share/money { dollars }
+import ../share/quote { Growths, grown }
+import ../share/usual_quote { usual_quote }
 import ./banksia { Banksia, drafting, in_voting, quoted }
 import ./main { play }
 import ./quotes
+import ./voting
 
 with scenarios, test_tabs
 
@@ -68,6 +72,31 @@ test "a price that's raised after the chair has read the quote is shown before i
 
     tab.click(css("button", text: "Open voting"))
     expect tab.has_text(css("dialog"), "+$19,000")
+  })
+}
+
+test "the chair is shown everything that opening will lock" (growths: Growths) {
+  set_time_limit(2m)
+  play(() => {
+    b = drafting()
+    b.write(if growths.is_empty() { usual_quote() } else { grown(growths) })
+    b.eli.send(Server.quotes.send(b.id, Seen.of(b.quote())))
+    tab = b.cath.open_tab("/ballots/{b.id}")
+    tab.click(css("button", text: "Open voting"))
+
+    // A field that's added to a Proposal has to be listed here, and so to be shown.
+    voting.Proposal { electrician, owners, quote } =
+      b.cath.send(Server.voting.proposal(b.id)) else never
+    for text in [electrician?.name else never, electrician?.email else never] {
+      expect tab.has_text(css("dialog"), text)
+    }
+
+    expect tab.texts(css("dialog .locked-owners li"))
+      == owners.map(it => "{it.name}, {it.lot}, {it.email}")
+    expect tab.texts(css("dialog .question h3")) == quote.branch(none).map(it => it.wording.text)
+    answers = quote.questions.flat_map(it => it.wording.answers)
+    expect tab.texts(css("dialog .answer-text")).sorted()
+      == answers.map(it => "{it.label}+{dollars(it.price)}{it.detail}").sorted()
   })
 }
 
