@@ -4,7 +4,7 @@ import test_tabs { css }
 import server/scenarios { becomes_true }
 import ../share/outcome { paper_of }
 import ../share/money { dollars }
-import ../share/quote { Growths, grown }
+import ../share/quote { Growths, answer_to, grown }
 import ../share/usual_quote { usual_quote }
 import ./banksia { Banksia, drafting, in_voting, quoted }
 import ./main { play }
@@ -75,6 +75,26 @@ test "a price that's raised after the chair has read the quote is shown before i
   })
 }
 
+test "a quote that changes while the chair is being asked isn't locked by their next press" {
+  play(() => {
+    b = quoted()
+    tab = b.cath.open_tab("/ballots/{b.id}")
+    tab.click(css("button", text: "Open voting"))
+    tab.hide()  // So the page hears of the new quote, but not that the old one was taken back.
+    b.eli.send(Server.quotes.take_back(b.id))
+    b.eli.send(Server.quotes.copy_question(b.id, 4, answer_to(3, 1)))
+    b.eli.send(Server.quotes.send(b.id, Seen.of(b.quote())))
+    tab.show()
+    scenarios.wait(5s)
+    expect tab.count(css("dialog .question")) == 5
+    tab.click("Lock it and open")
+    expect tab.is_visible("Quote is in")
+    scenarios.wait(1s)
+    tab.click("Lock it and open")
+    expect tab.is_visible("Voting is open")
+  })
+}
+
 test "the chair is shown everything that opening will lock" (growths: Growths) {
   set_time_limit(2m)
   play(() => {
@@ -96,7 +116,7 @@ test "the chair is shown everything that opening will lock" (growths: Growths) {
     expect tab.texts(css("dialog .question h3")) == quote.branch(none).map(it => it.wording.text)
     answers = quote.questions.flat_map(it => it.wording.answers)
     expect tab.texts(css("dialog .answer-text")).sorted()
-      == answers.map(it => "{it.label}+{dollars(it.price)}{it.detail}").sorted()
+      == answers.map(it => Text("{it.label} +{dollars(it.price)} {it.detail}".trim())).sorted()
   })
 }
 

@@ -5,7 +5,7 @@ import widgets/dialog
 import ../../src/ballots { Summary }
 import ../../src/voting { Proposal }
 import ./layout { Field }
-import ./quote_tree { price_range }
+import ./quote_tree { QuoteTree, price_range }
 
 pub view Preparation(ballot: Summary, proposal: Proposal?) {
   live is_arranging = ballot.allowed.has(:arrange)
@@ -66,12 +66,13 @@ view OpenButton(id: Text, proposal: Proposal) {
     "Open voting"
   </button>
   if @is_asking {
-    <dialog.Dialog aria-label="Open voting?" on.close={@is_asking = false}>
+    <dialog.Dialog class="open-dialog" aria-label="Open voting?" on.close={@is_asking = false}>
       <form on.submit={await Server.voting.open(id, @decision.seen, form)}>
-        <h2>"Open voting?"</h2>
+        <h2 tabindex="-1" autofocus>"Open voting?"</h2>
         <p>
           "{proposal.owners.size.with_noun("owner", "owners")} will be emailed, and will vote on {proposal.quote.questions.size.with_noun("question", "questions")}, with totals of {price_range(proposal.quote)}."
         </p>
+        <ProposalDetails proposal={proposal}/>
         <p class="alert warning">
           "From then on, nobody can change a price, or add, remove or correct an owner."
         </p>
@@ -84,4 +85,18 @@ view OpenButton(id: Text, proposal: Proposal) {
       </form>
     </dialog.Dialog>
   }
+}
+
+// The electrician can take the quote back and change it after the chair has read it on its own tab.
+view ProposalDetails(proposal: Proposal) {
+  if proposal.electrician is some(electrician) {
+    <p>"This is the latest quote from {electrician.name} ({electrician.email}). Check its prices."</p>
+  }
+  <QuoteTree quote={proposal.quote}/>
+  <h3>"Who may vote"</h3>
+  <ul class="locked-owners">
+    for owner in proposal.owners key owner.email {
+      <li>"{owner.name}, {owner.lot}, {owner.email}"</li>
+    }
+  </ul>
 }
