@@ -27,6 +27,21 @@ test "two answers can't read the same" {
     and e.message.starts_with("Two answers are called")
 }
 
+// Offers a new question with these two answers.
+fn add_answers(first: Str, second: Str) {
+  answers: List<Answer> = [
+    Answer { id: 1, label: first, price: 0 },
+    Answer { id: 2, label: second, price: 0 },
+  ]
+  var edited = Quote {}
+  _ = add(edit edited, none, Wording { text: "Battery?", answers })
+}
+
+test "nor can they differ only in what a browser doesn't show" {
+  twin = each("No  battery", "No\u{a0}battery", "No bat\u{200b}tery")
+  expect add_answers("No battery", twin) fails e and e.message.starts_with("Two answers are called")
+}
+
 test "an answer isn't dropped while a question follows it" {
   answers = [Answer { id: 2, label: "13 kW", price: 1 }, Answer { id: 3, label: "20 kW", price: 2 }]
   var edited = usual_quote()
