@@ -42,6 +42,51 @@ test "nor can they differ only in what a browser doesn't show" {
   expect add_answers("No battery", twin) fails e and e.message.starts_with("Two answers are called")
 }
 
+table Word | text: Str {
+  no       | "No"
+  battery  | "battery"
+  size     | "6.6"
+  unit     | "kW"
+}
+
+table Gap  | text: Str {
+  space    | " "
+  two      | "  "
+  tab      | "\t"
+  line     | "\n"
+  no_break | "\u{a0}"
+}
+
+table Unseen  | text: Str {
+  nothing     | ""
+  soft_hyphen | "\u{ad}"
+  zero_width  | "\u{200b}"
+  direction   | "\u{200e}"
+  variation   | "\u{fe0f}"
+}
+
+// A word, and the parts of how it was typed that an owner wouldn't notice.
+data Typed { word: Word, is_upper: Bool, inside: Unseen, after: Unseen, gap: Gap }
+type Phrase = List<Typed> where 1 <= it.size <= 3
+
+fn spelled(phrase: [Typed]) -> Text {
+  phrase
+    .map(typed => {
+      word = if typed.is_upper { typed.word.text.upper_ascii() } else { Text(typed.word.text) }
+      Text("{word[..1]}{typed.inside.text}{word[1..]}{typed.gap.text}{typed.after.text}")
+    })
+    .join("")
+}
+
+test "two answers are refused just if they have the same words" (first: Phrase, second: Phrase) {
+  retyped =
+    List.filled_by(first.size, i => Typed { ..second[i % second.size], word: first[i].word })
+  expect add_answers(spelled(first), spelled(retyped)) fails _
+  if first.map(it => it.word) != second.map(it => it.word) {
+    add_answers(spelled(first), spelled(second))
+  }
+}
+
 test "an answer isn't dropped while a question follows it" {
   answers = [Answer { id: 2, label: "13 kW", price: 1 }, Answer { id: 3, label: "20 kW", price: 2 }]
   var edited = usual_quote()
