@@ -91,10 +91,16 @@ fn check_is_free(quote: Quote, follows: Choice?) {
 
 // Two answers that read the same would split the owners who want the same thing.
 fn check_labels(wording: Wording) {
-  names = wording.answers.map(answer => unicode.name_key(answer.label))
+  names = wording.answers.map(answer => as_it_reads(answer.label))
   for i, name in names {
     if names[..i].has(name) {
       fail calls.invalid("Two answers are called “{wording.answers[i].label}”. Rename one of them.")
     }
   }
+}
+
+// A browser draws any run of white space as one space, and some characters not at all.
+fn as_it_reads(label: Str) -> Text {
+  drawn = unicode.split_where(label, unicode.is_default_ignorable).join("")
+  unicode.name_key(unicode.words(drawn).join(" "))
 }
