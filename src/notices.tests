@@ -61,6 +61,22 @@ test "a reminder goes only to those who haven't voted, and at most once a day" w
   })
 }
 
+test "a reminder that's held up isn't sent to an owner who has voted since" {
+  play(() => {
+    b = in_voting()
+    wait(24h)
+    scenarios.set_peer("smtp", :down)
+    expect b.cath.send(Server.voting.remind(b.id)) == 3
+    b.ann.send(b.first_vote(paper_of(1, 1, 1, 1)))
+    reminded = mailed_after(() => {
+      scenarios.set_peer("smtp", :ok)
+      wait(1h)
+    })
+
+    expect reminded == ["cath", "bo"]
+  })
+}
+
 test "a line break in the building's name doesn't stop its mail" {
   play(() => {
     b = quoted()
