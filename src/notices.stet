@@ -9,6 +9,7 @@ import server/jobs
 import server/mail
 import ../share/ballot { Ballot, Stage }
 import ./mail_settings { Mailer }
+import ./permissions { refusal }
 import ./state { database, MailCount, State }
 
 pub type Kind = quote_wanted | quote_sent | voting_opened | reminder | voting_closed
@@ -60,8 +61,9 @@ pub fn send_queued() {
 // The ballot is read at each try, since it may have been deleted or moved on.
 fn send(mailer: Mailer, site_url: Href, notice: Notice) {
   ballot = database.state().ballots.get(notice.ballot_id) else return
+  has_voted = database.state().papers.has((notice.ballot_id, notice.to))
   address = smtp.Address.parse(notice.to) else return
-  if not is_due(notice, ballot) { return }
+  if not is_due(notice, ballot, has_voted) { return }
 
   link: Href = "{site_url}/ballots/{notice.ballot_id}"
   message = smtp.Mail {
@@ -74,7 +76,16 @@ fn send(mailer: Mailer, site_url: Href, notice: Notice) {
   with mail.Transport = mailer.relay { jobs.require_sent(mail.try_send("", message)) }
 }
 
-fn is_due(notice: Notice, ballot: Ballot) -> Bool {
+fn is_due(notice: Notice, ballot: Ballot, has_voted: Bool) -> Bool {
+  // An email goes out just if its reader can do what it asks of them, and what it says is true.
+  claim result == match notice.kind {
+    :quote_wanted => refusal(ballot, notice.to, :write_quote) is none
+    :quote_sent => refusal(ballot, notice.to, :open) is none
+    :voting_opened => refusal(ballot, notice.to, :vote) is none
+    :reminder => refusal(ballot, notice.to, :vote) is none and not has_voted
+    :voting_closed => ballot.lists(notice.to) and ballot.stage is :closed
+  }
+
   not ballot.parts_of(notice.to).is_empty() and is_still_true(notice.kind, ballot.stage)
 }
 

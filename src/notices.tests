@@ -105,6 +105,7 @@ test "a delayed email is dropped if its reader has been replaced, or the ballot 
   }
 
   notice = Notice { ballot_id: "1", kind: :quote_wanted, to: "eli@example.com" }
-  expect is_due(notice, ballot) and not is_due(notice, Ballot { ..ballot, stage: :quoted })
-  expect not is_due(notice, Ballot { ..ballot, electrician: none })
+  expect is_due(notice, ballot, false)
+    and not is_due(notice, Ballot { ..ballot, stage: :quoted }, false)
+  expect not is_due(notice, Ballot { ..ballot, electrician: none }, false)
 }
