@@ -7,7 +7,7 @@ import time
 import server/backend { Tx }
 import server/jobs
 import server/mail
-import ../share/ballot { Ballot, Stage }
+import ../share/ballot { Ballot, Part, Stage }
 import ./mail_settings { Mailer }
 import ./permissions { refusal }
 import ./state { database, MailCount, State }
@@ -86,15 +86,18 @@ fn is_due(notice: Notice, ballot: Ballot, has_voted: Bool) -> Bool {
     :voting_closed => ballot.lists(notice.to) and ballot.stage is :closed
   }
 
-  not ballot.parts_of(notice.to).is_empty() and is_still_true(notice.kind, ballot.stage)
+  Part.all.any(part => {
+    ballot.has_part(notice.to, part) and is_meant_for(notice.kind, part, ballot.stage, has_voted)
+  })
 }
 
-table is_still_true(kind: Kind, stage: Stage) -> Bool {
-  :quote_wanted               | :drafting => true
-  :quote_sent                 | :quoted   => true
-  :voting_opened or :reminder | :voting   => true
-  :voting_closed              | :closed   => true
-  _                           | _         => false
+table is_meant_for(kind: Kind, part: Part, stage: Stage, has_voted: Bool) -> Bool {
+  :quote_wanted  | :electrician | :drafting | _     => true
+  :quote_sent    | :chair       | :quoted   | _     => true
+  :voting_opened | :owner       | :voting   | _     => true
+  :reminder      | :owner       | :voting   | false => true
+  :voting_closed | _            | :closed   | _     => true
+  _              | _            | _         | _     => false
 }
 
 table subject(kind: Kind) -> Str {
