@@ -133,6 +133,17 @@ test "an owner who leaves without sending a change is later shown the vote that 
   })
 }
 
+test "an owner is warned that the counts can give their answers away, as a lone vote's do" {
+  play(() => {
+    b = in_voting()
+    tab = b.ann.open_tab("/ballots/{b.id}/vote")
+    promise = tab.texts(css(".your-way small")).join(" ")
+    b.ann.send(b.first_vote(paper_of(2, 1, 2, 1)))
+    expect b.close().counts.map(it => it.votes) == [0, 1, 1, 0, 0, 1, 1, 0]
+    expect promise.contains("can give yours away")
+  })
+}
+
 // ## Unsent answers, wherever an owner goes
 
 type Tab = overview | vote | quote
