@@ -95,7 +95,7 @@ view PaperForm(id: Text, quote: Quote, saved: Paper?) {
       </button>
       if unsent_vote.has_unsent(id, saved) { <UnsentWarning/> }
       <small class="muted">
-        "You can change it until the chair closes voting. Nobody else is shown your answers."
+        "You can change it until the chair closes voting. Everyone then sees the count for each answer, with no names. If few vote, or all agree, that can give yours away."
       </small>
     </aside>
   </form>
