@@ -90,7 +90,9 @@ view OpenButton(id: Text, proposal: Proposal) {
 // The electrician can take the quote back and change it after the chair has read it on its own tab.
 view ProposalDetails(proposal: Proposal) {
   if proposal.electrician is some(electrician) {
-    <p>"This is the latest quote from {electrician.name} ({electrician.email}). Check its prices."</p>
+    <p>
+      "This is the latest quote from {electrician.name} ({electrician.email}). Check its prices."
+    </p>
   }
   <QuoteTree quote={proposal.quote}/>
   <h3>"Who may vote"</h3>
