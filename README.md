@@ -38,7 +38,7 @@ The page adds the answer's price, picks the range's ends and draws all of these 
 **Voting** (src/voting.stet):
 - A vote is accepted just when it's from a listed owner, voting is open, it answers every question and has nothing else, and it names the paper that it replaces. It's saved exactly as sent, and no other row changes. It can't panic if the caller has an account.
 - The chair can always close a vote that's open, and that changes no paper.
-- Opening locks the quote, the owners and the electrician that the chair's screen sent. That a ready ballot does open is only tested.
+- Opening locks the quote, the owners and the electrician that the chair's screen sent. That the screen shows them, and that a ready ballot does open, are only tested.
 
 **Every change,** by any mutation, and checked again on each save (src/state.stet and src/rules.stet):
 - Once voting opens, the questions, the prices and the people can't change, and the ballot can't be deleted.
@@ -49,6 +49,8 @@ The page adds the answer's price, picks the range's ends and draws all of these 
 - A paper is saved only by the listed owner whose it is, only while voting is open, and only if it answers every question. It's never removed.
 
 These cover this build's changes, and not rows that were saved some other way.
+
+**The emails** (`notices.is_due`): a queued email is judged due just if its reader can still do what it asks, and a reminder only if they haven't voted. One about a result is due to everyone on that closed ballot. Queuing them, looking up who has voted, and sending them are only tested.
 
 **Who sees what** (src/privacy.stet). None of these makes a difference to the reply to any of the six queries that take a ballot's id, or to the refusal of someone who lacks a permission:
 - To a stranger, whatever their role on the site: whether the ballot exists.
@@ -61,8 +63,8 @@ The last two leave out a closed ballot's result, which depends on the papers. Th
 
 ## What isn't proved
 - **Checked on every save:** a new account has the address that its member confirmed, that address never changes, and only staff set up someone else's account. A quote is a tree, no owner is listed twice, and the electrician is neither the chair nor an owner.
-- **Only tested:** that each mutation asks for its permission first, and that the rest of its reply gives nothing away. So are sign-in, the limits, the emails, most of the editing of a quote, and everything on the page. The tests include a plain model of a vote, scenes played twice with different secrets, stale screens, races, lost replies, crashes and the largest ballot that's allowed.
-- **Not promised:** an anonymous vote. A unanimous count shows how everyone voted, the turnout can show who did, and whoever runs the server can read its files. The chair is trusted to list the real owners.
+- **Only tested:** that each mutation asks for its permission first, and that the rest of its reply gives nothing away. So are sign-in, the limits, most of the editing of a quote, and everything on the page. The tests include a plain model of a vote, scenes played twice with different secrets, stale screens, races, lost replies, crashes, the largest ballot that's allowed, and one address that's listed on 220 of the largest quotes.
+- **Not promised:** an anonymous vote. A lone vote or a unanimous count shows how each voter answered, the turnout can show who did, and whoever runs the server can read its files. The chair is trusted to list the real owners. Nor does anything limit the data that people who join can save between them, which NOTES.md asks about.
 
 ## Finding your way
 - share/ has what the server and the page both use: the quote's tree, the ballot and the count.
