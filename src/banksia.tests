@@ -5,7 +5,7 @@ import email { Email }
 import time
 import server/scenarios { TestClient }
 import ../share/ballot { Building }
-import ../share/outcome { Paper }
+import ../share/outcome { Paper, paper_of }
 import ../share/quote { Quote }
 import ../share/tally { Tally }
 import ./account { joined }
@@ -80,6 +80,20 @@ pub fn Banksia.first_vote(self, paper: Paper) -> ExportCall<()> {
 pub fn Banksia.close(self) -> Tally {
   @cath.send(Server.voting.close(@id))
   @eli.send(Server.voting.tally(@id)) else panic("voting has closed")
+}
+
+// Cath and Ann chose panels and split on the size, and Bo didn't vote. It has closed at $2,400.
+pub fn tied() -> Banksia {
+  b = in_voting()
+  b.cath.send(b.first_vote(paper_of(1, 1, 1, 1)))
+  b.ann.send(b.first_vote(paper_of(1, 2, 1, 1)))
+  _ = b.close()
+  b
+}
+
+// Has Cath ask for another round, and returns the one that she's given.
+pub fn Banksia.run_again(self) -> Banksia {
+  Banksia { ..self, id: @cath.send(Server.ballots.run_again(@id)) }
 }
 
 // A second ballot with the same people.

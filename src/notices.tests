@@ -12,7 +12,7 @@ import ./ballots
 with scenarios
 
 // Returns who is sent a link to a ballot once `act` has run.
-fn mailed_after(act: fn()) -> List<Text> {
+pub fn mailed_after(act: fn()) -> List<Text> {
   wait(10s)
   since = checkpoint()
   act()
