@@ -38,6 +38,9 @@ pub data Ballot {
   vote_by: time.Date? = none,
   asked_at: Moment? = none,  // when the owners were last asked to vote
   closed_at: Moment? = none,
+
+  // The id of the ballot whose result this was started from. An older release saved none.
+  previous_round: Text? = none,
 } where is_fair_roll(chair, electrician, owners)
 
 // Nobody is listed twice, and the electrician has no say in their own quote.

@@ -77,7 +77,8 @@ export mutation start(user: User, edit db: State, edit tx: Tx, building: Buildin
 export mutation run_again(user: User, edit db: State, edit tx: Tx, id: Text) -> Text {
   Ballot { building, round, chair, electrician, owners, .. } =
     access.ballot(db, user, id, :run_again)
-  new_id = add(edit db, edit tx, Ballot { building, round: round + 1, chair, electrician, owners })
+  next = Ballot { building, round: round + 1, chair, electrician, owners, previous_round: id }
+  new_id = add(edit db, edit tx, next)
   if electrician is some(asked) {
     notices.queue(edit db, edit tx, new_id, :quote_wanted, [asked.email])
   }

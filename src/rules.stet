@@ -63,7 +63,14 @@ pub fn is_ready_to_move(was: Ballot?, now: Ballot?) -> Bool {
 }
 
 pub fn keeps_round(was: Ballot?, now: Ballot?) -> Bool {
-  was is none or now is none or was?.round == now?.round
+  after = now else return true
+  before = was else return true
+  after.round == before.round and after.previous_round == before.previous_round
+}
+
+pub fn may_follow(next: Ballot, previous: Ballot?) -> Bool {
+  earlier = previous else return false
+  earlier.stage is :closed and next.chair == earlier.chair and next.round == earlier.round + 1
 }
 
 pub fn is_dated_by_chair(was: Ballot?, now: Ballot?, caller: Text?) -> Bool {

@@ -18,8 +18,11 @@ pub data Cast { paper: Paper }
 // How many emails someone has caused, on the last day that they caused any.
 pub data MailCount { day: time.Date, count: Int }
 
-// Both are by email address. A ballot has a `preparing_chair` until its voting opens.
-pub data BallotIndexes { person: store.Index<Text>, preparing_chair: store.Index<Text> }
+pub data BallotIndexes {
+  person: store.Index<Text>,           // by email address
+  preparing_chair: store.Index<Text>,  // by email address, until voting opens
+  previous_round: store.Index<Text>,
+}
 
 pub BallotIndexes is store.Indexes<Text, Ballot> {
   fn add_keys(edit self, _id: Text, ballot: Ballot) {
@@ -27,8 +30,13 @@ pub BallotIndexes is store.Indexes<Text, Ballot> {
       @person.has(email) == ((old @person).has(email) or ballot.lists(email))
     }
 
+    claim every id: Text {
+      @previous_round.has(id) == ((old @previous_round).has(id) or ballot.previous_round == id)
+    }
+
     for email in ballot.everyone() { @person.add(email) }
     if not ballot.stage.has_opened() { @preparing_chair.add(ballot.chair.email) }
+    if ballot.previous_round is some(previous) { @previous_round.add(previous) }
   }
 }
 
@@ -122,6 +130,28 @@ pub State is saved_state.Stored {
     same_round = ballots.all_changes(before.ballots, (_, was, now) => rules.keeps_round(was, now))
     kept_round = tx.keeps_rule("a ballot's round never changes", same_round)
     proved require kept_round
+
+    follows_result = ballots.all_changes(before.ballots, (_, was, now) => {
+      started = now else return true
+      if was is not none { return true }
+      previous = started.previous_round else return started.round == 1
+      rules.may_follow(started, before.ballots.get(previous))
+    })
+
+    kept_following = tx.keeps_rule("a later round follows its own chair's result", follows_result)
+    proved require kept_following
+
+    is_only_next = ballots.all_new_values(
+      before.ballots,
+      it => it.previous_round,
+      previous => {
+        id = previous else return true
+        ballots.count_by(it => it.previous_round, id) <= 1
+      },
+    )
+
+    kept_one_next = tx.keeps_rule("a result has at most one next round", is_only_next)
+    proved require kept_one_next
 
     is_dated = ballots.all_changes(before.ballots, (_, was, now) => {
       rules.is_dated_by_chair(was, now, caller)

@@ -184,6 +184,34 @@ test "a quote is sent with questions, and opens with owners" {
 test "a ballot's round never changes" {
   was = sample(each(Stage.all))
   expect who_may_change(was, Ballot { ..was, round: 2 }).is_empty()
+  expect who_may_change(was, Ballot { ..was, previous_round: "0" }).is_empty()
+  expect who_may_change(Ballot { ..was, previous_round: "0" }, was).is_empty()
+}
+
+fn second_round() -> Ballot {
+  Ballot { ..sample(), quote: Quote {}, round: 2, previous_round: "1" }
+}
+
+test "a later round follows its own chair's result" {
+  stage = each(Stage.all)
+  expected: List<Text> = if stage is :closed { ["cath"] } else { [] }
+  expect who_may(sample(stage), db => db.ballots.put("2", second_round())) == expected
+
+  for wrong in [
+    Ballot { ..second_round(), previous_round: none },
+    Ballot { ..second_round(), previous_round: "0" },
+    Ballot { ..second_round(), round: 3 },
+    Ballot { ..second_round(), chair: contact("mal") },
+  ] {
+    expect who_may(sample(stage), db => db.ballots.put("2", wrong)).is_empty()
+  }
+}
+
+test "a result has at most one next round" {
+  expect not is_allowed("cath", sample(:closed), db => {
+    db.ballots.put("2", second_round())
+    db.ballots.put("3", second_round())
+  })
 }
 
 test "only the chair sets a date, or asks the owners again" {
