@@ -38,6 +38,12 @@ pub fn ballot(db: State, user: User, id: Str, action: Action) -> Ballot {
 
 const not_yours = "That vote doesn't exist, or its chair hasn't listed your email address."
 
+// Returns the id of the round that was started from this ballot's result, whoever is on it.
+pub fn next_round_id(db: State, id: Str) -> Text? {
+  (next_id, _) = try db.ballots.find(it => it.previous_round, id)
+  next_id
+}
+
 // Returns none while the quote is a draft, to anyone but its electrician.
 pub fn quote(db: State, user: User, id: Str) -> Quote? {
   saved = ballot(db, user, id, :view)

@@ -72,11 +72,20 @@ export mutation start(user: User, edit db: State, edit tx: Tx, building: Buildin
   add(edit db, edit tx, Ballot { building, chair: Contact { name, email } })
 }
 
-// Starts another round with the same people, as after a tie, and returns its id. The old result
-// stands, and the electrician quotes afresh.
+// Returns the id of a result's next round, and starts that with the same people if there isn't one.
+// The old result stands, and the electrician quotes afresh.
 export mutation run_again(user: User, edit db: State, edit tx: Tx, id: Text) -> Text {
+  claim if succeeds { db.ballots.row(result)?.previous_round == id }
+
+  // A chair who asks again is never refused, and nothing is saved or sent.
+  claim if is_asking_again(old db, user, id) {
+    succeeds and identical(db, old db) and notices.queue never called
+  }
+
   Ballot { building, round, chair, electrician, owners, .. } =
     access.ballot(db, user, id, :run_again)
+  if access.next_round_id(db, id) is some(existing) { return existing }
+
   next = Ballot { building, round: round + 1, chair, electrician, owners, previous_round: id }
   new_id = add(edit db, edit tx, next)
   if electrician is some(asked) {
@@ -84,6 +93,13 @@ export mutation run_again(user: User, edit db: State, edit tx: Tx, id: Text) -> 
   }
 
   new_id
+}
+
+spec fn is_asking_again(db: State, user: User, id: Str) -> Bool {
+  db.ballots.row(id) is some(saved)
+    and saved.stage is :closed
+    and db.accounts.row(user.id)?.email == saved.chair.email
+    and any next_id: Text { db.ballots.row(next_id)?.previous_round == id }
 }
 
 // This limits what one account can leave unfinished, but not how many ballots it opens.

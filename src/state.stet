@@ -36,7 +36,7 @@ pub BallotIndexes is store.Indexes<Text, Ballot> {
 
     for email in ballot.everyone() { @person.add(email) }
     if not ballot.stage.has_opened() { @preparing_chair.add(ballot.chair.email) }
-    if ballot.previous_round is some(previous) { @previous_round.add(previous) }
+    if ballot.previous_round is some(previous) { @previous_round.add_unique(previous) }
   }
 }
 
