@@ -44,6 +44,12 @@ pub fn next_round_id(db: State, id: Str) -> Text? {
   next_id
 }
 
+// Returns the id of a ballot to link to, or none if the user isn't on it.
+pub fn link_to(db: State, user: User, id: Text?) -> Text? {
+  saved = try db.ballots.get(try id)
+  if saved.parts_of(account(db, user).email).is_empty() { none } else { id }
+}
+
 // Returns none while the quote is a draft, to anyone but its electrician.
 pub fn quote(db: State, user: User, id: Str) -> Quote? {
   saved = ballot(db, user, id, :view)

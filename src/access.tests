@@ -151,6 +151,19 @@ test "the electrician can't tell who the owners are" with scenarios {
   })
 }
 
+test "people who were taken off a next round can't tell whether it exists" with scenarios {
+  set_time_limit(5m)
+  two_worlds.run(play, worlds => {
+    second = banksia.tied().run_again()
+    second.change_people()
+    _ = worlds.secretly(
+      owner: second.cath,
+      outsiders: [copy second.eli, copy second.bo],
+      () => second.cath.post_call(Server.ballots.delete(second.id)),
+    )
+  })
+}
+
 // List what a lower role may use after `except`, so that a route that's added later is refused too.
 const only_for_admins = """
   /_calls/people/* except /_calls/people/list /_calls/people/invite /_calls/people/withdraw

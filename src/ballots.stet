@@ -66,6 +66,28 @@ export query summary(user: User, db: State, id: Text) -> Summary {
   summarize(db, user, id, access.ballot(db, user, id, :view))
 }
 
+// The ids of the rounds on each side of a ballot.
+pub data RoundLinks { previous: Text?, next: Text? }
+
+export query round_links(user: User, db: State, id: Text) -> RoundLinks {
+  claim succeeds == access.is_on_ballot(db, user, id)
+
+  // There's a link just if one round was started from the other, and the user is on both.
+  claim if succeeds {
+    every other: Text {
+      is_on_other = access.is_on_ballot(db, user, other)
+      (result.previous == other) == (is_on_other and db.ballots.row(id)?.previous_round == other)
+        and (result.next == other) == (is_on_other and db.ballots.row(other)?.previous_round == id)
+    }
+  }
+
+  ballot = access.ballot(db, user, id, :view)
+  RoundLinks {
+    previous: access.link_to(db, user, ballot.previous_round),
+    next: access.link_to(db, user, access.next_round_id(db, id)),
+  }
+}
+
 // Returns the new ballot's id.
 export mutation start(user: User, edit db: State, edit tx: Tx, building: Building) -> Text {
   Account { name, email } = access.account(db, user)

@@ -96,6 +96,14 @@ pub fn Banksia.run_again(self) -> Banksia {
   Banksia { ..self, id: @cath.send(Server.ballots.run_again(@id)) }
 }
 
+// Has Cath remove Bo, add Dee, and replace Eli with Flo.
+pub fn Banksia.change_people(self) {
+  @cath.send(Server.roll.remove_owner(@id, "bo@example.com"))
+  @cath.send(Server.roll.add_owner(@id, "Unit 3", "Dee", email_of("dee")))
+  current = @cath.send(Server.ballots.summary(@id)).electrician
+  @cath.send(Server.roll.appoint(@id, Seen.of(current), "Flo", email_of("flo")))
+}
+
 // A second ballot with the same people.
 pub fn Banksia.another_in_voting(self) -> Banksia {
   other = Banksia { ..self, id: start_ballot(@cath) }

@@ -9,7 +9,7 @@ import ../share/outcome { Paper }
 import ../share/quote { Quote }
 import ../share/tally { Tally }
 import ./access
-import ./ballots { Summary }
+import ./ballots { RoundLinks, Summary }
 import ./permissions { Action, allowed_for, refusal }
 import ./quotes
 import ./roll { ListedOwner }
@@ -18,13 +18,22 @@ import ./voting { Proposal }
 
 // Every query that takes a ballot's id. Add a case for each new one. `permission` is the test that
 // each mutation of a ballot begins with.
-pub type Kind = summary | owners | quote | proposal | my_paper | tally | permission(Action)
+pub type Kind =
+  | summary
+  | round_links
+  | owners
+  | quote
+  | proposal
+  | my_paper
+  | tally
+  | permission(Action)
 
 // The id may be any ballot's, and not just that of the one with the secret.
 pub data Query { user: User, kind: Kind, id: Text }
 
 type Reply =
   | summary(Summary)
+  | round_links(RoundLinks)
   | owners(List<ListedOwner>?)
   | quote(Quote?)
   | proposal(Proposal?)
@@ -47,6 +56,7 @@ fn answer(db: State, query: Query) -> Reply {
   Query { user, kind, id } = query
   match kind {
     :summary => :summary(ballots.summary(user, db, id))
+    :round_links => :round_links(ballots.round_links(user, db, id))
     :owners => :owners(roll.owners(user, db, id))
     :quote => :quote(quotes.get(user, db, id))
     :proposal => :proposal(voting.proposal(user, db, id))
@@ -200,6 +210,7 @@ fn is_for_a_count(db: State, query: Query) -> Bool {
 // Each `require` is a search of its own, and one search for them all takes too long.
 proof fn agree_for_each_kind(kind: Kind, before: Reply, after: Reply) {
   require if kind is :summary { identical(before, after) }
+  require if kind is :round_links { identical(before, after) }
   require if kind is :owners { identical(before, after) }
   require if kind is :quote { identical(before, after) }
   require if kind is :proposal { identical(before, after) }

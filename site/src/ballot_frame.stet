@@ -18,6 +18,7 @@ table Section | label: Str {
 
 pub view BallotFrame(id: Text, children: view()) at "/ballots/{id}" in Shell {
   live ballot = await Server.ballots.summary(id)
+  live links = await Server.ballots.round_links(id)
   live saved = await Server.voting.my_paper(id)
   live section = Section.from_name(router.segments().get(2) else "") else Section.overview
   live is_voter = @ballot.my_parts.has(:owner) and @ballot.stage.has_opened()
@@ -37,6 +38,11 @@ pub view BallotFrame(id: Text, children: view()) at "/ballots/{id}" in Shell {
       <a class="back" href="/"><Icon name={icons.chevron_left}/>"Your buildings"</a>
       <h1>{ballot_title(@ballot.building.name, @ballot.round)}</h1>
       <p>{@ballot.building.address}</p>
+      if @links.previous is some(previous) {
+        <p class="previous-round">
+          <a href="/ballots/{previous}">"See the result of round {@ballot.round - 1}"</a>
+        </p>
+      }
     </hgroup>
     <StageBadge stage={@ballot.stage}/>
   </header>

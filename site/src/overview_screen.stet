@@ -12,9 +12,10 @@ view OverviewScreen(id: Text) at "/ballots/{id}" in BallotFrame {
   live ballot = await Server.ballots.summary(id)
   live proposal = await Server.voting.proposal(id)
   live closed = await Server.voting.tally(id)
+  live links = await Server.ballots.round_links(id)
 
   if @closed is some(tally) {
-    <BallotResult ballot={@ballot} tally={tally}/>
+    <BallotResult ballot={@ballot} tally={tally} next_round={@links.next}/>
   } else {
     <div class="with-aside">
       <div class="stack">

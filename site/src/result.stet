@@ -11,12 +11,12 @@ import ../../share/tally { Tally }
 import ../../src/ballots { Summary }
 import ./quote_tree { QuoteTree }
 
-pub view BallotResult(ballot: Summary, tally: Tally) {
+pub view BallotResult(ballot: Summary, tally: Tally, next_round: Text?) {
   <Verdict ballot={ballot} tally={tally}/>
   if tally.outcome.tie is some(tied) and tally.paper_count > 0 {
     <TieNotice tally={tally} tied={tied}/>
   }
-  if ballot.allowed.has(:run_again) { <RunAgain id={ballot.id}/> }
+  <NextRound ballot={ballot} next_round={next_round}/>
   if not tally.outcome.steps.is_empty() { <JobSheet ballot={ballot} tally={tally}/> }
   <section class="stack every-question">
     <hgroup>
@@ -79,8 +79,10 @@ view TieNotice(tally: Tally, tied: Question) {
   </p>
 }
 
-view RunAgain(id: Text) {
-  fn start_round() {
+view NextRound(ballot: Summary, next_round: Text?) {
+  action start_round() {
+    skip if running
+
     is_sure = await dialog.confirm(
       "Start another round?",
       detail: "This result stays on record. The new round has the same people, and the electrician is asked to quote again.",
@@ -88,14 +90,23 @@ view RunAgain(id: Text) {
     )
 
     if not is_sure { return }
-    new_id = await Server.ballots.run_again(id)
-    router.push("/ballots/{new_id}")
+    next_id = await Server.ballots.run_again(ballot.id)
+    router.push("/ballots/{next_id}")
   }
 
-  <div class="row run-again">
-    <p class="muted">"Need to settle a tie, or vote on new prices?"</p>
-    <button on.click={await start_round()}>"Start another round"</button>
-  </div>
+  // Another tab may start the round while the chair is being asked. The button stays until they've
+  // answered, since its question would go with it.
+  if next_round is some(next_id) and not start_round.running {
+    <div class="row run-again">
+      <p class="muted">"The chair has started another round."</p>
+      <a class="button" href="/ballots/{next_id}">"Go to round {ballot.round + 1}"</a>
+    </div>
+  } else if ballot.allowed.has(:run_again) {
+    <div class="row run-again">
+      <p class="muted">"Need to settle a tie, or vote on new prices?"</p>
+      <button aria-busy={start_round.running} on.click={start_round()}>"Start another round"</button>
+    </div>
+  }
 }
 
 data Line { id: Int, answer: Text, detail: Text, question: Text, votes: Text, price: Text }
