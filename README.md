@@ -80,5 +80,6 @@ For a hosting service, run `stet release --verify --target x86_64-linux-gnu` and
 - HOST=0.0.0.0 serves other machines, and PORT is 8080 by default. HOSTS lists the names that people call it by, separated by commas, such as notes.example.com or a router's nas.lan or nas.fritz.box. The server refuses any other, apart from an address or a local name such as localhost.
 - STET_BEHIND_PROXY=https says that a proxy in front of it handles TLS. With no proxy, as on a local network, set it to `none`. Passwords and cookies then travel unencrypted.
 - DATA is the folder that it saves in, which has to be on a disk that lasts. After the first start, set DATA_THERE=1, so that it won't start empty if that disk is missing. Back it up with `out/backup --from FOLDER --to NEW_FOLDER`, and never with cp.
+- CHAIRS lists the only people who may start a vote or a new round, as email addresses separated by commas. **Set it on a public site.** Without it, anyone who joins can put ballots on anyone's list of buildings, and can fill the server: two accounts can save 70 MB a day that's never freed, so a few can stop a small server for everyone. Owners and electricians needn't be listed, and admins and staff get no exception. If it's blank, or an entry isn't an address, the server doesn't start. Restart it after a change.
 - ADMIN_EMAIL and ADMIN_PASSWORD add an admin, which is optional. Admins and staff invite and disable accounts at /people, and any admin can demote or disable another. They aren't shown anyone's ballots. Use an address that's yours, since its mail can reset the password. If no admin can sign in, a new address adds another.
 - SMTP is the mail relay's HOST:PORT, and SMTP_LOGIN is user:password@HOST if it needs a login. MAIL_FROM is the sender's address, and SITE_URL is where a mail's links lead. The server starts without these, but nobody can join until it can send mail. SMTP=log prints the mail instead.

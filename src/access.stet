@@ -1,12 +1,14 @@
 // Who may see and do what. Queries and mutations get their rows from these functions, and don't
 // test the user themselves.
 import calls
+import settings { Given }
 import server/backend { User }
 import server/private_rows { Private }
 import ../share/ballot { Ballot }
 import ../share/outcome { Paper }
 import ../share/quote { Quote }
 import ../share/tally { Tally, is_count_of }
+import ./chairs { Chairs }
 import ./permissions { Action, allowed_for, refusal }
 import ./state { Account, Cast, State }
 
@@ -21,6 +23,9 @@ pub fn ballot_ids(db: State, user: User) -> List<Text> {
 
   db.ballots.all_with_key(it => it.person, account(db, user).email).keys().reversed()
 }
+
+// Whether a new ballot may have this address as its chair.
+pub fn may_chair(email: Str) -> Bool { Given<Chairs>.get().approves(email) }
 
 // The page is sent this, so that it offers only what the server would allow.
 pub fn allowed(db: State, user: User, ballot: Ballot) -> List<Action> {

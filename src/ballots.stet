@@ -1,9 +1,11 @@
 // Starting a ballot, and what everyone on it is told about it.
 import calls { Edit }
+import settings { Given }
 import time
 import server/backend { Tx, User }
 import ../share/ballot { Ballot, Building, Contact, Part, Stage }
 import ./access
+import ./chairs { Chairs }
 import ./notices
 import ./permissions { Action }
 import ./state { Account, State }
@@ -88,6 +90,16 @@ export query round_links(user: User, db: State, id: Text) -> RoundLinks {
   }
 }
 
+// Whether the user may start a vote or a new round.
+export query may_start(user: User, db: State) -> Bool {
+  claim succeeds
+    and any Given<Chairs>.get() returned setting {
+      db.accounts.row(user.id) is some(own) and result == setting.approves(own.email)
+    }
+
+  access.may_chair(access.account(db, user).email)
+}
+
 // Returns the new ballot's id.
 export mutation start(user: User, edit db: State, edit tx: Tx, building: Building) -> Text {
   Account { name, email } = access.account(db, user)
@@ -128,6 +140,17 @@ spec fn is_asking_again(db: State, user: User, id: Str) -> Bool {
 const max_unopened = 20
 
 fn add(edit db: State, edit tx: Tx, ballot: Ballot) -> Text {
+  claim if succeeds {
+    db.ballots.row(result) == ballot
+      and any Given<Chairs>.get() returned setting { setting.approves(ballot.chair.email) }
+  } else {
+    identical(db, old db)
+  }
+
+  if not access.may_chair(ballot.chair.email) {
+    fail calls.forbidden("Only approved chairs can start a vote on this site.")
+  }
+
   if db.ballots.count_by(it => it.preparing_chair, ballot.chair.email) >= max_unopened {
     fail calls.invalid(
       "You're chairing {max_unopened} votes that haven't opened. Open or delete one first."

@@ -1,5 +1,5 @@
 // Starts the server, which embeds the built page. Its settings are HOST, PORT, HOSTS, DATA,
-// STET_BEHIND_PROXY, ADMIN_EMAIL, ADMIN_PASSWORD and those in mail_settings.stet.
+// STET_BEHIND_PROXY, ADMIN_EMAIL, ADMIN_PASSWORD and those in chairs.stet and mail_settings.stet.
 
 import cores
 import settings
@@ -16,6 +16,8 @@ import server/saved_state
 import server/store
 import ./access
 import ./account
+import ./ballots
+import ./chairs
 import ./people
 import ./privacy
 import ./reset
@@ -32,13 +34,18 @@ claim never uses store.Iter.to_list except [access.tally]
 claim never uses store.Iter.to_map
 claim never uses store.Iter.values except [jobs.Queue.run_calls, account.join, reset.send_link]
 
+// Every new ballot gets its id from the function that refuses a chair who isn't approved.
+claim never uses saved_state.Tx.new_id except [ballots.add]
+
 fn main() {
   system.private_file_modes()  // so that this machine's other users can't read what it saves
   host = settings.host("HOST") else "127.0.0.1"
   port = settings.port("PORT") else 8080
   routes.config().validate(host)  // so that a bad setting stops it before it upgrades the data
+  approved = chairs.from_settings()
   var page = built_page.load()
-  with saved_state.Store = database.open(state.store_options) {
+  with settings.Given = settings.give(approved),
+      saved_state.Store = database.open(state.store_options) {
     // After a deploy, a returning visitor then downloads only what has changed in the scripts.
     earlier_pages.remember(edit page, database.upload_folder().path)
     people.add_first_admin()

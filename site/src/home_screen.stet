@@ -1,4 +1,4 @@
-// The first screen lists the ballots that someone has a place on, and lets them start one.
+// The first screen lists the ballots that someone has a place on, and lets a chair start one.
 import icons { Icon }
 import router
 import widgets/dialog
@@ -9,22 +9,26 @@ import ./stage_badge { StageBadge }
 
 view HomeScreen() at "/" in Shell {
   live summaries = await Server.ballots.list()
+  live may_start = await Server.ballots.may_start()
   var is_starting = false
 
   <title>"Your buildings"</title>
   <header>
     <h1>"Your buildings"</h1>
-    <button class="primary" on.click={@is_starting = true}>
-      <Icon name={icons.plus}/>
-      "Start a vote"
-    </button>
+    if @may_start {
+      <button class="primary" on.click={@is_starting = true}>
+        <Icon name={icons.plus}/>
+        "Start a vote"
+      </button>
+    }
   </header>
   if @summaries.is_empty() {
     <div class="empty">
       <Icon name={icons.building_2}/>
       <h2>"No buildings yet"</h2>
       <p>
-        "If you chair your building's committee, start a vote. If you're an owner or an electrician, the building appears here once its chair adds the email address that you signed in with."
+        if @may_start { "If you chair your building's committee, start a vote. " }
+        "If you're an owner or an electrician, the building appears here once its chair adds the email address that you signed in with."
       </p>
     </div>
   }

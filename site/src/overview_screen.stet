@@ -13,9 +13,10 @@ view OverviewScreen(id: Text) at "/ballots/{id}" in BallotFrame {
   live proposal = await Server.voting.proposal(id)
   live closed = await Server.voting.tally(id)
   live links = await Server.ballots.round_links(id)
+  live may_start = await Server.ballots.may_start()
 
   if @closed is some(tally) {
-    <BallotResult ballot={@ballot} tally={tally} next_round={@links.next}/>
+    <BallotResult ballot={@ballot} tally={tally} next_round={@links.next} may_start={@may_start}/>
   } else {
     <div class="with-aside">
       <div class="stack">

@@ -11,12 +11,12 @@ import ../../share/tally { Tally }
 import ../../src/ballots { Summary }
 import ./quote_tree { QuoteTree }
 
-pub view BallotResult(ballot: Summary, tally: Tally, next_round: Text?) {
+pub view BallotResult(ballot: Summary, tally: Tally, next_round: Text?, may_start: Bool) {
   <Verdict ballot={ballot} tally={tally}/>
   if tally.outcome.tie is some(tied) and tally.paper_count > 0 {
     <TieNotice tally={tally} tied={tied}/>
   }
-  <NextRound ballot={ballot} next_round={next_round}/>
+  <NextRound ballot={ballot} next_round={next_round} may_start={may_start}/>
   if not tally.outcome.steps.is_empty() { <JobSheet ballot={ballot} tally={tally}/> }
   <section class="stack every-question">
     <hgroup>
@@ -79,7 +79,7 @@ view TieNotice(tally: Tally, tied: Question) {
   </p>
 }
 
-view NextRound(ballot: Summary, next_round: Text?) {
+view NextRound(ballot: Summary, next_round: Text?, may_start: Bool) {
   action start_round() {
     skip if running
 
@@ -101,10 +101,12 @@ view NextRound(ballot: Summary, next_round: Text?) {
       <p class="muted">"The chair has started another round."</p>
       <a class="button" href="/ballots/{next_id}">"Go to round {ballot.round + 1}"</a>
     </div>
-  } else if ballot.allowed.has(:run_again) {
+  } else if may_start and ballot.allowed.has(:run_again) {
     <div class="row run-again">
       <p class="muted">"Need to settle a tie, or vote on new prices?"</p>
-      <button aria-busy={start_round.running} on.click={start_round()}>"Start another round"</button>
+      <button aria-busy={start_round.running} on.click={start_round()}>
+        "Start another round"
+      </button>
     </div>
   }
 }
