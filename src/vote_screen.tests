@@ -40,6 +40,21 @@ test "an owner is shown every branch, and the job that their answers come to" {
   })
 }
 
+test "an answer that leads to a question shows what the whole jobs through it cost" {
+  play(() => {
+    b = in_voting()
+    tab = b.ann.open_tab("/ballots/{b.id}/vote")
+    expect tab.texts(css("#question-1 .option-words > small"))
+      == ["$2,400 so far", "Whole job: $8,200 to $29,100", "$0 in total"]
+    expect tab.texts(css("#question-2 .option-words > small")) == [
+      "$8,200 so far",
+      "Whole job: $8,200 to $17,100",
+      "$13,600 so far",
+      "Whole job: $13,600 to $29,100",
+    ]
+  })
+}
+
 test "an owner who says no to panels is taken to the questions that they've skipped" {
   play(() => {
     b = in_voting()
