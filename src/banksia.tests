@@ -67,6 +67,15 @@ pub fn in_voting() -> Banksia {
   b
 }
 
+// The same, on any quote. Its questions are numbered afresh.
+pub fn voting_on(quote: Quote) -> Banksia {
+  b = drafting()
+  b.write(quote)
+  b.eli.send(Server.quotes.send(b.id, Seen.of(b.quote())))
+  b.cath.send(b.opening())
+  b
+}
+
 // The call that opens voting on what the chair would see now.
 pub fn Banksia.opening(self, vote_by: time.Date? = none) -> ExportCall<()> {
   proposal = @cath.send(Server.voting.proposal(@id)) else panic("the quote has been sent")

@@ -1,9 +1,12 @@
 // An owner votes on the page.
 import test_tabs { BrowserTab, css }
 import server/scenarios { becomes_true, wait }
+import ../share/money { Dollars, dollars }
 import ../share/outcome { Paper, paper_of }
+import ../share/quote { Choice, Growths, Question, Quote, Step, answer_to, grown, yes_or_no }
+import ../share/usual_quote { usual_quote }
 import ./account
-import ./banksia { in_voting }
+import ./banksia { in_voting, voting_on }
 import ./main { play }
 import ./voting
 
@@ -52,6 +55,57 @@ test "an answer that leads to a question shows what the whole jobs through it co
       "$13,600 so far",
       "Whole job: $13,600 to $29,100",
     ]
+  })
+}
+
+// Goes back from every ending to the first question, and totals the paths that pass `choice`.
+fn totals_of_jobs_with(quote: Quote, choice: Choice) -> List<Dollars> {
+  var totals = List<Dollars>()
+  for question in quote.questions {
+    for answer in question.wording.answers {
+      path = quote.route_to(question) + [Step { question, answer }]
+      if quote.after(question.choice(answer)) is none and path.any(it => it.choice() == choice) {
+        totals.push(path.sum(it => it.answer.price))
+      }
+    }
+  }
+
+  totals.sorted()
+}
+
+test "every answer shows the least and the most that a job with it can cost" (growths: Growths) {
+  set_time_limit(2m)
+  play(() => {
+    b = voting_on(if growths.is_empty() { usual_quote() } else { grown(growths) })
+    (quote, tab) = (b.quote(), b.ann.open_tab("/ballots/{b.id}/vote"))
+    for question in quote.questions {
+      for answer in question.wording.answers {
+        totals = totals_of_jobs_with(quote, question.choice(answer))
+        (least, most) = (dollars(totals[0]), dollars(totals[totals.size - 1]))
+        expected: Text = if quote.after(question.choice(answer)) is none {
+          "{least} in total"
+        } else if least == most {
+          "Whole job: {least}"
+        } else {
+          "Whole job: {least} to {most}"
+        }
+
+        last_line = css("#question-{question.id} [value='{answer.id}'] + * > small:last-child")
+        expect tab.texts(last_line) == [expected]
+      }
+    }
+  })
+}
+
+test "jobs that cost the same are shown as one figure" {
+  play(() => {
+    questions: List<Question> = [
+      Question { id: 1, follows: none, wording: yes_or_no("Panels?", price: 2_400) },
+      Question { id: 2, follows: answer_to(1, 1), wording: yes_or_no("Black ones?", price: 0) },
+    ]
+
+    b = voting_on(Quote { questions, next_id: 3 })
+    expect b.ann.open_tab("/ballots/{b.id}/vote").is_visible("Whole job: $2,400")
   })
 }
 
