@@ -141,6 +141,37 @@ pub fn Quote.possible_totals(self) -> List<Dollars> {
   })
 }
 
+// The totals of the whole jobs that go through an answer. `so_far` includes that answer's price.
+pub fn Quote.totals_through(self, choice: Choice, so_far: Dollars) -> List<Dollars> {
+  // No such job is left out.
+  claim every job: List<Step> {
+    if is_whole_job(self, job) and passes(job, choice, so_far) { result.has(price_of(job)) }
+  }
+
+  // Nobody is shown a figure that no such job costs.
+  claim if is_cost_so_far(self, choice, so_far) {
+    every total in result { is_total_through(self, choice, total) }
+  }
+
+  next = @after(choice) else return [so_far]
+  prove every answer in next.wording.answers {
+    every route: Route {
+      if is_route(self, route.steps) and arrives_at(route.steps, choice, so_far) {
+        is_cost_so_far(self, next.choice(answer), so_far + answer.price)
+      }
+    }
+  } by {
+    longer = Route { steps: route.steps + [Step { question: next, answer }] }
+    reaches(self, longer, next.choice(answer), so_far + answer.price)
+  }
+
+  proof comes_by_way_of(self, next, choice)
+  proof goes_on_to(self, next, choice, so_far)
+
+  // allow(may-not-terminate): a quote is a tree of at most 40 questions.
+  next.wording.answers.flat_map(it => @totals_through(next.choice(it), so_far + it.price))
+}
+
 // ## What the claims mean
 
 // Question `i` has an id and a place of its own, which is first or after an earlier one's answer.
@@ -194,6 +225,31 @@ spec fn is_cost_before(quote: Quote, question: Question, cost: Dollars) -> Bool 
   }
 }
 
+spec fn arrives_at(steps: [Step], choice: Choice, cost: Dollars) -> Bool {
+  steps.last()?.choice() == choice and price_of(steps) == cost
+}
+
+spec fn passes(job: [Step], choice: Choice, cost: Dollars) -> Bool {
+  any size in 1..=job.size { arrives_at(job[..size], choice, cost) }
+}
+
+// Unlike a List, this has no limit on its size, so a proof can always add a step to it.
+spec data Route { steps: [Step] }
+
+spec fn is_cost_so_far(quote: Quote, choice: Choice, cost: Dollars) -> Bool {
+  any route: Route {
+    is_route(quote, route.steps) and arrives_at(route.steps, choice, cost)
+  }
+}
+
+spec fn is_total_through(quote: Quote, choice: Choice, total: Dollars) -> Bool {
+  any job: Route {
+    is_whole_job(quote, job.steps)
+      and price_of(job.steps) == total
+      and any step in job.steps { step.choice() == choice }
+  }
+}
+
 pub spec fn price_of(steps: [Step]) -> Dollars { steps.sum(step => step.answer.price) }
 
 proof fn has_one_route(quote: Quote, question: Question, a: [Step], b: [Step]) {
@@ -205,5 +261,57 @@ proof fn has_one_route(quote: Quote, question: Question, a: [Step], b: [Step]) {
     prove last_a.question == last_b.question
     prove last_a.answer == last_b.answer
     has_one_route(quote, last_a.question, a[..a.size - 1], b[..b.size - 1])
+  }
+}
+
+proof fn reaches(quote: Quote, route: Route, choice: Choice, cost: Dollars) {
+  require is_route(quote, route.steps), arrives_at(route.steps, choice, cost)
+
+  claim is_cost_so_far(quote, choice, cost)
+}
+
+// A job that answers a question goes through the answer that leads to it.
+proof fn comes_by_way_of(quote: Quote, question: Question, choice: Choice) {
+  require quote.questions.has(question), question.follows == choice
+
+  claim every answer in question.wording.answers {
+    every total: Dollars {
+      if is_total_through(quote, question.choice(answer), total) {
+        is_total_through(quote, choice, total)
+      }
+    }
+  }
+
+  prove every job: Route {
+    every i, step in job.steps {
+      if is_route(quote, job.steps) and step.question.id == question.id {
+        i > 0 and job.steps[i - 1].choice() == choice
+      }
+    }
+  } by {
+    prove step.question == question
+  }
+}
+
+// A whole job that goes through an answer also answers the question that follows it.
+proof fn goes_on_to(quote: Quote, question: Question, choice: Choice, cost: Dollars) {
+  require quote.questions.has(question), question.follows == choice
+
+  claim every job: List<Step> {
+    if is_whole_job(quote, job) and passes(job, choice, cost) {
+      any answer in question.wording.answers {
+        passes(job, question.choice(answer), cost + answer.price)
+      }
+    }
+  }
+
+  prove every job: List<Step> {
+    every size in 1..=job.size {
+      if is_whole_job(quote, job) and arrives_at(job[..size], choice, cost) {
+        size < job.size
+          and job[size].question == question
+          and arrives_at(job[..size + 1], job[size].choice(), cost + job[size].answer.price)
+      }
+    }
   }
 }

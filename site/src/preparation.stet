@@ -70,7 +70,7 @@ view OpenButton(id: Text, proposal: Proposal) {
       <form on.submit={await Server.voting.open(id, @decision.seen, form)}>
         <h2 tabindex="-1" autofocus>"Open voting?"</h2>
         <p>
-          "{proposal.owners.size.with_noun("owner", "owners")} will be emailed, and will vote on {proposal.quote.questions.size.with_noun("question", "questions")}, with totals of {price_range(proposal.quote)}."
+          "{proposal.owners.size.with_noun("owner", "owners")} will be emailed, and will vote on {proposal.quote.questions.size.with_noun("question", "questions")}, with totals of {price_range(proposal.quote.possible_totals())}."
         </p>
         <ProposalDetails proposal={proposal}/>
         <p class="alert warning">

@@ -31,7 +31,7 @@ view QuoteHeading(ballot: Summary, quote: Quote) {
   <div class="row">
     <hgroup>
       <h2>{quote.questions.size.with_noun("question", "questions")}</h2>
-      <p>"Possible totals: {price_range(quote)}, including GST."</p>
+      <p>"Possible totals: {price_range(quote.possible_totals())}, including GST."</p>
     </hgroup>
     <div class="row end">
       match ballot.stage {

@@ -91,8 +91,7 @@ pub fn title_of(quote: Quote, question: Question) -> Text {
   "{question.wording.text} (after {last.answer.label})"
 }
 
-pub fn price_range(quote: Quote) -> Text {
-  totals = quote.possible_totals()
+pub fn price_range(totals: [Dollars]) -> Text {
   (lowest, highest) = (totals.min() else 0, totals.max() else 0)
   if lowest == highest { dollars(lowest) } else { "{dollars(lowest)} to {dollars(highest)}" }
 }

@@ -25,8 +25,9 @@ legend + p { margin-top: -0.5rem }
 fieldset:enabled .option:hover { border-color: var(--sun); cursor: pointer }
 .option:has(:checked) { border-color: var(--sun); background: var(--sun-wash); box-shadow: 0 0 0 1px var(--sun) }
 .option input { flex: none; align-self: start; margin-top: 0.15rem }
-.option-words { display: grid; flex: 1; align-content: space-between; gap: 0.35rem }
+.option-words { display: grid; flex: 1; grid-template-rows: 1fr; align-items: start; gap: 0.35rem }
 .running-total { color: var(--muted-foreground); font-weight: 500 }
+.whole-job { margin-top: -0.35rem; color: var(--foreground); font-weight: 500 }
 
 .reassurance { display: flex; gap: 0.5rem; color: var(--primary-text); font-size: 0.875rem }
 .reassurance :global(svg) { flex: none; margin-top: 0.15rem }

@@ -1,9 +1,9 @@
 // One question on an owner's paper, with the answers that have to win for it to be reached.
 import icons { Icon }
-import ../../share/money { dollars }
+import ../../share/money { Dollars, dollars }
 import ../../share/outcome { Paper, is_answered }
-import ../../share/quote { Question, Quote, Step }
-import ./quote_tree { AnswerText }
+import ../../share/quote { Choice, Question, Quote, Step }
+import ./quote_tree { AnswerText, price_range }
 
 pub view VoteQuestion(
   quote: Quote,
@@ -42,10 +42,11 @@ pub view VoteQuestion(
           />
           <span class="option-words">
             <AnswerText answer={answer}/>
-            <small class="running-total">
-              "{dollars(@cost_before + answer.price)} "
-              if quote.after(question.choice(answer)) is none { "in total" } else { "so far" }
-            </small>
+            <Totals
+              quote={quote}
+              choice={question.choice(answer)}
+              so_far={@cost_before + answer.price}
+            />
           </span>
         </label>
       }
@@ -64,6 +65,17 @@ pub view VoteQuestion(
 
 fn is_opposed(paper: Paper, step: Step) -> Bool {
   paper.get(step.question.id) is some(chosen) and chosen != step.answer.id
+}
+
+view Totals(quote: Quote, choice: Choice, so_far: Dollars) {
+  if quote.after(choice) is none {
+    <small class="running-total">"{dollars(so_far)} in total"</small>
+  } else {
+    <small class="running-total">"{dollars(so_far)} so far"</small>
+    <small class="whole-job">
+      "Whole job: {price_range(quote.totals_through(choice, so_far))}"
+    </small>
+  }
 }
 
 view Condition(route: List<Step>) {
