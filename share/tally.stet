@@ -34,10 +34,10 @@ pub fn Tally.tied_answers(self) -> List<Answer> {
   answers.filter(answer => @votes(question.choice(answer)) == most)
 }
 
-// The winning answers, in one line.
-pub fn Tally.job(self) -> Text {
-  if @outcome.steps.is_empty() { return "Nothing was decided" }
-  @outcome.steps.map(step => step.answer.label).join(" → ")
+// The parts of the result's heading, which are the winning answers.
+pub fn Tally.job(self) -> List<Text> {
+  if @outcome.steps.is_empty() { return ["Nothing was decided"] }
+  @outcome.steps.map(step => step.answer.label)
 }
 
 // ## What's proved about a Tally

@@ -12,6 +12,6 @@ test "only the answers that share first place are named in a tie" {
 
 test "the job is named by its winning answers, in order" {
   expect Tally(usual_quote(), [paper_of(1, 2, 1, 2)]).job()
-    == "Install panels → 13.2 kW → No battery"
-  expect Tally(usual_quote(), []).job() == "Nothing was decided"
+    == ["Install panels", "13.2 kW", "No battery"]
+  expect Tally(usual_quote(), []).job() == ["Nothing was decided"]
 }

@@ -1,5 +1,5 @@
 // What the result shows, against figures that were worked out by hand.
-import test_tabs { BrowserTab, css }
+import test_tabs { BoundingBox, BrowserTab, css }
 import server/scenarios
 import ../share/outcome { Paper, paper_of }
 import ./banksia { in_voting }
@@ -76,3 +76,16 @@ test "every tab fits a phone" {
     }
   })
 }
+
+test "on a phone, the heading splits none of its answers" {
+  set_time_limit(2m)
+  play(() => {
+    tab = result_of([paper_of(1, 1, 1, 1)])
+    tab.resize(390, 800)
+    expect tab.texts(css(".verdict h2")) == ["Install panels → 6.6 kW → 10 kWh battery"]
+    expect tab.bounding_boxes(css(".verdict h2 span")).map(is_one_line) == [true, true, true]
+  })
+}
+
+// On a phone, a line of the heading is 29 pixels high.
+fn is_one_line(box: BoundingBox) -> Bool { box.height < 40 }

@@ -46,7 +46,12 @@ view Verdict(ballot: Summary, tally: Tally) {
           "The path stopped at a tie"
         }
       </p>
-      <h2>{tally.job()}</h2>
+      <h2>
+        for i, answer in tally.job() key i {
+          if i > 0 { " → " }
+          <span>{answer}</span>
+        }
+      </h2>
       <p>
         "{tally.paper_count} of {ballot.owner_count.with_noun("owner", "owners")} voted."
         if ballot.closed_at is some(closed) { " Closed on {locale.moment_date(closed, :long)}." }
