@@ -2,7 +2,8 @@
 import test_tabs { BoundingBox, BrowserTab, css }
 import server/scenarios
 import ../share/outcome { Paper, paper_of }
-import ./banksia { in_voting }
+import ../share/quote { Choice, Question, Quote, answer_to, yes_or_no }
+import ./banksia { in_voting, voting_on }
 import ./main { play }
 
 with scenarios, test_tabs
@@ -89,3 +90,74 @@ test "on a phone, the heading splits none of its answers" {
 
 // On a phone, a line of the heading is 29 pixels high.
 fn is_one_line(box: BoundingBox) -> Bool { box.height < 40 }
+
+// Each of these answers leads to the question that offers the next.
+fn chain_of(labels: [Text]) -> Quote {
+  questions = List.filled_by(labels.size, i => {
+    var wording = yes_or_no("Which?")
+    wording.answers[0].label = labels[i]
+    follows: Choice? = if i == 0 { none } else { answer_to(i, 1) }
+    Question { id: i + 1, follows, wording }
+  })
+
+  Quote { questions, next_id: labels.size + 1 }
+}
+
+// Opens the result of a vote that these answers won, as the owner who chose them.
+fn won_by(labels: [Text]) -> BrowserTab {
+  b = voting_on(chain_of(labels))
+  b.ann.send(b.first_vote(Map.of(b.quote().questions, it => (it.id, 1))))
+  _ = b.close()
+  b.ann.open_tab("/ballots/{b.id}")
+}
+
+const longest_answer =
+  "A 13.2 kW system of 30 panels on the north roof, with a 10 kW inverter by Unit 1"
+
+test "the heading breaks inside an answer only if it's too long for a line" (a: u8, b: u8, c: u8) {
+  set_time_limit(2m)
+  play(() => {
+    sizes = [14, 9, 1 + Int(a) % 25, 1 + Int(b) % 80, 1 + Int(c) % 25]
+    tab = won_by(sizes.map(size => Text(longest_answer.first_bytes(size))))
+    for width in 320..=440 by 20 {
+      tab.resize(width, 800)
+      line = tab.bounding_box(css(".verdict h2"))
+      for answer in tab.bounding_boxes(css(".verdict h2 span")) {
+        expect is_one_line(answer) or (answer.x, answer.width) == (line.x, line.width)
+      }
+
+      expect not tab.overflows_horizontally(css("html"))
+    }
+  })
+}
+
+test "an answer of the longest length wraps, and no tab scrolls sideways" {
+  set_time_limit(2m)
+  label = each(Text(longest_answer), "W".repeat(80))
+  expect label.char_count() == 80
+  play(() => {
+    tab = won_by([copy label, "6.6 kW"])
+    tab.resize(390, 800)
+    expect tab.bounding_boxes(css(".verdict h2 span")).map(is_one_line) == [false, true]
+    for name in ["Your vote", "Quote", "Result"] {
+      tab.click(name)
+      expect not tab.overflows_horizontally(css("html"))
+    }
+  })
+}
+
+test "it also wraps where it's named as tied, or as one that an owner didn't pick" {
+  set_time_limit(2m)
+  play(() => {
+    b = voting_on(chain_of(["W".repeat(80), "6.6 kW"]))
+    b.ann.send(b.first_vote(Map.of([1, 2], id => (id, 1))))
+    b.bo.send(b.first_vote(Map.of([1, 2], id => (id, 2))))
+    _ = b.close()
+    tab = b.bo.open_tab("/ballots/{b.id}")
+    tab.resize(390, 800)
+    for name in ["Result", "Your vote"] {
+      tab.click(name)
+      expect not tab.overflows_horizontally(css("html"))
+    }
+  })
+}
