@@ -14,10 +14,11 @@
 .verdict > div { display: grid; flex: 1 1 20rem; gap: 0.4rem }
 .verdict > .sum { flex: 0 1 auto }
 .verdict h2 { color: inherit; font-size: clamp(1.5rem, 4vw, 2.1rem); line-height: 1.2; overflow-wrap: anywhere }
+.verdict h2 span { display: inline-block } /* so an answer wraps only if it's too long for a line */
 .verdict strong { font: 700 clamp(2.2rem, 6vw, 3rem) / 1 var(--font-heading) }
 .kicker { color: #ffd57a; font-size: 0.8rem; font-weight: 600; letter-spacing: 0.06em; text-transform: uppercase }
 
-.alert { max-width: none }
+.alert { max-width: none; overflow-wrap: anywhere }
 
 .chosen { display: grid; padding-block: 0.35rem }
 .chosen, .wrapping { white-space: normal; overflow-wrap: anywhere }

@@ -1,9 +1,9 @@
-fieldset { display: grid; gap: 0.75rem; min-width: 0; margin-inline-start: calc(var(--depth) * min(1.5rem, 2vw)); scroll-margin: 5rem }
+fieldset { display: grid; gap: 0.75rem; min-width: 0; margin-inline-start: calc(var(--depth) * min(1.5rem, 2vw)); scroll-margin: 5rem; overflow-wrap: anywhere }
 fieldset.missing { border-color: var(--destructive) }
 
 /* A floated legend sits inside its card, and not on the border. */
 legend { float: left; display: grid; gap: 0.4rem; width: 100%; margin: 0; padding: 0 }
-legend h3 { font-size: 1.15rem; overflow-wrap: anywhere }
+legend h3 { font-size: 1.15rem }
 
 .condition { display: flex; flex-wrap: wrap; align-items: center; gap: 0.35rem; color: var(--muted-foreground); font-size: 0.85rem; font-weight: normal }
 .condition b { padding: 0.05rem 0.55rem; border-radius: 1rem; background: var(--muted); color: var(--foreground); font-weight: 500 }
