@@ -3,6 +3,7 @@
 import calls { Seen }
 import server/scenarios { kill, start }
 import ../share/outcome { Paper, paper_of }
+import ./ballots
 import ./banksia { in_voting }
 import ./main { play }
 import ./voting
@@ -13,10 +14,20 @@ type Roof = ours | next_door
 // True is the first answer: panels, the small size, and a battery for each size.
 data Wishes { panels: Bool, small: Bool, small_battery: Bool, large_battery: Bool }
 
-type Move = vote(Roof, Person, Wishes) | close(Roof, Person) | restart
+type Move =
+  | vote(Roof, Person, Wishes)
+  | close(Roof, Person)
+  | run_again(Roof, Person)
+  | delete_next_round(Roof)
+  | restart
+
 type Moves = List<Move> where it.size <= 14
 
-data Model { wishes: Map<Person, Wishes> = Map(), is_closed: Bool = false }
+data Model {
+  wishes: Map<Person, Wishes> = Map(),
+  is_closed: Bool = false,
+  next_round: Text? = none,
+}
 
 fn Wishes.paper(self) -> Paper {
   ids = [@panels, @small, @small_battery, @large_battery].map(it => if it { 1 } else { 2 })
@@ -62,13 +73,32 @@ fn agrees_with_model(moves: List<Move>) {
           expect status == if may_close { 200 } else { 403 }
           if may_close { models[Int(roof)].is_closed = true }
         }
+        :run_again(roof, person) => {
+          edit model = models[Int(roof)]
+          asking = Server.ballots.run_again(ids[Int(roof)])
+          if person is :cath and model.is_closed {
+            given = b.cath.send(asking)
+            expect model.next_round is none or model.next_round == given
+            model.next_round = given
+          } else {
+            expect people[Int(person)].post_call(asking).status() == 403
+          }
+        }
+        :delete_next_round(roof) => {
+          if models[Int(roof)].next_round.take() is some(id) {
+            b.cath.send(Server.ballots.delete(id))
+          }
+        }
         :restart => {
           kill()
           start([])
         }
       }
 
+      expect b.ann.send(Server.ballots.list()).size
+        == 2 + models.count(it => it.next_round is not none)
       for i, model in models {
+        expect b.ann.send(Server.ballots.round_links(ids[i])).next == model.next_round
         shown = b.eli.send(Server.voting.tally(ids[i]))
         expect (shown is not none) == model.is_closed
         tally = shown else continue
@@ -91,4 +121,12 @@ test "the server's results agree with a plain model" (moves: Moves) with scenari
 test "they agree when every owner votes" (cath: Wishes, ann: Wishes, bo: Wishes) with scenarios {
   set_time_limit(5m)
   agrees_with_model([:vote(:ours, :cath, cath), :vote(:ours, :ann, ann), :vote(:ours, :bo, bo)])
+}
+
+// Nor do they often reach a result that has a next round.
+test "they agree as next rounds come and go" (ann: Wishes, moves: Moves) with scenarios {
+  set_time_limit(5m)
+  again = Move.run_again(:ours, :cath)
+  opening: List<Move> = [:vote(:ours, :ann, ann), :close(:ours, :cath), again]
+  agrees_with_model(opening + moves + [again, :delete_next_round(:ours), again])
 }
