@@ -176,3 +176,16 @@ test "deleting a next round lets the chair start one afresh" with test_tabs {
     expect b.ann.send(Server.voting.tally(b.id)) == first_result
   })
 }
+
+test "the link back asks before it drops an owner's unsent answers" with test_tabs {
+  set_time_limit(2m)
+  play(() => {
+    second = tied().run_again()
+    second.send_usual_quote()
+    second.cath.send(second.opening())
+    tab = second.ann.open_tab("/ballots/{second.id}/vote")
+    tab.click(css("#question-1 input[value='1']"))
+    tab.click("See the result of round 1")
+    expect tab.browser_messages().any(it => it.contains("You haven't sent your vote yet."))
+  })
+}
