@@ -2,10 +2,12 @@
 """Runs the largest ballot that's allowed through the built server.
 
 It has 60 owners, and 40 questions of 8 answers each, with every text at its limit. The result is
-compared with one that's worked out here, before and after the server is killed.
+compared with one that's worked out here, before and after the server is killed. Its next round
+has as large a quote.
 """
 import collections
 import random
+from concurrent.futures import ThreadPoolExecutor
 
 from built_server import ANSWERS, QUESTIONS, Person, price, running_server, write_largest_quote
 
@@ -25,7 +27,7 @@ def expected_total(papers):
 
 
 def hold_vote():
-    """Returns the electrician, the ballot's id and the total that it should come to."""
+    """Returns the chair, the electrician, the ballot's id and the total that it should come to."""
     electrician, owners = Person("sparky"), [Person(f"owner{n}") for n in range(OWNERS)]
     chair = owners[0]
     ballot = chair.call("ballots/start", building=dict(name="The Towers", address=""))
@@ -40,7 +42,7 @@ def hold_vote():
     for owner, paper in zip(owners, papers):
         owner.call("voting/cast", id=ballot, previous=None, paper=list(paper.items()))
     chair.call("voting/close", id=ballot)
-    return electrician, ballot, expected_total(papers)
+    return chair, electrician, ballot, expected_total(papers)
 
 
 def check_result(electrician, ballot, total):
@@ -49,9 +51,22 @@ def check_result(electrician, ballot, total):
     assert tally["outcome"]["total"] == total, (tally["outcome"]["total"], total)
 
 
-with running_server():
-    vote = hold_vote()
-    check_result(*vote)
+def check_next_round(chair, ballot):
+    """Asks for it many times at once, and returns its id."""
+    with ThreadPoolExecutor(8) as pool:
+        (second,) = set(pool.map(lambda _: chair.call("ballots/run_again", id=ballot), range(8)))
+    assert chair.call("ballots/round_links", id=ballot)["next"] == second
+    assert chair.call("ballots/round_links", id=second)["previous"] == ballot
+    assert [listed["owner_count"] for listed in chair.call("ballots/list")] == [OWNERS, OWNERS]
+    return second
+
 
 with running_server():
-    check_result(*vote)
+    chair, electrician, ballot, total = hold_vote()
+    check_result(electrician, ballot, total)
+    second = check_next_round(chair, ballot)
+    electrician.call("quotes/start_from_earlier", id=second, earlier_id=ballot)
+
+with running_server():
+    check_result(electrician, ballot, total)
+    assert check_next_round(chair, ballot) == second
