@@ -281,16 +281,6 @@ proof fn comes_by_way_of(quote: Quote, question: Question, choice: Choice) {
       }
     }
   }
-
-  prove every job: Route {
-    every i, step in job.steps {
-      if is_route(quote, job.steps) and step.question.id == question.id {
-        i > 0 and job.steps[i - 1].choice() == choice
-      }
-    }
-  } by {
-    prove step.question == question
-  }
 }
 
 // A whole job that goes through an answer also answers the question that follows it.
