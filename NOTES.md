@@ -55,6 +55,7 @@ Who sees what:
 - The chair's "vote by" date is a request, and doesn't close voting. It can't be a day that has ended in Perth.
 - Answers that haven't been sent last while the owner is on any of that ballot's tabs, and each tab says that they don't count yet. They aren't kept on the device, so the page asks before a reload or a link to elsewhere drops them. A phone may not ask at a reload.
 - If nobody votes, nothing is decided, and the total is $0.
+- The result's heading breaks between answers, and inside one only if it's too long for a line.
 - The share per owner is the total split evenly among all the listed owners, to the nearest dollar.
 - A next round is a new ballot with the same people and no quote. The electrician can copy any quote of their own into it.
 - Asking again for a result's next round takes the chair to it. That makes nothing, emails nobody and isn't refused for a limit. Deleting it before it opens lets the chair start one afresh.

@@ -5,9 +5,11 @@ The owners of a small building answer a whole tree of questions about solar in o
 1. **The chair** starts a vote, asks an electrician to quote, and lists the owners by email address.
 2. **The electrician** writes the questions: panels or not, which size, and whether that size gets a battery. Each answer adds a price.
 3. The chair opens voting, which locks the prices. **Each owner** answers every question, on every branch.
-4. The chair closes voting. Everyone sees the winning path, its total and the count at each question. After a tie, the chair can start another round.
+4. The chair closes voting. Everyone sees the winning path, its total and the count at each question. After a tie, the chair can start another round. A result has one next round at most, and the two link to each other.
 
-NOTES.md has the rules in full, and the questions that the brief left open.
+Only the chair can close voting. If the chair goes, someone else starts a fresh vote.
+
+NOTES.md has the rules in full.
 
 ## Running it
 It's written in Stet, and needs Node 22.15 or later.
@@ -31,14 +33,19 @@ The proofs take the store's word for how rows are saved and read, and sign-in's 
 **The prices that owners vote by** (share/quote.stet, share/money.stet and `costs_what_was_shown`):
 - The cost before a question, plus an answer's price, is the total that the result has if its path ends at that answer.
 - A quote's possible totals are those of its whole branches, and no others. A result that doesn't stop at a tie has one of them.
+- Given an answer's total so far, the totals behind its range are those of the whole jobs that go through it, and no others.
 - The share per owner is the total split evenly, to the nearest dollar.
 
-The page adds the answer's price, picks the range's ends and draws all of these figures, which is only tested.
+The page adds the answer's price, picks each range's ends and draws all of these figures, which is only tested.
 
 **Voting** (src/voting.stet):
 - A vote is accepted just when it's from a listed owner, voting is open, it answers every question and has nothing else, and it names the paper that it replaces. It's saved exactly as sent, and no other row changes. It can't panic if the caller has an account.
 - The chair can always close a vote that's open, and that changes no paper.
 - Opening locks the quote, the owners and the electrician that the chair's screen sent. That the screen shows them, and that a ready ballot does open, are only tested.
+
+**Starting a vote or a round** (src/ballots.stet):
+- A chair who asks again for a next round is always given the one that exists. No row changes, and no email is queued.
+- `add` saves a ballot only if CHAIRS is unset or has its chair's address, and the page is told that someone may start one in just those cases. The compiler checks that nothing else makes a new id. Reading the setting, and that a listed chair can start a vote, are only tested.
 
 **Every change,** by any mutation, and checked again on each save (src/state.stet and src/rules.stet):
 - Once voting opens, the questions, the prices and the people can't change, and the ballot can't be deleted.
@@ -46,25 +53,26 @@ The page adds the answer's price, picks the range's ends and draws all of these 
 - Only the chair changes the building, its people and its dates, opens voting and closes it.
 - A quote isn't sent without a question, and voting doesn't open without a question and an owner.
 - A ballot's round never changes, its closing time is when it closed, and after that nothing in it changes.
+- A result never gets a second next round. A new ballot is round 1, or else follows a closed ballot that has the same chair and the round before, and which one it follows never changes.
 - A paper is saved only by the listed owner whose it is, only while voting is open, and only if it answers every question. It's never removed.
 
-These cover this build's changes, and not rows that were saved some other way.
+So starting or deleting a round can't change a result. These cover this build's changes, and not rows that were saved some other way.
 
 **The emails** (`notices.is_due`): a queued email is judged due just if its reader can still do what it asks, and a reminder only if they haven't voted. One about a result is due to everyone on that closed ballot. Queuing them, looking up who has voted, and sending them are only tested.
 
-**Who sees what** (src/privacy.stet). None of these makes a difference to the reply to any of the six queries that take a ballot's id, or to the refusal of someone who lacks a permission:
+**Who sees what** (src/privacy.stet). None of these makes a difference to the reply to any of the seven queries that take a ballot's id, or to the refusal of someone who lacks a permission:
 - To a stranger, whatever their role on the site: whether the ballot exists.
 - To anyone but the electrician: what's in a draft.
 - To the electrician: anything about the owners, apart from how many there are and how many have voted.
 - To anyone but the chair: another owner's email address, or which of the other owners have voted.
 - To anyone else: an owner's answers.
 
-The last two leave out a closed ballot's result, which depends on the papers. That it doesn't show whose is whose is only tested. The list of ballots has just the caller's, each as its own summary has it, and an electrician can list and copy only their own quotes. The compiler checks that the only code that can open a paper is the count, the rules and the function that fetches one's own.
+The last two leave out a closed ballot's result, which depends on the papers. That it doesn't show whose is whose is only tested. Someone is sent a link between two rounds just if one was started from the other, and they're on both. The list of ballots has just the caller's, each as its own summary has it, and an electrician can list and copy only their own quotes. The compiler checks that the only code that can open a paper is the count, the rules and the function that fetches one's own.
 
 ## What isn't proved
 - **Checked on every save:** a new account has the address that its member confirmed, that address never changes, and only staff set up someone else's account. A quote is a tree, no owner is listed twice, and the electrician is neither the chair nor an owner.
-- **Only tested:** that each mutation asks for its permission first, and that the rest of its reply gives nothing away. So are sign-in, the limits, most of the editing of a quote, and everything on the page. The tests include a plain model of a vote, scenes played twice with different secrets, stale screens, races, lost replies, crashes, the largest ballot that's allowed, and one address that's listed on 220 of the largest quotes.
-- **Not promised:** an anonymous vote. A lone vote or a unanimous count shows how each voter answered, the turnout can show who did, and whoever runs the server can read its files. The chair is trusted to list the real owners. Nor does anything limit the data that people who join can save between them, which NOTES.md asks about.
+- **Only tested:** that each mutation asks for its permission first, and that the rest of its reply gives nothing away. So are sign-in, the limits, that nobody is sent the list in CHAIRS, most of the editing of a quote, and everything on the page. The tests include a plain model of a vote, scenes played twice with different secrets, stale screens, races, lost replies, crashes, the largest ballot that's allowed, and one address that's listed on 220 of the largest quotes.
+- **Not promised:** an anonymous vote. A lone vote or a unanimous count shows how each voter answered, the turnout can show who did, and whoever runs the server can read its files. The chair is trusted to list the real owners. A round's number shows that there were earlier ones. Nothing limits how many people join, or the data that chairs can save between them, and without CHAIRS anyone can be a chair.
 
 ## Finding your way
 - share/ has what the server and the page both use: the quote's tree, the ballot and the count.
