@@ -45,7 +45,7 @@ The page adds the answer's price, picks each range's ends and draws all of these
 
 **Starting a vote or a round** (src/ballots.stet):
 - A chair who asks again for a next round is always given the one that exists. No row changes, and no email is queued.
-- `add` saves a ballot only if CHAIRS is unset or has its chair's address, and the page is told that someone may start one in just those cases. The compiler checks that nothing else makes a new id. Reading the setting, and that a listed chair can start a vote, are only tested.
+- `add` saves a ballot only if CHAIRS is unset or has its chair's address, and the page is told that someone may start one in just those cases. The compiler checks that nothing else asks the store for a new id, but not that no code saves a ballot under an id of its own. Reading the setting, and that a listed chair can start a vote, are only tested.
 
 **Every change,** by any mutation, and checked again on each save (src/state.stet and src/rules.stet):
 - Once voting opens, the questions, the prices and the people can't change, and the ballot can't be deleted.
