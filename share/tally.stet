@@ -1,4 +1,5 @@
 // What everyone is shown once voting has closed. It has the counts, and none of the papers.
+import ./money { Dollars }
 import ./outcome { Outcome, Paper, is_outcome_of, support, trace, votes_for }
 import ./quote { Answer, Choice, Question, Quote }
 
@@ -32,6 +33,14 @@ pub fn Tally.tied_answers(self) -> List<Answer> {
   answers = question.wording.answers
   most = answers.map(answer => @votes(question.choice(answer))).max()
   answers.filter(answer => @votes(question.choice(answer)) == most)
+}
+
+// The totals of the whole jobs that go through the tied answers.
+pub fn Tally.tied_totals(self) -> List<Dollars> {
+  question = @outcome.tie else return []
+  @tied_answers().flat_map(answer => {
+    @quote.totals_through(question.choice(answer), @outcome.total + answer.price)
+  })
 }
 
 // The parts of the result's heading, which are the winning answers.

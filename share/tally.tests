@@ -10,6 +10,13 @@ test "only the answers that share first place are named in a tie" {
   expect tally.tied_answers().map(it => it.id) == [1, 3]
 }
 
+test "a tie's totals leave out the jobs of an answer that didn't share first place" {
+  answers = [1, 2, 3].map(id => Answer { id, label: "Size {id}", price: Dollars.units(100 * id) })
+  sizes = Question { id: 1, follows: none, wording: Wording { text: "Which?", answers } }
+  papers = [2, 3].map(answer => Map.of([answer], id => (1, id)))
+  expect Tally(Quote { questions: [sizes], next_id: 2 }, papers).tied_totals() == [2, 3]
+}
+
 test "the job is named by its winning answers, in order" {
   expect Tally(usual_quote(), [paper_of(1, 2, 1, 2)]).job()
     == ["Install panels", "13.2 kW", "No battery"]

@@ -35,6 +35,8 @@ test "the result has the job, its total and every count, and an opponent decides
       == ["Would have been $17,100", "Would have been $8,200"]
     expect tab.texts(css(".won > .ending")) == ["Total $29,100"]
     expect tab.count(css(".bar > [style*='66%']")) == 3 and tab.count(css(".tied")) == 0
+    expect tab.texts(css(".job-sheet h2, .job-total span:first-child")) == ["The job", "Total"]
+    expect tab.count(css(".tie-notice")) == 0
   })
 }
 
@@ -55,11 +57,52 @@ test "a tie is explained, and the total stops before it" {
   })
 }
 
+fn unfinished(range: Str) -> List<Text> {
+  ["This isn't a whole job yet. With one of the tied answers, the whole job would cost {range}."]
+}
+
+test "a tied result is what's agreed so far, and has the range of the jobs that could follow" {
+  set_time_limit(2m)
+  (other_paper, agreed, range) = each(
+    (paper_of(1, 2, 1, 1), "$2,400", "$8,200 to $29,100"),
+    (paper_of(1, 1, 2, 1), "$8,200", "$8,200 to $17,100"),
+  )
+
+  play(() => {
+    tab = result_of([paper_of(1, 1, 1, 1), copy other_paper])
+    expect tab.texts(css(".job-sheet h2, .job-total span"))
+      == ["Agreed so far", "Agreed so far", agreed]
+    expect tab.name_of(css("table")) == "Agreed so far"
+    expect tab.texts(css(".unfinished")) == unfinished(range)
+  })
+}
+
+test "tied jobs that cost the same are shown as one figure" {
+  set_time_limit(2m)
+  play(() => {
+    questions: List<Question> = [
+      Question { id: 1, follows: none, wording: yes_or_no("Panels?", price: 2_400) },
+      Question { id: 2, follows: answer_to(1, 1), wording: yes_or_no("Black ones?", price: 0) },
+    ]
+
+    b = voting_on(Quote { questions, next_id: 3 })
+    b.ann.send(b.first_vote(Map.of([1, 2], id => (id, 1))))
+    b.bo.send(b.first_vote(Map.of([1, 2], id => (id, id))))
+    _ = b.close()
+    expect b.ann.open_tab("/ballots/{b.id}").texts(css(".unfinished")) == unfinished("$2,400")
+  })
+}
+
 test "if nobody votes, there's no job" {
   play(() => {
     tab = result_of([])
     expect tab.texts(css(".verdict h2, .verdict strong")) == ["Nothing was decided", "$0"]
     expect tab.count(css(".won, .job-sheet")) == 0
+    expect tab.has_text(
+      css(".alert"),
+      "“Install panels” and “No panels” are tied, since nobody voted.",
+    )
+    expect tab.texts(css(".unfinished")) == unfinished("$0 to $29,100")
   })
 }
 

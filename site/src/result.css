@@ -18,7 +18,9 @@
 .verdict strong { font: 700 clamp(2.2rem, 6vw, 3rem) / 1 var(--font-heading) }
 .kicker { color: #ffd57a; font-size: 0.8rem; font-weight: 600; letter-spacing: 0.06em; text-transform: uppercase }
 
-.alert { max-width: none; overflow-wrap: anywhere }
+.tie-notice { display: grid; gap: 0.4rem; overflow-wrap: anywhere }
+.tie-notice, .tie-notice p { max-width: none }
+.unfinished { font-weight: 600 }
 
 .chosen { display: grid; padding-block: 0.35rem }
 .chosen, .wrapping { white-space: normal; overflow-wrap: anywhere }

@@ -9,13 +9,11 @@ import ../../share/money { dollars, even_share }
 import ../../share/quote { Choice, Question, Step }
 import ../../share/tally { Tally }
 import ../../src/ballots { Summary }
-import ./quote_tree { QuoteTree }
+import ./quote_tree { QuoteTree, price_range }
 
 pub view BallotResult(ballot: Summary, tally: Tally, next_round: Text?, may_start: Bool) {
   <Verdict ballot={ballot} tally={tally}/>
-  if tally.outcome.tie is some(tied) and tally.paper_count > 0 {
-    <TieNotice tally={tally} tied={tied}/>
-  }
+  if tally.outcome.tie is some(tied) { <TieNotice tally={tally} tied={tied}/> }
   <NextRound ballot={ballot} next_round={next_round} may_start={may_start}/>
   if not tally.outcome.steps.is_empty() { <JobSheet ballot={ballot} tally={tally}/> }
   <section class="stack every-question">
@@ -79,9 +77,19 @@ view TieNotice(tally: Tally, tied: Question) {
   first = @leaders.first() else return
   labels = locale.list(@leaders.map(answer => "“{answer.label}”"))
 
-  <p class="alert warning">
-    "At “{tied.wording.text}”, {labels} had {tally.votes(tied.choice(first)).with_noun("vote", "votes")} each. Nothing from there on is in the job or its total."
-  </p>
+  <div class="alert warning tie-notice">
+    <p>
+      if tally.paper_count == 0 {
+        "At “{tied.wording.text}”, {labels} are tied, since nobody voted. "
+      } else {
+        "At “{tied.wording.text}”, {labels} had {tally.votes(tied.choice(first)).with_noun("vote", "votes")} each. "
+      }
+      "Nothing from there on is in the job or its total."
+    </p>
+    <p class="unfinished">
+      "This isn't a whole job yet. With one of the tied answers, the whole job would cost {price_range(tally.tied_totals())}."
+    </p>
+  </div>
 }
 
 view NextRound(ballot: Summary, next_round: Text?, may_start: Bool) {
@@ -132,6 +140,8 @@ fn line_for(tally: Tally, step: Step) -> Line {
 }
 
 view JobSheet(ballot: Summary, tally: Tally) {
+  live is_whole = tally.outcome.tie is none
+  live title: Text = if @is_whole { "The job" } else { "Agreed so far" }
   live lines = tally.outcome.steps.map(step => line_for(tally, step))
   live columns = [
     data_table.column("answer", "Chosen", sortable: false),
@@ -144,7 +154,7 @@ view JobSheet(ballot: Summary, tally: Tally) {
   <section class="stack job-sheet">
     <div class="row">
       <hgroup>
-        <h2>"The job"</h2>
+        <h2>{@title}</h2>
         <p>
           "As quoted by {ballot.electrician?.name else "the electrician"}, at the prices that were locked when voting opened."
         </p>
@@ -153,7 +163,7 @@ view JobSheet(ballot: Summary, tally: Tally) {
         <Icon name={icons.printer}/>"Print"
       </button>
     </div>
-    <data_table.Table table={@table} label="The job">
+    <data_table.Table table={@table} label={@title}>
       view cell(line, field) {
         if field == "answer" {
           <span class="chosen">
@@ -164,7 +174,12 @@ view JobSheet(ballot: Summary, tally: Tally) {
         }
       }
     </data_table.Table>
-    <p class="job-total"><span>"Total"</span><span>{dollars(tally.outcome.total)}</span></p>
+    <p class="job-total">
+      <span>
+        if @is_whole { "Total" } else { "Agreed so far" }
+      </span>
+      <span>{dollars(tally.outcome.total)}</span>
+    </p>
   </section>
 }
 
