@@ -1,5 +1,6 @@
 // A building's vote, and the people who take part in it.
 import time
+import ./agenda { Agenda }
 import ./quote { Quote }
 
 pub const max_owners = 60
@@ -55,6 +56,8 @@ fn is_fair_roll(chair: Contact, electrician: Contact?, owners: [Owner]) -> Bool 
     and owners.all(owner => electrician?.email != owner.email)
     and owners.all(owner => owners.count(other => other.email == owner.email) == 1)
 }
+
+pub fn Ballot.agenda(self) -> Agenda { Agenda { quote: @quote } }
 
 pub type Part = chair | owner | electrician
 

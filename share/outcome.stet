@@ -1,18 +1,23 @@
 // Following the most supported answers through a quote, to a single job.
+import ./agenda { Agenda, is_asked, is_on_offer }
 import ./money { Dollars }
 import ./quote { Answer, Choice, Question, Quote, Step, comes_after, is_route }
 
 // One owner's answers. Each key is a question's id, and its value is the id of their answer.
 pub type Paper = Map<Int, Int>
 
-// Whether the paper gives one of the offered answers to every question, and has nothing else.
-pub fn is_complete(paper: Paper, quote: Quote) -> Bool {
-  claim result == answers_it_all(paper, quote)
+// Whether the paper gives an offered answer to every question that's asked, and has nothing else.
+pub fn is_complete(paper: Paper, agenda: Agenda) -> Bool {
+  claim result == answers_it_all(paper, agenda)
+
+  asked = agenda.quote.questions.filter(question => agenda.asks(question))
 
   // No two questions share an id, so counting the keys shows that the paper has nothing else.
-  prove quote.questions.all_distinct(it => it.id)
-  proof has_just_these_keys(paper, quote.questions)
-  paper.size == quote.questions.size and quote.questions.all(it => is_answered(paper, it))
+  prove asked.all_distinct(it => it.id)
+  proof has_just_these_keys(paper, asked)
+  paper.size == asked.size and asked.all(question => {
+    agenda.answers_to(question).any(answer => paper.get(question.id) == answer.id)
+  })
 }
 
 pub fn is_answered(paper: Paper, question: Question) -> Bool {
@@ -23,34 +28,39 @@ pub fn votes_for(papers: [Paper], choice: Choice) -> Int {
   papers.count(paper => paper.get(choice.question) == choice.answer)
 }
 
-// Returns the answer that has more votes than any other, or none if first place is tied.
-fn winner(question: Question, papers: [Paper]) -> Answer? {
+// Returns the answer on offer that has more votes than any other, or none if first place is tied.
+fn winner(agenda: Agenda, question: Question, papers: [Paper]) -> Answer? {
   claim if result is some(answer) {
-    wins(question, answer, papers)
+    wins(agenda, question, answer, papers)
   } else {
-    is_tied(question, papers)
+    is_tied(agenda, question, papers)
   }
 
-  answers = question.wording.answers
+  answers = agenda.answers_to(question)
   answers.first_where(answer => {
     votes = votes_for(papers, question.choice(answer))
-    answers.all(other => other.id == answer.id or votes_for(papers, question.choice(other)) < votes)
+    rivals = answers.filter(other => other.id != answer.id)
+    votes > 0 and rivals.all(other => votes_for(papers, question.choice(other)) < votes)
   })
 }
 
 // `tie` is the question that the path stopped at, if it didn't reach the end of a branch.
 pub data Outcome { steps: List<Step>, tie: Question?, total: Dollars }
 
-pub fn trace(quote: Quote, papers: [Paper]) -> Outcome {
-  claim is_outcome_of(result, quote, papers)
+pub fn trace(agenda: Agenda, papers: [Paper]) -> Outcome {
+  claim is_outcome_of(result, agenda, papers)
 
-  // The building is never charged for something that no owner voted for.
-  claim every step in result.steps { support(papers, step.question, step.answer) > 0 }
+  // Nothing that no owner voted for is added to what an earlier round settled.
+  claim every i, step in result.steps {
+    i < agenda.settled().size or support(papers, step.question, step.answer) > 0
+  }
 
   claim terminates
 
-  var steps = List<Step>(), next = quote.after(none)
-  while next is some(question) and winner(question, papers) is some(answer) {
+  quote = agenda.quote
+  var steps = agenda.settled_steps()
+  var next = quote.after(steps.last()?.choice())
+  while next is some(question) and winner(agenda, question, papers) is some(answer) {
     decreases questions_from(quote, next)
 
     steps.push(Step { question, answer })
@@ -63,8 +73,10 @@ pub fn trace(quote: Quote, papers: [Paper]) -> Outcome {
 }
 
 // The totals that owners vote by are the ones that the result would have.
-pub proof fn costs_what_was_shown(outcome: Outcome, quote: Quote, papers: [Paper]) {
-  require is_outcome_of(outcome, quote, papers)
+pub proof fn costs_what_was_shown(outcome: Outcome, agenda: Agenda, papers: [Paper]) {
+  require is_outcome_of(outcome, agenda, papers)
+
+  spec quote = agenda.quote
 
   // A job that ends at an answer costs what was shown beside that answer.
   claim if outcome.steps.last() is some(last) and quote.cost_before(last.question) returns cost {
@@ -82,27 +94,31 @@ pub proof fn costs_what_was_shown(outcome: Outcome, quote: Quote, papers: [Paper
 // ## What the claims mean
 // These are written from the brief, and share no helper with the code above.
 
-pub spec fn answers_it_all(paper: Paper, quote: Quote) -> Bool {
-  has_no_gap = every question in quote.questions {
-    any answer in question.wording.answers { paper.get(question.id) == answer.id }
+pub spec fn answers_it_all(paper: Paper, agenda: Agenda) -> Bool {
+  has_no_gap = every question in agenda.quote.questions {
+    not is_asked(agenda, question) or any answer in question.wording.answers {
+      is_on_offer(agenda, question, answer) and paper.get(question.id) == answer.id
+    }
   }
 
   has_no_gap and every id, _ in paper {
-    any question in quote.questions { question.id == id }
+    any question in agenda.quote.questions { question.id == id and is_asked(agenda, question) }
   }
 }
 
-// The path begins at the first question, and takes the most supported answer at each. It goes on
-// until there are no more questions, or else it stops at a tie. Only its own prices are totalled.
-pub spec fn is_outcome_of(outcome: Outcome, quote: Quote, papers: [Paper]) -> Bool {
+// The path begins at the first question, takes any settled steps, and then takes the most supported
+// answer at each question. It goes on until there are no more questions, or else it stops at a tie.
+// Only its own prices are totalled.
+pub spec fn is_outcome_of(outcome: Outcome, agenda: Agenda, papers: [Paper]) -> Bool {
   Outcome { steps, tie, total } = outcome
+  quote = agenda.quote
   stops_rightly = if tie is some(tied) {
-    quote.questions.has(tied) and comes_after(tied, steps) and is_tied(tied, papers)
+    quote.questions.has(tied) and comes_after(tied, steps) and is_tied(agenda, tied, papers)
   } else {
     every question in quote.questions { not comes_after(question, steps) }
   }
 
-  is_winning_path(quote, papers, steps)
+  is_winning_path(agenda, papers, steps)
     and stops_rightly
     and total == steps.sum(step => step.answer.price)
 }
@@ -113,14 +129,17 @@ pub spec fn support(papers: [Paper], question: Question, answer: Answer) -> Int 
   papers.count(paper => paper.get(question.id) == answer.id)
 }
 
-spec fn wins(question: Question, answer: Answer, papers: [Paper]) -> Bool {
-  question.wording.answers.has(answer) and every other in question.wording.answers {
-    other.id == answer.id or support(papers, question, other) < support(papers, question, answer)
+spec fn wins(agenda: Agenda, question: Question, answer: Answer, papers: [Paper]) -> Bool {
+  votes = support(papers, question, answer)
+  is_on_offer(agenda, question, answer) and votes > 0 and every other in question.wording.answers {
+    if is_on_offer(agenda, question, other) and other.id != answer.id {
+      support(papers, question, other) < votes
+    }
   }
 }
 
-spec fn is_tied(question: Question, papers: [Paper]) -> Bool {
-  every answer in question.wording.answers { not wins(question, answer, papers) }
+spec fn is_tied(agenda: Agenda, question: Question, papers: [Paper]) -> Bool {
+  every answer in question.wording.answers { not wins(agenda, question, answer, papers) }
 }
 
 spec fn questions_from(quote: Quote, next: Question?) -> Int {
@@ -128,11 +147,14 @@ spec fn questions_from(quote: Quote, next: Question?) -> Int {
   quote.questions.size - (quote.questions.find(question) else 0)
 }
 
-spec fn is_winning_path(quote: Quote, papers: [Paper], steps: [Step]) -> Bool {
-  every i in 0..steps.size {
-    quote.questions.has(steps[i].question)
-      and comes_after(steps[i].question, steps[..i])
-      and wins(steps[i].question, steps[i].answer, papers)
+spec fn is_winning_path(agenda: Agenda, papers: [Paper], steps: [Step]) -> Bool {
+  settled = agenda.settled()
+  is_route(agenda.quote, steps) and steps.size >= settled.size and every i in 0..steps.size {
+    if i < settled.size {
+      steps[i].choice() == settled[i].choice
+    } else {
+      wins(agenda, steps[i].question, steps[i].answer, papers)
+    }
   }
 }
 

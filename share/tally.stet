@@ -1,22 +1,25 @@
 // What everyone is shown once voting has closed. It has the counts, and none of the papers.
+import ./agenda { Agenda, is_on_offer }
 import ./money { Dollars }
 import ./outcome { Outcome, Paper, is_outcome_of, support, trace, votes_for }
-import ./quote { Answer, Choice, Question, Quote }
+import ./quote { Answer, Choice, Question }
 
 pub data Count { choice: Choice, votes: Int }
 
-pub data Tally { quote: Quote, paper_count: Int, counts: List<Count>, outcome: Outcome }
+// Only the answers that were on offer have a count.
+pub data Tally { agenda: Agenda, paper_count: Int, counts: List<Count>, outcome: Outcome }
 
-pub fn Tally.new(quote: Quote, papers: [Paper]) -> Tally {
-  claim result.quote == quote and is_count_of(result, papers)
+pub fn Tally.new(agenda: Agenda, papers: [Paper]) -> Tally {
+  claim result.agenda == agenda and is_count_of(result, papers)
 
-  choices =
-    quote.questions.flat_map(question => question.wording.answers.map(it => question.choice(it)))
+  choices = agenda.quote.questions.flat_map(
+    question => agenda.answers_to(question).map(it => question.choice(it))
+  )
   Tally {
-    quote,
+    agenda,
     paper_count: papers.size,
     counts: choices.map(choice => Count { choice, votes: votes_for(papers, choice) }),
-    outcome: trace(quote, papers),
+    outcome: trace(agenda, papers),
   }
 }
 
@@ -24,13 +27,13 @@ pub fn Tally.votes(self, choice: Choice) -> Int {
   require @counts.any(it => it.choice == choice)
   claim never panics
 
-  @counts.first_where(it => it.choice == choice)?.votes else panic("every answer is counted")
+  @counts.first_where(it => it.choice == choice)?.votes else panic("every offer is counted")
 }
 
 // The answers that share first place at the question where the path stopped.
 pub fn Tally.tied_answers(self) -> List<Answer> {
   question = @outcome.tie else return []
-  answers = question.wording.answers
+  answers = @agenda.answers_to(question)
   most = answers.map(answer => @votes(question.choice(answer))).max()
   answers.filter(answer => @votes(question.choice(answer)) == most)
 }
@@ -39,7 +42,7 @@ pub fn Tally.tied_answers(self) -> List<Answer> {
 pub fn Tally.tied_totals(self) -> List<Dollars> {
   question = @outcome.tie else return []
   @tied_answers().flat_map(answer => {
-    @quote.totals_through(question.choice(answer), @outcome.total + answer.price)
+    @agenda.quote.totals_through(question.choice(answer), @outcome.total + answer.price)
   })
 }
 
@@ -54,13 +57,13 @@ pub fn Tally.job(self) -> List<Text> {
 // The turnout, every count and the outcome all come from these papers.
 pub spec fn is_count_of(tally: Tally, papers: [Paper]) -> Bool {
   tally.paper_count == papers.size
-    and is_outcome_of(tally.outcome, tally.quote, papers)
+    and is_outcome_of(tally.outcome, tally.agenda, papers)
     and every count in tally.counts {
       count.votes == papers.count(paper => paper.get(count.choice.question) == count.choice.answer)
     }
-    and every question in tally.quote.questions {
+    and every question in tally.agenda.quote.questions {
       every answer in question.wording.answers {
-        any count in tally.counts {
+        is_on_offer(tally.agenda, question, answer) == any count in tally.counts {
           count.choice == Choice { question: question.id, answer: answer.id }
         }
       }
@@ -70,25 +73,26 @@ pub spec fn is_count_of(tally: Tally, papers: [Paper]) -> Bool {
 // The page reads each count with `votes`.
 pub proof fn shows_each_count(tally: Tally, papers: [Paper], question: Question, answer: Answer) {
   require is_count_of(tally, papers)
-  require tally.quote.questions.has(question) and question.wording.answers.has(answer)
+  require tally.agenda.quote.questions.has(question) and is_on_offer(tally.agenda, question, answer)
 
   claim tally.votes(question.choice(answer)) == support(papers, question, answer)
 }
 
-// A tie names just the answers that no other beat.
+// A tie names just the answers on offer that no other beat.
 pub proof fn names_the_tied_answers(tally: Tally, papers: [Paper]) {
   require is_count_of(tally, papers)
 
   claim if tally.tied_answers() returns named {
     if tally.outcome.tie is some(tied) {
-      named == tied.wording.answers.filter(it => is_unbeaten(tied, it, papers))
+      named
+        == tally.agenda.answers_to(tied).filter(it => is_unbeaten(tally.agenda, tied, it, papers))
     } else {
       named.is_empty()
     }
   }
 
   if tally.outcome.tie is some(tied) {
-    answers = tied.wording.answers
+    answers = tally.agenda.answers_to(tied)
     prove every answer in answers {
       tally.votes(tied.choice(answer)) == support(papers, tied, answer)
     } by {
@@ -99,13 +103,15 @@ pub proof fn names_the_tied_answers(tally: Tally, papers: [Paper]) {
     filter_same(
       answers,
       it => tally.votes(tied.choice(it)) == most,
-      it => is_unbeaten(tied, it, papers),
+      it => is_unbeaten(tally.agenda, tied, it, papers),
     )
   }
 }
 
-spec fn is_unbeaten(question: Question, answer: Answer, papers: [Paper]) -> Bool {
+spec fn is_unbeaten(agenda: Agenda, question: Question, answer: Answer, papers: [Paper]) -> Bool {
   every other in question.wording.answers {
-    support(papers, question, other) <= support(papers, question, answer)
+    if is_on_offer(agenda, question, other) {
+      support(papers, question, other) <= support(papers, question, answer)
+    }
   }
 }

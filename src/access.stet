@@ -4,6 +4,7 @@ import calls
 import settings { Given }
 import server/backend { User }
 import server/private_rows { Private }
+import ../share/agenda { Agenda }
 import ../share/ballot { Ballot }
 import ../share/outcome { Paper }
 import ../share/quote { Quote }
@@ -93,11 +94,11 @@ pub fn tally(db: State, user: User, id: Str) -> Tally? {
 
   saved = ballot(db, user, id, :view)
   if saved.stage is not :closed { return none }
-  count(db, id, saved.quote)
+  count(db, id, saved.agenda())
 }
 
-fn count(db: State, id: Str, on: Quote) -> Tally {
-  claim result.quote == on and is_count_of(result, papers_on(db, id))
+fn count(db: State, id: Str, on: Agenda) -> Tally {
+  claim result.agenda == on and is_count_of(result, papers_on(db, id))
   claim result.paper_count == db.papers.count_in(:under(id))
 
   papers = db.papers.all().under(id).to_list().map(((_, stored)) => {
@@ -130,12 +131,13 @@ pub spec fn paper_of_user(db: State, user: User, id: Str) -> Paper? {
   if stored.owner == own.email { paper_in(stored) } else { none }
 }
 
-// There's a tally just when voting has closed, and it counts this ballot's papers on its own quote.
+// There's a tally just when voting has closed, and it counts this ballot's papers on its own
+// agenda.
 pub spec fn is_tally_of(found: Tally?, db: State, id: Str) -> Bool {
   saved = db.ballots.row(id) else return false
   shown = found else return saved.stage is not :closed
   saved.stage is :closed
-    and shown.quote == saved.quote
+    and shown.agenda == Agenda { quote: saved.quote }
     and is_count_of(shown, papers_on(db, id))
     and shown.paper_count == db.papers.count_in(:under(id))
 }

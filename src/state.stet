@@ -182,7 +182,7 @@ pub State is saved_state.Stored {
       stored = now else return true
       stored.read(private_rows.read_as(voter)) is some(cast)
         and ballots.get(id) is some(ballot)
-        and is_complete(cast.paper, ballot.quote)
+        and is_complete(cast.paper, ballot.agenda())
     })
 
     kept_complete = tx.keeps_rule("a paper answers every question", are_complete)

@@ -95,7 +95,7 @@ export mutation cast(user: User, edit db: State, id: Text, previous: Seen<Paper?
     access.own_paper(db, user, id),
     message: "You've voted on another screen since you opened this one. Send this vote again to replace that.",
   )
-  if not is_complete(paper, ballot.quote) {
+  if not is_complete(paper, ballot.agenda()) {
     fail calls.invalid(
       "Answer every question, even on the branches that you hope won't be reached."
     )
@@ -110,7 +110,7 @@ spec fn is_valid_vote(db: State, user: User, id: Str, paper: Paper) -> Bool {
   db.accounts.row(user.id) is some(own)
     and db.ballots.row(id) is some(ballot)
     and ballot.stage is :voting
-    and answers_it_all(paper, ballot.quote)
+    and answers_it_all(paper, ballot.agenda())
     and any owner in ballot.owners { owner.email == own.email }
 }
 

@@ -21,7 +21,7 @@ pub view BallotResult(ballot: Summary, tally: Tally, next_round: Text?, may_star
       <h2>"How every question went"</h2>
       <p>"The gold line is the winning path. Prices on the other branches aren't in the total."</p>
     </hgroup>
-    <QuoteTree quote={tally.quote} path={tally.outcome.steps.map(step => step.choice())}>
+    <QuoteTree quote={tally.agenda.quote} path={tally.outcome.steps.map(step => step.choice())}>
       view question_extra(question) {
         if tally.outcome.tie?.id == question.id { <span class="badge tied">"Tied"</span> }
       }

@@ -3,6 +3,7 @@ import calls
 import icons { Icon }
 import router
 import widgets/toasts
+import ../../share/agenda { Agenda }
 import ../../share/money { dollars }
 import ../../share/outcome { Paper, is_answered, trace }
 import ../../share/quote { Quote }
@@ -103,7 +104,7 @@ view PaperForm(id: Text, quote: Quote, saved: Paper?) {
 
 // The job that would win if this were the only paper.
 view YourWay(quote: Quote, paper: Paper) {
-  live job = trace(quote, [paper])
+  live job = trace(Agenda { quote }, [paper])
 
   <h3>"Your first choice"</h3>
   if @job.steps.is_empty() {

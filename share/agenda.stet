@@ -1,0 +1,52 @@
+// What a ballot asks its owners: all of its quote, or in a runoff, the part that a tie left open.
+import ./quote { Answer, Choice, Question, Quote, Step, is_route }
+
+// A step that an earlier round decided, with that round's number, votes and turnout.
+pub data Settled { choice: Choice, round: Int, votes: Int, paper_count: Int }
+
+// `settled` is the path up to the tie, in order. `offered` has the tied answers and all below them.
+// Any other answer is out.
+pub data Runoff { settled: List<Settled>, offered: List<Choice> }
+
+pub data Agenda { quote: Quote, runoff: Runoff? = none }
+
+pub fn Agenda.settled(self) -> List<Settled> { @runoff?.settled else [] }
+
+pub fn Agenda.offers(self, choice: Choice) -> Bool { @runoff?.offered.has(choice) else true }
+
+pub fn Agenda.answers_to(self, question: Question) -> List<Answer> {
+  question.wording.answers.filter(answer => @offers(question.choice(answer)))
+}
+
+pub fn Agenda.asks(self, question: Question) -> Bool {
+  question.wording.answers.any(answer => @offers(question.choice(answer)))
+}
+
+pub fn Agenda.settled_steps(self) -> List<Step> {
+  claim is_route(@quote, result) and result.size == @settled().size
+  claim every i, earlier in @settled() { result[i].choice() == earlier.choice }
+  claim terminates
+
+  var steps = List<Step>()
+  for earlier in @settled() {
+    question = @quote.after(steps.last()?.choice()) else panic("the settled steps are a path")
+    answer = question.wording.answers.first_where(it => question.choice(it) == earlier.choice)
+      else panic("the settled steps are a path")
+    steps.push(Step { question, answer })
+  }
+
+  steps
+}
+
+// ## What the claims mean
+
+pub spec fn is_on_offer(agenda: Agenda, question: Question, answer: Answer) -> Bool {
+  question.wording.answers.has(answer)
+    and if agenda.runoff is some(runoff) {
+      runoff.offered.has(Choice { question: question.id, answer: answer.id })
+    }
+}
+
+pub spec fn is_asked(agenda: Agenda, question: Question) -> Bool {
+  any answer in question.wording.answers { is_on_offer(agenda, question, answer) }
+}
