@@ -1,6 +1,6 @@
 // A building's vote, and the people who take part in it.
 import time
-import ./agenda { Agenda }
+import ./agenda { Agenda, Runoff }
 import ./quote { Quote }
 
 pub const max_owners = 60
@@ -42,6 +42,7 @@ pub data Ballot {
 
   // The id of the ballot whose result this was started from. An older release saved none.
   previous_round: Text? = none,
+  runoff: Runoff? = none,  // none for an ordinary round
 } where is_fair_roll(chair, electrician, owners)
 
 // Nobody is listed twice, and the electrician has no say in their own quote.
@@ -57,7 +58,7 @@ fn is_fair_roll(chair: Contact, electrician: Contact?, owners: [Owner]) -> Bool 
     and owners.all(owner => owners.count(other => other.email == owner.email) == 1)
 }
 
-pub fn Ballot.agenda(self) -> Agenda { Agenda { quote: @quote } }
+pub fn Ballot.agenda(self) -> Agenda { Agenda { quote: @quote, runoff: @runoff } }
 
 pub type Part = chair | owner | electrician
 

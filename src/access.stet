@@ -137,7 +137,7 @@ pub spec fn is_tally_of(found: Tally?, db: State, id: Str) -> Bool {
   saved = db.ballots.row(id) else return false
   shown = found else return saved.stage is not :closed
   saved.stage is :closed
-    and shown.agenda == Agenda { quote: saved.quote }
+    and shown.agenda == Agenda { quote: saved.quote, runoff: saved.runoff }
     and is_count_of(shown, papers_on(db, id))
     and shown.paper_count == db.papers.count_in(:under(id))
 }

@@ -1,4 +1,5 @@
 import calls { Edit, Seen }
+import time
 import server/access_test { Customer }
 import server/scenarios { TestClient, anonymous, wait }
 import server/two_worlds
@@ -212,7 +213,16 @@ fn set_up_ballot(
 
   chair.send(b.opening())
   owner.send(b.first_vote(Map.of(b.quote().questions, it => (it.id, 1))))
-  if stage is :closed { _ = b.close() }
+  if stage is :voting { return }
+
+  _ = b.close()
+
+  // Nobody votes in this one, so it ties.
+  second = b.run_again()
+  second.send_usual_quote()
+  chair.send(second.opening())
+  _ = second.close()
+  _ = second.hold_runoff(time.Date.of(2027, 3, 14))
 }
 
 fn write_quote(b: Banksia, name: Str) {

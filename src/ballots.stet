@@ -4,11 +4,13 @@ import settings { Given }
 import time
 import server/backend { Tx, User }
 import ../share/ballot { Ballot, Building, Contact, Part, Stage }
+import ../share/runoff { runoff_of }
 import ./access
 import ./chairs { Chairs }
 import ./notices
 import ./permissions { Action }
 import ./state { Account, State }
+import ./voting
 
 pub data Summary {
   key id: Text,
@@ -90,7 +92,7 @@ export query round_links(user: User, db: State, id: Text) -> RoundLinks {
   }
 }
 
-// Whether the user may start a vote or a new round.
+// Whether the user may start a vote, a new round or a runoff.
 export query may_start(user: User, db: State) -> Bool {
   claim succeeds
     and any Given<Chairs>.get() returned setting {
@@ -129,6 +131,45 @@ export mutation run_again(user: User, edit db: State, edit tx: Tx, id: Text) -> 
   new_id
 }
 
+// Returns the id of a result's next round, and if there isn't one, opens a runoff of its tie. A
+// closed ballot never changes, so the chair's screen can't have an older quote or list of owners.
+export mutation hold_runoff(
+  user: User,
+  edit db: State,
+  edit tx: Tx,
+  id: Text,
+  vote_by: time.Date?,
+) -> Text {
+  claim if succeeds { db.ballots.row(result)?.previous_round == id }
+  claim if is_asking_again(old db, user, id) {
+    succeeds and identical(db, old db) and notices.queue never called
+  }
+
+  tied = access.ballot(db, user, id, :run_again)
+  if access.next_round_id(db, id) is some(existing) { return existing }
+
+  tally = access.tally(db, user, id) else panic("voting has closed")
+  runoff = runoff_of(tally, tied.round) else fail calls.invalid(
+    "This result didn't stop at a tie, so there's nothing for a runoff to settle."
+  )
+  voting.check_can_open(tied, vote_by, tx.now)
+
+  next = Ballot {
+    ..tied,
+    round: tied.round + 1,
+    stage: :voting,
+    vote_by,
+    asked_at: tx.now,
+    closed_at: none,
+    previous_round: id,
+    runoff,
+  }
+
+  new_id = add(edit db, edit tx, next)
+  notices.queue(edit db, edit tx, new_id, :voting_opened, next.owners.map(owner => owner.email))
+  new_id
+}
+
 spec fn is_asking_again(db: State, user: User, id: Str) -> Bool {
   db.ballots.row(id) is some(saved)
     and saved.stage is :closed
@@ -151,7 +192,8 @@ fn add(edit db: State, edit tx: Tx, ballot: Ballot) -> Text {
     fail calls.forbidden("Only approved chairs can start a vote on this site.")
   }
 
-  if db.ballots.count_by(it => it.preparing_chair, ballot.chair.email) >= max_unopened {
+  unopened = db.ballots.count_by(it => it.preparing_chair, ballot.chair.email)
+  if not ballot.stage.has_opened() and unopened >= max_unopened {
     fail calls.invalid(
       "You're chairing {max_unopened} votes that haven't opened. Open or delete one first."
     )

@@ -5,8 +5,9 @@ import email { Email }
 import time
 import server/scenarios { TestClient }
 import ../share/ballot { Building }
-import ../share/outcome { Paper, paper_of }
+import ../share/outcome { Paper, paper_of, three_sizes }
 import ../share/quote { Quote }
+import ../share/runoff { split_on_size }
 import ../share/tally { Tally }
 import ./account { joined }
 import ./ballots
@@ -105,6 +106,11 @@ pub fn Banksia.run_again(self) -> Banksia {
   Banksia { ..self, id: @cath.send(Server.ballots.run_again(@id)) }
 }
 
+// The same, when she asks for a runoff.
+pub fn Banksia.hold_runoff(self, vote_by: time.Date? = none) -> Banksia {
+  Banksia { ..self, id: @cath.send(Server.ballots.hold_runoff(@id, vote_by)) }
+}
+
 // Has Cath remove Bo, add Dee, and replace Eli with Flo.
 pub fn Banksia.change_people(self) {
   @cath.send(Server.roll.remove_owner(@id, "bo@example.com"))
@@ -119,4 +125,26 @@ pub fn Banksia.another_in_voting(self) -> Banksia {
   other.send_usual_quote()
   @cath.send(other.opening())
   other
+}
+
+// Adds Dee and Gus as owners, and closes a vote on a quote with three sizes. Returns the ballot,
+// and its owners in the order that they hand in `papers`: Cath, Ann, Bo, Dee and Gus.
+pub fn five_owners_voted(papers: List<Paper> = split_on_size()) -> (Banksia, List<TestClient>) {
+  b = drafting()
+  for i, name in ["Dee", "Gus"] {
+    b.cath.send(Server.roll.add_owner(b.id, "Unit {i + 4}", name, email_of(name)))
+  }
+
+  b.write(three_sizes())
+  b.eli.send(Server.quotes.send(b.id, Seen.of(b.quote())))
+  b.cath.send(b.opening())
+  owners: List<TestClient> = [copy b.cath, copy b.ann, copy b.bo, joined("dee"), joined("gus")]
+  _ = b.decide(owners, papers)
+  (b, owners)
+}
+
+// Has the first of `owners` hand in these papers, and closes voting.
+pub fn Banksia.decide(self, owners: [TestClient], papers: [Paper]) -> Tally {
+  for i, paper in papers { owners[i].send(@first_vote(paper)) }
+  @close()
 }

@@ -69,7 +69,7 @@ fn send(mailer: Mailer, site_url: Href, notice: Notice) {
   message = smtp.Mail {
     sender: smtp.Mailbox { name: "If We Go Solar", address: mailer.sender },
     to: [smtp.Mailbox { name: "", address }],
-    subject: "{ballot.building.name}: {subject(notice.kind)}",
+    subject: "{ballot.building.name}: {subject(notice.kind, ballot.runoff is not none)}",
     text: "{news(notice.kind, ballot)}\n\n{link}\n\nSign in, or create an account, as {notice.to}.\n",
   }
 
@@ -100,12 +100,13 @@ table is_meant_for(kind: Kind, part: Part, stage: Stage, has_voted: Bool) -> Boo
   _              | _            | _         | _     => false
 }
 
-table subject(kind: Kind) -> Str {
-  :quote_wanted  => "please quote for solar"
-  :quote_sent    => "the solar quote is in"
-  :voting_opened => "vote on solar"
-  :reminder      => "you haven't voted on solar yet"
-  :voting_closed => "the result of the solar vote"
+table subject(kind: Kind, is_runoff: Bool) -> Str {
+  :quote_wanted  | _     => "please quote for solar"
+  :quote_sent    | _     => "the solar quote is in"
+  :voting_opened | false => "vote on solar"
+  :voting_opened | true  => "vote again on solar, in a runoff"
+  :reminder      | _     => "you haven't voted on solar yet"
+  :voting_closed | _     => "the result of the solar vote"
 }
 
 fn news(kind: Kind, ballot: Ballot) -> Text {
@@ -115,6 +116,7 @@ fn news(kind: Kind, ballot: Ballot) -> Text {
     :quote_wanted =>
       "{chair} has asked you to write the options for their roof, with a price for each."
     :quote_sent => "The electrician has sent their questions and prices. Read them, and open voting when you're ready."
+    :voting_opened if ballot.runoff is not none => "The solar vote stopped at a tie, so {chair} is holding a runoff at the same prices. No vote carries over, so you must vote again{by}."
     :voting_opened | :reminder =>
       "{chair} asks you to vote{by}. You answer all of the electrician's questions in one sitting."
     :voting_closed => "Voting has closed. The winning path and its total are ready to see."

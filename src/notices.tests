@@ -17,7 +17,7 @@ pub fn mailed_after(act: fn()) -> List<Text> {
   since = checkpoint()
   act()
   wait(10s)
-  names: List<Text> = ["cath", "eli", "ann", "bo"]
+  names: List<Text> = ["cath", "eli", "ann", "bo", "dee", "gus"]
   names.flat_map(name => mails_to(name, since).map(_ => name))
 }
 

@@ -12,7 +12,7 @@ pub type Action =
   | vote
   | remind
   | close
-  | run_again
+  | run_again  // start a result's next round, which may be a runoff
 
 // Returns why someone may not do `action`, or none if they may.
 pub fn refusal(ballot: Ballot, email: Str, action: Action) -> Str? {

@@ -40,7 +40,10 @@ fn statuses(person: TestClient, id: Text, action: Action) -> List<Int> {
     :vote => [person.post_call(Server.voting.cast(id, Seen.of(none), paper_of(9, 9, 9, 9)))]
     :remind => [person.post_call(Server.voting.remind(id))]
     :close => [person.post_call(Server.voting.close(id))]
-    :run_again => [person.post_call(Server.ballots.run_again(id))]
+    :run_again => [
+      person.post_call(Server.ballots.run_again(id)),
+      person.post_call(Server.ballots.hold_runoff(id, none)),
+    ]
   }
 
   replies.map(reply => reply.status())

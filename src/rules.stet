@@ -2,7 +2,7 @@
 // is none for a row that's being added, and `now` for one that's being removed. `caller` is the
 // email address of whoever is making the change.
 import server/members { Member }
-import ../share/ballot { Ballot }
+import ../share/ballot { Ballot, Stage }
 
 // `member` is who signs in to an account, and `email` is none if that account is being removed. No
 // two members share an address, whatever its case.
@@ -23,17 +23,19 @@ fn has_same_people(before: Ballot, after: Ballot) -> Bool {
     and after.owners == before.owners
 }
 
-// The one thing that anyone else can do to a quote is to clear it, by changing the electrician.
+// The one thing that anyone else can do to a quote is to clear it, by changing the electrician. A
+// runoff begins with its result's quote, which `may_follow` checks.
 pub fn is_quoted_by_electrician(was: Ballot?, now: Ballot?, caller: Text?) -> Bool {
   after = now else return true
-  before = was else return after.quote.is_empty()
+  before = was else return after.quote.is_empty() or after.runoff is not none
   if after.electrician?.email != before.electrician?.email { return after.quote.is_empty() }
   after.quote == before.quote or (before.stage is :drafting and is_electrician(before, caller))
 }
 
 pub fn moves_in_order(was: Ballot?, now: Ballot?, caller: Text?) -> Bool {
   after = now else return true
-  before = was else return after.stage is :drafting
+  first_stage = if after.runoff is none { Stage.drafting } else { Stage.voting }
+  before = was else return after.stage == first_stage
   match (before.stage, after.stage) {
     (:drafting, :quoted) => is_electrician(before, caller)
     (:quoted, :drafting) =>
@@ -65,12 +67,18 @@ pub fn is_ready_to_move(was: Ballot?, now: Ballot?) -> Bool {
 pub fn keeps_round(was: Ballot?, now: Ballot?) -> Bool {
   after = now else return true
   before = was else return true
-  after.round == before.round and after.previous_round == before.previous_round
+  after.round == before.round
+    and after.previous_round == before.previous_round
+    and after.runoff == before.runoff
 }
 
 pub fn may_follow(next: Ballot, previous: Ballot?) -> Bool {
   earlier = previous else return false
-  earlier.stage is :closed and next.chair == earlier.chair and next.round == earlier.round + 1
+  is_same_vote = next.quote == earlier.quote and has_same_people(earlier, next)
+  earlier.stage is :closed
+    and next.chair == earlier.chair
+    and next.round == earlier.round + 1
+    and (next.runoff is none or is_same_vote)
 }
 
 pub fn is_dated_by_chair(was: Ballot?, now: Ballot?, caller: Text?) -> Bool {

@@ -134,7 +134,7 @@ pub State is saved_state.Stored {
     follows_result = ballots.all_changes(before.ballots, (_, was, now) => {
       started = now else return true
       if was is not none { return true }
-      previous = started.previous_round else return started.round == 1
+      previous = started.previous_round else return started.round == 1 and started.runoff is none
       rules.may_follow(started, before.ballots.get(previous))
     })
 
@@ -185,7 +185,7 @@ pub State is saved_state.Stored {
         and is_complete(cast.paper, ballot.agenda())
     })
 
-    kept_complete = tx.keeps_rule("a paper answers every question", are_complete)
+    kept_complete = tx.keeps_rule("a paper answers exactly what's asked", are_complete)
     proved require kept_complete
   }
 }

@@ -1,9 +1,10 @@
 // These tests break each rule in `State.rules` on purpose. The mutations never do, so nothing else
 // would notice if a rule were weakened or removed. Cath is the chair, Eli is the electrician, Ann
 // and Bo are owners, and Mal is a stranger.
+import ../share/agenda { Runoff }
 import ../share/ballot { Building, Contact, Owner, Stage }
-import ../share/outcome { paper_of }
-import ../share/quote { Quote }
+import ../share/outcome { paper_of, paper_with }
+import ../share/quote { Quote, answer_to }
 import ../share/usual_quote { usual_quote }
 
 const test_time = Moment.epoch()
@@ -207,6 +208,41 @@ test "a later round follows its own chair's result" {
   }
 }
 
+fn runoff() -> Ballot {
+  offered: List<quote.Choice> = [answer_to(3, 1), answer_to(3, 2)]
+  Ballot {
+    ..sample(:voting),
+    round: 2,
+    previous_round: "1",
+    runoff: Runoff { settled: [], offered },
+  }
+}
+
+test "a runoff opens at once, with its result's building, people and quote" {
+  expect who_may(sample(:closed), db => db.ballots.put("2", runoff())) == ["cath"]
+  expect who_may(sample(:voting), db => db.ballots.put("2", runoff())).is_empty()
+  for wrong in [
+    repriced(runoff()),
+    Ballot { ..runoff(), owners: [owner("ann")] },
+    Ballot { ..runoff(), electrician: contact("mal") },
+    Ballot { ..runoff(), building: Building { name: "Mal's", address: "" } },
+    Ballot { ..runoff(), stage: :drafting },
+    Ballot { ..runoff(), stage: :quoted },
+    Ballot { ..runoff(), runoff: none },
+    Ballot { ..runoff(), round: 1, previous_round: none },
+  ] {
+    expect who_may(sample(:closed), db => db.ballots.put("2", wrong)).is_empty()
+  }
+}
+
+test "what a runoff asks never changes, and no other ballot becomes one" {
+  ordinary = Ballot { ..runoff(), runoff: none }
+  narrower = Ballot { ..runoff(), runoff: Runoff { settled: [], offered: [answer_to(3, 1)] } }
+  for (was, now) in [(runoff(), copy ordinary), (copy ordinary, runoff()), (runoff(), narrower)] {
+    expect who_may_change(was, now).is_empty()
+  }
+}
+
 test "a result has at most one next round" {
   expect not is_allowed("cath", sample(:closed), db => {
     db.ballots.put("2", second_round())
@@ -253,4 +289,9 @@ test "an owner votes for themselves, while voting is open" {
 test "a paper answers every question" {
   expect who_may(sample(:voting), db => cast(edit db, "ann", Map.of([1], id => (id, 2)))).is_empty()
   expect who_may(sample(:voting), db => cast(edit db, "ann", paper_of(1, 1, 1, 3))).is_empty()
+}
+
+test "a runoff's paper answers only what's asked" {
+  expect who_may(runoff(), db => cast(edit db, "ann", paper_with([(3, 2)]))) == ["ann"]
+  expect who_may(runoff(), db => cast(edit db, "ann", paper_of(1, 1, 1, 1))).is_empty()
 }

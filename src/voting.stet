@@ -49,17 +49,20 @@ export mutation open(
 
   ballot = access.ballot(db, user, id, :open)
   seen.check_unchanged(proposal_in(ballot), message: changed_message)
+  check_can_open(ballot, vote_by, tx.now)
+  db.ballots.put(id, Ballot { ..ballot, stage: :voting, vote_by, asked_at: tx.now })
+  notices.queue(edit db, edit tx, id, :voting_opened, ballot.owners.map(owner => owner.email))
+}
+
+pub fn check_can_open(ballot: Ballot, vote_by: time.Date?, now: Moment) {
   if ballot.quote.is_empty() { fail calls.invalid("The quote has no questions.") }
   if ballot.owners.is_empty() {
     fail calls.invalid("List the owners before you open voting.")
   }
 
-  if vote_by is some(day) and day < today_in_perth(tx.now) {
+  if vote_by is some(day) and day < today_in_perth(now) {
     fail calls.invalid("That date has passed.", field: "vote_by")
   }
-
-  db.ballots.put(id, Ballot { ..ballot, stage: :voting, vote_by, asked_at: tx.now })
-  notices.queue(edit db, edit tx, id, :voting_opened, ballot.owners.map(owner => owner.email))
 }
 
 const changed_message = "The quote or the owners have changed since you saw them. Check them again."
@@ -96,6 +99,10 @@ export mutation cast(user: User, edit db: State, id: Text, previous: Seen<Paper?
     message: "You've voted on another screen since you opened this one. Send this vote again to replace that.",
   )
   if not is_complete(paper, ballot.agenda()) {
+    if ballot.runoff is not none {
+      fail calls.invalid("Answer just what this runoff asks, and all of it.")
+    }
+
     fail calls.invalid(
       "Answer every question, even on the branches that you hope won't be reached."
     )
