@@ -22,6 +22,9 @@ pub fn Agenda.asks(self, question: Question) -> Bool {
   question.wording.answers.any(answer => @offers(question.choice(answer)))
 }
 
+// In the order that someone would read them.
+pub fn Agenda.asked(self) -> List<Question> { @quote.branch(none).filter(it => @asks(it)) }
+
 pub fn Agenda.settled_steps(self) -> List<Step> {
   claim is_route(@quote, result) and result.size == @settled().size
   claim every i, earlier in @settled() { result[i].choice() == earlier.choice }

@@ -16,6 +16,7 @@ pub data Summary {
   key id: Text,
   building: Building,
   round: Int,
+  is_runoff: Bool,
   stage: Stage,
   chair: Contact,
   electrician: Contact?,
@@ -34,6 +35,7 @@ fn summarize(db: State, user: User, id: Str, ballot: Ballot) -> Summary {
     id,
     building: ballot.building,
     round: ballot.round,
+    is_runoff: ballot.runoff is not none,
     stage: ballot.stage,
     chair: ballot.chair,
     electrician: ballot.electrician,

@@ -103,6 +103,7 @@ test "a stranger, the site's admin and a visitor can do nothing" with scenarios 
       expect person.post_call(Server.roll.owners(b.id)).status() == status
       expect person.post_call(Server.quotes.get(b.id)).status() == status
       expect person.post_call(Server.voting.proposal(b.id)).status() == status
+      expect person.post_call(Server.voting.runoff(b.id)).status() == status
       expect person.post_call(Server.voting.tally(b.id)).status() == status
     }
   })

@@ -4,6 +4,7 @@ import calls { CallError }
 import error
 import server/backend { User }
 import server/private_rows { Private }
+import ../share/agenda { Runoff }
 import ../share/ballot { Ballot, Owner, Part }
 import ../share/outcome { Paper }
 import ../share/quote { Quote }
@@ -24,6 +25,7 @@ pub type Kind =
   | owners
   | quote
   | proposal
+  | runoff
   | my_paper
   | tally
   | permission(Action)
@@ -37,6 +39,7 @@ type Reply =
   | owners(List<ListedOwner>?)
   | quote(Quote?)
   | proposal(Proposal?)
+  | runoff(Runoff?)
   | my_paper(Paper?)
   | tally(Tally?)
   | permitted
@@ -60,6 +63,7 @@ fn answer(db: State, query: Query) -> Reply {
     :owners => :owners(roll.owners(user, db, id))
     :quote => :quote(quotes.get(user, db, id))
     :proposal => :proposal(voting.proposal(user, db, id))
+    :runoff => :runoff(voting.runoff(user, db, id))
     :my_paper => :my_paper(voting.my_paper(user, db, id))
     :tally => :tally(voting.tally(user, db, id))
     :permission(action) => {
@@ -214,6 +218,7 @@ proof fn agree_for_each_kind(kind: Kind, before: Reply, after: Reply) {
   require if kind is :owners { identical(before, after) }
   require if kind is :quote { identical(before, after) }
   require if kind is :proposal { identical(before, after) }
+  require if kind is :runoff { identical(before, after) }
   require if kind is :my_paper { identical(before, after) }
   require if kind is :tally { identical(before, after) }
   require if kind is :permission(_) { identical(before, after) }

@@ -132,6 +132,7 @@ fn all_about(id: Text, person: TestClient) -> List<Text> {
     person.post_call(Server.ballots.round_links(id)),
     person.post_call(Server.roll.owners(id)),
     person.post_call(Server.quotes.get(id)),
+    person.post_call(Server.voting.runoff(id)),
     person.post_call(Server.voting.tally(id)),
   ]
 

@@ -14,7 +14,7 @@ with scenarios, test_tabs
 
 fn radio(question: Int, answer: Int) -> Text { css("#question-{question} input[value='{answer}']") }
 
-fn choose(tab: BrowserTab, question: Int, answer: Int) { tab.click(radio(question, answer)) }
+pub fn choose(tab: BrowserTab, question: Int, answer: Int) { tab.click(radio(question, answer)) }
 
 fn choose_all(tab: BrowserTab, answers: [Int]) {
   for i, answer in answers { choose(tab, i + 1, answer) }

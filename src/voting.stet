@@ -3,6 +3,7 @@ import calls { Seen }
 import time
 import server/backend { Tx, User }
 import server/private_rows { Private }
+import ../share/agenda { Runoff }
 import ../share/ballot { Ballot, Contact, Owner }
 import ../share/outcome { Paper, answers_it_all, is_complete }
 import ../share/quote { Quote }
@@ -69,6 +70,14 @@ const changed_message = "The quote or the owners have changed since you saw them
 
 // Perth is the last of the capitals to finish each day, and it has no daylight saving.
 fn today_in_perth(now: Moment) -> time.Date { time.date(now + 8h) }
+
+// Returns none for an ordinary round.
+export query runoff(user: User, db: State, id: Text) -> Runoff? {
+  claim succeeds == access.is_on_ballot(db, user, id)
+  claim if succeeds { result == db.ballots.row(id)?.runoff }
+
+  access.ballot(db, user, id, :view).runoff
+}
 
 export query my_paper(user: User, db: State, id: Text) -> Paper? {
   claim succeeds == access.is_on_ballot(db, user, id)

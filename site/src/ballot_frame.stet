@@ -44,7 +44,7 @@ pub view BallotFrame(id: Text, children: view()) at "/ballots/{id}" in Shell {
         </p>
       }
     </hgroup>
-    <StageBadge stage={@ballot.stage}/>
+    <div class="row"><StageBadge stage={@ballot.stage} is_runoff={@ballot.is_runoff}/></div>
   </header>
   <tabs.Tabs
     id="ballot"

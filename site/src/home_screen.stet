@@ -41,7 +41,7 @@ view HomeScreen() at "/" in Shell {
 view BuildingCard(summary: Summary) {
   <li class="card">
     <div class="row">
-      <StageBadge stage={summary.stage}/>
+      <StageBadge stage={summary.stage} is_runoff={summary.is_runoff}/>
       <small class="muted end">"You're {summary.my_parts.map(describe).join(" and ")}"</small>
     </div>
     <h2>

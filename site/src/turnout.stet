@@ -37,7 +37,11 @@ view OwnVote(ballot: Summary) {
       <TabLink class="button" href="/ballots/{ballot.id}/vote">"Review my vote"</TabLink>
     } else {
       <h3>"You haven't voted yet"</h3>
-      <p>"Answer all of the electrician's questions in one sitting. It takes a few minutes."</p>
+      if ballot.is_runoff {
+        <p>"This is a runoff, to settle a tie. No vote carries over, so you must vote again."</p>
+      } else {
+        <p>"Answer all of the electrician's questions in one sitting. It takes a few minutes."</p>
+      }
       <TabLink class="button primary" href="/ballots/{ballot.id}/vote">"Vote now"</TabLink>
     }
   </div>

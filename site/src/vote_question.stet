@@ -1,21 +1,23 @@
 // One question on an owner's paper, with the answers that have to win for it to be reached.
 import icons { Icon }
+import ../../share/agenda { Agenda }
 import ../../share/money { Dollars, dollars }
 import ../../share/outcome { Paper, is_answered }
 import ../../share/quote { Choice, Question, Quote, Step }
 import ./quote_tree { AnswerText, price_range }
 
 pub view VoteQuestion(
-  quote: Quote,
+  agenda: Agenda,
   question: Question,
   paper: Paper,
   is_locked: Bool = false,
   shows_gap: Bool = false,
   on.choose: Int,
 ) {
-  live route = quote.route_to(question)
+  // A settled step isn't a condition, since it has already won.
+  live route = agenda.quote.route_to(question).filter(step => agenda.asks(step.question))
   live is_missing = shows_gap and not is_answered(paper, question)
-  live cost_before = quote.cost_before(question)
+  live cost_before = agenda.quote.cost_before(question)
 
   <fieldset
     id="question-{question.id}"
@@ -31,7 +33,7 @@ pub view VoteQuestion(
     </legend>
     if not question.wording.note.is_blank() { <p class="muted">{question.wording.note}</p> }
     <div class="options">
-      for answer in question.wording.answers {
+      for answer in agenda.answers_to(question) {
         <label class="option">
           <input
             type="radio"
@@ -43,7 +45,7 @@ pub view VoteQuestion(
           <span class="option-words">
             <AnswerText answer={answer}/>
             <Totals
-              quote={quote}
+              quote={agenda.quote}
               choice={question.choice(answer)}
               so_far={@cost_before + answer.price}
             />

@@ -6,30 +6,33 @@ import widgets/toasts
 import ../../share/agenda { Agenda }
 import ../../share/money { dollars }
 import ../../share/outcome { Paper, is_answered, trace }
-import ../../share/quote { Quote }
 import ../../src/ballots
 import ../../src/quotes
 import ../../src/voting
 import ./ballot_frame { BallotFrame }
+import ./quote_tree { AnswerText }
 import ./unsent_vote { UnsentWarning }
 import ./vote_question { VoteQuestion }
 
 view VoteScreen(id: Text) at "/ballots/{id}/vote" in BallotFrame {
   live ballot = await Server.ballots.summary(id)
   live visible = await Server.quotes.get(id)
+  live runoff = await Server.voting.runoff(id)
   live saved = await Server.voting.my_paper(id)
+  live shown = @visible.map(quote => Agenda { quote, runoff: @runoff })
 
-  if @ballot.allowed.has(:vote) and @visible is some(quote) {
-    <PaperForm id={id} quote={quote} saved={@saved}/>
-  } else if @saved is some(paper) and @visible is some(quote) {
+  if @ballot.allowed.has(:vote) and @shown is some(agenda) {
+    <PaperForm id={id} agenda={agenda} saved={@saved}/>
+  } else if @saved is some(paper) and @shown is some(agenda) {
     <p class="alert">"Voting has closed. These are your answers, as they were counted."</p>
     <div class="with-aside">
       <div class="stack">
-        for question in quote.branch(none) {
-          <VoteQuestion quote={quote} question={question} paper={paper} is_locked={true}/>
+        <SettledSteps agenda={agenda}/>
+        for question in agenda.asked() {
+          <VoteQuestion agenda={agenda} question={question} paper={paper} is_locked={true}/>
         }
       </div>
-      <aside class="card stack your-way"><YourWay quote={quote} paper={paper}/></aside>
+      <aside class="card stack your-way"><YourWay agenda={agenda} paper={paper}/></aside>
     </div>
   } else {
     <div class="empty">
@@ -47,11 +50,11 @@ view VoteScreen(id: Text) at "/ballots/{id}/vote" in BallotFrame {
   }
 }
 
-view PaperForm(id: Text, quote: Quote, saved: Paper?) {
+view PaperForm(id: Text, agenda: Agenda, saved: Paper?) {
   live paper = unsent_vote.current_paper(id, saved)
   var shows_gaps = false
   live decision = calls.deciding_on(saved)
-  live questions = quote.branch(none)
+  live questions = agenda.asked()
   live answered = @questions.count(question => is_answered(@paper, question))
 
   fn send() {
@@ -75,9 +78,10 @@ view PaperForm(id: Text, quote: Quote, saved: Paper?) {
           "If your neighbours take the building another way, you still have a full say in what happens next."
         </p>
       </hgroup>
+      <SettledSteps agenda={agenda}/>
       for question in @questions {
         <VoteQuestion
-          quote={quote}
+          agenda={agenda}
           question={question}
           paper={@paper}
           shows_gap={@shows_gaps}
@@ -86,7 +90,7 @@ view PaperForm(id: Text, quote: Quote, saved: Paper?) {
       }
     </div>
     <aside class="card stack your-way">
-      <YourWay quote={quote} paper={@paper}/>
+      <YourWay agenda={agenda} paper={@paper}/>
       <label>
         "{@answered} of {@questions.size} answered"
         <progress value={@answered} max={@questions.size}></progress>
@@ -102,9 +106,23 @@ view PaperForm(id: Text, quote: Quote, saved: Paper?) {
   </form>
 }
 
+view SettledSteps(agenda: Agenda) {
+  live steps = agenda.settled_steps()
+
+  if not @steps.is_empty() {
+    <div class="card stack settled-steps">
+      <hgroup>
+        <h3>"Settled"</h3>
+        <p>"This was decided before the tie, so it isn't asked again. It's in every total."</p>
+      </hgroup>
+      for step in @steps key step.question.id { <AnswerText answer={step.answer}/> }
+    </div>
+  }
+}
+
 // The job that would win if this were the only paper.
-view YourWay(quote: Quote, paper: Paper) {
-  live job = trace(Agenda { quote }, [paper])
+view YourWay(agenda: Agenda, paper: Paper) {
+  live job = trace(agenda, [paper])
 
   <h3>"Your first choice"</h3>
   if @job.steps.is_empty() {
