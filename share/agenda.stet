@@ -1,4 +1,5 @@
 // What a ballot asks its owners: all of its quote, or in a runoff, the part that a tie left open.
+import ./money { Dollars }
 import ./quote { Answer, Choice, Question, Quote, Step, is_route }
 
 // A step that an earlier round decided, with that round's number, votes and turnout.
@@ -24,6 +25,13 @@ pub fn Agenda.asks(self, question: Question) -> Bool {
 
 // In the order that someone would read them.
 pub fn Agenda.asked(self) -> List<Question> { @quote.branch(none).filter(it => @asks(it)) }
+
+// The totals of the whole jobs that can still win.
+pub fn Agenda.possible_totals(self) -> List<Dollars> {
+  if @runoff is none { return @quote.possible_totals() }
+  first = @asked().first() else panic("a runoff asks the question that tied")
+  @quote.totals_among(first, @answers_to(first))
+}
 
 pub fn Agenda.settled_steps(self) -> List<Step> {
   claim is_route(@quote, result) and result.size == @settled().size

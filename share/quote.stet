@@ -172,6 +172,12 @@ pub fn Quote.totals_through(self, choice: Choice, so_far: Dollars) -> List<Dolla
   next.wording.answers.flat_map(it => @totals_through(next.choice(it), so_far + it.price))
 }
 
+// The totals of the whole jobs that go through any of these answers to a question.
+pub fn Quote.totals_among(self, question: Question, answers: [Answer]) -> List<Dollars> {
+  cost = @cost_before(question)
+  answers.flat_map(answer => @totals_through(question.choice(answer), cost + answer.price))
+}
+
 // ## What the claims mean
 
 // Question `i` has an id and a place of its own, which is first or after an earlier one's answer.

@@ -1,5 +1,6 @@
 import random
 import ./agenda { Agenda }
+import ./money { Dollars }
 import ./outcome { Paper, is_complete, paper_with, runoff_paper, size_runoff, three_sizes }
 import ./quote { Growths, Question, answer_to, grown }
 
@@ -74,6 +75,14 @@ fn Model.count(edit self, quote: Quote, round: Int, papers: [Paper]) {
   }
 }
 
+// Goes back from an answer to the first question, adding up the prices.
+fn total_at(quote: Quote, choice: Choice?) -> Dollars {
+  last = choice else return 0
+  question = quote.question(last.question) else panic("it's in the quote")
+  answer = question.answer(last.answer) else panic("it's in the quote")
+  answer.price + total_at(quote, question.follows)
+}
+
 fn any_paper(offered: [Choice], edit rng: random.Rng) -> Paper {
   var choices: List<Choice> = offered
   rng.shuffle(edit choices)
@@ -90,12 +99,13 @@ test "runoff after runoff agrees with a plain model" (growths: Growths, seed: u3
     tally = Tally(agenda, papers)
     expect Set.of(tally.counts.map(it => it.choice)) == Set.of(offered)
 
+    endings = offered.filter(choice => quote.after(choice) is none)
+    expect agenda.possible_totals().sorted() == endings.map(it => total_at(quote, it)).sorted()
+
     model.count(quote, round, papers)
     expect tally.outcome.steps.map(it => it.choice()) == model.path.map(it => it.choice)
     expect tally.outcome.tie == model.question
-    expect tally.outcome.total == model.path.sum(
-      it => quote.question(it.choice.question)?.answer(it.choice.answer)?.price else 0
-    )
+    expect tally.outcome.total == total_at(quote, model.path.last()?.choice)
 
     runoff = runoff_of(tally, round) else break
     expect runoff.settled == model.path and runoff.offered.all(it => offered.has(it))

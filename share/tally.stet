@@ -41,9 +41,7 @@ pub fn Tally.tied_answers(self) -> List<Answer> {
 // The totals of the whole jobs that go through the tied answers.
 pub fn Tally.tied_totals(self) -> List<Dollars> {
   question = @outcome.tie else return []
-  @tied_answers().flat_map(answer => {
-    @agenda.quote.totals_through(question.choice(answer), @outcome.total + answer.price)
-  })
+  @agenda.quote.totals_among(question, @tied_answers())
 }
 
 // The parts of the result's heading, which are the winning answers.

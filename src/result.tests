@@ -57,7 +57,7 @@ test "a tie is explained, and the total stops before it" {
   })
 }
 
-fn unfinished(range: Str) -> List<Text> {
+pub fn unfinished(range: Str) -> List<Text> {
   ["This isn't a whole job yet. With one of the tied answers, the whole job would cost {range}."]
 }
 

@@ -1,10 +1,11 @@
 // What the page shows of a runoff, against figures that were worked out by hand.
-import test_tabs { css }
-import server/scenarios
+import test_tabs { BrowserTab, css }
+import server/scenarios { kill, start }
 import ../share/outcome { runoff_paper }
 import ../share/runoff { first_paper }
 import ./banksia { five_owners_voted }
 import ./main { play }
+import ./result { unfinished }
 import ./vote_screen { choose }
 import ./voting
 
@@ -67,5 +68,114 @@ test "a runoff of the first question has nothing settled, and asks everything" {
     tab = b.ann.open_tab("/ballots/{b.hold_runoff().id}/vote")
     expect tab.count(css(".settled-steps")) == 0 and tab.count(css("fieldset")) == 5
     expect tab.texts(css("#question-2 .option strong")) == ["6.6 kW", "13.2 kW", "3 kW"]
+  })
+}
+
+fn check_marks(tab: BrowserTab, within: Str) {
+  expect tab.texts(css("{within} .settled > .answer :is(strong, .mark)"))
+    == ["Install panels", "Settled: 4 of 5 in round 1"]
+  expect tab.texts(css("{within} .out > .answer strong"))
+    == ["3 kW", "5 kWh battery", "No battery", "No panels"]
+  expect tab.count(css("{within} .out > .answer .mark", text: "Out")) == 4
+}
+
+test "its Quote tab has the whole quote, and marks what's settled and what's out" {
+  set_time_limit(2m)
+  play(() => {
+    (b, _) = five_owners_voted()
+    tab = b.eli.open_tab("/ballots/{b.hold_runoff().id}/quote")
+    expect tab.is_visible("5 questions, of which this runoff asks 3")
+    expect tab.is_visible("Possible totals: $8,200 to $29,100, including GST.")
+    expect tab.count(css(".question")) == 5 and tab.count(css(".answer")) == 11
+    check_marks(tab, ".tree")
+    tab.visit("/ballots/{b.id}/quote")
+    expect tab.is_visible("5 questions") and tab.count(css(".mark")) == 0
+  })
+}
+
+// ## The result
+
+// The heading, the total and the share per owner.
+fn verdict(tab: BrowserTab) -> List<Text> { tab.texts(css(".verdict :is(h2, strong, strong + p)")) }
+
+fn votes_column(tab: BrowserTab) -> List<Text> { tab.texts(css("td:nth-child(3)")) }
+
+test "its result has the whole path, and the round that decided each settled step" {
+  set_time_limit(2m)
+  play(() => {
+    (b, owners) = five_owners_voted()
+    second = b.hold_runoff()
+    wishes = [(1, 1), (1, 1), (2, 1), (2, 2), (2, 2)]
+    _ = second.decide(owners, wishes.map(((size, battery)) => runoff_paper(size, 2, battery)))
+    for person in [copy b.ann, copy b.eli] {
+      tab = person.open_tab("/ballots/{second.id}")
+      expect verdict(tab) == [
+        "Install panels → 13.2 kW → 20 kWh battery",
+        "$29,100",
+        "About $5,820 per owner, if split evenly",
+      ]
+      expect votes_column(tab) == ["4 of 5 in round 1", "3 of 5", "3 of 5"]
+      expect tab.texts(css(".job-total span")) == ["Total", "$29,100"]
+      expect tab.texts(css(".vote-count"))
+        == ["2 votes", "0 votes", "5 votes", "3 votes", "3 votes", "2 votes"]
+      check_marks(tab, ".every-question")
+    }
+
+    first = b.ann.open_tab("/ballots/{b.id}")
+    expect first.texts(css(".verdict h2, .verdict strong")) == ["Install panels", "$2,400"]
+    expect first.has_text(css(".tie-notice"), "“6.6 kW” and “13.2 kW” had 2 votes each.")
+    expect first.texts(css(".unfinished")) == unfinished("$8,200 to $29,100")
+    expect votes_column(first) == ["4 of 5"] and first.count(css(".vote-count")) == 11
+  })
+}
+
+test "a runoff that ties further on has its own runoff, which outlasts a restart" {
+  set_time_limit(2m)
+  play(() => {
+    (b, owners) = five_owners_voted()
+    second = b.hold_runoff()
+    wishes = [(1, 1), (1, 1), (1, 2), (2, 2)]
+    _ = second.decide(owners, wishes.map(((size, battery)) => runoff_paper(size, battery, 1)))
+    tab = b.ann.open_tab("/ballots/{second.id}")
+    expect tab.texts(css(".job-total span")) == ["Agreed so far", "$8,200"]
+    expect tab.texts(css(".unfinished")) == unfinished("$8,200 to $17,100")
+
+    third = second.hold_runoff()
+    tab.visit("/ballots/{third.id}/vote")
+    expect tab.texts(css("h1, .settled-steps strong, .option strong"))
+      == ["Banksia Court, round 3", "Install panels", "6.6 kW", "10 kWh battery", "No battery"]
+    choose(tab, 3, 1)
+    tab.click("Send my vote")
+    _ = third.close()
+    for _ in 0..2 {
+      tab.visit("/ballots/{third.id}")
+      expect verdict(tab) == [
+        "Install panels → 6.6 kW → 10 kWh battery",
+        "$17,100",
+        "About $3,420 per owner, if split evenly",
+      ]
+      expect votes_column(tab) == ["4 of 5 in round 1", "3 of 4 in round 2", "1 of 1"]
+      kill()
+      start([])
+    }
+  })
+}
+
+test "if nobody votes in a runoff, what's settled stands, and what's out stays out" {
+  set_time_limit(2m)
+  play(() => {
+    (b, _) = five_owners_voted()
+    second = b.hold_runoff()
+    _ = second.close()
+    tab = b.ann.open_tab("/ballots/{second.id}")
+    expect tab.texts(css(".verdict :is(.kicker, h2, strong)"))
+      == ["Nobody voted", "Install panels", "Agreed so far, including GST", "$2,400"]
+    expect tab.has_text(css(".tie-notice"), "“6.6 kW” and “13.2 kW” are tied, since nobody voted.")
+    expect tab.texts(css(".unfinished")) == unfinished("$8,200 to $29,100")
+    expect votes_column(tab) == ["4 of 5 in round 1"] and tab.count(css(".vote-count")) == 6
+
+    tab.visit("/ballots/{second.hold_runoff().id}/vote")
+    expect tab.count(css("fieldset")) == 3
+    expect tab.texts(css("#question-2 .option strong")) == ["6.6 kW", "13.2 kW"]
   })
 }

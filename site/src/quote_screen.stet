@@ -1,8 +1,9 @@
 // The quote, which the electrician edits and everyone else reads.
 import icons { Icon }
-import ../../share/quote { Quote }
+import ../../share/agenda { Agenda }
 import ../../src/ballots { Summary }
 import ../../src/quotes
+import ../../src/voting
 import ./ballot_frame { BallotFrame }
 import ./quote_editor { QuoteEditor, SendButton }
 import ./quote_tree { QuoteTree, price_range }
@@ -10,13 +11,14 @@ import ./quote_tree { QuoteTree, price_range }
 view QuoteScreen(id: Text) at "/ballots/{id}/quote" in BallotFrame {
   live ballot = await Server.ballots.summary(id)
   live visible = await Server.quotes.get(id)
+  live runoff = await Server.voting.runoff(id)
 
   if @visible is some(quote) {
-    if not quote.is_empty() { <QuoteHeading ballot={@ballot} quote={quote}/> }
+    if not quote.is_empty() { <QuoteHeading ballot={@ballot} agenda={Agenda { quote, runoff: @runoff }}/> }
     if @ballot.allowed.has(:write_quote) {
       <QuoteEditor id={id} quote={quote}/>
     } else {
-      <QuoteTree quote={quote}/>
+      <QuoteTree quote={quote} runoff={@runoff}/>
     }
   } else {
     <div class="empty">
@@ -27,11 +29,16 @@ view QuoteScreen(id: Text) at "/ballots/{id}/quote" in BallotFrame {
   }
 }
 
-view QuoteHeading(ballot: Summary, quote: Quote) {
+view QuoteHeading(ballot: Summary, agenda: Agenda) {
+  quote = agenda.quote
+
   <div class="row">
     <hgroup>
-      <h2>{quote.questions.size.with_noun("question", "questions")}</h2>
-      <p>"Possible totals: {price_range(quote.possible_totals())}, including GST."</p>
+      <h2>
+        {quote.questions.size.with_noun("question", "questions")}
+        if ballot.is_runoff { ", of which this runoff asks {agenda.asked().size}" }
+      </h2>
+      <p>"Possible totals: {price_range(agenda.possible_totals())}, including GST."</p>
     </hgroup>
     <div class="row end">
       match ballot.stage {

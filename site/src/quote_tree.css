@@ -21,7 +21,7 @@
 
 .question h3 { margin: 0; color: inherit; font-size: 1rem; line-height: 1.35 }
 .question p { margin: 0.2rem 0 0; font-size: 0.8rem; opacity: 0.85 }
-.passed-by > .question { background: var(--muted); color: var(--foreground) }
+:is(.passed-by, .out > .branch) > .question { background: var(--muted); color: var(--foreground) }
 
 li {
   --line: 2px solid var(--wire);
@@ -57,6 +57,9 @@ li.won::before, li:has(~ .won)::after { z-index: 2; border-color: var(--sun) }
 
 .won > .answer { border-color: var(--sun); background: var(--sun-wash); box-shadow: 0 0 0 1px var(--sun) }
 .passed-by .answer { background: none }
+
+.mark { justify-self: start; white-space: normal }
+.out > .answer { border-style: dashed; background: none; color: var(--muted-foreground) }
 
 .answer-text { display: grid; flex: 1; grid-template-columns: 1fr auto; gap: 0.1rem 0.75rem; overflow-wrap: anywhere }
 .answer-text small { grid-column: 1 / -1; color: var(--muted-foreground); font-weight: normal }

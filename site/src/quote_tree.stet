@@ -1,11 +1,14 @@
 // Draws a quote as a tree. The electrician edits it there, and the result is shown on it.
+import ../../share/agenda { Runoff, Settled }
 import ../../share/money { Dollars, dollars }
 import ../../share/quote { Answer, Choice, Question, Quote }
 
-// `path` has the answers to light up, and is none until there's a result. `question_extra` and
-// `answer_extra` add to those boxes, and `ending_extra` goes wherever an answer ends the job.
+// `runoff` marks what's settled and what's out. `path` has the answers to light up, and is none
+// until there's a result. `question_extra` and `answer_extra` add to those boxes, and
+// `ending_extra` goes wherever an answer ends the job.
 pub view QuoteTree(
   quote: Quote,
+  runoff: Runoff? = none,
   path: List<Choice>? = none,
   question_extra: view(Question) = view(_question) {},
   answer_extra: view(Choice) = view(_choice) {},
@@ -15,6 +18,7 @@ pub view QuoteTree(
     <div class="tree">
       <Branch
         quote={quote}
+        runoff={runoff}
         question={first}
         path={path}
         question_extra={question_extra}
@@ -27,6 +31,7 @@ pub view QuoteTree(
 
 view Branch(
   quote: Quote,
+  runoff: Runoff?,
   question: Question,
   path: List<Choice>?,
   question_extra: view(Question),
@@ -46,12 +51,24 @@ view Branch(
     <ul>
       for answer in question.wording.answers {
         choice = question.choice(answer)
-        <li class.won={path?.has(choice) == true}>
-          <div class="answer"><AnswerText answer={answer}/> answer_extra(choice)</div>
+        settled = runoff?.settled.first_where(it => it.choice == choice)
+        is_out = settled is none and runoff?.offered.has(choice) == false
+        <li class.won={path?.has(choice) == true} class.settled={settled is not none} class.out={is_out}>
+          <div class="answer">
+            <AnswerText answer={answer}/>
+            if settled is some(earlier) {
+              <span class="badge success mark">"Settled: {votes_in_round(earlier)}"</span>
+            } else if is_out {
+              <span class="badge mark">"Out"</span>
+            } else {
+              answer_extra(choice)
+            }
+          </div>
           if quote.after(choice) is some(next) {
             <Branch
               key={next.id}
               quote={quote}
+              runoff={runoff}
               question={next}
               path={path}
               question_extra={question_extra}
@@ -89,6 +106,10 @@ pub view AnswerText(answer: Answer) {
 pub fn title_of(quote: Quote, question: Question) -> Text {
   last = quote.route_to(question).last() else return question.wording.text
   "{question.wording.text} (after {last.answer.label})"
+}
+
+pub fn votes_in_round(settled: Settled) -> Text {
+  "{settled.votes} of {settled.paper_count} in round {settled.round}"
 }
 
 pub fn price_range(totals: [Dollars]) -> Text {

@@ -9,7 +9,7 @@ import ../../share/money { dollars, even_share }
 import ../../share/quote { Choice, Question, Step }
 import ../../share/tally { Tally }
 import ../../src/ballots { Summary }
-import ./quote_tree { QuoteTree, price_range }
+import ./quote_tree { QuoteTree, price_range, votes_in_round }
 
 pub view BallotResult(ballot: Summary, tally: Tally, next_round: Text?, may_start: Bool) {
   <Verdict ballot={ballot} tally={tally}/>
@@ -21,7 +21,7 @@ pub view BallotResult(ballot: Summary, tally: Tally, next_round: Text?, may_star
       <h2>"How every question went"</h2>
       <p>"The gold line is the winning path. Prices on the other branches aren't in the total."</p>
     </hgroup>
-    <QuoteTree quote={tally.agenda.quote} path={tally.outcome.steps.map(step => step.choice())}>
+    <QuoteTree quote={tally.agenda.quote} runoff={tally.agenda.runoff} path={tally.outcome.steps.map(step => step.choice())}>
       view question_extra(question) {
         if tally.outcome.tie?.id == question.id { <span class="badge tied">"Tied"</span> }
       }
@@ -129,12 +129,19 @@ data Line { id: Int, answer: Text, detail: Text, question: Text, votes: Text, pr
 Line is fields.Fields
 
 fn line_for(tally: Tally, step: Step) -> Line {
+  choice = step.choice()
+  votes: Text = if tally.agenda.settled().first_where(it => it.choice == choice) is some(earlier) {
+    votes_in_round(earlier)
+  } else {
+    "{tally.votes(choice)} of {tally.paper_count}"
+  }
+
   Line {
     id: step.question.id,
     answer: step.answer.label,
     detail: step.answer.detail,
     question: step.question.wording.text,
-    votes: "{tally.votes(step.choice())} of {tally.paper_count}",
+    votes,
     price: dollars(step.answer.price),
   }
 }
@@ -146,7 +153,7 @@ view JobSheet(ballot: Summary, tally: Tally) {
   live columns = [
     data_table.column("answer", "Chosen", sortable: false),
     data_table.column("question", "Question", sortable: false),
-    data_table.column("votes", "Votes", sortable: false, width: 110, numeric: true),
+    data_table.column("votes", "Votes", sortable: false, width: if ballot.is_runoff { 190 } else { 110 }, numeric: true),
     data_table.column("price", "Price", sortable: false, width: 130, numeric: true),
   ]
   live table = data_table.table(@lines, line => "{line.id}", @columns, is_paged: false)
