@@ -135,7 +135,7 @@ test "on a phone, the heading splits none of its answers" {
 fn is_one_line(box: BoundingBox) -> Bool { box.height < 40 }
 
 // Each of these answers leads to the question that offers the next.
-fn chain_of(labels: [Text]) -> Quote {
+pub fn chain_of(labels: [Text]) -> Quote {
   questions = List.filled_by(labels.size, i => {
     var wording = yes_or_no("Which?")
     wording.answers[0].label = labels[i]

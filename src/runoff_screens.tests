@@ -1,11 +1,13 @@
 // What the page shows of a runoff, against figures that were worked out by hand.
 import test_tabs { BrowserTab, css }
-import server/scenarios { kill, start }
-import ../share/outcome { runoff_paper }
+import server/scenarios { becomes_true, kill, start }
+import ../share/outcome { paper_with, runoff_paper }
 import ../share/runoff { first_paper }
-import ./banksia { five_owners_voted }
+import ./ballots
+import ./banksia { Banksia, five_owners_voted, tied, voting_on }
 import ./main { play }
-import ./result { unfinished }
+import ./notices { mailed_after }
+import ./result { chain_of, unfinished }
 import ./vote_screen { choose }
 import ./voting
 
@@ -177,5 +179,129 @@ test "if nobody votes in a runoff, what's settled stands, and what's out stays o
     tab.visit("/ballots/{second.hold_runoff().id}/vote")
     expect tab.count(css("fieldset")) == 3
     expect tab.texts(css("#question-2 .option strong")) == ["6.6 kW", "13.2 kW"]
+  })
+}
+
+// ## Holding one
+
+test "the chair is shown what's settled, what's asked and who may vote, and opens it" {
+  set_time_limit(2m)
+  play(() => {
+    (b, _) = five_owners_voted()
+    tab = b.cath.open_tab("/ballots/{b.id}")
+    expect tab.texts(css(".run-again button")) == ["Hold a runoff", "Start another round"]
+    tab.click("Hold a runoff")
+    tab.click("Not yet")
+    expect b.ann.send(Server.ballots.list()).size == 1
+
+    tab.click("Hold a runoff")
+    expect tab.has_text(
+      css("dialog[open]"),
+      "5 owners will be emailed, and will vote again on 3 questions, with totals of $8,200 to $29,100.",
+    )
+    expect tab.texts(css(".terms dd")) == [
+      "“Install panels” at $2,400",
+      "“Which size of system?”, between “6.6 kW” and “13.2 kW”, and every question below those",
+    ]
+    check_marks(tab, "dialog")
+    expect tab.count(css("dialog .answer")) == 11 and tab.count(css(".locked-owners li")) == 5
+    expect tab.is_visible("Gus, Unit 5, gus@example.com")
+
+    tab.type("Ask them to vote by (optional)", "2027-02-14")
+    tab.click("Open the runoff")
+    expect tab.is_visible("That date has passed.")
+    tab.type("Ask them to vote by (optional)", "2027-03-14")
+    tab.click("Open the runoff")
+    expect tab.texts(css("h1, .runoff")) == ["Banksia Court, round 2", "Runoff"]
+    expect tab.has_text(css("main"), "votes by 14 March 2027.")
+    tab.click("See the result of round 1")
+    expect tab.texts(css(".run-again :is(a, button)")) == ["Go to round 2"]
+  })
+}
+
+test "it's offered only to an approved chair, and only after a tie" {
+  set_time_limit(2m)
+  play(() => {
+    b = tied()
+    for person in [copy b.ann, copy b.eli] {
+      expect person.open_tab("/ballots/{b.id}").count(css(".run-again")) == 0
+    }
+
+    start(["CHAIRS=dee@example.com"])
+    expect b.cath.open_tab("/ballots/{b.id}").count(css(".run-again")) == 0
+
+    start(["CHAIRS=cath@example.com"])
+    second = b.hold_runoff()
+    _ = second.decide([copy b.ann], [runoff_paper(1, 1, 1)])
+    expect b.cath.open_tab("/ballots/{second.id}").texts(css(".run-again button"))
+      == ["Start another round"]
+  })
+}
+
+test "a chair who asks for a runoff in one tab and a round in another arrives at the same one" {
+  set_time_limit(2m)
+  is_runoff_first = each(true, false)
+  play(() => {
+    b = tied()
+    (runoff, ordinary) = (b.cath.open_tab("/ballots/{b.id}"), b.cath.open_tab("/ballots/{b.id}"))
+    runoff.click("Hold a runoff")
+    ordinary.click("Start another round")
+    mailed = mailed_after(() => {
+      if is_runoff_first { runoff.click("Open the runoff") }
+      ordinary.click("Start it")
+      if not is_runoff_first { runoff.click("Open the runoff") }
+    })
+
+    expect runoff.address() == ordinary.address()
+    expect runoff.texts(css("h1")) == ["Banksia Court, round 2"]
+    expect runoff.is_visible("Runoff") == is_runoff_first
+    expect mailed == if is_runoff_first { ["cath", "ann", "bo"] } else { ["eli"] }
+  })
+}
+
+test "the chair is taken to the runoff even if the page hears of it before its reply" {
+  set_time_limit(2m)
+  play(() => {
+    b = tied()
+    tab = b.cath.open_tab("/ballots/{b.id}")
+    tab.click("Hold a runoff")
+    tab.set_network(each(:late_reply(5s), :lost_reply(1)))
+    tab.click("Open the runoff")
+    expect becomes_true(45s, () => tab.texts(css("h1")) == ["Banksia Court, round 2"])
+  })
+}
+
+// Holds a runoff of `b`, has Cath choose every first answer, and looks at each screen on a phone.
+fn check_fits_a_phone(b: Banksia) {
+  tab = b.cath.open_tab("/ballots/{b.id}")
+  tab.resize(390, 800)
+  tab.click("Hold a runoff")
+  expect not tab.overflows_horizontally(css("dialog[open]"))
+  tab.click("Open the runoff")
+  second = b.hold_runoff()
+  offered = b.cath.send(Server.voting.runoff(second.id))?.offered else panic("it's a runoff")
+  for name in ["Overview", "Your vote", "Quote"] {
+    tab.click(name)
+    expect not tab.overflows_horizontally(css("html"))
+  }
+
+  _ = second.decide([copy b.cath], [Map.of(offered, it => (it.question, 1))])
+  for address in ["/ballots/{second.id}", "/"] {
+    tab.visit(address)
+    expect not tab.overflows_horizontally(css("html"))
+  }
+}
+
+test "no screen of a runoff scrolls sideways on a phone" {
+  set_time_limit(2m)
+  play(() => check_fits_a_phone(five_owners_voted().0))
+}
+
+test "nor does one whose settled and tied answers are of the longest length" {
+  set_time_limit(2m)
+  play(() => {
+    b = voting_on(chain_of(["W".repeat(80), "M".repeat(80)]))
+    _ = b.decide([copy b.ann, copy b.bo], [1, 2].map(answer => paper_with([(1, 1), (2, answer)])))
+    check_fits_a_phone(b)
   })
 }

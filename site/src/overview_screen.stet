@@ -27,16 +27,23 @@ view OverviewScreen(id: Text) at "/ballots/{id}" in BallotFrame {
         }
         if @ballot.allowed.has(:arrange) { <BuildingSettings ballot={@ballot}/> }
       </div>
-      <HowItWorks/>
+      <HowItWorks is_runoff={@ballot.is_runoff}/>
     </div>
   }
 }
 
-view HowItWorks() {
+view HowItWorks(is_runoff: Bool) {
   <aside class="stack">
     <h2>"How it's decided"</h2>
     <ul class="principles">
-      <li><Icon name={icons.git_fork}/>"Every owner answers every question, on every branch."</li>
+      <li>
+        <Icon name={icons.git_fork}/>
+        if is_runoff {
+          "The steps before the tie are settled. Every owner chooses among the tied answers, and answers every question below them."
+        } else {
+          "Every owner answers every question, on every branch."
+        }
+      </li>
       <li>
         <Icon name={icons.route}/>
         "The answer with the most votes wins, and leads to the next question."

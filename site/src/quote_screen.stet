@@ -14,7 +14,9 @@ view QuoteScreen(id: Text) at "/ballots/{id}/quote" in BallotFrame {
   live runoff = await Server.voting.runoff(id)
 
   if @visible is some(quote) {
-    if not quote.is_empty() { <QuoteHeading ballot={@ballot} agenda={Agenda { quote, runoff: @runoff }}/> }
+    if not quote.is_empty() {
+      <QuoteHeading ballot={@ballot} agenda={Agenda { quote, runoff: @runoff }}/>
+    }
     if @ballot.allowed.has(:write_quote) {
       <QuoteEditor id={id} quote={quote}/>
     } else {

@@ -53,7 +53,11 @@ view Branch(
         choice = question.choice(answer)
         settled = runoff?.settled.first_where(it => it.choice == choice)
         is_out = settled is none and runoff?.offered.has(choice) == false
-        <li class.won={path?.has(choice) == true} class.settled={settled is not none} class.out={is_out}>
+        <li
+          class.won={path?.has(choice) == true}
+          class.settled={settled is not none}
+          class.out={is_out}
+        >
           <div class="answer">
             <AnswerText answer={answer}/>
             if settled is some(earlier) {

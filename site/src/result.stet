@@ -5,23 +5,30 @@ import locale
 import router
 import extra/data_table
 import widgets/dialog
+import ../../share/agenda { Agenda }
 import ../../share/money { dollars, even_share }
 import ../../share/quote { Choice, Question, Step }
+import ../../share/runoff { runoff_of }
 import ../../share/tally { Tally }
 import ../../src/ballots { Summary }
 import ./quote_tree { QuoteTree, price_range, votes_in_round }
+import ./runoff_dialog { RunoffDialog }
 
 pub view BallotResult(ballot: Summary, tally: Tally, next_round: Text?, may_start: Bool) {
   <Verdict ballot={ballot} tally={tally}/>
   if tally.outcome.tie is some(tied) { <TieNotice tally={tally} tied={tied}/> }
-  <NextRound ballot={ballot} next_round={next_round} may_start={may_start}/>
+  <NextRound ballot={ballot} tally={tally} next_round={next_round} may_start={may_start}/>
   if not tally.outcome.steps.is_empty() { <JobSheet ballot={ballot} tally={tally}/> }
   <section class="stack every-question">
     <hgroup>
       <h2>"How every question went"</h2>
       <p>"The gold line is the winning path. Prices on the other branches aren't in the total."</p>
     </hgroup>
-    <QuoteTree quote={tally.agenda.quote} runoff={tally.agenda.runoff} path={tally.outcome.steps.map(step => step.choice())}>
+    <QuoteTree
+      quote={tally.agenda.quote}
+      runoff={tally.agenda.runoff}
+      path={tally.outcome.steps.map(step => step.choice())}
+    >
       view question_extra(question) {
         if tally.outcome.tie?.id == question.id { <span class="badge tied">"Tied"</span> }
       }
@@ -92,7 +99,9 @@ view TieNotice(tally: Tally, tied: Question) {
   </div>
 }
 
-view NextRound(ballot: Summary, next_round: Text?, may_start: Bool) {
+view NextRound(ballot: Summary, tally: Tally, next_round: Text?, may_start: Bool) {
+  var runoff_offer: Agenda? = none
+
   action start_round() {
     skip if running
 
@@ -117,10 +126,18 @@ view NextRound(ballot: Summary, next_round: Text?, may_start: Bool) {
   } else if may_start and ballot.allowed.has(:run_again) {
     <div class="row run-again">
       <p class="muted">"Need to settle a tie, or vote on new prices?"</p>
+      if runoff_of(tally, ballot.round) is some(runoff) {
+        <button class="primary" on.click={@runoff_offer = Agenda { ..tally.agenda, runoff }}>
+          "Hold a runoff"
+        </button>
+      }
       <button aria-busy={start_round.running} on.click={start_round()}>
         "Start another round"
       </button>
     </div>
+  }
+  if @runoff_offer is some(agenda) {
+    <RunoffDialog ballot={ballot} agenda={agenda} on.close={@runoff_offer = none}/>
   }
 }
 
@@ -153,7 +170,13 @@ view JobSheet(ballot: Summary, tally: Tally) {
   live columns = [
     data_table.column("answer", "Chosen", sortable: false),
     data_table.column("question", "Question", sortable: false),
-    data_table.column("votes", "Votes", sortable: false, width: if ballot.is_runoff { 190 } else { 110 }, numeric: true),
+    data_table.column(
+      "votes",
+      "Votes",
+      sortable: false,
+      width: if ballot.is_runoff { 190 } else { 110 },
+      numeric: true,
+    ),
     data_table.column("price", "Price", sortable: false, width: 130, numeric: true),
   ]
   live table = data_table.table(@lines, line => "{line.id}", @columns, is_paged: false)
