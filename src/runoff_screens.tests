@@ -37,8 +37,8 @@ test "its paper shows what's settled, asks the rest, and has the settled prices 
     tab = gus.open_tab("/ballots/{second.id}/vote")
     expect tab.count(css("input:checked")) == 0
       and tab.has_text(css(".your-way"), "0 of 3 answered")
-    expect tab.texts(css(".settled-steps :is(h3, strong, .added-price)"))
-      == ["Settled", "Install panels", "+$2,400"]
+    expect tab.texts(css(".settled-steps :is(h3, .muted, strong, .added-price)"))
+      == ["Settled", "Should we install solar panels?", "Install panels", "+$2,400"]
     expect tab.texts(css(".option strong"))
       == ["6.6 kW", "13.2 kW", "10 kWh battery", "No battery", "20 kWh battery", "No battery"]
     expect tab.texts(css(".option-words > small")) == [

@@ -8,5 +8,5 @@ form { max-width: none }
 .your-way dd { margin: 0; font-variant-numeric: tabular-nums }
 .sum { padding-top: 0.5rem; border-top: 1px solid var(--border); font-size: 1.15rem; font-weight: 600 }
 
-.settled-steps { --gap: 0.75rem; background: var(--muted) }
+.settled-steps { --gap: 0.75rem; background: var(--muted); overflow-wrap: anywhere }
 .settled-steps h3 { font-size: 1.15rem }

@@ -115,7 +115,12 @@ view SettledSteps(agenda: Agenda) {
         <h3>"Settled"</h3>
         <p>"This was decided before the tie, so it isn't asked again. It's in every total."</p>
       </hgroup>
-      for step in @steps key step.question.id { <AnswerText answer={step.answer}/> }
+      for step in @steps key step.question.id {
+        <div>
+          <small class="muted">{step.question.wording.text}</small>
+          <AnswerText answer={step.answer}/>
+        </div>
+      }
     </div>
   }
 }
