@@ -3,6 +3,7 @@
 import calls { Seen }
 import server/scenarios { kill, start }
 import ../share/outcome { Paper, paper_of }
+import ../share/tally { Tally }
 import ./ballots
 import ./banksia { in_voting }
 import ./main { play }
@@ -18,20 +19,32 @@ type Move =
   | vote(Roof, Person, Wishes)
   | close(Roof, Person)
   | run_again(Roof, Person)
+  | hold_runoff(Roof, Person)
   | delete_next_round(Roof)
   | restart
 
 type Moves = List<Move> where it.size <= 14
 
+// What earlier rounds have decided about the panels, and then about the size.
+data Agreed { panels: Bool? = none, small: Bool? = none }
+
+// A roof's latest ballot to have opened.
 data Model {
+  agreed: Agreed = Agreed {},
   wishes: Map<Person, Wishes> = Map(),
   is_closed: Bool = false,
   next_round: Text? = none,
 }
 
-fn Wishes.paper(self) -> Paper {
+fn Wishes.paper(self, agreed: Agreed) -> Paper {
   ids = [@panels, @small, @small_battery, @large_battery].map(it => if it { 1 } else { 2 })
-  paper_of(ids[0], ids[1], ids[2], ids[3])
+  var paper = paper_of(ids[0], ids[1], ids[2], ids[3])
+  if agreed.panels is not none { paper.retain((question, _) => question != 1) }
+  if agreed.small is some(small) {
+    paper.retain((question, _) => question == if small { 3 } else { 4 })
+  }
+
+  paper
 }
 
 // Returns none for a tie.
@@ -40,29 +53,29 @@ fn majority(all: [Wishes], wants: fn(Wishes) -> Bool) -> Bool? {
   if 2 * ayes == all.size { none } else { 2 * ayes > all.size }
 }
 
-// The usual quote's total in dollars, and whether its path stops at a tie.
-fn expected_job(all: [Wishes]) -> (Int, Bool) {
-  panels = majority(all, it => it.panels) else return (0, true)
-  if not panels { return (0, false) }
-  small = majority(all, it => it.small) else return (2_400, true)
+// The usual quote's total in dollars, and if its path stops at a tie, what's agreed before that.
+fn expected_job(agreed: Agreed, all: [Wishes]) -> (Int, Agreed?) {
+  panels = agreed.panels else majority(all, it => it.panels) else return (0, Agreed {})
+  if not panels { return (0, none) }
+  small = agreed.small else majority(all, it => it.small) else return (2_400, Agreed { panels })
   (system, battery) = if small { (8_200, 8_900) } else { (13_600, 15_500) }
   wants_battery = majority(all, it => if small { it.small_battery } else { it.large_battery })
-    else return (system, true)
-  (if wants_battery { system + battery } else { system }, false)
+    else return (system, Agreed { panels, small })
+  (if wants_battery { system + battery } else { system }, none)
 }
 
 fn agrees_with_model(moves: List<Move>) {
   play(() => {
     b = in_voting()
-    ids = [copy b.id, b.another_in_voting().id]
+    var ids = [copy b.id, b.another_in_voting().id]
     people = [copy b.cath, copy b.ann, copy b.bo, copy b.eli]
-    var models = [Model {}, Model {}]
+    var models = [Model {}, Model {}], earlier_results = Map<Text, Tally?>()
     for move in moves + [Move.close(:ours, :cath), :close(:next_door, :cath)] {
       match move {
         :vote(roof, person, wishes) => {
           edit model = models[Int(roof)]
-          previous = Seen.of(model.wishes.get(person)?.paper())
-          vote = Server.voting.cast(ids[Int(roof)], previous, wishes.paper())
+          previous = Seen.of(model.wishes.get(person)?.paper(model.agreed))
+          vote = Server.voting.cast(ids[Int(roof)], previous, wishes.paper(model.agreed))
           may_vote = person is not :eli and not model.is_closed
           expect people[Int(person)].post_call(vote).status() == if may_vote { 200 } else { 403 }
           if may_vote { model.wishes[person] = wishes }
@@ -84,6 +97,21 @@ fn agrees_with_model(moves: List<Move>) {
             expect people[Int(person)].post_call(asking).status() == 403
           }
         }
+        :hold_runoff(roof, person) => {
+          (id, model) = (copy ids[Int(roof)], copy models[Int(roof)])
+          asking = Server.ballots.hold_runoff(id, none)
+          if person is not :cath or not model.is_closed {
+            expect people[Int(person)].post_call(asking).status() == 403
+          } else if model.next_round is some(existing) {
+            expect b.cath.send(asking) == existing
+          } else if expected_job(model.agreed, model.wishes.values()).1 is some(agreed) {
+            earlier_results[id] = b.eli.send(Server.voting.tally(id))
+            ids[Int(roof)] = b.cath.send(asking)
+            models[Int(roof)] = Model { agreed }
+          } else {
+            expect b.cath.send(asking) fails e and e.kind is :invalid
+          }
+        }
         :delete_next_round(roof) => {
           if models[Int(roof)].next_round.take() is some(id) {
             b.cath.send(Server.ballots.delete(id))
@@ -96,17 +124,18 @@ fn agrees_with_model(moves: List<Move>) {
       }
 
       expect b.ann.send(Server.ballots.list()).size
-        == 2 + models.count(it => it.next_round is not none)
+        == 2 + earlier_results.size + models.count(it => it.next_round is not none)
+      for id, result in earlier_results { expect b.eli.send(Server.voting.tally(id)) == result }
       for i, model in models {
         expect b.ann.send(Server.ballots.round_links(ids[i])).next == model.next_round
         shown = b.eli.send(Server.voting.tally(ids[i]))
         expect (shown is not none) == model.is_closed
         tally = shown else continue
         all = model.wishes.values()
-        (total, is_tied) = expected_job(all)
+        (total, at_tie) = expected_job(model.agreed, all)
         expect tally.paper_count == all.size
         expect tally.outcome.total.units == 100 * total
-          and (tally.outcome.tie is not none) == is_tied
+          and (tally.outcome.tie is not none) == (at_tie is not none)
       }
     }
   })
@@ -129,4 +158,28 @@ test "they agree as next rounds come and go" (ann: Wishes, moves: Moves) with sc
   again = Move.run_again(:ours, :cath)
   opening: List<Move> = [:vote(:ours, :ann, ann), :close(:ours, :cath), again]
   agrees_with_model(opening + moves + [again, :delete_next_round(:ours), again])
+}
+
+// Two owners always tie where they differ.
+test "they agree from one runoff to the next" (ann: Wishes, bo: Wishes, moves: Moves)
+    with scenarios {
+  set_time_limit(5m)
+  keen = Wishes { ..ann, panels: true }
+  other_size = Wishes { ..keen, small: not keen.small }
+  other_battery = Wishes {
+    ..keen,
+    small_battery: not keen.small_battery,
+    large_battery: not keen.large_battery,
+  }
+
+  ties = [other_size, other_battery].flat_map(wishes => {
+    [
+      Move.vote(:ours, :ann, keen),
+      :vote(:ours, :bo, wishes),
+      :close(:ours, :cath),
+      :hold_runoff(:ours, :cath),
+    ]
+  })
+
+  agrees_with_model(ties + [Move.vote(:ours, :bo, bo)] + moves)
 }
