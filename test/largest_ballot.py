@@ -3,7 +3,8 @@
 
 It has 60 owners, and 40 questions of 8 answers each, with every text at its limit. The result is
 compared with one that's worked out here, before and after the server is killed. Its next round
-has as large a quote.
+has as large a quote. Another such ballot goes to two runoffs: one that asks every question, and
+one that has all but the last settled.
 """
 import collections
 import random
@@ -26,9 +27,8 @@ def expected_total(papers):
     return total
 
 
-def hold_vote():
-    """Returns the chair, the electrician, the ballot's id and the total that it should come to."""
-    electrician, owners = Person("sparky"), [Person(f"owner{n}") for n in range(OWNERS)]
+def open_vote(owners, electrician):
+    """The first owner is the chair."""
     chair = owners[0]
     ballot = chair.call("ballots/start", building=dict(name="The Towers", address=""))
     chair.call("roll/appoint", id=ballot, current=None, name="Sparky", email=electrician.email)
@@ -36,13 +36,23 @@ def hold_vote():
         chair.call("roll/add_owner", id=ballot, lot=f"Unit {n}", name="Owner", email=owner.email)
     write_largest_quote(electrician, ballot)
     chair.call("voting/open", id=ballot, seen=chair.call("voting/proposal", id=ballot))
+    return ballot
 
-    rng, choices = random.Random(1), [1] * 6 + list(range(2, ANSWERS + 1))
-    papers = [{q: rng.choice(choices) for q in range(1, QUESTIONS + 1)} for _ in owners]
+
+def decide(owners, ballot, papers):
     for owner, paper in zip(owners, papers):
         owner.call("voting/cast", id=ballot, previous=None, paper=list(paper.items()))
-    chair.call("voting/close", id=ballot)
-    return chair, electrician, ballot, expected_total(papers)
+    owners[0].call("voting/close", id=ballot)
+
+
+def hold_vote():
+    """Returns the owners, the electrician, the ballot's id and the total that it should come to."""
+    electrician, owners = Person("sparky"), [Person(f"owner{n}") for n in range(OWNERS)]
+    ballot = open_vote(owners, electrician)
+    rng, choices = random.Random(1), [1] * 6 + list(range(2, ANSWERS + 1))
+    papers = [{q: rng.choice(choices) for q in range(1, QUESTIONS + 1)} for _ in owners]
+    decide(owners, ballot, papers)
+    return owners, electrician, ballot, expected_total(papers)
 
 
 def check_result(electrician, ballot, total):
@@ -61,8 +71,32 @@ def check_next_round(chair, ballot):
     return second
 
 
+def ask_for_runoff(chair, ballot):
+    with ThreadPoolExecutor(8) as pool:
+        (runoff,) = set(pool.map(lambda _: chair.call("ballots/hold_runoff", id=ballot), range(8)))
+    return runoff
+
+
+def hold_runoffs(owners, electrician):
+    """Nobody votes in round 1, and round 2 ties at the last question. Returns round 3's id."""
+    ballot = open_vote(owners, electrician)
+    decide(owners, ballot, [])
+    widest = ask_for_runoff(owners[0], ballot)
+    assert len(owners[1].call("voting/runoff", id=widest)["offered"]) == QUESTIONS * ANSWERS
+    first_answers = {q: 1 for q in range(1, QUESTIONS)}
+    decide(owners, widest, [{**first_answers, QUESTIONS: 2 + n % 2} for n in range(OWNERS)])
+
+    deepest = ask_for_runoff(owners[0], widest)
+    runoff = owners[1].call("voting/runoff", id=deepest)
+    assert [(step["round"], step["votes"]) for step in runoff["settled"]] == [(2, OWNERS)] * (QUESTIONS - 1)
+    assert runoff["offered"] == [dict(question=QUESTIONS, answer=answer) for answer in (2, 3)]
+    decide(owners, deepest, [{QUESTIONS: 3}] * OWNERS)
+    return deepest
+
+
 with running_server():
-    chair, electrician, ballot, total = hold_vote()
+    owners, electrician, ballot, total = hold_vote()
+    chair = owners[0]
     check_result(electrician, ballot, total)
     second = check_next_round(chair, ballot)
     electrician.call("quotes/start_from_earlier", id=second, earlier_id=ballot)
@@ -70,3 +104,7 @@ with running_server():
 with running_server():
     check_result(electrician, ballot, total)
     assert check_next_round(chair, ballot) == second
+    last = hold_runoffs(owners[::-1], electrician)  # The first chair is short of emails for today.
+
+with running_server():
+    check_result(electrician, last, sum(price(q, 1) for q in range(1, QUESTIONS)) + price(QUESTIONS, 3))
