@@ -16,7 +16,22 @@ pub fn Agenda.settled(self) -> List<Settled> { @runoff?.settled else [] }
 pub fn Agenda.offers(self, choice: Choice) -> Bool { @runoff?.offered.has(choice) else true }
 
 pub fn Agenda.answers_to(self, question: Question) -> List<Answer> {
+  claim every answer: Answer { result.has(answer) == is_on_offer(self, question, answer) }
+
   question.wording.answers.filter(answer => @offers(question.choice(answer)))
+}
+
+pub fn Agenda.choices(self) -> List<Choice> {
+  claim every question in @quote.questions {
+    every answer in question.wording.answers {
+      result.has(question.choice(answer)) == is_on_offer(self, question, answer)
+    }
+  }
+
+  all = @quote.questions.flat_map(
+    question => question.wording.answers.map(it => question.choice(it))
+  )
+  all.filter(choice => @offers(choice))
 }
 
 pub fn Agenda.asks(self, question: Question) -> Bool {

@@ -39,8 +39,8 @@ fn winner(agenda: Agenda, question: Question, papers: [Paper]) -> Answer? {
   answers = agenda.answers_to(question)
   answers.first_where(answer => {
     votes = votes_for(papers, question.choice(answer))
-    rivals = answers.filter(other => other.id != answer.id)
-    votes > 0 and rivals.all(other => votes_for(papers, question.choice(other)) < votes)
+    if votes == 0 { return false }
+    answers.all(other => other.id == answer.id or votes_for(papers, question.choice(other)) < votes)
   })
 }
 

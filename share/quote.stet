@@ -174,7 +174,29 @@ pub fn Quote.totals_through(self, choice: Choice, so_far: Dollars) -> List<Dolla
 
 // The totals of the whole jobs that go through any of these answers to a question.
 pub fn Quote.totals_among(self, question: Question, answers: [Answer]) -> List<Dollars> {
+  require @questions.has(question) and answers.all(it => question.wording.answers.has(it))
+
+  claim every job: List<Step> {
+    takes_one = any step in job { step.question == question and answers.has(step.answer) }
+    if is_whole_job(self, job) and takes_one { result.has(price_of(job)) }
+  }
+
+  claim every total in result {
+    any answer in answers { is_total_through(self, question.choice(answer), total) }
+  }
+
   cost = @cost_before(question)
+  prove every answer in answers {
+    every steps: List<Step> {
+      if is_route(self, steps) and comes_after(question, steps) {
+        is_cost_so_far(self, question.choice(answer), cost + answer.price)
+      }
+    }
+  } by {
+    route = Route { steps: steps + [Step { question, answer }] }
+    reaches(self, route, question.choice(answer), cost + answer.price)
+  }
+
   answers.flat_map(answer => @totals_through(question.choice(answer), cost + answer.price))
 }
 

@@ -12,9 +12,7 @@ pub data Tally { agenda: Agenda, paper_count: Int, counts: List<Count>, outcome:
 pub fn Tally.new(agenda: Agenda, papers: [Paper]) -> Tally {
   claim result.agenda == agenda and is_count_of(result, papers)
 
-  choices = agenda.quote.questions.flat_map(
-    question => agenda.answers_to(question).map(it => question.choice(it))
-  )
+  choices = agenda.choices()
   Tally {
     agenda,
     paper_count: papers.size,
@@ -32,9 +30,17 @@ pub fn Tally.votes(self, choice: Choice) -> Int {
 
 // The answers that share first place at the question where the path stopped.
 pub fn Tally.tied_answers(self) -> List<Answer> {
+  claim if @outcome.tie is some(tied) {
+    every answer: Answer { result.has(answer) == shares_first_place(self, tied, answer) }
+  }
+
   question = @outcome.tie else return []
   answers = @agenda.answers_to(question)
   most = answers.map(answer => @votes(question.choice(answer))).max()
+  prove every answer in answers {
+    @votes(question.choice(answer)) == counted(self, question, answer)
+  }
+
   answers.filter(answer => @votes(question.choice(answer)) == most)
 }
 
@@ -106,7 +112,43 @@ pub proof fn names_the_tied_answers(tally: Tally, papers: [Paper]) {
   }
 }
 
-spec fn is_unbeaten(agenda: Agenda, question: Question, answer: Answer, papers: [Paper]) -> Bool {
+pub proof fn leads_on_the_papers(
+  tally: Tally,
+  papers: [Paper],
+  question: Question,
+  answer: Answer,
+) {
+  require is_count_of(tally, papers), tally.agenda.quote.questions.has(question)
+  require shares_first_place(tally, question, answer)
+
+  claim is_unbeaten(tally.agenda, question, answer, papers)
+
+  prove every other in question.wording.answers {
+    if is_on_offer(tally.agenda, question, other) {
+      counted(tally, question, other) == support(papers, question, other)
+    }
+  }
+}
+
+// This goes by a tally's counts, and `is_unbeaten` by the papers.
+pub spec fn shares_first_place(tally: Tally, question: Question, answer: Answer) -> Bool {
+  is_on_offer(tally.agenda, question, answer) and every other in question.wording.answers {
+    if is_on_offer(tally.agenda, question, other) {
+      counted(tally, question, other) <= counted(tally, question, answer)
+    }
+  }
+}
+
+spec fn counted(tally: Tally, question: Question, answer: Answer) -> Int {
+  tally.counts.first_where(it => it.choice == question.choice(answer))?.votes else 0
+}
+
+pub spec fn is_unbeaten(
+  agenda: Agenda,
+  question: Question,
+  answer: Answer,
+  papers: [Paper],
+) -> Bool {
   every other in question.wording.answers {
     if is_on_offer(agenda, question, other) {
       support(papers, question, other) <= support(papers, question, answer)

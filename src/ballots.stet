@@ -4,7 +4,7 @@ import settings { Given }
 import time
 import server/backend { Tx, User }
 import ../share/ballot { Ballot, Building, Contact, Part, Stage }
-import ../share/runoff { runoff_of }
+import ../share/runoff { is_runoff_of, runoff_of }
 import ./access
 import ./chairs { Chairs }
 import ./notices
@@ -145,6 +145,20 @@ export mutation hold_runoff(
   claim if succeeds { db.ballots.row(result)?.previous_round == id }
   claim if is_asking_again(old db, user, id) {
     succeeds and identical(db, old db) and notices.queue never called
+  }
+
+  // Otherwise it saves the runoff of that result's own count.
+  claim if succeeds and not is_asking_again(old db, user, id) {
+    db.ballots.row(result) is some(added)
+      and added.runoff is some(saved)
+      and any access.tally(id: counted) returned found {
+        counted == id and found is some(tie) and is_runoff_of(saved, tie, added.round - 1)
+      }
+  }
+
+  // No vote is carried over, and no other ballot changes.
+  claim if succeeds {
+    identical(db.papers, (old db).papers) and db.ballots.differs_only_at((old db).ballots, result)
   }
 
   tied = access.ballot(db, user, id, :run_again)
