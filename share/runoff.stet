@@ -1,8 +1,8 @@
 // What a tied result leaves for a runoff to decide.
-import ./agenda { Agenda, Runoff, Settled, is_on_offer }
+import ./agenda { Runoff, Settled, is_on_offer }
 import ./outcome { Paper }
 import ./quote { Answer, Choice, Question, Quote, price_of }
-import ./tally { Count, Tally, is_count_of, is_unbeaten, shares_first_place, leads_on_the_papers }
+import ./tally { Count, Tally, is_count_of, is_unbeaten, shares_first_place }
 
 // Returns none unless the result stopped at a tie. `round` is the number of the result's own round.
 pub fn runoff_of(tally: Tally, round: Int) -> Runoff? {
@@ -32,19 +32,14 @@ fn with_all_below(quote: Quote, tie: Question, tied: [Answer]) -> List<Choice> {
   var offered = tied.map(answer => tie.choice(answer))
   for at, question in quote.questions {
     invariant has_just_those_below(offered, quote.questions[..at], tie, tied)
-    invariant every answer in tied { offered.has(tie.choice(answer)) }
+
+    // Nothing above the tie is offered.
     invariant every it in offered {
       if it.question == tie.id {
         any answer in tied { answer.id == it.answer }
       } else {
         quote.questions[..at].has(tie)
           and any done in quote.questions[..at] { done.id == it.question }
-      }
-    }
-
-    invariant every it in offered {
-      every j in 0..at {
-        if quote.questions[j].id == it.question { quote.questions[..j + 1].has(tie) }
       }
     }
 
@@ -89,7 +84,6 @@ pub proof fn carries_on(
     }
 
     prove shares_first_place(earlier, tie, next.answer)
-    leads_on_the_papers(earlier, earlier_papers, tie, next.answer)
   }
 }
 

@@ -112,24 +112,6 @@ pub proof fn names_the_tied_answers(tally: Tally, papers: [Paper]) {
   }
 }
 
-pub proof fn leads_on_the_papers(
-  tally: Tally,
-  papers: [Paper],
-  question: Question,
-  answer: Answer,
-) {
-  require is_count_of(tally, papers), tally.agenda.quote.questions.has(question)
-  require shares_first_place(tally, question, answer)
-
-  claim is_unbeaten(tally.agenda, question, answer, papers)
-
-  prove every other in question.wording.answers {
-    if is_on_offer(tally.agenda, question, other) {
-      counted(tally, question, other) == support(papers, question, other)
-    }
-  }
-}
-
 // This goes by a tally's counts, and `is_unbeaten` by the papers.
 pub spec fn shares_first_place(tally: Tally, question: Question, answer: Answer) -> Bool {
   is_on_offer(tally.agenda, question, answer) and every other in question.wording.answers {
