@@ -10,7 +10,7 @@ The result:
 - The result follows the most supported answer at each question, starting from the first that's asked.
 - It stops at a tie for first place. None of the tied answers, and nothing after them, is in the job.
 - The total is the sum of the prices on that path, and of no others.
-- Every paper counts in full at every question, whatever it said at the others.
+- Every paper counts in full at every question that's asked, whatever it said at the others.
 - The total that's shown beside an answer is what the result would be if its path ended there.
 - Where a question follows an answer, the paper also shows the lowest and highest totals of the whole jobs that go through that answer, or one figure if they're equal.
 
@@ -74,4 +74,4 @@ Who sees what:
 - A round that was saved with no record of its result has no link back, and isn't any result's next round. So the result that it came from can still be given one, which has the same number.
 - Emails go to the electrician when they're asked, the chair when the quote is sent, the owners when voting opens, and everyone when it closes. A runoff's opening email says that it's a runoff, and that they must vote again. The chair can remind those who haven't voted, a day after they were last asked. An email that's held up is dropped if it no longer applies, as when its reader has voted since a reminder.
 - A ballot has at most 60 owners and 40 questions. A question has 2 to 8 answers, and a price is at most $1,000,000.
-- One person can chair at most 20 ballots that haven't opened, and cause at most 200 emails in a day (UTC), apart from those about a result. A runoff opens at once, so only the limit on emails can stop it.
+- One person can chair at most 20 ballots that haven't opened, and cause at most 200 emails in a day (UTC), apart from those about a result. A runoff opens at once, so the first of those limits doesn't apply to it.

@@ -5,7 +5,10 @@ The owners of a small building answer a whole tree of questions about solar in o
 1. **The chair** starts a vote, asks an electrician to quote, and lists the owners by email address.
 2. **The electrician** writes the questions: panels or not, which size, and whether that size gets a battery. Each answer adds a price.
 3. The chair opens voting, which locks the prices. **Each owner** answers every question, on every branch.
-4. The chair closes voting. Everyone sees the winning path, its total and the count at each question. After a tie, the chair can start another round. A result has one next round at most, and the two link to each other.
+4. The chair closes voting. Everyone sees the winning path, its total and the count at each question.
+5. After a tie, the chair can hold a **runoff**, at the same prices. The steps before the tie are settled, and the owners vote again on the tied answers and the questions below them. There's no casting vote, so a tie lasts until the votes change.
+
+After any result, the chair can instead start an ordinary round, for which the electrician quotes afresh. A result has one next round at most, of either kind, and the two link to each other.
 
 Only the chair can close voting. If the chair goes, someone else starts a fresh vote.
 
@@ -24,43 +27,53 @@ To try it alone, create two accounts in two browser profiles, with the codes tha
 The proofs take the store's word for how rows are saved and read, and sign-in's for who is calling. They're about calls that return, so they don't rule out a panic unless they say so.
 
 **The result,** for every quote and every set of papers (share/outcome.stet, share/tally.stet and `voting.tally`):
-- The path begins at the first question, and takes the answer with the most votes at each. Every paper counts at every question, whatever it said at the others.
+- The path begins at the first question, takes any settled steps, and then takes the answer on offer with the most votes at each question. Every paper counts at every question that's asked, whatever it said at the others.
 - It always ends: at a tie for first place, or else at the end of a branch, and nowhere else.
-- The total is the sum of the prices on that path, and nothing is on it that nobody voted for.
-- Everyone on a ballot is sent its result once voting has closed, and not before. It counts each paper that's saved for that ballot once, and no others, on that ballot's quote.
-- The turnout, each answer's count and the answers that are named in a tie all agree with those papers.
+- The total is the sum of the prices on that path, and nothing that nobody voted for is added to the settled steps.
+- Everyone on a ballot is sent its result once voting has closed, and not before. It counts each paper that's saved for that ballot once, and no others, on that ballot's quote and what it asks.
+- The turnout, each answer's count and the answers that are named in a tie all agree with those papers. An answer that's settled or out has no count.
+
+**A runoff** (share/runoff.stet and `ballots.hold_runoff`):
+- It's made only from a result that stopped at a tie, by that result's own count. Making it changes no paper and no other ballot.
+- It settles exactly that result's steps. Each has the round that decided it, with that round's votes and turnout.
+- It offers just the answers that shared first place, and all the answers to the questions below them.
+- Whatever its papers say, its path begins with exactly that result's steps, and goes on only through an answer that tied there. Its total is that result's, plus the prices of the steps that it adds.
+
+These are about `hold_runoff`, and the rules on each save don't count the earlier result again. That a tied result's chair can hold one, and that nothing below the tie comes back once it's out, are only tested.
 
 **The prices that owners vote by** (share/quote.stet, share/money.stet and `costs_what_was_shown`):
 - The cost before a question, plus an answer's price, is the total that the result has if its path ends at that answer.
 - A quote's possible totals are those of its whole branches, and no others. A result that doesn't stop at a tie has one of them.
 - Given an answer's total so far, the totals behind its range are those of the whole jobs that go through it, and no others.
+- Given some answers to a question, the same holds for the range of the jobs through any of them. That a tie's range and a runoff's are given the right answers is only tested.
 - The share per owner is the total split evenly, to the nearest dollar.
 
 The page adds the answer's price, picks each range's ends and draws all of these figures, which is only tested.
 
 **Voting** (src/voting.stet):
-- A vote is accepted just when it's from a listed owner, voting is open, it answers every question and has nothing else, and it names the paper that it replaces. It's saved exactly as sent, and no other row changes. It can't panic if the caller has an account.
+- A vote is accepted just when it's from a listed owner, voting is open, it gives an answer on offer to every question that's asked and has nothing else, and it names the paper that it replaces. It's saved exactly as sent, and no other row changes. It can't panic if the caller has an account.
 - The chair can always close a vote that's open, and that changes no paper.
 - Opening locks the quote, the owners and the electrician that the chair's screen sent. That the screen shows them, and that a ready ballot does open, are only tested.
 
 **Starting a vote or a round** (src/ballots.stet):
-- A chair who asks again for a next round is always given the one that exists. No row changes, and no email is queued.
+- A chair who asks again for a next round, of either kind, is always given the one that exists. No row changes, and no email is queued.
 - `add` saves a ballot only if CHAIRS is unset or has its chair's address, and the page is told that someone may start one in just those cases. The compiler checks that nothing else asks the store for a new id, but not that no code saves a ballot under an id of its own. Reading the setting, and that a listed chair can start a vote, are only tested.
 
 **Every change,** by any mutation, and checked again on each save (src/state.stet and src/rules.stet):
 - Once voting opens, the questions, the prices and the people can't change, and the ballot can't be deleted.
-- Only the electrician writes the quote, though the chair clears it by changing the electrician.
+- Only the electrician writes the quote, though the chair clears it by changing the electrician, and a runoff begins with its result's.
 - Only the chair changes the building, its people and its dates, opens voting and closes it.
 - A quote isn't sent without a question, and voting doesn't open without a question and an owner.
 - A ballot's round never changes, its closing time is when it closed, and after that nothing in it changes.
 - A result never gets a second next round. A new ballot is round 1, or else follows a closed ballot that has the same chair and the round before, and which one it follows never changes.
-- A paper is saved only by the listed owner whose it is, only while voting is open, and only if it answers every question. It's never removed.
+- A runoff begins with voting open, and with the same building, people, wording and prices as the ballot that it follows. What it settles and asks never changes.
+- A paper is saved only by the listed owner whose it is, only while voting is open, and only if it answers exactly what's asked. It's never removed.
 
 So starting or deleting a round can't change a result. These cover this build's changes, and not rows that were saved some other way.
 
 **The emails** (`notices.is_due`): a queued email is judged due just if its reader can still do what it asks, and a reminder only if they haven't voted. One about a result is due to everyone on that closed ballot. Queuing them, looking up who has voted, and sending them are only tested.
 
-**Who sees what** (src/privacy.stet). None of these makes a difference to the reply to any of the seven queries that take a ballot's id, or to the refusal of someone who lacks a permission:
+**Who sees what** (src/privacy.stet). None of these makes a difference to the reply to any of the eight queries that take a ballot's id, or to the refusal of someone who lacks a permission:
 - To a stranger, whatever their role on the site: whether the ballot exists.
 - To anyone but the electrician: what's in a draft.
 - To the electrician: anything about the owners, apart from how many there are and how many have voted.
@@ -71,11 +84,11 @@ The last two leave out a closed ballot's result, which depends on the papers. Th
 
 ## What isn't proved
 - **Checked on every save:** a new account has the address that its member confirmed, that address never changes, and only staff set up someone else's account. A quote is a tree, no owner is listed twice, and the electrician is neither the chair nor an owner.
-- **Only tested:** that each mutation asks for its permission first, and that the rest of its reply gives nothing away. So are sign-in, the limits, that nobody is sent the list in CHAIRS, most of the editing of a quote, and everything on the page. The tests include a plain model of a vote, scenes played twice with different secrets, stale screens, races, lost replies, crashes, the largest ballot that's allowed, and one address that's listed on 220 of the largest quotes.
+- **Only tested:** that each mutation asks for its permission first, and that the rest of its reply gives nothing away. So are sign-in, the limits, that nobody is sent the list in CHAIRS, most of the editing of a quote, and everything on the page. The tests include plain models of a vote and of runoff after runoff, scenes played twice with different secrets, stale screens, races, lost replies, crashes, the largest ballot that's allowed, and one address that's listed on 220 of the largest quotes.
 - **Not promised:** an anonymous vote. A lone vote or a unanimous count shows how each voter answered, the turnout can show who did, and whoever runs the server can read its files. The chair is trusted to list the real owners. A round's number shows that there were earlier ones. Nothing limits how many people join, or the data that chairs can save between them, and without CHAIRS anyone can be a chair.
 
 ## Finding your way
-- share/ has what the server and the page both use: the quote's tree, the ballot and the count.
+- share/ has what the server and the page both use: the quote's tree, the ballot, its agenda (what it asks), the count and the runoff that a tie leaves.
 - src/ is the server. Start with state.stet for what's saved, and permissions.stet for who may do what. ballots, roll, quotes and voting.stet have what the page calls.
 - site/src/ is the page, which starts in app.stet.
 
@@ -88,6 +101,6 @@ For a hosting service, run `stet release --verify --target x86_64-linux-gnu` and
 - HOST=0.0.0.0 serves other machines, and PORT is 8080 by default. HOSTS lists the names that people call it by, separated by commas, such as notes.example.com or a router's nas.lan or nas.fritz.box. The server refuses any other, apart from an address or a local name such as localhost.
 - STET_BEHIND_PROXY=https says that a proxy in front of it handles TLS. With no proxy, as on a local network, set it to `none`. Passwords and cookies then travel unencrypted.
 - DATA is the folder that it saves in, which has to be on a disk that lasts. After the first start, set DATA_THERE=1, so that it won't start empty if that disk is missing. Back it up with `out/backup --from FOLDER --to NEW_FOLDER`, and never with cp.
-- CHAIRS lists the only people who may start a vote or a new round, as email addresses separated by commas. **Set it on a public site.** Without it, anyone who joins can put ballots on anyone's list of buildings, and can fill the server: two accounts can save 70 MB a day that's never freed, so a few can stop a small server for everyone. Owners and electricians needn't be listed, and admins and staff get no exception. If it's blank, or an entry isn't an address, the server doesn't start. Restart it after a change.
+- CHAIRS lists the only people who may start a vote, a new round or a runoff, as email addresses separated by commas. **Set it on a public site.** Without it, anyone who joins can put ballots on anyone's list of buildings, and can fill the server: two accounts can save 140 MB a day that's never freed, so a few can stop a small server for everyone. Owners and electricians needn't be listed, and admins and staff get no exception. If it's blank, or an entry isn't an address, the server doesn't start. Restart it after a change.
 - ADMIN_EMAIL and ADMIN_PASSWORD add an admin, which is optional. Admins and staff invite and disable accounts at /people, and any admin can demote or disable another. They aren't shown anyone's ballots. Use an address that's yours, since its mail can reset the password. If no admin can sign in, a new address adds another.
 - SMTP is the mail relay's HOST:PORT, and SMTP_LOGIN is user:password@HOST if it needs a login. MAIL_FROM is the sender's address, and SITE_URL is where a mail's links lead. The server starts without these, but nobody can join until it can send mail. SMTP=log prints the mail instead.
