@@ -3,7 +3,7 @@
 A *ballot* is one building's vote on one *quote*, which is the electrician's tree of questions. A *paper* is one owner's answers to all of them. A ballot goes from *drafting* to *quoted*, *voting* and *closed*. A *next round* is a ballot that was started from a closed one's result. A *runoff* is a next round that settles a tie on the same quote, and begins at *voting*. The steps before its tie are *settled*, and whatever is neither settled nor asked is *out*.
 
 ## Open questions
-None.
+- **Should anyone but the chair see "Who voted"?** Its ticket adds it to "the result", which owners and the electrician see too. But a rule below says that only the chair sees which owners have voted, the ticket doesn't lift that, and in all of its cases it's the chair who looks. So only the chair gets the section, on screen and in print. Beside a lone or unanimous count, the lists show how each named owner answered, and so will minutes that include them. To show them to more people, change that rule, and the paper's promise of counts "with no names".
 
 ## Rules that must always hold
 The result:
@@ -13,6 +13,7 @@ The result:
 - Every paper counts in full at every question that's asked, whatever it said at the others.
 - The total that's shown beside an answer is what the result would be if its path ended there.
 - Where a question follows an answer, the paper also shows the lowest and highest totals of the whole jobs that go through that answer, or one figure if they're equal.
+- The two lists in "Who voted" have each listed owner exactly once between them, and "Voted" has as many as that round's turnout.
 
 A runoff:
 - Its path begins with exactly the steps of the result before it, and goes on only through an answer that tied there.
@@ -63,10 +64,14 @@ Who sees what:
 - Answers that haven't been sent last while the owner is on any of that ballot's tabs, and each tab says that they don't count yet. They aren't kept on the device, so the page asks before a reload or a link to elsewhere drops them. A phone may not ask at a reload.
 - If nobody votes, the answers on offer at the first question asked are all tied. The total is $0, or in a runoff, that of the settled steps.
 - A tied result says "Agreed so far" in place of "The job" and "Total", and that it isn't a whole job yet. It gives the lowest and highest totals of the whole jobs through the tied answers, or one figure if they're equal.
+- The chair's result has "Who voted" just before "How every question went", even after a tie or if nobody voted. Its lists are headed as "Voted (3)" and "Didn't vote (2)", and an empty one says "Nobody". An entry reads "Unit 2 (Ann)", with no email address, in the order that the owners were listed. Each round's lists go by its own papers.
+- A small building's job and both lists print on one page.
+- A result asks its chair "Need to settle a tie, or vote on new prices?" only if it tied, and otherwise "Need to vote on new prices?"
 - The result's heading breaks between answers, and inside one only if it's too long for a line.
 - The share per owner is the total split evenly among all the listed owners, to the nearest dollar.
 - An ordinary next round is a new ballot with the same people, no quote and nothing settled. The electrician can copy any quote of their own into it, and gets all of a runoff's.
 - The chair can hold a runoff of any result that stopped at a tie. It's marked "Runoff" on its page and in the list.
+- "Hold a runoff?" has its warning and its date above the tree, and both buttons stay in view while the rest scrolls.
 - A runoff's paper shows the settled steps with their prices, and every total and range includes them. Its Quote tab has the whole quote, marks what's settled and what's out, and gives the possible totals of only the jobs that can still win.
 - A runoff's result shows each settled step with the round that decided it, and that round's votes and turnout. Nothing that's out has a count.
 - Once a result has a next round, asking for either kind takes the chair to it. That makes nothing, emails nobody and isn't refused for a limit, a date or the lack of a tie. Deleting an ordinary one before it opens lets the chair start either afresh.
