@@ -127,18 +127,25 @@ pub fn Banksia.another_in_voting(self) -> Banksia {
   other
 }
 
-// Adds Dee and Gus as owners, and closes a vote on a quote with three sizes. Returns the ballot,
-// and its owners in the order that they hand in `papers`: Cath, Ann, Bo, Dee and Gus.
-pub fn five_owners_voted(papers: List<Paper> = split_on_size()) -> (Banksia, List<TestClient>) {
+// Adds Dee and Gus as owners, and opens voting. Returns the ballot, and its owners in the order
+// that they're listed: Cath, Ann, Bo, Dee and Gus.
+pub fn five_owners_voting(quote: Quote) -> (Banksia, List<TestClient>) {
   b = drafting()
   for i, name in ["Dee", "Gus"] {
     b.cath.send(Server.roll.add_owner(b.id, "Unit {i + 4}", name, email_of(name)))
   }
 
-  b.write(three_sizes())
+  b.write(quote)
   b.eli.send(Server.quotes.send(b.id, Seen.of(b.quote())))
   b.cath.send(b.opening())
   owners: List<TestClient> = [copy b.cath, copy b.ann, copy b.bo, joined("dee"), joined("gus")]
+  (b, owners)
+}
+
+// The same, once the first of them have handed in `papers` on a quote with three sizes, and voting
+// has closed.
+pub fn five_owners_voted(papers: List<Paper> = split_on_size()) -> (Banksia, List<TestClient>) {
+  (b, owners) = five_owners_voting(three_sizes())
   _ = b.decide(owners, papers)
   (b, owners)
 }

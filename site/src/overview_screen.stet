@@ -1,6 +1,7 @@
 // A ballot's first screen shows where it has got to, and what this person can do next.
 import icons { Icon }
 import ../../src/ballots
+import ../../src/roll
 import ../../src/voting
 import ./ballot_frame { BallotFrame }
 import ./building_settings { BuildingSettings }
@@ -12,11 +13,18 @@ view OverviewScreen(id: Text) at "/ballots/{id}" in BallotFrame {
   live ballot = await Server.ballots.summary(id)
   live proposal = await Server.voting.proposal(id)
   live closed = await Server.voting.tally(id)
+  live owners = await Server.roll.owners(id)
   live links = await Server.ballots.round_links(id)
   live may_start = await Server.ballots.may_start()
 
   if @closed is some(tally) {
-    <BallotResult ballot={@ballot} tally={tally} next_round={@links.next} may_start={@may_start}/>
+    <BallotResult
+      ballot={@ballot}
+      tally={tally}
+      owners={@owners}
+      next_round={@links.next}
+      may_start={@may_start}
+    />
   } else {
     <div class="with-aside">
       <div class="stack">

@@ -1,4 +1,4 @@
-// The job that won and its total, and then how every question went.
+// The job that won and its total, who voted, and then how every question went.
 import fields
 import icons { Icon }
 import locale
@@ -11,14 +11,23 @@ import ../../share/quote { Choice, Question, Step }
 import ../../share/runoff { runoff_of }
 import ../../share/tally { Tally }
 import ../../src/ballots { Summary }
+import ../../src/roll { ListedOwner }
 import ./quote_tree { QuoteTree, price_range, votes_in_round }
 import ./runoff_dialog { RunoffDialog }
+import ./who_voted { WhoVoted }
 
-pub view BallotResult(ballot: Summary, tally: Tally, next_round: Text?, may_start: Bool) {
+pub view BallotResult(
+  ballot: Summary,
+  tally: Tally,
+  owners: List<ListedOwner>?,
+  next_round: Text?,
+  may_start: Bool,
+) {
   <Verdict ballot={ballot} tally={tally}/>
   if tally.outcome.tie is some(tied) { <TieNotice tally={tally} tied={tied}/> }
   <NextRound ballot={ballot} tally={tally} next_round={next_round} may_start={may_start}/>
   if not tally.outcome.steps.is_empty() { <JobSheet ballot={ballot} tally={tally}/> }
+  if ballot.allowed.has(:see_roll) and owners is some(listed) { <WhoVoted owners={listed}/> }
   <section class="stack every-question">
     <hgroup>
       <h2>"How every question went"</h2>

@@ -1,0 +1,183 @@
+// The result's lists of who voted and who didn't.
+import calls { Seen }
+import test_tabs { BrowserTab, css }
+import server/scenarios { becomes_true, kill, start }
+import ../share/outcome { paper_of, runoff_paper }
+import ../share/usual_quote { usual_quote }
+import ./account { joined }
+import ./banksia { Banksia, drafting, email_of, five_owners_voting, tied }
+import ./main { play }
+import ./roll
+import ./voting
+
+with scenarios, test_tabs
+
+// Each list's heading, and then what's in it.
+fn lists(tab: BrowserTab) -> List<Text> { tab.texts(css(".lot-list :is(h3, li, p)")) }
+
+fn Banksia.chairs_tab(self) -> BrowserTab { @cath.open_tab("/ballots/{@id}") }
+
+const all_five: List<Text> = [
+  "Unit 1 (Cath)", "Unit 2 (Ann)", "Unit 3 (Bo)", "Unit 4 (Dee)", "Unit 5 (Gus)",
+]
+
+test "the lists are in the roll's order, have a changed vote once, and outlast a restart" {
+  set_time_limit(2m)
+  play(() => {
+    (b, owners) = five_owners_voting(usual_quote())
+    (gus, batteries) = (owners[4], paper_of(1, 1, 1, 1))
+    for voter in [copy gus, copy b.cath, copy b.bo] { voter.send(b.first_vote(batteries)) }
+    gus.send(Server.voting.cast(b.id, Seen.of(some(batteries)), paper_of(1, 1, 2, 2)))
+    tab = b.chairs_tab()
+    expect not tab.is_visible("Who voted")
+
+    tab.click("Close voting")
+    tab.click("Close and count")
+    for _ in 0..2 {
+      expect tab.texts(css(".verdict strong")) == ["$17,100"]
+      expect tab.texts(css("section h2")) == ["The job", "Who voted", "How every question went"]
+      expect lists(tab) == [
+        "Voted (3)", "Unit 1 (Cath)", "Unit 3 (Bo)", "Unit 5 (Gus)",
+        "Didn't vote (2)", "Unit 2 (Ann)", "Unit 4 (Dee)",
+      ]
+      kill()
+      start([])
+      tab.reload()
+    }
+  })
+}
+
+test "if everyone votes, the second list says Nobody" {
+  set_time_limit(2m)
+  play(() => {
+    (b, owners) = five_owners_voting(usual_quote())
+    _ = b.decide(owners, owners.map(_ => paper_of(1, 1, 1, 1)))
+    expect lists(b.chairs_tab()) == ["Voted (5)"] + all_five + ["Didn't vote (0)", "Nobody"]
+  })
+}
+
+test "if nobody votes, the lists are there without a job" {
+  set_time_limit(2m)
+  play(() => {
+    (b, _) = five_owners_voting(usual_quote())
+    _ = b.close()
+    tab = b.chairs_tab()
+    expect tab.texts(css("section h2")) == ["Who voted", "How every question went"]
+    expect lists(tab) == ["Voted (0)", "Nobody", "Didn't vote (5)"] + all_five
+  })
+}
+
+test "a tie and its runoff each have their own lists" {
+  set_time_limit(2m)
+  play(() => {
+    (b, owners) = five_owners_voting(usual_quote())
+    _ = b.decide(owners, [paper_of(1, 1, 1, 1), paper_of(1, 2, 1, 1)])
+    second = b.hold_runoff()
+    voters = [1, 3, 4].map(i => copy owners[i])
+    _ = second.decide(voters, voters.map(_ => runoff_paper(1, 1, 1)))
+    tab = second.chairs_tab()
+    expect lists(tab) == [
+      "Voted (3)", "Unit 2 (Ann)", "Unit 4 (Dee)", "Unit 5 (Gus)",
+      "Didn't vote (2)", "Unit 1 (Cath)", "Unit 3 (Bo)",
+    ]
+    expect tab.texts(css("td:nth-child(3)")) == ["2 of 2 in round 1", "3 of 3", "3 of 3"]
+
+    tab.click("See the result of round 1")
+    expect lists(tab) == [
+      "Voted (2)", "Unit 1 (Cath)", "Unit 2 (Ann)",
+      "Didn't vote (3)", "Unit 3 (Bo)", "Unit 4 (Dee)", "Unit 5 (Gus)",
+    ]
+  })
+}
+
+// Opens voting with only these owners. Each is a lot, a name and the start of an email address.
+fn voting_among(owners: [(Text, Text, Text)]) -> Banksia {
+  b = drafting()
+  for name in ["cath", "ann", "bo"] {
+    b.cath.send(Server.roll.remove_owner(b.id, "{name}@example.com"))
+  }
+
+  for (lot, name, address) in owners {
+    b.cath.send(Server.roll.add_owner(b.id, lot, name, email_of(address)))
+  }
+
+  b.send_usual_quote()
+  b.cath.send(b.opening())
+  b
+}
+
+test "two owners with the same lot and name both appear, and a chair who owns no lot doesn't" {
+  set_time_limit(2m)
+  play(() => {
+    b = voting_among([
+      ("Unit 10", "Sam", "sam"), ("Unit 10", "Sam", "samuel"), ("Unit 2", "Ann", "ann"),
+    ])
+    _ = b.decide([joined("sam"), joined("samuel")], [paper_of(1, 1, 1, 1), paper_of(1, 1, 1, 1)])
+    expect lists(b.chairs_tab())
+      == ["Voted (2)", "Unit 10 (Sam)", "Unit 10 (Sam)", "Didn't vote (1)", "Unit 2 (Ann)"]
+  })
+}
+
+test "60 of the longest entries all appear, and wrap on a phone" {
+  set_time_limit(5m)
+  play(() => {
+    listed = List.filled_by(60, n => ("{n}".pad_end(30, 'W'), "M".repeat(100), "owner{n}"))
+    b = voting_among(listed)
+    voters = listed[29..].map(it => joined(it.2))
+    _ = b.decide(voters, voters.map(_ => paper_of(1, 1, 1, 1)))
+    entries = listed.map(((lot, name, _)) => "{lot} ({name})")
+    tab = b.chairs_tab()
+    tab.resize(390, 844)
+    expect lists(tab) == ["Voted (31)"] + entries[29..] + ["Didn't vote (29)"] + entries[..29]
+    expect not tab.overflows_horizontally(css("html, .lot-list li"))
+  })
+}
+
+// What a margin of 1 cm leaves of an A4 sheet, in pixels.
+const sheet_width = 718
+const sheet_height = 1046
+
+test "a dozen owners print on one sheet with a whole job, or with a tie at its last step" {
+  set_time_limit(2m)
+  battery = each(1, 2)
+  play(() => {
+    listed = List.filled_by(12, n => ("Unit {n + 1}", Text("Alex Papadopoulos"), "owner{n}"))
+    b = voting_among(listed)
+    voters = listed[..2].map(it => joined(it.2))
+    _ = b.decide(voters, [paper_of(1, 1, 1, 1), paper_of(1, 1, battery, 1)])
+    tab = b.chairs_tab()
+    tab.resize(sheet_width, sheet_height)
+    tab.set_printing(true)
+    entries = listed.map(((lot, name, _)) => "{lot} ({name})")
+    expect lists(tab) == ["Voted (2)"] + entries[..2] + ["Didn't vote (10)"] + entries[2..]
+    section = tab.bounding_box(css(".who-voted"))
+    expect section.y + section.height <= F64(sheet_height)
+  })
+}
+
+test "a screen that missed the last vote has it in the lists once voting closes" {
+  set_time_limit(2m)
+  play(() => {
+    b = banksia.in_voting()
+    tab = b.chairs_tab()
+    tab.set_network(:offline)
+    _ = b.decide([copy b.bo], [paper_of(1, 1, 1, 1)])
+    tab.set_network(:ok)
+    expect becomes_true(45s, () => tab.is_visible("Who voted"))
+    expect lists(tab)
+      == ["Voted (1)", "Unit 3 (Bo)", "Didn't vote (2)", "Unit 1 (Cath)", "Unit 2 (Ann)"]
+  })
+}
+
+// That they aren't sent the lists either is in access.tests and privacy.stet.
+test "the other owners and the electrician aren't shown who voted" {
+  set_time_limit(2m)
+  play(() => {
+    b = tied()
+    for person in [copy b.ann, copy b.bo, copy b.eli] {
+      tab = person.open_tab("/ballots/{b.id}")
+      expect tab.texts(css("section h2")) == ["Agreed so far", "How every question went"]
+      expect not tab.screen().contains("Unit ")
+    }
+  })
+}
