@@ -106,6 +106,21 @@ test "if nobody votes, there's no job" {
   })
 }
 
+test "the chair is asked about a tie only if there is one" {
+  set_time_limit(2m)
+  (sizes, question): (List<Int>, Text) = each(
+    ([1, 1], "Need to vote on new prices?"),
+    ([1, 2], "Need to settle a tie, or vote on new prices?"),
+    ([], "Need to settle a tie, or vote on new prices?"),
+  )
+
+  play(() => {
+    b = in_voting()
+    _ = b.decide([copy b.cath, copy b.ann], sizes.map(size => paper_of(1, size, 1, 1)))
+    expect b.cath.open_tab("/ballots/{b.id}").texts(css(".run-again p")) == [question]
+  })
+}
+
 test "every tab fits a phone" {
   set_time_limit(2m)
   play(() => {

@@ -134,7 +134,13 @@ view NextRound(ballot: Summary, tally: Tally, next_round: Text?, may_start: Bool
     </div>
   } else if may_start and ballot.allowed.has(:run_again) {
     <div class="row run-again">
-      <p class="muted">"Need to settle a tie, or vote on new prices?"</p>
+      <p class="muted">
+        if tally.outcome.tie is none {
+          "Need to vote on new prices?"
+        } else {
+          "Need to settle a tie, or vote on new prices?"
+        }
+      </p>
       if runoff_of(tally, ballot.round) is some(runoff) {
         <button class="primary" on.click={@runoff_offer = Agenda { ..tally.agenda, runoff }}>
           "Hold a runoff"
