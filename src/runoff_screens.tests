@@ -1,10 +1,11 @@
 // What the page shows of a runoff, against figures that were worked out by hand.
-import test_tabs { BrowserTab, css }
+import test_tabs { BoundingBox, BrowserTab, css }
 import server/scenarios { becomes_true, kill, start }
-import ../share/outcome { paper_with, runoff_paper }
+import ../share/outcome { paper_of, paper_with, runoff_paper }
 import ../share/runoff { first_paper }
+import ../share/usual_quote { usual_quote }
 import ./ballots
-import ./banksia { Banksia, five_owners_voted, tied, voting_on }
+import ./banksia { Banksia, five_owners_voted, five_owners_voting, tied, voting_on }
 import ./main { play }
 import ./notices { mailed_after }
 import ./result { chain_of, unfinished }
@@ -219,6 +220,83 @@ test "the chair is shown what's settled, what's asked and who may vote, and open
   })
 }
 
+fn is_within(inner: BoundingBox, outer: BoundingBox) -> Bool {
+  outer.x <= inner.x
+    and inner.x + inner.width <= outer.x + outer.width
+    and outer.y <= inner.y
+    and inner.y + inner.height <= outer.y + outer.height
+}
+
+fn is_in_view(tab: BrowserTab, target: Str) -> Bool {
+  is_within(tab.bounding_box(target), tab.bounding_box(css(".scrolling")))
+}
+
+// Both buttons are in the dialog and the window, and are clear of what scrolls.
+fn check_buttons(tab: BrowserTab, width: Int, height: Int) {
+  window = BoundingBox { x: 0.0, y: 0.0, width: F64(width), height: F64(height) }
+  for name in ["Not yet", "Open the runoff"] {
+    button = tab.bounding_box(name)
+    expect is_within(button, window) and is_within(button, tab.bounding_box(css("dialog[open]")))
+    expect not button.overlaps(tab.bounding_box(css(".scrolling")))
+  }
+}
+
+test "its warning and date come before the tree, and its buttons stay in view as the rest scrolls" {
+  set_time_limit(2m)
+  (width, height) = each((1280, 800), (390, 844))
+  play(() => {
+    (b, owners) = five_owners_voting(usual_quote())
+    _ = b.decide(owners, [paper_of(1, 1, 1, 1), paper_of(1, 2, 1, 1)])
+    tab = b.cath.open_tab("/ballots/{b.id}")
+    tab.resize(width, height)
+    tab.click("Hold a runoff")
+    check_buttons(tab, width, height)
+    tree = tab.bounding_box(css("dialog .tree"))
+    for target in [css("dialog .warning"), "Ask them to vote by (optional)"] {
+      expect is_in_view(tab, target) and tab.bounding_box(target).y < tree.y
+    }
+
+    // Each of 4 questions, 8 answers and 5 owners comes wholly into view on the way down.
+    var seen = Set<Int>()
+    for _ in 0..12 {
+      in_view = tab.bounding_box(css(".scrolling"))
+      for i, part in tab.bounding_boxes(css("dialog :is(.question, .answer, .locked-owners li)")) {
+        if is_within(part, in_view) { seen.add(i) }
+      }
+
+      tab.scroll_by(css(".scrolling"), 0.0, 200.0)
+      check_buttons(tab, width, height)
+    }
+
+    expect seen.size == 17
+  })
+}
+
+test "a refusal comes into view, however far the chair has scrolled" {
+  set_time_limit(2m)
+  (chair, vote_by, refusal) = each(
+    ("cath", "2027-02-14", "That date has passed."),
+    ("dee", "2027-03-14", "Only approved chairs can start a vote on this site."),
+  )
+
+  play(() => {
+    b = tied()
+    tab = b.cath.open_tab("/ballots/{b.id}")
+    tab.resize(390, 844)
+    tab.click("Hold a runoff")
+    tab.type("Ask them to vote by (optional)", vote_by)
+    tab.scroll_by(css(".scrolling"), 0.0, 5000.0)
+    start(["CHAIRS={chair}@example.com"])
+    tab.click("Open the runoff")
+    expect becomes_true(45s, () => tab.is_visible(refusal))
+    expect is_within(
+      tab.bounding_box(css("dialog *", text: refusal)),
+      tab.bounding_box(css("dialog[open]")),
+    )
+    check_buttons(tab, 390, 844)
+  })
+}
+
 test "it's offered only to an approved chair, and only after a tie" {
   set_time_limit(2m)
   play(() => {
@@ -276,7 +354,8 @@ fn check_fits_a_phone(b: Banksia) {
   tab = b.cath.open_tab("/ballots/{b.id}")
   tab.resize(390, 800)
   tab.click("Hold a runoff")
-  expect not tab.overflows_horizontally(css("dialog[open]"))
+  expect not tab.overflows_horizontally(css("dialog[open], .scrolling"))
+  check_buttons(tab, 390, 800)
   tab.click("Open the runoff")
   second = b.hold_runoff()
   offered = b.cath.send(Server.voting.runoff(second.id))?.offered else panic("it's a runoff")
