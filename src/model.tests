@@ -7,6 +7,7 @@ import ../share/tally { Tally }
 import ./ballots
 import ./banksia { in_voting }
 import ./main { play }
+import ./roll
 import ./voting
 
 type Person = cath | ann | bo | eli
@@ -134,6 +135,9 @@ fn agrees_with_model(moves: List<Move>) {
         all = model.wishes.values()
         (total, at_tie) = expected_job(model.agreed, all)
         expect tally.paper_count == all.size
+        listed = b.cath.send(Server.roll.owners(ids[i])) else panic("the chair sees the roll")
+        expect listed.map(it => (it.name.lower_ascii(), it.has_voted))
+          == [Person.cath, :ann, :bo].map(it => (Text(it.name), some(model.wishes.has(it))))
         expect tally.outcome.total.units == 100 * total
           and (tally.outcome.tie is not none) == (at_tie is not none)
       }

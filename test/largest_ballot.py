@@ -33,7 +33,7 @@ def open_vote(owners, electrician):
     ballot = chair.call("ballots/start", building=dict(name="The Towers", address=""))
     chair.call("roll/appoint", id=ballot, current=None, name="Sparky", email=electrician.email)
     for n, owner in enumerate(owners):
-        chair.call("roll/add_owner", id=ballot, lot=f"Unit {n}", name="Owner", email=owner.email)
+        chair.call("roll/add_owner", id=ballot, lot=f"{n}".ljust(30, "🌞"), name="🌞" * 100, email=owner.email)
     write_largest_quote(electrician, ballot)
     chair.call("voting/open", id=ballot, seen=chair.call("voting/proposal", id=ballot))
     return ballot
@@ -59,6 +59,12 @@ def check_result(electrician, ballot, total):
     tally = electrician.call("voting/tally", id=ballot)
     assert tally["paper_count"] == OWNERS and len(tally["outcome"]["steps"]) == QUESTIONS
     assert tally["outcome"]["total"] == total, (tally["outcome"]["total"], total)
+
+
+def check_who_voted(owners, ballot, did_vote):
+    """The first owner is the chair."""
+    listed = owners[0].call("roll/owners", id=ballot)
+    assert [(it["email"], it["has_voted"]) for it in listed] == [(owner.email, did_vote) for owner in owners]
 
 
 def check_next_round(chair, ballot):
@@ -91,6 +97,8 @@ def hold_runoffs(owners, electrician):
     assert [(step["round"], step["votes"]) for step in runoff["settled"]] == [(2, OWNERS)] * (QUESTIONS - 1)
     assert runoff["offered"] == [dict(question=QUESTIONS, answer=answer) for answer in (2, 3)]
     decide(owners, deepest, [{QUESTIONS: 3}] * OWNERS)
+    check_who_voted(owners, ballot, False)
+    check_who_voted(owners, deepest, True)
     return deepest
 
 
@@ -103,6 +111,7 @@ with running_server():
 
 with running_server():
     check_result(electrician, ballot, total)
+    check_who_voted(owners, ballot, True)
     assert check_next_round(chair, ballot) == second
     last = hold_runoffs(owners[::-1], electrician)  # The first chair is short of emails for today.
 
