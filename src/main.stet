@@ -23,6 +23,7 @@ import ./privacy
 import ./reset
 import ./routes
 import ./state { database }
+import ./who_voted
 
 // Only these can look inside a saved paper. Each of them says when it does.
 claim never uses private_rows.read_as except [access.own_paper, access.tally, state.State.rules]
