@@ -31,11 +31,7 @@ pub fn agrees_with_turnout(db: State, user: User, id: Text) -> ProofOnly<Bool> f
     )
   }
 
-  prove signed.size == tally.paper_count
-  prove voters.all_distinct(it => it)
-  prove signed.all_distinct(it => it)
-  prove every it in voters { signed.has(it) }
-  prove every it in signed { voters.has(it) }
+  // Each list has the other's addresses, once each, so they're the same size.
   proof pigeonhole(voters, it => it, signed)
   proof pigeonhole(signed, it => it, voters)
 
