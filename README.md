@@ -5,7 +5,7 @@ The owners of a small building answer a whole tree of questions about solar in o
 1. **The chair** starts a vote, asks an electrician to quote, and lists the owners by email address.
 2. **The electrician** writes the questions: panels or not, which size, and whether that size gets a battery. Each answer adds a price.
 3. The chair opens voting, which locks the prices. **Each owner** answers every question, on every branch.
-4. The chair closes voting. Everyone sees the winning path, its total and the count at each question.
+4. The chair closes voting. Everyone sees the winning path, its total and the count at each question. The chair also sees who voted and who didn't, to print for the minutes.
 5. After a tie, the chair can hold a **runoff**, at the same prices. The steps before the tie are settled, and the owners vote again on the tied answers and the questions below them. There's no casting vote, so a tie lasts until the votes change.
 
 After any result, the chair can instead start an ordinary round, for which the electrician quotes afresh. A result has one next round at most, of either kind, and the two link to each other.
@@ -32,6 +32,12 @@ The proofs take the store's word for how rows are saved and read, and sign-in's 
 - The total is the sum of the prices on that path, and nothing that nobody voted for is added to the settled steps.
 - Everyone on a ballot is sent its result once voting has closed, and not before. It counts each paper that's saved for that ballot once, and no others, on that ballot's quote and what it asks.
 - The turnout, each answer's count and the answers that are named in a tie all agree with those papers. An answer that's settled or out has no count.
+
+**Who voted** (`roll.owners` and src/who_voted.stet):
+- The chair is sent each listed owner once, in the order that they were listed, marked as having voted just if that round has their paper.
+- As many are marked as the result's turnout, provided that every paper is a listed owner's. The rules on each save, below, allow no other paper, but the proof takes that as given.
+
+The page splits those owners into the two lists, which is only tested.
 
 **A runoff** (share/runoff.stet and `ballots.hold_runoff`):
 - It's made only from a result that stopped at a tie, by that result's own count. Making it changes no paper and no other ballot.
@@ -80,19 +86,19 @@ So starting or deleting a round can't change a result. These cover this build's 
 - To anyone but the chair: another owner's email address, or which of the other owners have voted.
 - To anyone else: an owner's answers.
 
-The last two leave out a closed ballot's result, which depends on the papers. That it doesn't show whose is whose is only tested. Someone is sent a link between two rounds just if one was started from the other, and they're on both. The list of ballots has just the caller's, each as its own summary has it, and an electrician can list and copy only their own quotes. The compiler checks that the only code that can open a paper is the count, the rules and the function that fetches one's own.
+The last two leave out a closed ballot's count, which depends on the papers. That it doesn't show whose is whose is only tested. Someone is sent a link between two rounds just if one was started from the other, and they're on both. The list of ballots has just the caller's, each as its own summary has it, and an electrician can list and copy only their own quotes. The compiler checks that the only code that can open a paper is the count, the rules and the function that fetches one's own.
 
 ## What isn't proved
 - **Checked on every save:** a new account has the address that its member confirmed, that address never changes, and only staff set up someone else's account. A quote is a tree, no owner is listed twice, and the electrician is neither the chair nor an owner.
 - **Only tested:** that each mutation asks for its permission first, and that the rest of its reply gives nothing away. So are sign-in, the limits, that nobody is sent the list in CHAIRS, most of the editing of a quote, and everything on the page. The tests include plain models of a vote and of runoff after runoff, scenes played twice with different secrets, stale screens, races, lost replies, crashes, the largest ballot that's allowed, and one address that's listed on 220 of the largest quotes.
-- **Not promised:** an anonymous vote. A lone vote or a unanimous count shows how each voter answered, the turnout can show who did, and whoever runs the server can read its files. The chair is trusted to list the real owners. A round's number shows that there were earlier ones. Nothing limits how many people join, or the data that chairs can save between them, and without CHAIRS anyone can be a chair.
+- **Not promised:** an anonymous vote. A lone vote or a unanimous count shows how each voter answered, the turnout can show who did, the chair's printout names them, and whoever runs the server can read its files. The chair is trusted to list the real owners. A round's number shows that there were earlier ones. Nothing limits how many people join, or the data that chairs can save between them, and without CHAIRS anyone can be a chair.
 
 ## Finding your way
 - share/ has what the server and the page both use: the quote's tree, the ballot, its agenda (what it asks), the count and the runoff that a tie leaves.
 - src/ is the server. Start with state.stet for what's saved, and permissions.stet for who may do what. ballots, roll, quotes and voting.stet have what the page calls.
 - site/src/ is the page, which starts in app.stet.
 
-The page uses Stet's look, data_table, dialog, menus, tabs, toasts, avatar and icons. The tree is drawn by hand, since extra/tree_view is an outline of rows to fold and select, and here every branch has to stay in view with its prices and counts. It wraps to fit the window, so it doesn't use extra/zoomable. Answers stay in the order that they were written, so there's no use for extra/sortable.
+The page uses Stet's look, data_table, dialog, menus, tabs, toasts, avatar and icons. The tree is drawn by hand, since extra/tree_view is an outline of rows to fold and select, and here every branch has to stay in view with its prices and counts. It wraps to fit the window, so it doesn't use extra/zoomable. Answers stay in the order that they were written, so there's no use for extra/sortable. The lists of who voted aren't tables: their entries run across the page, to fit on the job's sheet.
 
 ## Putting it online
 Stet's pages are experimental.
