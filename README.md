@@ -24,7 +24,9 @@ It's written in Stet, and needs Node 22.15 or later.
 To try it alone, create two accounts in two browser profiles, with the codes that it prints. Make one the chair and an owner, and the other the electrician.
 
 ## What's proved
-The proofs take the store's word for how rows are saved and read, and sign-in's for who is calling. They're about calls that return, so they don't rule out a panic unless they say so.
+The proofs trust the store to save and read rows, and sign-in to say who is calling. They don't rule out a call that panics, unless they say so.
+
+They're about the server, and the arithmetic that it shares with the page. **What the page then shows or prints is only tested.** That includes the questions on a paper, the two lists in "Who voted", and how each figure is put together and written.
 
 **The result,** for every quote and every set of papers (share/outcome.stet, share/tally.stet and `voting.tally`):
 - The path begins at the first question, takes any settled steps, and then takes the answer on offer with the most votes at each question. Every paper counts at every question that's asked, whatever it said at the others.
@@ -34,10 +36,8 @@ The proofs take the store's word for how rows are saved and read, and sign-in's 
 - The turnout, each answer's count and the answers that are named in a tie all agree with those papers. An answer that's settled or out has no count.
 
 **Who voted** (`roll.owners` and src/who_voted.stet):
-- The chair is sent each listed owner once, in the order that they were listed, marked as having voted just if that round has their paper.
-- As many are marked as the result's turnout, provided that every paper is a listed owner's. The rules on each save, below, allow no other paper, but the proof takes that as given.
-
-The page splits those owners into the two lists, which is only tested.
+- The chair is sent each listed owner once, in the order that they were listed. Those who have a paper in that round are marked as having voted, and no others.
+- The number who are marked is the result's turnout. This proof assumes that every paper is a listed owner's, which is one of the rules under "Every change".
 
 **A runoff** (share/runoff.stet and `ballots.hold_runoff`):
 - It's made only from a result that stopped at a tie, by that result's own count. Making it changes no paper and no other ballot.
@@ -45,25 +45,27 @@ The page splits those owners into the two lists, which is only tested.
 - It offers just the answers that shared first place, and all the answers to the questions below them.
 - Whatever its papers say, its path begins with exactly that result's steps, and goes on only through an answer that tied there. Its total is that result's, plus the prices of the steps that it adds.
 
-These are about `hold_runoff`, and the rules on each save don't count the earlier result again. That a tied result's chair can hold one, and that nothing below the tie comes back once it's out, are only tested.
+These are proved of `hold_runoff`, and aren't checked again when a runoff is saved. Two things are only tested: that a tied result's chair can hold one, and that nothing below the tie comes back once it's out.
 
 **The prices that owners vote by** (share/quote.stet, share/money.stet and `costs_what_was_shown`):
 - The cost before a question, plus an answer's price, is the total that the result has if its path ends at that answer.
 - A quote's possible totals are those of its whole branches, and no others. A result that doesn't stop at a tie has one of them.
-- Given an answer's total so far, the totals behind its range are those of the whole jobs that go through it, and no others.
-- Given some answers to a question, the same holds for the range of the jobs through any of them. That a tie's range and a runoff's are given the right answers is only tested.
+- An answer's range comes from the totals of all the whole jobs that go through it, and no others.
+- So does the range for several answers to one question. Picking those answers, for a tie or a runoff, is only tested.
 - The share per owner is the total split evenly, to the nearest dollar.
 
-The page adds the answer's price, picks each range's ends and draws all of these figures, which is only tested.
+These hold for any quote. That an owner's paper and the Quote tab are sent the ballot's own quote, with its saved prices, is only tested.
 
 **Voting** (src/voting.stet):
-- A vote is accepted just when it's from a listed owner, voting is open, it gives an answer on offer to every question that's asked and has nothing else, and it names the paper that it replaces. It's saved exactly as sent, and no other row changes. It can't panic if the caller has an account.
+- While voting is open, a listed owner's vote is accepted if it picks an answer on offer at every question that's asked, has nothing else, and says which earlier vote it replaces, if any. Every other vote is refused.
+- A vote is saved exactly as it was sent, and changes nothing else. It can't panic if the caller has an account.
 - The chair can always close a vote that's open, and that changes no paper.
-- Opening locks the quote, the owners and the electrician that the chair's screen sent. That the screen shows them, and that a ready ballot does open, are only tested.
+- Opening locks the quote, the owners and the electrician that the chair's screen sent. That a ready ballot does open is only tested.
 
 **Starting a vote or a round** (src/ballots.stet):
 - A chair who asks again for a next round, of either kind, is always given the one that exists. No row changes, and no email is queued.
-- `add` saves a ballot only if CHAIRS is unset or has its chair's address, and the page is told that someone may start one in just those cases. The compiler checks that nothing else asks the store for a new id, but not that no code saves a ballot under an id of its own. Reading the setting, and that a listed chair can start a vote, are only tested.
+- With CHAIRS set, `ballots.add` refuses a new ballot whose chair isn't on it, and the page is told truly who may start one. Reading the setting, and that a listed chair can start a vote, are only tested.
+- The compiler checks that only `ballots.add` asks the store for a new id. Code that made up an id of its own could still get round CHAIRS.
 
 **Every change,** by any mutation, and checked again on each save (src/state.stet and src/rules.stet):
 - Once voting opens, the questions, the prices and the people can't change, and the ballot can't be deleted.
@@ -71,27 +73,34 @@ The page adds the answer's price, picks each range's ends and draws all of these
 - Only the chair changes the building, its people and its dates, opens voting and closes it.
 - A quote isn't sent without a question, and voting doesn't open without a question and an owner.
 - A ballot's round never changes, its closing time is when it closed, and after that nothing in it changes.
-- A result never gets a second next round. A new ballot is round 1, or else follows a closed ballot that has the same chair and the round before, and which one it follows never changes.
+- A result never has two next rounds at once.
+- A new ballot is round 1, or else the round after a closed ballot with the same chair. Which ballot it follows never changes.
 - A runoff begins with voting open, and with the same building, people, wording and prices as the ballot that it follows. What it settles and asks never changes.
 - A paper is saved only by the listed owner whose it is, only while voting is open, and only if it answers exactly what's asked. It's never removed.
 
 So starting or deleting a round can't change a result. These cover this build's changes, and not rows that were saved some other way.
 
-**The emails** (`notices.is_due`): a queued email is judged due just if its reader can still do what it asks, and a reminder only if they haven't voted. One about a result is due to everyone on that closed ballot. Queuing them, looking up who has voted, and sending them are only tested.
+**The emails** (`notices.is_due`): a queued email is due for as long as its reader is allowed to do what it asks. A reminder also stops being due once they've voted, but the email that says voting has opened doesn't. One about a result is due to everyone on that closed ballot. Queuing them, looking up who has voted, and sending just those that are due are only tested.
 
-**Who sees what** (src/privacy.stet). None of these makes a difference to the reply to any of the eight queries that take a ballot's id, or to the refusal of someone who lacks a permission:
-- To a stranger, whatever their role on the site: whether the ballot exists.
-- To anyone but the electrician: what's in a draft.
-- To the electrician: anything about the owners, apart from how many there are and how many have voted.
-- To anyone but the chair: another owner's email address, or which of the other owners have voted.
-- To anyone else: an owner's answers.
+**Who sees what** (src/privacy.stet). From the replies to the eight queries about a ballot, or from being refused a permission:
+- A stranger can't tell whether the ballot exists, whatever their role on the site.
+- Only the electrician can tell what's in a draft.
+- The electrician can tell nothing about the owners, apart from how many there are and how many have voted.
+- Only the chair can tell which of the other owners have voted, or what their email addresses are. The chair's own address is shown to everyone on the ballot.
+- Nobody can tell what another owner answered.
 
-The last two leave out a closed ballot's count, which depends on the papers. That it doesn't show whose is whose is only tested. Someone is sent a link between two rounds just if one was started from the other, and they're on both. The list of ballots has just the caller's, each as its own summary has it, and an electrician can list and copy only their own quotes. The compiler checks that the only code that can open a paper is the count, the rules and the function that fetches one's own.
+The last two don't cover a closed ballot's counts, which can give a vote away (see below). That the counts don't say whose vote is whose is only tested.
+
+It's also proved that:
+- Someone is sent a link between two rounds if one was started from the other and they're on both, and never otherwise.
+- A person's list has all of their ballots and no others, and says no more of each than its own summary does.
+- An electrician can list and copy only their own quotes.
+- Only three pieces of code can open a paper: the count, the rules on each save, and the function that fetches one's own.
 
 ## What isn't proved
 - **Checked on every save:** a new account has the address that its member confirmed, that address never changes, and only staff set up someone else's account. A quote is a tree, no owner is listed twice, and the electrician is neither the chair nor an owner.
 - **Only tested:** that each mutation asks for its permission first, and that the rest of its reply gives nothing away. So are sign-in, the limits, that nobody is sent the list in CHAIRS, most of the editing of a quote, and everything on the page. The tests include plain models of a vote and of runoff after runoff, scenes played twice with different secrets, stale screens, races, lost replies, crashes, the largest ballot that's allowed, and one address that's listed on 220 of the largest quotes.
-- **Not promised:** an anonymous vote. A lone vote or a unanimous count shows how each voter answered, the turnout can show who did, the chair's printout names them, and whoever runs the server can read its files. The chair is trusted to list the real owners. A round's number shows that there were earlier ones. Nothing limits how many people join, or the data that chairs can save between them, and without CHAIRS anyone can be a chair.
+- **Not promised:** an anonymous vote. A lone vote or a unanimous count shows how each voter answered, and if just two vote, each can work out the other's answers. The turnout can show who voted, the chair's printout names them, and whoever runs the server can read its files. The chair is trusted to list the real owners. A round's number shows that there were earlier ones. Nothing limits how many people join, or the data that chairs can save between them, and without CHAIRS anyone can be a chair.
 
 ## Finding your way
 - share/ has what the server and the page both use: the quote's tree, the ballot, its agenda (what it asks), the count and the runoff that a tie leaves.
