@@ -2,19 +2,22 @@
 import calls { Seen }
 import test_tabs { BrowserTab, css }
 import server/scenarios
-import ../share/quote { Wording, answer_to, yes_or_no }
-import ./banksia { Banksia, drafting }
+import ../share/outcome { paper_with }
+import ../share/quote { Question, Quote, Wording, answer_to, yes_or_no }
+import ./banksia { Banksia, drafting, voting_on }
 import ./main { play }
 import ./quotes
 
 with scenarios, test_tabs
 
-// Has Eli type `note` for the first question. The second has a note of one line, to measure by.
+// A question with a note of one line, to measure another note by.
+fn yardstick() -> Wording { Wording { ..yes_or_no("Battery?"), note: "One line" } }
+
+// Has Eli type `note` for the first question.
 fn drafted_with(note: Str) -> Banksia {
   b = drafting()
   b.eli.send(Server.quotes.add_question(b.id, none, yes_or_no("Panels?")))
-  second = Wording { ..yes_or_no("Battery?"), note: "One line" }
-  b.eli.send(Server.quotes.add_question(b.id, answer_to(1, 1), second))
+  b.eli.send(Server.quotes.add_question(b.id, answer_to(1, 1), yardstick()))
   tab = b.eli.open_tab("/ballots/{b.id}/quote")
   tab.click("Edit Panels?")
   tab.paste("Note for the owners (optional)", note)
@@ -23,16 +26,21 @@ fn drafted_with(note: Str) -> Banksia {
   b
 }
 
-// How many lines high the note is, in print, on a wide screen and on a phone.
+// How many lines high the note is.
+fn height(tab: BrowserTab, note: Str, within: Str = "main") -> Int {
+  whole = tab.bounding_box(css("{within} p", text: note.words().list().join(" ")))
+  line = tab.bounding_box(css("{within} p", text: "One line"))
+  (whole.height / line.height).round().to_int() else panic("a line has a height")
+}
+
+// The same in print, on a wide screen and on a phone.
 fn heights(tab: BrowserTab, note: Str, within: Str = "main") -> List<Int> {
   [(718, true), (1280, false), (390, false)].map(((width, is_printing)) => {
     tab.resize(width, 800)
     tab.set_printing(is_printing)
     expect not tab.overflows_horizontally(css("{within} p"))
     if not is_printing { expect not tab.overflows_horizontally(css("html")) }
-    whole = tab.bounding_box(css("{within} p", text: note.words().list().join(" ")))
-    line = tab.bounding_box(css("{within} p", text: "One line"))
-    (whole.height / line.height).round().to_int() else panic("a line has a height")
+    height(tab, note, within: within)
   })
 }
 
@@ -70,5 +78,35 @@ test "the longest note wraps, even with no spaces" {
   set_time_limit(2m)
   play(() => {
     expect heights_everywhere("W".repeat(400)).all(lines => lines > 1)
+  })
+}
+
+// Each of these fits on a line.
+table Line | text: Str {
+  blank    | ""
+  spaces   | "  "
+  figure   | "15"
+  words    | "440 W each"
+  indented | "  - 2 site visits"
+}
+
+type Lines = List<Line> where it.size <= 12
+
+test "on each of an owner's tabs, a note has as many lines as were written" (lines: Lines) {
+  set_time_limit(2m)
+  note = (lines.map(it => Text(it.text)) + ["The end"]).join("\n")
+  questions: List<Question> = [
+    Question { id: 1, follows: none, wording: Wording { ..yes_or_no("Panels?"), note } },
+    Question { id: 2, follows: answer_to(1, 1), wording: yardstick() },
+  ]
+
+  play(() => {
+    b = voting_on(Quote { questions, next_id: 3 })
+    _ = b.decide([copy b.ann], [paper_with([(1, 1), (2, 1)])])
+    tab = b.ann.open_tab("/ballots/{b.id}")
+    for name in ["Your vote", "Quote", "Result"] {
+      tab.click(name)
+      expect height(tab, note) == lines.size + 1
+    }
   })
 }
