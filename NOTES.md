@@ -59,6 +59,7 @@ Who sees what:
 - The result shows every count, so that owners can check it. The paper warns them that the counts can give their answers away.
 - The electrician can take a quote back until voting opens. Changing the electrician deletes the quote.
 - An answer can't be removed while a question follows it. Removing a question removes all that follow it.
+- Wherever a question's note is shown or printed, its lines are as they were written, and long ones wrap.
 - Two answers to one question can't differ only in case, spacing or invisible characters.
 - The chair's "vote by" date is a request, and doesn't close voting. It can't be a day that has ended in Perth.
 - Answers that haven't been sent last while the owner is on any of that ballot's tabs, and each tab says that they don't count yet. They aren't kept on the device, so the page asks before a reload or a link to elsewhere drops them. A phone may not ask at a reload.

@@ -26,6 +26,7 @@ h2 { font-family: var(--font-heading); font-size: 1.35rem }
 .own-account { display: flex; align-items: center; gap: 0.5rem; color: inherit; text-decoration: none }
 .doorway { max-width: 30rem; margin-inline: auto }
 .short-form { max-width: 30rem }
+.note { white-space: pre-wrap }
 
 .sign-in { width: 100%; max-width: 24rem; margin-inline: auto }
 .signed-out { visibility: hidden }

@@ -44,7 +44,7 @@ view Branch(
     <div class="question">
       <div>
         <h3>{question.wording.text}</h3>
-        if not question.wording.note.is_blank() { <p>{question.wording.note}</p> }
+        if not question.wording.note.is_blank() { <p class="note">{question.wording.note}</p> }
       </div>
       question_extra(question)
     </div>

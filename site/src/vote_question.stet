@@ -31,7 +31,7 @@ pub view VoteQuestion(
       if not @route.is_empty() { <Condition route={@route}/> }
       <h3>{question.wording.text}</h3>
     </legend>
-    if not question.wording.note.is_blank() { <p class="muted">{question.wording.note}</p> }
+    if not question.wording.note.is_blank() { <p class="muted note">{question.wording.note}</p> }
     <div class="options">
       for answer in agenda.answers_to(question) {
         <label class="option">
