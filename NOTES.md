@@ -60,6 +60,7 @@ Who sees what:
 - The electrician can take a quote back until voting opens. Changing the electrician deletes the quote.
 - An answer can't be removed while a question follows it. Removing a question removes all that follow it.
 - Wherever a question's note is shown or printed, its lines are as they were written, and long ones wrap.
+- Where an answer is named away from its question, and is just "Yes" or "No", ignoring case and the spaces around it, its question comes first: "Add a battery? No". That's in a paper's conditions, "You didn't pick", "Your first choice", the result's heading, the settled steps in "Hold a runoff?", and where the editor says what a question follows.
 - Two answers to one question can't differ only in case, spacing or invisible characters.
 - The chair's "vote by" date is a request, and doesn't close voting. It can't be a day that has ended in Perth.
 - Answers that haven't been sent last while the owner is on any of that ballot's tabs, and each tab says that they don't count yet. They aren't kept on the device, so the page asks before a reload or a link to elsewhere drops them. A phone may not ask at a reload.

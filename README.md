@@ -14,6 +14,9 @@ Only the chair can close voting. If the chair goes, someone else starts a fresh 
 
 NOTES.md has the rules in full.
 
+## Writing answers
+An answer is often named away from its question, as in the result's heading. One that's just "Yes" or "No" then has its question first: "Add a battery? No". No other answer does, not even "Yes please", so **write the others to make sense alone,** as "No battery" does.
+
 ## Running it
 It's written in Stet, and needs Node 22.15 or later.
 

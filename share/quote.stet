@@ -1,4 +1,5 @@
 // A quote is a tree of questions. Each answer adds a price, and may lead to one more question.
+import unicode
 import ./money { Dollars, Price }
 
 // Owners answer every question in one sitting, so a quote can't go on for ever.
@@ -46,6 +47,12 @@ pub fn Question.answer(self, id: Int) -> Answer? {
 pub data Step { question: Question, answer: Answer }
 
 pub fn Step.choice(self) -> Choice { @question.choice(@answer) }
+
+// What to call the answer away from its question, where "Yes" or "No" alone would mean nothing.
+pub fn Step.name(self) -> Text {
+  word = unicode.trim(@answer.label)
+  if word.lower_ascii() is "yes" | "no" { "{@question.wording.text} {word}" } else { @answer.label }
+}
 
 // An id is never used twice, so a screen that's out of date can't change the wrong question.
 pub data Quote { questions: List<Question> = [], next_id: Int = 1 }

@@ -53,7 +53,7 @@ pub fn Tally.tied_totals(self) -> List<Dollars> {
 // The parts of the result's heading, which are the winning answers.
 pub fn Tally.job(self) -> List<Text> {
   if @outcome.steps.is_empty() { return ["Nothing was decided"] }
-  @outcome.steps.map(step => step.answer.label)
+  @outcome.steps.map(step => step.name())
 }
 
 // ## What's proved about a Tally

@@ -106,7 +106,8 @@ test "from the editor to a runoff, just a Yes or No has its question put first" 
     paper = b.ann.open_tab("/ballots/{b.id}/vote")
     expect paper.texts(css("#question-3 .condition b")) == ["Install panels? Yes", shown]
     for question in [1, 2] { choose(paper, question, 1) }
-    expect paper.has_text(css("#question-3"), "You didn't pick {quoted}.")
+    expect paper.texts(css(".reassurance"))
+      == ["You didn't pick {quoted}. If it wins, your answer here counts as much as anyone's."]
     choose(paper, 2, 2)
     expect paper.texts(css(".your-way dt")) == ["Install panels? Yes", shown, "So far"]
 

@@ -4,7 +4,7 @@ import icons { Icon }
 import widgets/dialog
 import widgets/menus
 import ../../share/ballot { ballot_title }
-import ../../share/quote { Choice, Question, Quote }
+import ../../share/quote { Choice, Question, Quote, Step }
 import ../../src/quotes
 import ./question_form { EditQuestionDialog, NewQuestionDialog }
 import ./quote_tree { QuoteTree, title_of }
@@ -45,7 +45,7 @@ pub view QuoteEditor(id: Text, quote: Quote) {
     some(:follow_up(choice)) => <NewQuestionDialog
       id={id}
       follows={choice}
-      heading="If “{label_of(quote, choice)}” wins…"
+      heading="If “{step_of(quote, choice)?.name() else "that answer"}” wins…"
       on.close={@open_form = none}
     />
     some(:editing(question_id)) => if quote.question(question_id) is some(question) {
@@ -60,8 +60,9 @@ pub view QuoteEditor(id: Text, quote: Quote) {
   }
 }
 
-fn label_of(quote: Quote, choice: Choice) -> Text {
-  quote.question(choice.question)?.answer(choice.answer)?.label else "that answer"
+fn step_of(quote: Quote, choice: Choice) -> Step? {
+  question = try quote.question(choice.question)
+  Step { question, answer: try question.answer(choice.answer) }
 }
 
 view BlankQuote(id: Text, on.write) {
@@ -137,8 +138,9 @@ view QuestionTools(id: Text, quote: Quote, question: Question, on.edit) {
 // A follow-up is often the same on several branches, so it can be copied and then repriced.
 view FollowUpMenu(id: Text, quote: Quote, choice: Choice, on.write) {
   live others = quote.branch(none).filter(it => it.follows is not none and it.id != choice.question)
+  live answer = step_of(quote, choice)?.answer.label else "that answer"
 
-  <menus.Menu class="ghost small" aria-label="Add a follow-up to {label_of(quote, choice)}">
+  <menus.Menu class="ghost small" aria-label="Add a follow-up to {@answer}">
     view label() { <Icon name={icons.plus}/> "Follow-up" }
     <menus.MenuItem on.click={on.write()}>"Write a new question"</menus.MenuItem>
     for other in @others {

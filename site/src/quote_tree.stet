@@ -109,7 +109,7 @@ pub view AnswerText(answer: Answer) {
 // Describes a question by where it's asked, since the same one is often on several branches.
 pub fn title_of(quote: Quote, question: Question) -> Text {
   last = quote.route_to(question).last() else return question.wording.text
-  "{question.wording.text} (after {last.answer.label})"
+  "{question.wording.text} (after {last.name()})"
 }
 
 pub fn votes_in_round(settled: Settled) -> Text {

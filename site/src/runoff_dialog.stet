@@ -14,7 +14,7 @@ pub view RunoffDialog(ballot: Summary, agenda: Agenda, on.close) {
   live listed = Server.roll.owners(ballot.id)
   live owners = (@listed else none) else []  // There are none until they've loaded.
   live settled =
-    agenda.settled_steps().map(it => "“{it.answer.label}” at {dollars(it.answer.price)}")
+    agenda.settled_steps().map(it => "“{it.name()}” at {dollars(it.answer.price)}")
   live asked = agenda.asked()
 
   <dialog.Dialog class="runoff-dialog" aria-label="Hold a runoff?" on.close={on.close()}>

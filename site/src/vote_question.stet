@@ -59,7 +59,7 @@ pub view VoteQuestion(
     if @route.first_where(step => is_opposed(paper, step)) is some(opposed) {
       <p class="reassurance">
         <Icon name={icons.scale}/>
-        "You didn't pick “{opposed.answer.label}”. If it wins, your answer here counts as much as anyone's."
+        "You didn't pick “{opposed.name()}”. If it wins, your answer here counts as much as anyone's."
       </p>
     }
   </fieldset>
@@ -84,6 +84,6 @@ view Condition(route: List<Step>) {
   <span class="condition">
     <Icon name={icons.corner_down_right}/>
     "If the building picks "
-    for step in route key step.question.id { <b>{step.answer.label}</b> }
+    for step in route key step.question.id { <b>{step.name()}</b> }
   </span>
 }

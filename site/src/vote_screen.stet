@@ -135,7 +135,7 @@ view YourWay(agenda: Agenda, paper: Paper) {
   } else {
     <dl>
       for step in @job.steps key step.question.id {
-        <div><dt>{step.answer.label}</dt><dd>{dollars(step.answer.price)}</dd></div>
+        <div><dt>{step.name()}</dt><dd>{dollars(step.answer.price)}</dd></div>
       }
       <div class="sum">
         <dt>
