@@ -71,10 +71,14 @@ pub fn in_voting() -> Banksia {
 // The same, on any quote. Its questions are numbered afresh.
 pub fn voting_on(quote: Quote) -> Banksia {
   b = drafting()
-  b.write(quote)
-  b.eli.send(Server.quotes.send(b.id, Seen.of(b.quote())))
-  b.cath.send(b.opening())
+  b.open_on(quote)
   b
+}
+
+pub fn Banksia.open_on(self, quote: Quote) {
+  @write(quote)
+  @eli.send(Server.quotes.send(@id, Seen.of(@quote())))
+  @cath.send(@opening())
 }
 
 // The call that opens voting on what the chair would see now.
@@ -135,9 +139,7 @@ pub fn five_owners_voting(quote: Quote) -> (Banksia, List<TestClient>) {
     b.cath.send(Server.roll.add_owner(b.id, "Unit {i + 4}", name, email_of(name)))
   }
 
-  b.write(quote)
-  b.eli.send(Server.quotes.send(b.id, Seen.of(b.quote())))
-  b.cath.send(b.opening())
+  b.open_on(quote)
   owners: List<TestClient> = [copy b.cath, copy b.ann, copy b.bo, joined("dee"), joined("gus")]
   (b, owners)
 }

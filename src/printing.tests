@@ -1,11 +1,16 @@
 // What's printed of a quote or a result. A tab isn't split into sheets, so test/printed_result.py
 // checks the page breaks.
+import calls { Edit, Seen }
 import test_tabs { BrowserTab, css }
 import server/scenarios
+import ../share/ballot { Building }
 import ../share/money { Price, dollars }
-import ../share/quote { Choice, Question, Quote, answer_to, yes_or_no }
-import ./banksia { Banksia, voting_on }
+import ../share/quote { Answer, Choice, Question, Quote, Wording, answer_to, yes_or_no }
+import ./ballots
+import ./banksia { Banksia, drafting, email_of, voting_on }
 import ./main { play }
+import ./quotes
+import ./roll
 
 with scenarios, test_tabs
 
@@ -19,7 +24,7 @@ pub fn print_on_a4(tab: BrowserTab) {
 }
 
 // Everything that has a question, an answer or a figure in it.
-const parts = ".verdict, td, .job-total, .question, .answer, .answer-text, .ending-total"
+const parts = ".verdict, td, .job-total, .question, .answer > *, .ending-total"
 
 fn check_nothing_is_cut(tab: BrowserTab) {
   expect not tab.overflows_horizontally(css("html, .tree, {parts}"))
@@ -64,5 +69,92 @@ test "a long branch prints every price, count and total" {
     declined = tab.texts(css("li:not(.won) > .ending")).reversed()
     expect declined == List.filled_by(count, i => "Would have been {dollars(price * i)}")
     expect declined.last() == last_no
+  })
+}
+
+type QuestionCount = Int where 1 <= it <= 40
+type AnswerCount = Int where 2 <= it <= 8
+type Length = Int where 1 <= it <= 400
+
+// The tree is one long branch, apart from where `forks` moves a question to an earlier answer.
+// Each text is one word, of `length` or else as long as it may be.
+data Shape {
+  questions: QuestionCount,
+  answers: AnswerCount,
+  forks: List<u8>,
+  length: Length,
+  price: Price,
+}
+
+fn Shape.quote(self) -> Quote {
+  word = "W".repeat(@length)
+  answers = List.filled_by(@answers, id => {
+    Answer { id, label: "{id}{word.first_bytes(79)}", detail: word, price: @price }
+  })
+
+  wording = Wording { text: word.first_bytes(160), note: word, answers }
+  var questions = List<Question>(), free: List<Choice?> = [none]
+  for id in 0..@questions {
+    follows = free.remove(Int(@forks.get(id) else 0) % free.size)
+    questions.push(Question { id, follows, wording })
+    free = answers.map(it => some(answer_to(id, it.id))) + free
+  }
+
+  Quote { questions, next_id: @questions }
+}
+
+fn check_prints_whole(shape: Shape) {
+  b = drafting()
+  word = "W".repeat(shape.length)
+  summary = b.cath.send(Server.ballots.summary(b.id))
+  building = Building { name: word.first_bytes(100), address: word.first_bytes(200) }
+  _ = b.cath.send(Server.ballots.rename(b.id, Edit.of(summary.building, building)))
+  b.cath.send(
+    Server.roll.appoint(b.id, Seen.of(summary.electrician), building.name, email_of("eli"))
+  )
+  b.open_on(shape.quote())
+
+  tab = b.agreed_result()
+  figures = css(".verdict, .job-total, .question :is(h3, .note), .answer, .ending-total")
+  on_screen = tab.texts(figures)
+  print_on_a4(tab)
+  expect tab.texts(figures) == on_screen
+  check_nothing_is_cut(tab)
+}
+
+test "a result of any shape prints all that its screen has, inside the margins" (shape: Shape) {
+  set_time_limit(2m)
+  play(() => check_prints_whole(shape))
+}
+
+test "so does the largest" {
+  set_time_limit(2m)
+  largest = Shape { questions: 40, answers: 8, forks: [], length: 400, price: 999_999.99 }
+  play(() => check_prints_whole(largest))
+}
+
+fn check_dialog(tab: BrowserTab, button: Str) {
+  tab.click(css("button", text: button))
+  print_on_a4(tab)
+  check_nothing_is_cut(tab)
+  tab.set_printing(false)
+  tab.click("Not yet")
+}
+
+test "a long branch also prints whole from the Quote tab, and from both dialogs" {
+  set_time_limit(2m)
+  play(() => {
+    b = drafting()
+    b.write(extras(12, 1_000_000))
+    b.eli.send(Server.quotes.send(b.id, Seen.of(b.quote())))
+    tab = b.cath.open_tab("/ballots/{b.id}")
+    check_dialog(tab, "Open voting")
+    b.cath.send(b.opening())
+    _ = b.close()
+    tab.reload()
+    check_dialog(tab, "Hold a runoff")
+    tab.click("Quote")
+    print_on_a4(tab)
+    check_nothing_is_cut(tab)
   })
 }
