@@ -45,8 +45,8 @@ def running_server():
 class Person:
     def __init__(self, name):
         self.email = f"{name}@example.com"
-        cookies = urllib.request.HTTPCookieProcessor(http.cookiejar.CookieJar())
-        self.opener = urllib.request.build_opener(cookies)
+        self.cookies = http.cookiejar.CookieJar()
+        self.opener = urllib.request.build_opener(urllib.request.HTTPCookieProcessor(self.cookies))
         details = dict(name=name, email=self.email, password="a-long-password")
         self.call("account/join", **details)
         self.call("account/join", code=wait_for(self.mailed_code), **details)

@@ -1,0 +1,64 @@
+#!/usr/bin/env python3
+"""Prints results from the built server on A4, with margins of 1 cm, and reads the sheets."""
+from built_server import ANSWERS, QUESTIONS, Person, price, running_server
+from printer import running_printer, sheets_of, squeezed
+
+TREE = squeezed("How every question went")
+
+
+def open_vote(building, names, wordings, electrician="Eli"):
+    """Each question follows the first answer to the one before."""
+    ballot = chair.call("ballots/start", building=building)
+    chair.call("roll/appoint", id=ballot, current=None, name=electrician, email=eli.email)
+    for n, (name, owner) in enumerate(zip(names, owners), 1):
+        chair.call("roll/add_owner", id=ballot, lot=f"Unit {n}", name=name, email=owner.email)
+    for earlier, wording in enumerate(wordings):
+        follows = dict(question=earlier, answer=1) if earlier else None
+        eli.call("quotes/add_question", id=ballot, follows=follows, wording=wording)
+    eli.call("quotes/send", id=ballot, seen=eli.call("quotes/get", id=ballot))
+    chair.call("voting/open", id=ballot, seen=chair.call("voting/proposal", id=ballot))
+    return ballot
+
+
+def decide_and_print(ballot, papers):
+    for owner, paper in zip(owners, papers):
+        owner.call("voting/cast", id=ballot, previous=None, paper=list(paper.items()))
+    chair.call("voting/close", id=ballot)
+    return sheets_of(printer.pdf_of_result(chair, ballot))
+
+
+def longest_wording(q):
+    """Each text begins with its number, so that none can stand in for another."""
+    answers = [
+        dict(id=n, label=f"L{q}.{n}".ljust(80, "W"), detail=f"D{q}.{n}".ljust(400, "W"), price=price(q, n))
+        for n in range(1, ANSWERS + 1)
+    ]
+    note = f"N{q}".ljust(400, "W") if q > 1 else "n\n" * 200  # This one is taller than a sheet.
+    return dict(text=f"Q{q}".ljust(160, "W"), note=note, answers=answers)
+
+
+def check_largest_quote():
+    wordings = [longest_wording(q) for q in range(1, QUESTIONS + 1)]
+    building = dict(name="W" * 100, address="W" * 200)
+    ballot = open_vote(building, ["W" * 100] * 3, wordings, electrician="W" * 100)
+    sheets = decide_and_print(ballot, [{q: 1 for q in range(1, QUESTIONS + 1)}] * 3)
+    job, _, tree = "".join(sheets).partition(TREE)
+
+    so_far = 0
+    for q, wording in enumerate(wordings, 1):
+        assert squeezed(wording["text"] + wording["note"]) in tree, q
+        for n, answer in enumerate(wording["answers"], 1):
+            votes = "3 votes" if n == 1 else "0 votes"
+            ending = f"Would have been ${so_far + answer['price']:,}" if n > 1 else ""
+            assert squeezed(f"{answer['label']} +${answer['price']:,} {answer['detail']} {votes}") in tree, (q, n)
+            assert squeezed(ending) in tree, (q, n)
+        won = wording["answers"][0]
+        assert squeezed(f"{won['label']} {won['detail']} {wording['text']} 3 of 3 ${won['price']:,}") in job, q
+        so_far += won["price"]
+    assert job.count(f"${so_far:,}") == 2 and f"Total${so_far:,}" in tree
+
+
+with running_server(), running_printer() as printer:
+    chair, eli = Person("cath"), Person("eli")
+    owners = [Person(f"owner{n}") for n in range(12)]
+    check_largest_quote()
