@@ -14,6 +14,7 @@ The result:
 - The total that's shown beside an answer is what the result would be if its path ended there.
 - Where a question follows an answer, the paper also shows the lowest and highest totals of the whole jobs that go through that answer, or one figure if they're equal.
 - The two lists in "Who voted" have each listed owner exactly once between them, and "Voted" has as many as that round's turnout.
+- A printed result has every price, count and total that its screen has, whole.
 
 A runoff:
 - Its path begins with exactly the steps of the result before it, and goes on only through an answer that tied there.
@@ -68,6 +69,7 @@ Who sees what:
 - A tied result says "Agreed so far" in place of "The job" and "Total", and that it isn't a whole job yet. It gives the lowest and highest totals of the whole jobs through the tied answers, or one figure if they're equal.
 - The chair's result has "Who voted" just before "How every question went", even after a tie or if nobody voted. Its lists are headed as "Voted (3)" and "Didn't vote (2)", and an empty one says "Nobody". An entry reads "Unit 2 (Ann)", with no email address, in the order that the owners were listed. Each round's lists go by its own papers.
 - A small building's job and both lists print on one A4 page, as for a dozen owners on the usual quote. A larger one runs on.
+- In print, the tree is a numbered list, in which every question, note and answer is whole. Each question has its answers right below it, and says which one it follows: "Question 3, after “6.6 kW” at question 2". Each answer has its total, or "Leads to question 3".
 - A result asks its chair "Need to settle a tie, or vote on new prices?" only if it tied, and otherwise "Need to vote on new prices?"
 - The result's heading breaks between answers, and inside one only if it's too long for a line.
 - The share per owner is the total split evenly among all the listed owners, to the nearest dollar.

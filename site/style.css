@@ -43,3 +43,9 @@ fieldset[name=code] { display: contents }
 
 /* On a phone each row is a card, in which an address needs a line to itself. */
 .email-cell { flex: 1 0 100%; order: 1 }
+
+/* What doesn't fit across a sheet of paper is lost. */
+@media print {
+  hgroup { overflow-wrap: anywhere }
+  dialog[open] { max-width: 100% }
+}

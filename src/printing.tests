@@ -6,6 +6,7 @@ import server/scenarios
 import ../share/ballot { Building }
 import ../share/money { Price, dollars }
 import ../share/quote { Answer, Choice, Question, Quote, Wording, answer_to, yes_or_no }
+import ../share/usual_quote { usual_quote }
 import ./ballots
 import ./banksia { Banksia, drafting, email_of, voting_on }
 import ./main { play }
@@ -64,11 +65,49 @@ test "a long branch prints every price, count and total" {
     expect tab.texts(css(".verdict strong, .job-total span:last-child")) == [total, total]
     expect tab.texts(css(".won > .answer")) == List.filled(count, "Yes +{dollars(price)} 3 votes")
     expect tab.texts(css("li:not(.won) > .answer")) == List.filled(count, "No +$0 0 votes")
-
-    // The deepest answer comes first in the markup.
-    declined = tab.texts(css("li:not(.won) > .ending")).reversed()
+    declined = as_laid_out(tab, "li:not(.won) > .ending")
     expect declined == List.filled_by(count, i => "Would have been {dollars(price * i)}")
     expect declined.last() == last_no
+  })
+}
+
+// The texts of these, from the top of the sheet down, and then from left to right.
+fn as_laid_out(tab: BrowserTab, selector: Str) -> List<Text> {
+  (texts, boxes) = (tab.texts(css(selector)), tab.bounding_boxes(css(selector)))
+  List
+    .filled_by(texts.size, i => i)
+    .sorted_by(i => (boxes[i].y.to_int_clamped(0, 100_000), boxes[i].x.to_int_clamped(0, 100_000)))
+    .map(i => texts[i])
+}
+
+test "in print, each question has its answers below it, and says which answer it follows" {
+  set_time_limit(2m)
+  play(() => {
+    tab = voting_on(usual_quote()).agreed_result()
+    expect tab.texts(css(".place, .onward")).is_empty()
+    print_on_a4(tab)
+    expect as_laid_out(tab, ".question, .answer, .onward, .ending") == [
+      "Question 1 Should we install solar panels?",
+      "Install panels +$2,400 Roof access, switchboard work and the grid application 3 votes",
+      "Leads to question 2",
+      "No panels +$0 0 votes",
+      "Would have been $0",
+      "Question 2, after “Install panels” at question 1 Which size of system? Prices are after the federal STC discount.",
+      "6.6 kW +$5,800 15 panels, for the common areas 3 votes",
+      "Leads to question 3",
+      "13.2 kW +$11,200 30 panels, shared by every lot 0 votes",
+      "Leads to question 4",
+      "Question 3, after “6.6 kW” at question 2 Should this system get a battery?",
+      "10 kWh battery +$8,900 Saves the day's sun for the evening 3 votes",
+      "Total $17,100",
+      "No battery +$0 0 votes",
+      "Would have been $8,200",
+      "Question 4, after “13.2 kW” at question 2 Should this system get a battery?",
+      "20 kWh battery +$15,500 Saves the day's sun for the evening 3 votes",
+      "Would have been $29,100",
+      "No battery +$0 0 votes",
+      "Would have been $13,600",
+    ]
   })
 }
 

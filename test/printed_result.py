@@ -37,6 +37,10 @@ def longest_wording(q):
     return dict(text=f"Q{q}".ljust(160, "W"), note=note, answers=answers)
 
 
+def as_printed(answer):
+    return f"{answer['label']} +${answer['price']:,} {answer['detail']}"
+
+
 def check_largest_quote():
     wordings = [longest_wording(q) for q in range(1, QUESTIONS + 1)]
     building = dict(name="W" * 100, address="W" * 200)
@@ -44,18 +48,18 @@ def check_largest_quote():
     sheets = decide_and_print(ballot, [{q: 1 for q in range(1, QUESTIONS + 1)}] * 3)
     job, _, tree = "".join(sheets).partition(TREE)
 
-    so_far = 0
+    expected, so_far = "The gold line is the winning path. Prices on the other branches aren't in the total.", 0
     for q, wording in enumerate(wordings, 1):
-        assert squeezed(wording["text"] + wording["note"]) in tree, q
-        for n, answer in enumerate(wording["answers"], 1):
-            votes = "3 votes" if n == 1 else "0 votes"
-            ending = f"Would have been ${so_far + answer['price']:,}" if n > 1 else ""
-            assert squeezed(f"{answer['label']} +${answer['price']:,} {answer['detail']} {votes}") in tree, (q, n)
-            assert squeezed(ending) in tree, (q, n)
-        won = wording["answers"][0]
+        won, *lost = wording["answers"]
+        place = f", after “{wordings[q - 2]['answers'][0]['label']}” at question {q - 1}" if q > 1 else ""
+        onward = f"Leads to question {q + 1}" if q < QUESTIONS else f"Total ${so_far + won['price']:,}"
+        expected += f"Question {q}{place} {wording['text']} {wording['note']} {as_printed(won)} 3 votes {onward}"
+        for answer in lost:
+            expected += f"{as_printed(answer)} 0 votes Would have been ${so_far + answer['price']:,}"
         assert squeezed(f"{won['label']} {won['detail']} {wording['text']} 3 of 3 ${won['price']:,}") in job, q
         so_far += won["price"]
-    assert job.count(f"${so_far:,}") == 2 and f"Total${so_far:,}" in tree
+    assert job.count(f"${so_far:,}") == 2
+    assert tree == squeezed(expected)
 
 
 with running_server(), running_printer() as printer:

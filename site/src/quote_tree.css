@@ -1,7 +1,8 @@
 /* An answer's follow-up goes underneath it, or beside it wherever there's room. */
 .tree { --box: 17rem; --indent: 1.1rem; --link: 1.5rem; overflow-x: auto; padding: 2px }
 
-.branch { container-type: inline-size; min-width: 13rem }
+@media screen { .branch { container-type: inline-size; min-width: 13rem } }
+
 .branch ul { margin: 0; padding: 0; list-style: none }
 
 .question {
@@ -105,4 +106,25 @@ li.won > .answer::after { border-color: var(--sun) }
   }
 
   li.won > .answer::after { border-color: var(--sun) }
+}
+
+.place, .onward { display: none }
+
+/* Paper can't scroll, so nothing is indented there. The questions are one list, in the order of their
+   numbers, and each has its answers right below it. */
+@media print {
+  .tree { display: flex; flex-direction: column; overflow: visible }
+  .branch, ul, li { display: contents }
+  li::before, li:not(:last-child)::after, li:has(> .branch) > .answer::after { content: none }
+  .question, .answer, .ending, .onward { order: var(--number); break-inside: avoid }
+
+  .question { max-width: none; margin-top: 0.75rem; padding-block: 0.45rem; break-after: avoid }
+  .question p { max-width: none; opacity: 1 }
+  .place { display: block; color: inherit }
+
+  .answer, .ending, .onward { margin-left: var(--indent) }
+  .answer { position: static; grid-template-columns: minmax(0, 1fr) 13rem; align-items: baseline; gap: 1.5rem; margin-top: 0.35rem; padding-block: 0.35rem }
+  .won > .answer { border-left-width: 0.4rem }
+  .ending, .onward { padding: 0.1rem 0.8rem 0; break-before: avoid }
+  .onward { display: block; color: var(--muted-foreground); font-size: 0.875rem }
 }

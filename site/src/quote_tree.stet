@@ -14,10 +14,13 @@ pub view QuoteTree(
   answer_extra: view(Choice) = view(_choice) {},
   ending_extra: view(Choice) = view(_choice) {},
 ) {
+  live reading_order = quote.branch(none).map(it => it.id)
+
   if quote.after(none) is some(first) {
     <div class="tree">
       <Branch
         quote={quote}
+        reading_order={@reading_order}
         runoff={runoff}
         question={first}
         path={path}
@@ -31,6 +34,7 @@ pub view QuoteTree(
 
 view Branch(
   quote: Quote,
+  reading_order: List<Int>,
   runoff: Runoff?,
   question: Question,
   path: List<Choice>?,
@@ -39,10 +43,17 @@ view Branch(
   ending_extra: view(Choice),
 ) {
   live is_passed_by = path is some(won) and question.follows is some(choice) and not won.has(choice)
+  live number = number_of(question, reading_order)
 
-  <div class="branch" class.passed-by={@is_passed_by}>
+  <div class="branch" class.passed-by={@is_passed_by} style.--number={@number}>
     <div class="question">
       <div>
+        <small class="place">
+          "Question {@number}"
+          if quote.route_to(question).last() is some(step) {
+            ", after “{step.name()}” at question {number_of(step.question, reading_order)}"
+          }
+        </small>
         <h3>{question.wording.text}</h3>
         if not question.wording.note.is_blank() { <p class="note">{question.wording.note}</p> }
       </div>
@@ -69,9 +80,11 @@ view Branch(
             }
           </div>
           if quote.after(choice) is some(next) {
+            <small class="onward">"Leads to question {number_of(next, reading_order)}"</small>
             <Branch
               key={next.id}
               quote={quote}
+              reading_order={reading_order}
               runoff={runoff}
               question={next}
               path={path}
@@ -96,6 +109,11 @@ view Branch(
       }
     </ul>
   </div>
+}
+
+// In print, questions are numbered, since no lines join them there.
+fn number_of(question: Question, reading_order: [Int]) -> Int {
+  1 + (reading_order.find(question.id) else panic("every question is in the tree"))
 }
 
 pub view AnswerText(answer: Answer) {

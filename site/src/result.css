@@ -37,5 +37,6 @@
 
 @media print {
   .print, .run-again { display: none }
+  .job-sheet :global(tr) { break-inside: avoid }
   .every-question { break-before: page }
 }
