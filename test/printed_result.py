@@ -4,10 +4,15 @@ from built_server import ANSWERS, QUESTIONS, Person, price, running_server
 from printer import running_printer, sheets_of, squeezed
 
 TREE = squeezed("How every question went")
+DOZEN = [
+    "Margaret Papadopoulos", "Christopher Anderson", "Alexandra Richardson", "Jonathan Fitzpatrick",
+    "Elizabeth Montgomery", "Nicholas Constantine", "Stephanie Williamson", "Benjamin Christensen",
+    "Jacqueline Henderson", "Sebastian Kowalczyk", "Priyanka Subramaniam", "Smith Family Super Fund",
+]
 
 
-def open_vote(building, names, wordings, electrician="Eli"):
-    """Each question follows the first answer to the one before."""
+def open_vote(building, names, wordings=(), electrician="Eli"):
+    """Each question follows the first answer to the one before. With none, it has the usual quote."""
     ballot = chair.call("ballots/start", building=building)
     chair.call("roll/appoint", id=ballot, current=None, name=electrician, email=eli.email)
     for n, (name, owner) in enumerate(zip(names, owners), 1):
@@ -15,6 +20,8 @@ def open_vote(building, names, wordings, electrician="Eli"):
     for earlier, wording in enumerate(wordings):
         follows = dict(question=earlier, answer=1) if earlier else None
         eli.call("quotes/add_question", id=ballot, follows=follows, wording=wording)
+    if not wordings:
+        eli.call("quotes/start_from_usual", id=ballot)
     eli.call("quotes/send", id=ballot, seen=eli.call("quotes/get", id=ballot))
     chair.call("voting/open", id=ballot, seen=chair.call("voting/proposal", id=ballot))
     return ballot
@@ -62,7 +69,28 @@ def check_largest_quote():
     assert tree == squeezed(expected)
 
 
+def check_first_sheet(sheets, voters, *texts):
+    entries = [f"Unit {n} ({name})" for n, name in enumerate(DOZEN, 1)]
+    lists = [f"Voted ({voters})", *entries[:voters], f"Didn't vote ({12 - voters})", *entries[voters:]]
+    for text in ["".join(lists), *texts]:
+        assert squeezed(text) in sheets[0], text
+    assert sheets[1].startswith(TREE)
+
+
+def check_dozen_owners():
+    """Two owners split on the battery, do so again in a runoff, and then choose it."""
+    name = "The Owners – Strata Plan No. 48213, Banksia Court Apartments"
+    ballot = open_vote(dict(name=name, address="14 Wattle Street, Brunswick VIC"), DOZEN)
+    tie = ["“20 kWh battery” and “No battery” had 1 vote each", "Agreed so far $13,600"]
+    check_first_sheet(decide_and_print(ballot, [{1: 1, 2: 2, 3: 1, 4: battery} for battery in (1, 2)]), 2, *tie)
+    ballot = chair.call("ballots/hold_runoff", id=ballot)
+    check_first_sheet(decide_and_print(ballot, [{4: 1}, {4: 2}]), 2, *tie)
+    ballot = chair.call("ballots/hold_runoff", id=ballot)
+    check_first_sheet(decide_and_print(ballot, [{4: 1}, {4: 1}]), 2, "Total $29,100")
+
+
 with running_server(), running_printer() as printer:
     chair, eli = Person("cath"), Person("eli")
     owners = [Person(f"owner{n}") for n in range(12)]
     check_largest_quote()
+    check_dozen_owners()
