@@ -1,12 +1,15 @@
 // The result's lists of who voted and who didn't.
-import calls { Seen }
+import calls { Edit, Seen }
 import test_tabs { BrowserTab, css }
 import server/scenarios { becomes_true, kill, start }
-import ../share/outcome { paper_of, runoff_paper }
+import ../share/ballot { Building }
+import ../share/outcome { Paper, paper_of, runoff_paper }
 import ../share/usual_quote { usual_quote }
 import ./account { joined }
+import ./ballots
 import ./banksia { Banksia, drafting, email_of, five_owners_voting, tied }
 import ./main { play }
+import ./printing { print_on_a4, sheet_height }
 import ./roll
 import ./voting
 
@@ -91,8 +94,13 @@ test "a tie and its runoff each have their own lists" {
 }
 
 // Opens voting with only these owners. Each is a lot, a name and the start of an email address.
-fn voting_among(owners: [(Text, Text, Text)]) -> Banksia {
+fn voting_among(owners: [(Text, Text, Text)], building: Building? = none) -> Banksia {
   b = drafting()
+  if building is some(renamed) {
+    was = b.cath.send(Server.ballots.summary(b.id)).building
+    _ = b.cath.send(Server.ballots.rename(b.id, Edit.of(was, renamed)))
+  }
+
   for name in ["cath", "ann", "bo"] {
     b.cath.send(Server.roll.remove_owner(b.id, "{name}@example.com"))
   }
@@ -133,10 +141,6 @@ test "60 of the longest entries all appear, and wrap on a phone" {
   })
 }
 
-// What a margin of 1 cm leaves of an A4 sheet, in pixels.
-const sheet_width = 718
-const sheet_height = 1046
-
 test "a dozen owners print on one sheet with a whole job, or with a tie at its last step" {
   set_time_limit(2m)
   battery = each(1, 2)
@@ -146,12 +150,56 @@ test "a dozen owners print on one sheet with a whole job, or with a tie at its l
     voters = listed[..2].map(it => joined(it.2))
     _ = b.decide(voters, [paper_of(1, 1, 1, 1), paper_of(1, 1, battery, 1)])
     tab = b.chairs_tab()
-    tab.resize(sheet_width, sheet_height)
-    tab.set_printing(true)
+    print_on_a4(tab)
     entries = listed.map(((lot, name, _)) => "{lot} ({name})")
     expect lists(tab) == ["Voted (2)"] + entries[..2] + ["Didn't vote (10)"] + entries[2..]
     section = tab.bounding_box(css(".who-voted"))
     expect section.y + section.height <= F64(sheet_height)
+  })
+}
+
+// This is the most that README.md says is sure to fit.
+const long_building = Building {
+  name: "The Owners – Strata Plan No. 48213, Banksia Court Apartments and Wattle Street Mews, Brunswick North",
+  address: "14–18 Wattle Street and 2–6 Moreland Road, Brunswick North, Melbourne, VIC 3056.",
+}
+
+const long_owner = "Margaret Papadopoulos-Morgan"
+
+expect long_building.name.char_count() == 100 and long_building.address.char_count() == 80
+expect "Unit 1201 ({long_owner})".char_count() == 40
+
+test "the most that's promised fits on one sheet, whatever the result, and in a runoff too" {
+  set_time_limit(2m)
+  is_runoff = each(false, true)
+  battery = paper_of(1, 2, 1, 1)
+  papers: List<Paper> = each(
+    [],
+    [paper_of(2, 1, 1, 1)],
+    [battery, paper_of(2, 2, 1, 1)],
+    [battery, paper_of(1, 1, 1, 1)],
+    [battery, paper_of(1, 2, 1, 2)],
+    List.filled_by(12, n => paper_of(1, 2, 1, 1 + n % 2)),
+    [battery],
+    List.filled(12, battery),
+  )
+
+  play(() => {
+    listed = List.filled_by(12, n => ("Unit {n + 1201}", Text(long_owner), "owner{n}"))
+    var b = voting_among(listed, building: long_building)
+    if is_runoff {
+      _ = b.close()
+      b = b.hold_runoff()
+    }
+
+    _ = b.decide(listed[..papers.size].map(it => joined(it.2)), papers)
+    tab = b.chairs_tab()
+    print_on_a4(tab)
+    section = tab.bounding_box(css(".who-voted"))
+    expect section.y + section.height <= F64(sheet_height)
+
+    // That isn't done with small type: a line of 0.8rem is this high.
+    expect tab.bounding_boxes(css(".lot-list li")).all(entry => entry.height > 16.5)
   })
 }
 
