@@ -68,7 +68,7 @@ Who sees what:
 - If nobody votes, the answers on offer at the first question asked are all tied. The total is $0, or in a runoff, that of the settled steps.
 - A tied result says "Agreed so far" in place of "The job" and "Total", and that it isn't a whole job yet. It gives the lowest and highest totals of the whole jobs through the tied answers, or one figure if they're equal.
 - The chair's result has "Who voted" just before "How every question went", even after a tie or if nobody voted. Its lists are headed as "Voted (3)" and "Didn't vote (2)", and an empty one says "Nobody". An entry reads "Unit 2 (Ann)", with no email address, in the order that the owners were listed. Each round's lists go by its own papers.
-- A small building's job and both lists print on one A4 page, as for a dozen owners on the usual quote. A larger one runs on.
+- The site's bar isn't printed. "How every question went" begins a new page.
 - In print, the tree is a numbered list, in which every question, note and answer is whole. Each question has its answers right below it, and says which one it follows: "Question 3, after “6.6 kW” at question 2". Each answer has its total, or "Leads to question 3".
 - A result asks its chair "Need to settle a tie, or vote on new prices?" only if it tied, and otherwise "Need to vote on new prices?"
 - The result's heading breaks between answers, and inside one only if it's too long for a line.

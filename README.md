@@ -17,6 +17,9 @@ NOTES.md has the rules in full.
 ## Writing answers
 An answer is often named away from its question, as in the result's heading. One that's just "Yes" or "No" then has its question first: "Add a battery? No". No other answer does, not even "Yes please", so **write the others to make sense alone,** as "No battery" does.
 
+## Printing a result
+On A4 with 1 cm margins, the job and both lists of who voted fit on the first page for **up to 12 owners on the usual quote,** whatever the result, and in a runoff too. That allows for a building's name of 100 characters, an address of 80, and entries of 40, where "Unit 12 (Smith Family Super Fund)" has 33. It's measured with ordinary words, in Chromium. A larger result runs on to more pages, and nothing is lost.
+
 ## Running it
 It's written in Stet, and needs Node 22.15 or later.
 

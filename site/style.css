@@ -44,8 +44,12 @@ fieldset[name=code] { display: contents }
 /* On a phone each row is a card, in which an address needs a line to itself. */
 .email-cell { flex: 1 0 100%; order: 1 }
 
-/* What doesn't fit across a sheet of paper is lost. */
 @media print {
+  /* A sheet has margins of its own, and needs its room for the job and who voted. */
+  .shell > header { display: none }
+  .shell > main { padding-block: 0 }
+
+  /* What doesn't fit across it is lost. */
   hgroup { overflow-wrap: anywhere }
   dialog[open] { max-width: 100% }
 }

@@ -11,4 +11,8 @@
 .ballot-heading h1 { font-size: 2rem; overflow-wrap: anywhere }
 .ballot-body { --gap: 1.5rem }
 
-@media print { .back, .previous-round, :global([role=tablist]) { display: none } }
+@media print {
+  .back, .previous-round, :global([role=tablist]) { display: none }
+  .ballot-heading h1 { font-size: 1.5rem }
+  .ballot-body { --gap: 1rem }
+}

@@ -37,6 +37,8 @@
 
 @media print {
   .print, .run-again { display: none }
+  .verdict { padding-block: 1rem }
+  .tie-notice { padding-block: 0 }
   .job-sheet :global(tr) { break-inside: avoid }
   .every-question { break-before: page }
 }
