@@ -1,6 +1,6 @@
 import test_tabs { BrowserTab, css }
 import server/scenarios
-import ../share/quote { answer_to, yes_or_no }
+import ../share/quote { Answer, answer_to, yes_or_no }
 import ./account { joined }
 import ./banksia { drafting, email_of, quoted }
 import ./main { play }
@@ -49,6 +49,37 @@ test "a screen that's out of date can't remove or overwrite what it hasn't shown
     expect b.eli.send(Server.quotes.send(b.id, Seen.of(seen))) fails e
       and e.code == "changed_elsewhere"
     expect b.quote().questions[2].wording.text == "Battery?"
+  })
+}
+
+pub fn two_sizes(first: Str, second: Str) -> Wording {
+  answers: List<Answer> = [
+    Answer { id: 1, label: first, price: 5_800 },
+    Answer { id: 2, label: second, price: 6_000 },
+  ]
+
+  Wording { text: "Which size?", answers }
+}
+
+test "a question isn't added or edited to have two answers that differ only in spacing" {
+  (first, second) = each(
+    ("6.6 kW", "6.6kW"),
+    ("No battery", "No battery\u{2800}"),
+    ("No battery", "No battery\u{1}"),
+  )
+
+  play(() => {
+    b = drafting()
+    (twins, apart) = (two_sizes(first, second), two_sizes("6.6 kW", "66 kW"))
+    refusal = "Two answers are called “{second}”. Rename one of them."
+    expect b.eli.send(Server.quotes.add_question(b.id, none, twins)) fails e
+      and e.message == refusal
+    expect b.quote().is_empty()
+
+    b.eli.send(Server.quotes.add_question(b.id, none, apart))
+    expect b.eli.send(Server.quotes.edit_question(b.id, 1, Edit.of(apart, twins))) fails e
+      and e.message == refusal
+    expect b.quote().questions.map(it => it.wording) == [apart]
   })
 }
 
