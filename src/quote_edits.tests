@@ -27,14 +27,26 @@ test "two answers can't read the same" {
     and e.message.starts_with("Two answers are called")
 }
 
-// Offers a new question with these two answers.
-fn add_answers(first: Str, second: Str) {
+type Way = added | edited | copied
+
+// Offers a question with these two answers. If it's accepted, they're saved as they were typed.
+fn add_answers(first: Str, second: Str, way: Way = :added) {
   answers: List<Answer> = [
     Answer { id: 1, label: first, price: 0 },
     Answer { id: 2, label: second, price: 0 },
   ]
+  wording = Wording { text: "Battery?", answers }
   var edited = Quote {}
-  _ = add(edit edited, none, Wording { text: "Battery?", answers })
+  match way {
+    :added => _ = add(edit edited, none, wording)
+    :edited => {
+      id = add(edit edited, none, yes_or_no("Battery?"))
+      reword(edit edited, id, wording)
+    }
+    :copied => graft(edit edited, none, [Question { id: 7, follows: none, wording }])
+  }
+
+  expect edited.questions.map(it => it.wording) == [wording]
 }
 
 test "nor can they differ only in what a browser doesn't show" {
@@ -50,6 +62,7 @@ table Word | text: Str {
 }
 
 table Gap  | text: Str {
+  joined   | ""
   space    | " "
   two      | "  "
   tab      | "\t"
@@ -63,6 +76,8 @@ table Unseen  | text: Str {
   zero_width  | "\u{200b}"
   direction   | "\u{200e}"
   variation   | "\u{fe0f}"
+  control     | "\u{1}"
+  braille     | "\u{2800}"
 }
 
 // A word, and the parts of how it was typed that an owner wouldn't notice.
@@ -78,13 +93,28 @@ fn spelled(phrase: [Typed]) -> Text {
     .join("")
 }
 
-test "two answers are refused just if they have the same words" (first: Phrase, second: Phrase) {
+test "two answers are refused just if they have the same words" (
+  first: Phrase,
+  second: Phrase,
+  way: Way,
+) {
   retyped =
     List.filled_by(first.size, i => Typed { ..second[i % second.size], word: first[i].word })
-  expect add_answers(spelled(first), spelled(retyped)) fails _
+  expect add_answers(spelled(first), spelled(retyped), way: way) fails _
   if first.map(it => it.word) != second.map(it => it.word) {
-    add_answers(spelled(first), spelled(second))
+    add_answers(spelled(first), spelled(second), way: way)
   }
+}
+
+test "no white space or control character tells two answers apart, and any Braille dot does" {
+  controls = List.filled_by(0x20, n => n) + List.filled_by(0x21, n => 0x7f + n)
+  spaces = List.filled_by(11, n => 0x2000 + n)
+    + [0x20, 0xa0, 0x1680, 0x2028, 0x2029, 0x202f, 0x205f, 0x3000]
+  for code in controls + spaces + [0x2800] {
+    expect add_answers("6.6kW", "6.6{Char(code)}kW") fails _
+  }
+
+  for code in 0x2801..=0x28ff { add_answers("6.6kW", "6.6{Char(code)}kW") }
 }
 
 test "an answer isn't dropped while a question follows it" {
