@@ -25,6 +25,7 @@ A runoff:
 
 The quote:
 - Only the electrician writes the questions and prices. A runoff has their quote unchanged.
+- No question is added or changed to have two answers that differ only in case, spacing or invisible characters.
 - Once voting opens, nobody can change a question, a price, the electrician or who may vote, or delete the ballot.
 - Voting doesn't open from a screen that has an older quote, or an older list of owners. The chair is shown all of both as they open it, or hold a runoff.
 
@@ -62,7 +63,7 @@ Who sees what:
 - An answer can't be removed while a question follows it. Removing a question removes all that follow it.
 - Wherever a question's note is shown or printed, its lines are as they were written, and long ones wrap.
 - Where an answer is named away from its question, and is just "Yes" or "No", ignoring case and the spaces around it, its question comes first: "Add a battery? No". That's in a paper's conditions, "You didn't pick", "Your first choice", the result's heading, the settled steps in "Hold a runoff?", and where the editor says what a question follows.
-- Two answers to one question can't differ only in case, spacing or invisible characters.
+- Two answers are the same if they differ only in case, white space, control characters, blank Braille cells or Unicode's default ignorable characters. Accepted answers are saved as typed. A quote that's already saved with such a pair can be sent, voted on and run off, but that question can't be edited or copied with the pair in it.
 - The chair's "vote by" date is a request, and doesn't close voting. It can't be a day that has ended in Perth.
 - Answers that haven't been sent last while the owner is on any of that ballot's tabs, and each tab says that they don't count yet. They aren't kept on the device, so the page asks before a reload or a link to elsewhere drops them. A phone may not ask at a reload.
 - If nobody votes, the answers on offer at the first question asked are all tied. The total is $0, or in a runoff, that of the settled steps.

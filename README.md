@@ -17,6 +17,8 @@ NOTES.md has the rules in full.
 ## Writing answers
 An answer is often named away from its question, as in the result's heading. One that's just "Yes" or "No" then has its question first: "Add a battery? No". No other answer does, not even "Yes please", so **write the others to make sense alone,** as "No battery" does.
 
+Two answers to one question are refused if they differ only in case, spacing or invisible characters, as "6.6 kW" and "6.6kW" do. Letters that only look alike, such as a Latin "o" and a Cyrillic one, aren't caught.
+
 ## Printing a result
 On A4 with 1 cm margins, the job and both lists of who voted fit on the first page for **up to 12 owners on the usual quote,** whatever the result, and in a runoff too. That allows for a building's name of 100 characters, an address of 80, and entries of 40, where "Unit 12 (Smith Family Super Fund)" has 33. It's measured with ordinary words, in Chromium. A larger result runs on to more pages, and nothing is lost.
 

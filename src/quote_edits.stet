@@ -89,7 +89,8 @@ fn check_is_free(quote: Quote, follows: Choice?) {
   }
 }
 
-// Two answers that read the same would split the owners who want the same thing.
+// Two answers that read the same would split the owners who want the same thing. This isn't a rule
+// of the type, since a quote that's already saved may have such a pair.
 fn check_labels(wording: Wording) {
   names = wording.answers.map(answer => as_it_reads(answer.label))
   for i, name in names {
@@ -99,8 +100,16 @@ fn check_labels(wording: Wording) {
   }
 }
 
-// A browser draws any run of white space as one space, and some characters not at all.
+// Leaves out the case, and all that puts no ink on the page.
 fn as_it_reads(label: Str) -> Text {
-  drawn = unicode.split_where(label, unicode.is_default_ignorable).join("")
-  unicode.name_key(unicode.words(drawn).join(" "))
+  unicode.name_key(unicode.split_where(label, is_unseen).join(""))
+}
+
+const blank_braille_cell = '\u{2800}'
+
+fn is_unseen(c: Char) -> Bool {
+  c.is_space()
+    or unicode.category(c) is :control
+    or unicode.is_default_ignorable(c)
+    or c == blank_braille_cell
 }

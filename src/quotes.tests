@@ -1,11 +1,20 @@
+import settings
 import test_tabs { BrowserTab, css }
+import server/backend { fake_user }
+import server/saved_state
 import server/scenarios
+import ../share/ballot { Building, Contact, Owner }
+import ../share/outcome { paper_with }
 import ../share/quote { Answer, answer_to, yes_or_no }
+import ../share/tally { Tally }
 import ./account { joined }
 import ./banksia { drafting, email_of, quoted }
 import ./main { play }
 import ./ballots
+import ./chairs
 import ./roll
+import ./state { Account }
+import ./voting
 
 with scenarios
 
@@ -52,7 +61,7 @@ test "a screen that's out of date can't remove or overwrite what it hasn't shown
   })
 }
 
-pub fn two_sizes(first: Str, second: Str) -> Wording {
+fn two_sizes(first: Str, second: Str) -> Wording {
   answers: List<Answer> = [
     Answer { id: 1, label: first, price: 5_800 },
     Answer { id: 2, label: second, price: 6_000 },
@@ -81,6 +90,75 @@ test "a question isn't added or edited to have two answers that differ only in s
       and e.message == refusal
     expect b.quote().questions.map(it => it.wording) == [apart]
   })
+}
+
+// Makes a change as this person, and checks it as a save would.
+fn change_as(edit db: State, name: Str, change: fn(edit State, edit Tx, User)) {
+  before = copy db
+  var tx = saved_state.fake_tx(name, Moment.epoch())
+  change(edit db, edit tx, fake_user(name))
+  saved_state.run_rules(before, db, edit tx)
+  expect tx.broken_rule is none
+}
+
+// No export can save such a pair any more, so this begins with a State of its own.
+test "a quote that was saved with such a pair is sent, voted on and run off, but isn't copied" {
+  var db = State {}
+  for name in ["cath", "eli", "ann", "bo"] {
+    db.accounts.insert(name, Account { name, email: "{name}@example.com" })
+  }
+
+  blank = Ballot {
+    building: Building { name: "Banksia Court", address: "" },
+    chair: Contact { name: "Cath", email: "cath@example.com" },
+    electrician: Contact { name: "Eli", email: "eli@example.com" },
+    owners: ["cath", "ann", "bo"].map(name => Owner {
+      lot: "Unit",
+      name,
+      email: "{name}@example.com",
+    }),
+  }
+
+  sizes = Question { id: 1, follows: none, wording: two_sizes("6.6 kW", "6.6kW") }
+  saved = Quote { questions: [sizes], next_id: 2 }
+  db.ballots.insert("old", Ballot { ..blank, quote: saved })
+  db.ballots.insert("new", blank)
+
+  change_as(
+    edit db,
+    "eli",
+    (state, tx, eli) => send(eli, edit state, edit tx, "old", Seen.of(saved)),
+  )
+  change_as(edit db, "cath", (state, tx, cath) => {
+    shown = voting.proposal(cath, state, "old") else panic("it has been sent")
+    voting.open(cath, edit state, edit tx, "old", Seen.of(shown), none)
+  })
+
+  expect decide(edit db, "old", [1, 2]).outcome.tie?.id == 1
+  var runoff = ""
+  change_as(edit db, "cath", (state, tx, cath) => {
+    with settings.Given = settings.give(chairs.from_settings()) {
+      runoff = ballots.hold_runoff(cath, edit state, edit tx, "old", none)
+    }
+  })
+
+  expect decide(edit db, runoff, [2, 2]).outcome.total == 6_000
+
+  expect start_from_earlier(fake_user("eli"), edit db, "new", "old") fails calls.CallError(e)
+    and e.message == "Two answers are called “6.6kW”. Rename one of them."
+  expect get(fake_user("eli"), db, "new") == Quote {}
+}
+
+// Has Ann and Bo pick these answers to the only question, and Cath close voting.
+fn decide(edit db: State, id: Text, answers: [Int]) -> Tally {
+  for i, name in ["ann", "bo"] {
+    change_as(edit db, name, (state, _, owner) => {
+      voting.cast(owner, edit state, id, Seen.of(none), paper_with([(1, answers[i])]))
+    })
+  }
+
+  change_as(edit db, "cath", (state, tx, cath) => voting.close(cath, edit state, edit tx, id))
+  voting.tally(fake_user("cath"), db, id) else panic("it has closed")
 }
 
 test "a new electrician starts afresh, but correcting a name keeps the quote" {
