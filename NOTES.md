@@ -3,7 +3,7 @@
 A *ballot* is one building's vote on one *quote*, which is the electrician's tree of questions. A *paper* is one owner's answers to all of them. A ballot goes from *drafting* to *quoted*, *voting* and *closed*. A *next round* is a ballot that was started from a closed one's result. A *runoff* is a next round that settles a tie on the same quote, and begins at *voting*. The steps before its tie are *settled*, and whatever is neither settled nor asked is *out*.
 
 ## Open questions
-- **Should anyone but the chair see "Who voted"?** Its ticket adds it to "the result", which owners and the electrician see too. But a rule below says that only the chair sees which owners have voted, the ticket doesn't lift that, and in all of its cases it's the chair who looks. So only the chair gets the section, on screen and in print. Beside a lone or unanimous count, the lists show how each named owner answered, and so will minutes that include them. To show them to more people, change that rule, and the paper's promise of counts "with no names".
+None.
 
 ## Rules that must always hold
 The result:
