@@ -107,7 +107,7 @@ It's also proved that:
 
 ## What isn't proved
 - **Checked on every save:** a new account has the address that its member confirmed, that address never changes, and only staff set up someone else's account. A quote is a tree, no owner is listed twice, and the electrician is neither the chair nor an owner.
-- **Only tested:** that each mutation asks for its permission first, and that the rest of its reply gives nothing away. So are sign-in, the limits, that nobody is sent the list in CHAIRS, most of the editing of a quote, and everything on the page. The tests include plain models of a vote and of runoff after runoff, scenes played twice with different secrets, stale screens, races, lost replies, crashes, the largest ballot that's allowed, and one address that's listed on 220 of the largest quotes.
+- **Only tested:** that each mutation asks for its permission first, and that the rest of its reply gives nothing away. So are sign-in, the limits, that nobody is sent the list in CHAIRS, most of the editing of a quote, including that two answers can't read the same, and everything on the page. The tests include plain models of a vote and of runoff after runoff, scenes played twice with different secrets, stale screens, races, lost replies, crashes, the largest ballot that's allowed, results that Chromium prints to PDF, and one address that's listed on 220 of the largest quotes.
 - **Not promised:** an anonymous vote. A lone vote or a unanimous count shows how each voter answered, and if just two vote, each can work out the other's answers. The turnout can show who voted, the chair's printout names them, and whoever runs the server can read its files. The chair is trusted to list the real owners. A round's number shows that there were earlier ones. Nothing limits how many people join, or the data that chairs can save between them, and without CHAIRS anyone can be a chair.
 
 ## Finding your way
@@ -115,7 +115,7 @@ It's also proved that:
 - src/ is the server. Start with state.stet for what's saved, and permissions.stet for who may do what. ballots, roll, quotes and voting.stet have what the page calls.
 - site/src/ is the page, which starts in app.stet.
 
-The page uses Stet's look, data_table, dialog, menus, tabs, toasts, avatar and icons. The tree is drawn by hand, since extra/tree_view is an outline of rows to fold and select, and here every branch has to stay in view with its prices and counts. It wraps to fit the window, so it doesn't use extra/zoomable. Answers stay in the order that they were written, so there's no use for extra/sortable. The lists of who voted aren't tables: their entries run across the page, to fit on the job's sheet.
+The page uses Stet's look, data_table, dialog, menus, tabs, toasts, avatar and icons. The tree is drawn by hand, since extra/tree_view is an outline of rows to fold and select, and here every branch has to stay in view with its prices and counts. It wraps to fit the window, and prints as a numbered list, so it doesn't use extra/zoomable. Answers stay in the order that they were written, so there's no use for extra/sortable. The lists of who voted aren't tables: their entries run across the page, to fit on the job's sheet.
 
 ## Putting it online
 Stet's pages are experimental.
