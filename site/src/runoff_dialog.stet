@@ -13,8 +13,7 @@ import ./quote_tree { QuoteTree, price_range }
 pub view RunoffDialog(ballot: Summary, agenda: Agenda, on.close) {
   live listed = Server.roll.owners(ballot.id)
   live owners = (@listed else none) else []  // There are none until they've loaded.
-  live settled =
-    agenda.settled_steps().map(it => "“{it.name()}” at {dollars(it.answer.price)}")
+  live settled = agenda.settled_steps().map(it => "“{it.name()}” at {dollars(it.answer.price)}")
   live asked = agenda.asked()
 
   <dialog.Dialog class="runoff-dialog" aria-label="Hold a runoff?" on.close={on.close()}>
