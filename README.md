@@ -20,7 +20,7 @@ An answer is often named away from its question, as in the result's heading. One
 Two answers to one question are refused if they differ only in case, spacing or invisible characters, as "6.6 kW" and "6.6kW" do. Letters that only look alike, such as a Latin "o" and a Cyrillic one, aren't caught.
 
 ## Printing a result
-On A4 with 1 cm margins, the job and both lists of who voted fit on the first page for **up to 12 owners on the usual quote,** whatever the result, and in a runoff too. That allows for a building's name of 100 characters, an address of 80, and entries of 40, where "Unit 12 (Smith Family Super Fund)" has 33. It's measured with ordinary words, in Chromium. A larger result runs on to more pages, and nothing is lost.
+On A4 with 1 cm margins, the job and both lists of who voted fit on the first page for **up to 12 owners on the usual quote,** whatever the result, and in a runoff too. That allows for names of 100 characters for the building and the electrician, an address of 80, and entries of 40, where "Unit 12 (Smith Family Super Fund)" has 33. It's measured with ordinary words, in Chromium. A larger result runs on to more pages, and nothing is lost.
 
 ## Running it
 It's written in Stet, and needs Node 22.15 or later.

@@ -1,6 +1,6 @@
 // The building that the scenes share. Cath chairs Banksia Court, Eli is its electrician, and its
 // owners are Cath, Ann and Bo.
-import calls { ExportCall, Seen }
+import calls { Edit, ExportCall, Seen }
 import email { Email }
 import time
 import server/scenarios { TestClient }
@@ -34,6 +34,13 @@ fn start_ballot(cath: TestClient) -> Text {
   }
 
   id
+}
+
+// Has Cath rename the building. Eli takes its name too, so that both are as long.
+pub fn Banksia.rename(self, building: Building) {
+  was = @cath.send(Server.ballots.summary(@id))
+  _ = @cath.send(Server.ballots.rename(@id, Edit.of(was.building, building)))
+  @cath.send(Server.roll.appoint(@id, Seen.of(was.electrician), building.name, email_of("eli")))
 }
 
 // Eli has sent the usual quote.

@@ -1,17 +1,15 @@
 // What's printed of a quote or a result. A tab isn't split into sheets, so test/printed_result.py
 // checks the page breaks.
-import calls { Edit, Seen }
+import calls { Seen }
 import test_tabs { BrowserTab, css }
 import server/scenarios
 import ../share/ballot { Building }
 import ../share/money { Price, dollars }
 import ../share/quote { Answer, Choice, Question, Quote, Wording, answer_to, yes_or_no }
 import ../share/usual_quote { usual_quote }
-import ./ballots
-import ./banksia { Banksia, drafting, email_of, voting_on }
+import ./banksia { Banksia, drafting, voting_on }
 import ./main { play }
 import ./quotes
-import ./roll
 
 with scenarios, test_tabs
 
@@ -145,12 +143,7 @@ fn Shape.quote(self) -> Quote {
 fn check_prints_whole(shape: Shape) {
   b = drafting()
   word = "W".repeat(shape.length)
-  summary = b.cath.send(Server.ballots.summary(b.id))
-  building = Building { name: word.first_bytes(100), address: word.first_bytes(200) }
-  _ = b.cath.send(Server.ballots.rename(b.id, Edit.of(summary.building, building)))
-  b.cath.send(
-    Server.roll.appoint(b.id, Seen.of(summary.electrician), building.name, email_of("eli"))
-  )
+  b.rename(Building { name: word.first_bytes(100), address: word.first_bytes(200) })
   b.open_on(shape.quote())
 
   tab = b.agreed_result()

@@ -1,12 +1,11 @@
 // The result's lists of who voted and who didn't.
-import calls { Edit, Seen }
+import calls { Seen }
 import test_tabs { BrowserTab, css }
 import server/scenarios { becomes_true, kill, start }
 import ../share/ballot { Building }
 import ../share/outcome { Paper, paper_of, runoff_paper }
 import ../share/usual_quote { usual_quote }
 import ./account { joined }
-import ./ballots
 import ./banksia { Banksia, drafting, email_of, five_owners_voting, tied }
 import ./main { play }
 import ./printing { print_on_a4, sheet_height }
@@ -96,10 +95,7 @@ test "a tie and its runoff each have their own lists" {
 // Opens voting with only these owners. Each is a lot, a name and the start of an email address.
 fn voting_among(owners: [(Text, Text, Text)], building: Building? = none) -> Banksia {
   b = drafting()
-  if building is some(renamed) {
-    was = b.cath.send(Server.ballots.summary(b.id)).building
-    _ = b.cath.send(Server.ballots.rename(b.id, Edit.of(was, renamed)))
-  }
+  if building is some(renamed) { b.rename(renamed) }
 
   for name in ["cath", "ann", "bo"] {
     b.cath.send(Server.roll.remove_owner(b.id, "{name}@example.com"))
