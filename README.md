@@ -12,7 +12,9 @@ After any result, the chair can instead start an ordinary round, for which the e
 
 Only the chair can close voting. If the chair goes, someone else starts a fresh vote.
 
-NOTES.md has the rules in full.
+The code and the notes use a few words of their own. A *ballot* is one building's vote on one *quote*, which is the electrician's tree of questions, and a *paper* is one owner's answers. A ballot goes from *drafting* to *quoted*, *voting* and *closed*. A *next round* is a ballot that was started from a closed one's result. A *runoff* is the kind that settles a tie, and it begins at *voting*. The steps before its tie are *settled*, and whatever is neither settled nor asked is *out*.
+
+NOTES.md has the rules that must always hold, and the details that this file leaves out.
 
 ## Writing answers
 An answer is often named away from its question, as in the result's heading. One that's just "Yes" or "No" then has its question first: "Add a battery? No". No other answer does, not even "Yes please", so **write the others to make sense alone,** as "No battery" does.
