@@ -1,14 +1,4 @@
-import ./agenda { Runoff, Settled }
-import ./quote { answer_to }
-import ./usual_quote { usual_quote }
-
-// Answers to the usual quote: panels or not, the small or the large size, and a battery or not for
-// each size. The first answer is 1, and the second is 2.
-pub fn paper_of(panels: Int, size: Int, small_battery: Int, large_battery: Int) -> Paper {
-  Map.of([(1, panels), (2, size), (3, small_battery), (4, large_battery)], pair => pair)
-}
-
-pub fn usual() -> Agenda { Agenda { quote: usual_quote() } }
+import ./samples { Growths, grown, paper_of, paper_with, runoff_paper, size_runoff, usual }
 
 fn job(outcome: Outcome) -> List<Text> { outcome.steps.map(step => step.answer.label) }
 
@@ -58,8 +48,8 @@ test "a paper is complete with one offered answer to each question" {
   expect not is_complete(paper, usual())
 }
 
-test "every total that a quote shows is the result of voting for it" (growths: quote.Growths) {
-  tree = quote.grown(growths)
+test "every total that a quote shows is the result of voting for it" (growths: Growths) {
+  tree = grown(growths)
   var totals = List<Dollars>()
   for question in tree.questions {
     for answer in question.wording.answers {
@@ -76,31 +66,6 @@ test "every total that a quote shows is the result of voting for it" (growths: q
 }
 
 // ## Runoffs
-
-// The usual quote with a third size, 3 kW, whose battery is question 5.
-pub fn three_sizes() -> Quote {
-  var questions = usual_quote().questions
-  questions[1].wording.answers.push(Answer { id: 3, label: "3 kW", price: 3_100 })
-  var wording = copy questions[2].wording
-  wording.answers[0] = Answer { id: 1, label: "5 kWh battery", price: 4_700 }
-  questions.push(Question { id: 5, follows: answer_to(2, 3), wording })
-  Quote { questions, next_id: 6 }
-}
-
-// A paper with these answers, each after the id of its question.
-pub fn paper_with(answers: [(Int, Int)]) -> Paper { Map.of(answers, pair => pair) }
-
-// Answers to a runoff between 6.6 kW and 13.2 kW.
-pub fn runoff_paper(size: Int, small_battery: Int, large_battery: Int) -> Paper {
-  paper_with([(2, size), (3, small_battery), (4, large_battery)])
-}
-
-// Panels are settled, and 3 kW is out.
-pub fn size_runoff() -> Agenda {
-  panels = Settled { choice: answer_to(1, 1), round: 1, votes: 4, paper_count: 5 }
-  offered = [2, 3, 4].flat_map(question => [answer_to(question, 1), answer_to(question, 2)])
-  Agenda { quote: three_sizes(), runoff: Runoff { settled: [panels], offered } }
-}
 
 test "a runoff's path is what's settled, and then its own majorities" {
   outcome =

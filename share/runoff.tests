@@ -1,17 +1,10 @@
 import random
 import ./agenda { Agenda }
 import ./money { Dollars }
-import ./outcome { Paper, is_complete, paper_with, runoff_paper, size_runoff, three_sizes }
-import ./quote { Growths, Question, answer_to, grown }
-
-// An answer about panels and one about size, with "No battery" at every size.
-pub fn first_paper(panels: Int, size: Int) -> Paper {
-  paper_with([(1, panels), (2, size), (3, 2), (4, 2), (5, 2)])
-}
-
-// Four of five owners want panels, and they split between 6.6 kW and 13.2 kW. One wants 3 kW.
-pub fn split_on_size() -> List<Paper> {
-  [first_paper(1, 1), first_paper(1, 1), first_paper(1, 2), first_paper(1, 2), first_paper(2, 3)]
+import ./outcome { Paper, is_complete }
+import ./quote { Question }
+import ./samples {
+  Growths, answer_to, first_paper, grown, runoff_paper, size_runoff, split_on_size, three_sizes,
 }
 
 fn first_round(papers: [Paper]) -> Tally { Tally(Agenda { quote: three_sizes() }, papers) }

@@ -1,5 +1,5 @@
-import ./outcome { paper_of, size_runoff, usual }
 import ./quote { Quote, Wording }
+import ./samples { paper_of, size_runoff, usual }
 
 test "only the answers that share first place are named in a tie" {
   answers = [1, 2, 3].map(id => Answer { id, label: "Size {id}", price: 100 })

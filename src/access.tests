@@ -4,8 +4,8 @@ import server/access_test { Customer }
 import server/scenarios { TestClient, anonymous, wait }
 import server/two_worlds
 import ../share/ballot { Building, Stage }
-import ../share/outcome { paper_of }
-import ../share/quote { Question, answer_to, yes_or_no }
+import ../share/quote { Question }
+import ../share/samples { answer_to, paper_of, yes_or_no }
 import ./banksia { Banksia, email_of }
 import ./account { joined, signed_in }
 import ./main { play }

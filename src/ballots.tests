@@ -1,7 +1,7 @@
 import calls { Seen }
 import test_tabs { css, open_tab, role }
 import server/scenarios
-import ../share/outcome { paper_of }
+import ../share/samples { paper_of }
 import ./account { join_by_form, joined }
 import ./banksia { drafting }
 import ./main { play }

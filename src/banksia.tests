@@ -5,9 +5,9 @@ import email { Email }
 import time
 import server/scenarios { TestClient }
 import ../share/ballot { Building }
-import ../share/outcome { Paper, paper_of, three_sizes }
+import ../share/outcome { Paper }
 import ../share/quote { Quote }
-import ../share/runoff { split_on_size }
+import ../share/samples { paper_of, split_on_size, three_sizes }
 import ../share/tally { Tally }
 import ./account { joined }
 import ./ballots

@@ -1,7 +1,7 @@
 import test_tabs { css }
 import server/scenarios { TestClient, checkpoint, start, stored_rows, wait }
 import ../share/ballot { Building }
-import ../share/outcome { paper_of }
+import ../share/samples { paper_of }
 import ./account { joined, signed_in }
 import ./ballots
 import ./banksia { in_voting, tied }

@@ -2,7 +2,8 @@
 // written from the brief. This covers what the proofs don't: sign-in, the wire and the disk.
 import calls { Seen }
 import server/scenarios { kill, start }
-import ../share/outcome { Paper, paper_of }
+import ../share/outcome { Paper }
+import ../share/samples { paper_of }
 import ../share/tally { Tally }
 import ./ballots
 import ./banksia { in_voting }

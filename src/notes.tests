@@ -2,8 +2,8 @@
 import calls { Seen }
 import test_tabs { BrowserTab, css }
 import server/scenarios
-import ../share/outcome { paper_with }
-import ../share/quote { Question, Quote, Wording, answer_to, yes_or_no }
+import ../share/quote { Question, Quote, Wording }
+import ../share/samples { answer_to, paper_with, yes_or_no }
 import ./banksia { Banksia, drafting, voting_on }
 import ./main { play }
 import ./quotes

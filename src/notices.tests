@@ -3,7 +3,7 @@ import test_tabs { css }
 import server/saved_state
 import server/scenarios { Checkpoint, checkpoint, last_as_reply, wait }
 import ../share/ballot { Building, Contact }
-import ../share/outcome { paper_of }
+import ../share/samples { paper_of }
 import ./banksia { drafting, email_of, in_voting, quoted }
 import ./main { play }
 import ./voting

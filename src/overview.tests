@@ -2,9 +2,8 @@
 import calls { Edit, Seen }
 import test_tabs { css }
 import server/scenarios { becomes_true }
-import ../share/outcome { paper_of }
 import ../share/money { dollars }
-import ../share/quote { Growths, answer_to, grown }
+import ../share/samples { Growths, answer_to, grown, paper_of }
 import ../share/usual_quote { usual_quote }
 import ./banksia { Banksia, drafting, in_voting, quoted }
 import ./main { play }

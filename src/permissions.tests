@@ -2,8 +2,8 @@
 import calls { Edit, Seen }
 import server/scenarios { TestClient, anonymous }
 import ../share/ballot { Building }
-import ../share/outcome { paper_of }
-import ../share/quote { Quote, answer_to, yes_or_no }
+import ../share/quote { Quote }
+import ../share/samples { answer_to, paper_of, yes_or_no }
 import ./account { joined, signed_in }
 import ./banksia { Banksia, drafting, email_of }
 import ./main { play }

@@ -5,7 +5,8 @@ import test_tabs { BrowserTab, css }
 import server/scenarios
 import ../share/ballot { Building }
 import ../share/money { Price, dollars }
-import ../share/quote { Answer, Choice, Question, Quote, Wording, answer_to, yes_or_no }
+import ../share/quote { Answer, Choice, Question, Quote, Wording }
+import ../share/samples { answer_to, yes_or_no }
 import ../share/usual_quote { usual_quote }
 import ./banksia { Banksia, drafting, voting_on }
 import ./main { play }

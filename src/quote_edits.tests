@@ -1,4 +1,5 @@
-import ../share/quote { Answer, Growths, answer_to, grown, yes_or_no }
+import ../share/quote { Answer }
+import ../share/samples { Growths, answer_to, grown, yes_or_no }
 import ../share/usual_quote { usual_quote }
 
 test "a question is only added after an answer that leads nowhere yet" {

@@ -4,8 +4,8 @@ import server/backend { fake_user }
 import server/saved_state
 import server/scenarios
 import ../share/ballot { Building, Contact, Owner }
-import ../share/outcome { paper_with }
-import ../share/quote { Answer, answer_to, yes_or_no }
+import ../share/quote { Answer }
+import ../share/samples { answer_to, paper_with, yes_or_no }
 import ../share/tally { Tally }
 import ./account { joined }
 import ./banksia { drafting, email_of, quoted }

@@ -1,8 +1,9 @@
 // What the result shows, against figures that were worked out by hand.
 import test_tabs { BoundingBox, BrowserTab, css }
 import server/scenarios
-import ../share/outcome { Paper, paper_of }
-import ../share/quote { Choice, Question, Quote, answer_to, yes_or_no }
+import ../share/outcome { Paper }
+import ../share/quote { Choice, Question, Quote }
+import ../share/samples { answer_to, paper_of, yes_or_no }
 import ./banksia { in_voting, voting_on }
 import ./main { play }
 

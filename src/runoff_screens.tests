@@ -1,8 +1,7 @@
 // What the page shows of a runoff, against figures that were worked out by hand.
 import test_tabs { BoundingBox, BrowserTab, css }
 import server/scenarios { becomes_true, kill, start }
-import ../share/outcome { paper_of, paper_with, runoff_paper }
-import ../share/runoff { first_paper }
+import ../share/samples { first_paper, paper_of, paper_with, runoff_paper }
 import ../share/usual_quote { usual_quote }
 import ./ballots
 import ./banksia { Banksia, five_owners_voted, five_owners_voting, tied, voting_on }

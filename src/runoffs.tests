@@ -4,9 +4,7 @@ import tasks
 import time
 import server/scenarios { checkpoint, kill, start, wait }
 import ../share/ballot { Building }
-import ../share/outcome { paper_of, paper_with, runoff_paper }
-import ../share/quote { yes_or_no }
-import ../share/runoff { first_paper }
+import ../share/samples { first_paper, paper_of, paper_with, runoff_paper, yes_or_no }
 import ./account { joined }
 import ./ballots
 import ./banksia { Banksia, email_of, five_owners_voted, tied }

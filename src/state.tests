@@ -3,8 +3,8 @@
 // and Bo are owners, and Mal is a stranger.
 import ../share/agenda { Runoff }
 import ../share/ballot { Building, Contact, Owner, Stage }
-import ../share/outcome { paper_of, paper_with }
-import ../share/quote { Quote, answer_to }
+import ../share/quote { Quote }
+import ../share/samples { answer_to, paper_of, paper_with }
 import ../share/usual_quote { usual_quote }
 
 const test_time = Moment.epoch()

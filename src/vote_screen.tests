@@ -2,8 +2,9 @@
 import test_tabs { BrowserTab, css }
 import server/scenarios { becomes_true, wait }
 import ../share/money { Dollars, dollars }
-import ../share/outcome { Paper, paper_of }
-import ../share/quote { Choice, Growths, Question, Quote, Step, answer_to, grown, yes_or_no }
+import ../share/outcome { Paper }
+import ../share/quote { Choice, Question, Quote, Step }
+import ../share/samples { Growths, answer_to, grown, paper_of, yes_or_no }
 import ../share/usual_quote { usual_quote }
 import ./account
 import ./banksia { in_voting, voting_on }

@@ -2,8 +2,7 @@ import calls { Edit }
 import tasks
 import test_tabs { css }
 import server/scenarios { kill, start }
-import ../share/outcome { paper_of }
-import ../share/quote { answer_to, yes_or_no }
+import ../share/samples { answer_to, paper_of, yes_or_no }
 import ./banksia { email_of, in_voting, quoted }
 import ./main { play }
 import ./quotes

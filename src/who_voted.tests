@@ -3,7 +3,8 @@ import calls { Seen }
 import test_tabs { BrowserTab, css }
 import server/scenarios { becomes_true, kill, start }
 import ../share/ballot { Building }
-import ../share/outcome { Paper, paper_of, runoff_paper }
+import ../share/outcome { Paper }
+import ../share/samples { paper_of, runoff_paper }
 import ../share/usual_quote { usual_quote }
 import ./account { joined }
 import ./banksia { Banksia, drafting, email_of, five_owners_voting, tied }

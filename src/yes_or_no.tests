@@ -3,8 +3,8 @@ import calls { Seen }
 import test_tabs { css, role }
 import unicode
 import server/scenarios
-import ../share/outcome { paper_with }
-import ../share/quote { Question, Quote, answer_to, yes_or_no }
+import ../share/quote { Question, Quote }
+import ../share/samples { answer_to, paper_with, yes_or_no }
 import ./banksia { drafting, voting_on }
 import ./main { play }
 import ./quotes
