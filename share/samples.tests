@@ -7,6 +7,8 @@ import ./usual_quote { usual_quote }
 
 // ## Quotes
 
+pub fn answer_to(question: Int, answer: Int) -> Choice { Choice { question, answer } }
+
 // A question with two answers, whose ids are 1 and 2.
 pub fn yes_or_no(text: Str, price: Price = 100) -> Wording {
   Wording {
@@ -15,7 +17,27 @@ pub fn yes_or_no(text: Str, price: Price = 100) -> Wording {
   }
 }
 
-pub fn answer_to(question: Int, answer: Int) -> Choice { Choice { question, answer } }
+// The same, with `label` in place of "Yes".
+pub fn label_or_no(label: Str) -> Wording {
+  var wording = yes_or_no("Which?")
+  wording.answers[0].label = label
+  wording
+}
+
+// Each question follows the first answer to the one before. Their ids count up from 1.
+pub fn chain_of(wordings: [Wording]) -> Quote {
+  questions = List.filled_by(wordings.size, i => {
+    follows: Choice? = if i == 0 { none } else { answer_to(i, wordings[i - 1].answers[0].id) }
+    Question { id: i + 1, follows, wording: wordings[i] }
+  })
+
+  Quote { questions, next_id: wordings.size + 1 }
+}
+
+// Panels cost $2,400, whichever way their follow-up goes.
+pub fn free_upgrade() -> Quote {
+  chain_of([yes_or_no("Panels?", price: 2_400), yes_or_no("Black ones?", price: 0)])
+}
 
 // The usual quote with a third size, 3 kW, whose battery is question 5.
 pub fn three_sizes() -> Quote {

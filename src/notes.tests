@@ -2,8 +2,8 @@
 import calls { Seen }
 import test_tabs { BrowserTab, css }
 import server/scenarios
-import ../share/quote { Question, Quote, Wording }
-import ../share/samples { answer_to, paper_with, yes_or_no }
+import ../share/quote { Quote, Wording }
+import ../share/samples { answer_to, chain_of, paper_with, yes_or_no }
 import ./banksia { Banksia, drafting, voting_on }
 import ./main { play }
 import ./quotes
@@ -95,13 +95,8 @@ type Lines = List<Line> where it.size <= 12
 test "on each of an owner's tabs, a note has as many lines as were written" (lines: Lines) {
   set_time_limit(2m)
   note = (lines.map(it => Text(it.text)) + ["The end"]).join("\n")
-  questions: List<Question> = [
-    Question { id: 1, follows: none, wording: Wording { ..yes_or_no("Panels?"), note } },
-    Question { id: 2, follows: answer_to(1, 1), wording: yardstick() },
-  ]
-
   play(() => {
-    b = voting_on(Quote { questions, next_id: 3 })
+    b = voting_on(chain_of([Wording { ..yes_or_no("Panels?"), note }, yardstick()]))
     _ = b.decide([copy b.ann], [paper_with([(1, 1), (2, 1)])])
     tab = b.ann.open_tab("/ballots/{b.id}")
     for name in ["Your vote", "Quote", "Result"] {

@@ -6,7 +6,7 @@ import server/scenarios
 import ../share/ballot { Building }
 import ../share/money { Price, dollars }
 import ../share/quote { Answer, Choice, Question, Quote, Wording }
-import ../share/samples { answer_to, yes_or_no }
+import ../share/samples { answer_to, chain_of, yes_or_no }
 import ../share/usual_quote { usual_quote }
 import ./banksia { Banksia, drafting, voting_on }
 import ./main { play }
@@ -33,14 +33,8 @@ fn check_nothing_is_cut(tab: BrowserTab) {
   }
 }
 
-// Each question follows the last one's "Yes".
-fn extras(count: Int, price: Price) -> Quote {
-  questions = List.filled_by(count, i => {
-    follows: Choice? = if i == 0 { none } else { answer_to(i, 1) }
-    Question { id: i + 1, follows, wording: yes_or_no("Add extra {i + 1}?", price: price) }
-  })
-
-  Quote { questions, next_id: count + 1 }
+fn long_branch(count: Int, price: Price) -> Quote {
+  chain_of(List.filled_by(count, i => yes_or_no("Add extra {i + 1}?", price: price)))
 }
 
 // Has all three owners choose every first answer, and opens the chair's result.
@@ -58,7 +52,7 @@ test "a long branch prints every price, count and total" {
   )
 
   play(() => {
-    tab = voting_on(extras(count, price)).agreed_result()
+    tab = voting_on(long_branch(count, price)).agreed_result()
     print_on_a4(tab)
     check_nothing_is_cut(tab)
     expect tab.texts(css(".verdict strong, .job-total span:last-child")) == [total, total]
@@ -178,7 +172,7 @@ test "a long branch also prints whole from the Quote tab, and from both dialogs"
   set_time_limit(2m)
   play(() => {
     b = drafting()
-    b.write(extras(12, 1_000_000))
+    b.write(long_branch(12, 1_000_000))
     b.eli.send(Server.quotes.send(b.id, Seen.of(b.quote())))
     tab = b.cath.open_tab("/ballots/{b.id}")
     check_dialog(tab, "Open voting")

@@ -2,8 +2,8 @@
 import test_tabs { BoundingBox, BrowserTab, css }
 import server/scenarios
 import ../share/outcome { Paper }
-import ../share/quote { Choice, Question, Quote }
-import ../share/samples { answer_to, paper_of, yes_or_no }
+import ../share/quote { Quote }
+import ../share/samples { chain_of, free_upgrade, label_or_no, paper_of }
 import ./banksia { in_voting, voting_on }
 import ./main { play }
 
@@ -81,12 +81,7 @@ test "a tied result is what's agreed so far, and has the range of the jobs that 
 test "tied jobs that cost the same are shown as one figure" {
   set_time_limit(2m)
   play(() => {
-    questions: List<Question> = [
-      Question { id: 1, follows: none, wording: yes_or_no("Panels?", price: 2_400) },
-      Question { id: 2, follows: answer_to(1, 1), wording: yes_or_no("Black ones?", price: 0) },
-    ]
-
-    b = voting_on(Quote { questions, next_id: 3 })
+    b = voting_on(free_upgrade())
     b.ann.send(b.first_vote(Map.of([1, 2], id => (id, 1))))
     b.bo.send(b.first_vote(Map.of([1, 2], id => (id, id))))
     _ = b.close()
@@ -150,21 +145,9 @@ test "on a phone, the heading splits none of its answers" {
 // On a phone, a line of the heading is 29 pixels high.
 fn is_one_line(box: BoundingBox) -> Bool { box.height < 40 }
 
-// Each of these answers leads to the question that offers the next.
-pub fn chain_of(labels: [Text]) -> Quote {
-  questions = List.filled_by(labels.size, i => {
-    var wording = yes_or_no("Which?")
-    wording.answers[0].label = labels[i]
-    follows: Choice? = if i == 0 { none } else { answer_to(i, 1) }
-    Question { id: i + 1, follows, wording }
-  })
-
-  Quote { questions, next_id: labels.size + 1 }
-}
-
 // Opens the result of a vote that these answers won, as the owner who chose them.
 fn won_by(labels: [Text]) -> BrowserTab {
-  b = voting_on(chain_of(labels))
+  b = voting_on(chain_of(labels.map(it => label_or_no(it))))
   b.ann.send(b.first_vote(Map.of(b.quote().questions, it => (it.id, 1))))
   _ = b.close()
   b.ann.open_tab("/ballots/{b.id}")
@@ -208,7 +191,7 @@ test "an answer of the longest length wraps, and no tab scrolls sideways" {
 test "it also wraps where it's named as tied, or as one that an owner didn't pick" {
   set_time_limit(2m)
   play(() => {
-    b = voting_on(chain_of(["W".repeat(80), "6.6 kW"]))
+    b = voting_on(chain_of([label_or_no("W".repeat(80)), label_or_no("6.6 kW")]))
     b.ann.send(b.first_vote(Map.of([1, 2], id => (id, 1))))
     b.bo.send(b.first_vote(Map.of([1, 2], id => (id, 2))))
     _ = b.close()

@@ -1,13 +1,13 @@
 // What the page shows of a runoff, against figures that were worked out by hand.
 import test_tabs { BoundingBox, BrowserTab, css }
 import server/scenarios { becomes_true, kill, start }
-import ../share/samples { first_paper, paper_of, paper_with, runoff_paper }
+import ../share/samples { chain_of, first_paper, label_or_no, paper_of, paper_with, runoff_paper }
 import ../share/usual_quote { usual_quote }
 import ./ballots
 import ./banksia { Banksia, five_owners_voted, five_owners_voting, tied, voting_on }
 import ./main { play }
 import ./notices { mailed_after }
-import ./result { chain_of, unfinished }
+import ./result { unfinished }
 import ./vote_screen { choose }
 import ./voting
 
@@ -378,7 +378,7 @@ test "no screen of a runoff scrolls sideways on a phone" {
 test "nor does one whose settled and tied answers are of the longest length" {
   set_time_limit(2m)
   play(() => {
-    b = voting_on(chain_of(["W".repeat(80), "M".repeat(80)]))
+    b = voting_on(chain_of([label_or_no("W".repeat(80)), label_or_no("M".repeat(80))]))
     _ = b.decide([copy b.ann, copy b.bo], [1, 2].map(answer => paper_with([(1, 1), (2, answer)])))
     check_fits_a_phone(b)
   })

@@ -3,8 +3,8 @@ import test_tabs { BrowserTab, css }
 import server/scenarios { becomes_true, wait }
 import ../share/money { Dollars, dollars }
 import ../share/outcome { Paper }
-import ../share/quote { Choice, Question, Quote, Step }
-import ../share/samples { Growths, answer_to, grown, paper_of, yes_or_no }
+import ../share/quote { Choice, Quote, Step }
+import ../share/samples { Growths, free_upgrade, grown, paper_of }
 import ../share/usual_quote { usual_quote }
 import ./account
 import ./banksia { in_voting, voting_on }
@@ -100,12 +100,7 @@ test "every answer shows the least and the most that a job with it can cost" (gr
 
 test "jobs that cost the same are shown as one figure" {
   play(() => {
-    questions: List<Question> = [
-      Question { id: 1, follows: none, wording: yes_or_no("Panels?", price: 2_400) },
-      Question { id: 2, follows: answer_to(1, 1), wording: yes_or_no("Black ones?", price: 0) },
-    ]
-
-    b = voting_on(Quote { questions, next_id: 3 })
+    b = voting_on(free_upgrade())
     expect b.ann.open_tab("/ballots/{b.id}/vote").is_visible("Whole job: $2,400")
   })
 }

@@ -13,7 +13,7 @@ import ./vote_screen { choose }
 with scenarios, test_tabs
 
 // The charger is asked about after panels, and then `no_battery`.
-fn extras(no_battery: Str = "No") -> Quote {
+fn charger_quote(no_battery: Str = "No") -> Quote {
   var battery = yes_or_no("Add a battery?", price: 9_000)
   battery.answers[1].label = no_battery
   questions: List<Question> = [
@@ -32,7 +32,7 @@ fn extras(no_battery: Str = "No") -> Quote {
 test "a paper says what each Yes or No is to, apart from in its options" {
   set_time_limit(2m)
   play(() => {
-    b = voting_on(extras())
+    b = voting_on(charger_quote())
     tab = b.ann.open_tab("/ballots/{b.id}/vote")
     expect tab.texts(css("#question-3 .condition b"))
       == ["Install panels? Yes", "Add a battery? No"]
@@ -65,7 +65,7 @@ test "so does the result's heading, and its table and its tree have just the ans
   )
 
   play(() => {
-    b = voting_on(extras(no_battery: label))
+    b = voting_on(charger_quote(no_battery: label))
     _ = b.decide([copy b.ann], [paper_with([(1, 1), (2, 2), (3, 1)])])
     tab = b.ann.open_tab("/ballots/{b.id}")
     expect tab.texts(css(".verdict h2")) == [heading]
@@ -80,7 +80,7 @@ test "from the editor to a runoff, just a Yes or No has its question put first" 
   space = each("", " \u{a0}")
   label: Text = "{space}{word}{space}"
   name: Text = if needs_question { "Add a battery? {word}" } else { label }
-  var quote = extras(no_battery: label)
+  var quote = charger_quote(no_battery: label)
   quote.questions[1].wording.answers[0].label = "Two batteries"
 
   // A tab's text has one space for any run of them.
