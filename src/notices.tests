@@ -1,31 +1,16 @@
 import calls { Seen }
 import test_tabs { css }
 import server/saved_state
-import server/scenarios { Checkpoint, checkpoint, last_as_reply, wait }
+import server/scenarios { checkpoint, wait }
 import ../share/ballot { Building, Contact }
 import ../share/samples { paper_of }
 import ./banksia { drafting, email_of, in_voting, quoted }
+import ./mailbox { mailed_after, mails_to }
 import ./main { play }
 import ./voting
 import ./ballots
 
 with scenarios
-
-// Returns who is sent a link to a ballot once `act` has run.
-pub fn mailed_after(act: fn()) -> List<Text> {
-  wait(10s)
-  since = checkpoint()
-  act()
-  wait(10s)
-  names: List<Text> = ["cath", "eli", "ann", "bo", "dee", "gus"]
-  names.flat_map(name => mails_to(name, since).map(_ => name))
-}
-
-fn mails_to(name: Str, since: Checkpoint) -> List<Text> {
-  since.outgoing_calls("MAIL {name}@example.com")
-    .map(it => it.body)
-    .filter(it => it.contains("/ballots/"))
-}
 
 test "each step emails the people whose turn it is" {
   play(() => {

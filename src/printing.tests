@@ -11,17 +11,9 @@ import ../share/usual_quote { usual_quote }
 import ./banksia { Banksia, drafting, voting_on }
 import ./main { play }
 import ./quotes
+import ./screens { print_on_a4, sheet_width }
 
 with scenarios, test_tabs
-
-// What a margin of 1 cm leaves of an A4 sheet, in pixels.
-pub const sheet_width = 718
-pub const sheet_height = 1046
-
-pub fn print_on_a4(tab: BrowserTab) {
-  tab.resize(sheet_width, sheet_height)
-  tab.set_printing(true)
-}
 
 // Everything that has a question, an answer or a figure in it.
 const parts = ".verdict, td, .job-total, .question, .answer > *, .ending-total"

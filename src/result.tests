@@ -6,6 +6,7 @@ import ../share/quote { Quote }
 import ../share/samples { chain_of, free_upgrade, label_or_no, paper_of }
 import ./banksia { in_voting, voting_on }
 import ./main { play }
+import ./screens { unfinished }
 
 with scenarios, test_tabs
 
@@ -56,10 +57,6 @@ test "a tie is explained, and the total stops before it" {
     expect tab.texts(css(".question:has(.tied) h3")) == ["Which size of system?"]
     expect tab.texts(css(".won > .answer strong")) == ["Install panels"]
   })
-}
-
-pub fn unfinished(range: Str) -> List<Text> {
-  ["This isn't a whole job yet. With one of the tied answers, the whole job would cost {range}."]
 }
 
 test "a tied result is what's agreed so far, and has the range of the jobs that could follow" {

@@ -6,8 +6,8 @@ import ../share/ballot { Building }
 import ./account { joined }
 import ./ballots
 import ./banksia { tied }
+import ./mailbox { mailed_after }
 import ./main { play }
-import ./notices { mailed_after }
 import ./quotes
 import ./roll
 import ./voting

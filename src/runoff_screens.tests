@@ -5,10 +5,9 @@ import ../share/samples { chain_of, first_paper, label_or_no, paper_of, paper_wi
 import ../share/usual_quote { usual_quote }
 import ./ballots
 import ./banksia { Banksia, five_owners_voted, five_owners_voting, tied, voting_on }
+import ./mailbox { mailed_after }
 import ./main { play }
-import ./notices { mailed_after }
-import ./result { unfinished }
-import ./vote_screen { choose }
+import ./screens { choose, unfinished }
 import ./voting
 
 with scenarios, test_tabs

@@ -8,8 +8,8 @@ import ../share/samples { first_paper, paper_of, paper_with, runoff_paper, yes_o
 import ./account { joined }
 import ./ballots
 import ./banksia { Banksia, email_of, five_owners_voted, tied }
+import ./mailbox { mailed_after }
 import ./main { play }
-import ./notices { mailed_after }
 import ./quotes
 import ./roll
 import ./voting

@@ -9,17 +9,10 @@ import ../share/usual_quote { usual_quote }
 import ./account
 import ./banksia { in_voting, voting_on }
 import ./main { play }
+import ./screens { choose, choose_all, radio }
 import ./voting
 
 with scenarios, test_tabs
-
-fn radio(question: Int, answer: Int) -> Text { css("#question-{question} input[value='{answer}']") }
-
-pub fn choose(tab: BrowserTab, question: Int, answer: Int) { tab.click(radio(question, answer)) }
-
-fn choose_all(tab: BrowserTab, answers: [Int]) {
-  for i, answer in answers { choose(tab, i + 1, answer) }
-}
 
 test "an owner is shown every branch, and the job that their answers come to" {
   play(() => {

@@ -9,8 +9,8 @@ import ../share/usual_quote { usual_quote }
 import ./account { joined }
 import ./banksia { Banksia, drafting, email_of, five_owners_voting, tied }
 import ./main { play }
-import ./printing { print_on_a4, sheet_height }
 import ./roll
+import ./screens { print_on_a4, sheet_height }
 import ./voting
 
 with scenarios, test_tabs

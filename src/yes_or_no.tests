@@ -8,7 +8,7 @@ import ../share/samples { answer_to, paper_with, yes_or_no }
 import ./banksia { drafting, voting_on }
 import ./main { play }
 import ./quotes
-import ./vote_screen { choose }
+import ./screens { choose }
 
 with scenarios, test_tabs
 
