@@ -145,9 +145,9 @@ test "the electrician can't tell who the owners are" with scenarios {
       () => b.cath.post_call(Server.roll.add_owner(b.id, "Shop", "Jo", email_of("jo"))),
     )
     write_quote(b, "Di")
-    b.eli.send(Server.quotes.send(b.id, Seen.of(b.quote())))
+    b.send_quote()
     b.cath.send(b.opening())
-    b.ann.send(b.first_vote(Map.of(b.quote().questions, it => (it.id, 1))))
+    b.ann.send(b.first_vote(b.first_answers()))
     _ = b.close()
   })
 }
@@ -208,11 +208,11 @@ fn set_up_ballot(
   }
 
   write_quote(b, name)
-  electrician.send(Server.quotes.send(id, Seen.of(b.quote())))
+  b.send_quote()
   if stage is :quoted { return }
 
   chair.send(b.opening())
-  owner.send(b.first_vote(Map.of(b.quote().questions, it => (it.id, 1))))
+  owner.send(b.first_vote(b.first_answers()))
   if stage is :voting { return }
 
   _ = b.close()

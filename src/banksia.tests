@@ -2,6 +2,7 @@
 // owners are Cath, Ann and Bo.
 import calls { Edit, ExportCall, Seen }
 import email { Email }
+import test_tabs { BrowserTab }
 import time
 import server/scenarios { TestClient }
 import ../share/ballot { Building }
@@ -52,8 +53,11 @@ pub fn quoted() -> Banksia {
 
 pub fn Banksia.send_usual_quote(self) {
   @eli.send(Server.quotes.start_from_usual(@id))
-  @eli.send(Server.quotes.send(@id, Seen.of(@quote())))
+  @send_quote()
 }
+
+// Has Eli send the quote as it stands.
+pub fn Banksia.send_quote(self) { @eli.send(Server.quotes.send(@id, Seen.of(@quote()))) }
 
 // Has Eli write these questions, in a quote that has none yet.
 pub fn Banksia.write(self, quote: Quote) {
@@ -84,7 +88,7 @@ pub fn voting_on(quote: Quote) -> Banksia {
 
 pub fn Banksia.open_on(self, quote: Quote) {
   @write(quote)
-  @eli.send(Server.quotes.send(@id, Seen.of(@quote())))
+  @send_quote()
   @cath.send(@opening())
 }
 
@@ -94,6 +98,12 @@ pub fn Banksia.opening(self, vote_by: time.Date? = none) -> ExportCall<()> {
   Server.voting.open(@id, Seen.of(proposal), vote_by)
 }
 
+// The paper that picks the first answer to every question in the quote.
+pub fn Banksia.first_answers(self) -> Paper {
+  Map.of(@quote().questions, it => (it.id, it.wording.answers[0].id))
+}
+
+// The call that hands in a paper, from someone who hasn't voted yet.
 pub fn Banksia.first_vote(self, paper: Paper) -> ExportCall<()> {
   Server.voting.cast(@id, Seen.of(none), paper)
 }
@@ -163,4 +173,10 @@ pub fn five_owners_voted(papers: List<Paper> = split_on_size()) -> (Banksia, Lis
 pub fn Banksia.decide(self, owners: [TestClient], papers: [Paper]) -> Tally {
   for i, paper in papers { owners[i].send(@first_vote(paper)) }
   @close()
+}
+
+// The same, with Cath, Ann and Bo as the owners. It then opens the result as `reader`.
+pub fn Banksia.result_for(self, reader: TestClient, papers: [Paper]) -> BrowserTab {
+  _ = @decide([copy @cath, copy @ann, copy @bo], papers)
+  reader.open_tab("/ballots/{@id}")
 }

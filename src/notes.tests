@@ -1,5 +1,4 @@
 // A question's note keeps the lines that the electrician wrote, wherever it's shown.
-import calls { Seen }
 import test_tabs { BrowserTab, css }
 import server/scenarios
 import ../share/quote { Quote, Wording }
@@ -50,7 +49,7 @@ fn heights_everywhere(note: Str) -> List<Int> {
   address = "/ballots/{b.id}"
   var found = heights(b.eli.open_tab("{address}/quote"), note)
 
-  b.eli.send(Server.quotes.send(b.id, Seen.of(b.quote())))
+  b.send_quote()
   opening = b.cath.open_tab(address)
   opening.click(css("button", text: "Open voting"))
   found += heights(opening, note, within: "dialog")

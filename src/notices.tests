@@ -1,4 +1,3 @@
-import calls { Seen }
 import test_tabs { css }
 import server/saved_state
 import server/scenarios { checkpoint, wait }

@@ -1,5 +1,5 @@
 // What each person is told to do next, and the chair's buttons.
-import calls { Edit, Seen }
+import calls { Edit }
 import test_tabs { css }
 import server/scenarios { becomes_true }
 import ../share/money { dollars }
@@ -66,7 +66,7 @@ test "a price that's raised after the chair has read the quote is shown before i
     b.eli.send(Server.quotes.take_back(b.id))
     scenarios.wait(5s)
     _ = b.eli.send(Server.quotes.edit_question(b.id, 3, Edit.of(was, dearer)))
-    b.eli.send(Server.quotes.send(b.id, Seen.of(b.quote())))
+    b.send_quote()
     scenarios.wait(5s)
 
     tab.click(css("button", text: "Open voting"))
@@ -82,7 +82,7 @@ test "a quote that changes while the chair is being asked isn't locked by their 
     tab.hide()  // So the page hears of the new quote, but not that the old one was taken back.
     b.eli.send(Server.quotes.take_back(b.id))
     b.eli.send(Server.quotes.copy_question(b.id, 4, answer_to(3, 1)))
-    b.eli.send(Server.quotes.send(b.id, Seen.of(b.quote())))
+    b.send_quote()
     tab.show()
     scenarios.wait(5s)
     expect tab.count(css("dialog .question")) == 5
@@ -99,7 +99,7 @@ test "the chair is shown everything that opening will lock" (growths: Growths) {
   play(() => {
     b = drafting()
     b.write(if growths.is_empty() { usual_quote() } else { grown(growths) })
-    b.eli.send(Server.quotes.send(b.id, Seen.of(b.quote())))
+    b.send_quote()
     tab = b.cath.open_tab("/ballots/{b.id}")
     tab.click(css("button", text: "Open voting"))
 

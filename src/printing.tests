@@ -1,6 +1,5 @@
 // What's printed of a quote or a result. A tab isn't split into sheets, so test/printed_result.py
 // checks the page breaks.
-import calls { Seen }
 import test_tabs { BrowserTab, css }
 import server/scenarios
 import ../share/ballot { Building }
@@ -8,9 +7,8 @@ import ../share/money { Price, dollars }
 import ../share/quote { Answer, Choice, Question, Quote, Wording }
 import ../share/samples { answer_to, chain_of, yes_or_no }
 import ../share/usual_quote { usual_quote }
-import ./banksia { Banksia, drafting, voting_on }
+import ./banksia { drafting, voting_on }
 import ./main { play }
-import ./quotes
 import ./screens { print_on_a4, sheet_width }
 
 with scenarios, test_tabs
@@ -29,13 +27,6 @@ fn long_branch(count: Int, price: Price) -> Quote {
   chain_of(List.filled_by(count, i => yes_or_no("Add extra {i + 1}?", price: price)))
 }
 
-// Has all three owners choose every first answer, and opens the chair's result.
-fn Banksia.agreed_result(self) -> BrowserTab {
-  paper = Map.of(@quote().questions, it => (it.id, it.wording.answers[0].id))
-  _ = @decide([copy @cath, copy @ann, copy @bo], List.filled(3, paper))
-  @cath.open_tab("/ballots/{@id}")
-}
-
 test "a long branch prints every price, count and total" {
   set_time_limit(2m)
   (count, price, total, last_no): (Int, Price, Text, Text) = each(
@@ -44,7 +35,8 @@ test "a long branch prints every price, count and total" {
   )
 
   play(() => {
-    tab = voting_on(long_branch(count, price)).agreed_result()
+    b = voting_on(long_branch(count, price))
+    tab = b.result_for(b.cath, List.filled(3, b.first_answers()))
     print_on_a4(tab)
     check_nothing_is_cut(tab)
     expect tab.texts(css(".verdict strong, .job-total span:last-child")) == [total, total]
@@ -68,7 +60,8 @@ fn as_laid_out(tab: BrowserTab, selector: Str) -> List<Text> {
 test "in print, each question has its answers below it, and says which answer it follows" {
   set_time_limit(2m)
   play(() => {
-    tab = voting_on(usual_quote()).agreed_result()
+    b = voting_on(usual_quote())
+    tab = b.result_for(b.cath, List.filled(3, b.first_answers()))
     expect tab.texts(css(".place, .onward")).is_empty()
     print_on_a4(tab)
     expect as_laid_out(tab, ".question, .answer, .onward, .ending") == [
@@ -133,7 +126,7 @@ fn check_prints_whole(shape: Shape) {
   b.rename(Building { name: word.first_bytes(100), address: word.first_bytes(200) })
   b.open_on(shape.quote())
 
-  tab = b.agreed_result()
+  tab = b.result_for(b.cath, List.filled(3, b.first_answers()))
   figures = css(".verdict, .job-total, .question :is(h3, .note), .answer, .ending-total")
   on_screen = tab.texts(figures)
   print_on_a4(tab)
@@ -165,7 +158,7 @@ test "a long branch also prints whole from the Quote tab, and from both dialogs"
   play(() => {
     b = drafting()
     b.write(long_branch(12, 1_000_000))
-    b.eli.send(Server.quotes.send(b.id, Seen.of(b.quote())))
+    b.send_quote()
     tab = b.cath.open_tab("/ballots/{b.id}")
     check_dialog(tab, "Open voting")
     b.cath.send(b.opening())

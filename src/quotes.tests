@@ -21,12 +21,11 @@ with scenarios
 test "a draft is the electrician's alone, until it's sent" {
   play(() => {
     b = drafting()
-    expect b.eli.send(Server.quotes.send(b.id, Seen.of(b.quote()))) fails e
-      and e.message == "Write at least one question first."
+    expect b.send_quote() fails e and e.message == "Write at least one question first."
     b.eli.send(Server.quotes.start_from_usual(b.id))
     expect b.cath.send(Server.quotes.get(b.id)) is none
       and b.ann.send(Server.quotes.get(b.id)) is none
-    b.eli.send(Server.quotes.send(b.id, Seen.of(b.quote())))
+    b.send_quote()
     expect b.ann.send(Server.quotes.get(b.id)) == b.quote()
   })
 }

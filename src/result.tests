@@ -1,28 +1,18 @@
 // What the result shows, against figures that were worked out by hand.
-import test_tabs { BoundingBox, BrowserTab, css }
+import test_tabs { BoundingBox, css }
 import server/scenarios
-import ../share/outcome { Paper }
-import ../share/quote { Quote }
-import ../share/samples { chain_of, free_upgrade, label_or_no, paper_of }
+import ../share/samples { chain_of, free_upgrade, label_or_no, paper_of, paper_with }
 import ./banksia { in_voting, voting_on }
 import ./main { play }
 import ./screens { unfinished }
 
 with scenarios, test_tabs
 
-// Has Cath, Ann and Bo hand in these papers, and opens the result as the electrician.
-fn result_of(papers: [Paper]) -> BrowserTab {
-  b = in_voting()
-  owners = [copy b.cath, copy b.ann, copy b.bo]
-  for i, paper in papers { owners[i].send(b.first_vote(paper)) }
-  _ = b.close()
-  b.eli.open_tab("/ballots/{b.id}")
-}
-
 test "the result has the job, its total and every count, and an opponent decides the size" {
   set_time_limit(2m)
   play(() => {
-    tab = result_of([paper_of(1, 1, 1, 2), paper_of(1, 2, 1, 1), paper_of(2, 2, 1, 1)])
+    b = in_voting()
+    tab = b.result_for(b.eli, [paper_of(1, 1, 1, 2), paper_of(1, 2, 1, 1), paper_of(2, 2, 1, 1)])
     expect tab.texts(css(".verdict h2")) == ["Install panels → 13.2 kW → 20 kWh battery"]
     expect tab.texts(css(".verdict strong")) == ["$29,100"]
     expect tab.is_visible("About $9,700 per owner, if split evenly")
@@ -45,7 +35,8 @@ test "the result has the job, its total and every count, and an opponent decides
 test "a tie is explained, and the total stops before it" {
   set_time_limit(2m)
   play(() => {
-    tab = result_of([paper_of(1, 1, 1, 1), paper_of(1, 2, 1, 1)])
+    b = in_voting()
+    tab = b.result_for(b.eli, [paper_of(1, 1, 1, 1), paper_of(1, 2, 1, 1)])
     expect tab.texts(css(".verdict h2, .verdict strong")) == ["Install panels", "$2,400"]
     expect tab.has_text(css(".verdict"), "2 of 3 owners voted.")
     expect tab.is_visible("About $800 per owner, if split evenly")
@@ -67,7 +58,8 @@ test "a tied result is what's agreed so far, and has the range of the jobs that 
   )
 
   play(() => {
-    tab = result_of([paper_of(1, 1, 1, 1), copy other_paper])
+    b = in_voting()
+    tab = b.result_for(b.eli, [paper_of(1, 1, 1, 1), copy other_paper])
     expect tab.texts(css(".job-sheet h2, .job-total span"))
       == ["Agreed so far", "Agreed so far", agreed]
     expect tab.name_of(css("table")) == "Agreed so far"
@@ -79,16 +71,15 @@ test "tied jobs that cost the same are shown as one figure" {
   set_time_limit(2m)
   play(() => {
     b = voting_on(free_upgrade())
-    b.ann.send(b.first_vote(Map.of([1, 2], id => (id, 1))))
-    b.bo.send(b.first_vote(Map.of([1, 2], id => (id, id))))
-    _ = b.close()
-    expect b.ann.open_tab("/ballots/{b.id}").texts(css(".unfinished")) == unfinished("$2,400")
+    tab = b.result_for(b.ann, [1, 2].map(answer => paper_with([(1, 1), (2, answer)])))
+    expect tab.texts(css(".unfinished")) == unfinished("$2,400")
   })
 }
 
 test "if nobody votes, there's no job" {
   play(() => {
-    tab = result_of([])
+    b = in_voting()
+    tab = b.result_for(b.eli, [])
     expect tab.texts(css(".verdict h2, .verdict strong")) == ["Nothing was decided", "$0"]
     expect tab.count(css(".won, .job-sheet")) == 0
     expect tab.has_text(
@@ -109,8 +100,8 @@ test "the chair is asked about a tie only if there is one" {
 
   play(() => {
     b = in_voting()
-    _ = b.decide([copy b.cath, copy b.ann], sizes.map(size => paper_of(1, size, 1, 1)))
-    expect b.cath.open_tab("/ballots/{b.id}").texts(css(".run-again p")) == [question]
+    tab = b.result_for(b.cath, sizes.map(size => paper_of(1, size, 1, 1)))
+    expect tab.texts(css(".run-again p")) == [question]
   })
 }
 
@@ -118,9 +109,7 @@ test "every tab fits a phone" {
   set_time_limit(2m)
   play(() => {
     b = in_voting()
-    b.cath.send(b.first_vote(paper_of(1, 2, 1, 1)))
-    _ = b.close()
-    tab = b.cath.open_tab("/ballots/{b.id}")
+    tab = b.result_for(b.cath, [paper_of(1, 2, 1, 1)])
     tab.resize(360, 740)
     for name in ["Your vote", "Quote", "People", "Result"] {
       tab.click(name)
@@ -132,7 +121,8 @@ test "every tab fits a phone" {
 test "on a phone, the heading splits none of its answers" {
   set_time_limit(2m)
   play(() => {
-    tab = result_of([paper_of(1, 1, 1, 1)])
+    b = in_voting()
+    tab = b.result_for(b.eli, [paper_of(1, 1, 1, 1)])
     tab.resize(390, 800)
     expect tab.texts(css(".verdict h2")) == ["Install panels → 6.6 kW → 10 kWh battery"]
     expect tab.bounding_boxes(css(".verdict h2 span")).map(is_one_line) == [true, true, true]
@@ -142,22 +132,15 @@ test "on a phone, the heading splits none of its answers" {
 // On a phone, a line of the heading is 29 pixels high.
 fn is_one_line(box: BoundingBox) -> Bool { box.height < 40 }
 
-// Opens the result of a vote that these answers won, as the owner who chose them.
-fn won_by(labels: [Text]) -> BrowserTab {
-  b = voting_on(chain_of(labels.map(it => label_or_no(it))))
-  b.ann.send(b.first_vote(Map.of(b.quote().questions, it => (it.id, 1))))
-  _ = b.close()
-  b.ann.open_tab("/ballots/{b.id}")
-}
-
 const longest_answer =
   "A 13.2 kW system of 30 panels on the north roof, with a 10 kW inverter by Unit 1"
 
-test "the heading breaks inside an answer only if it's too long for a line" (a: u8, b: u8, c: u8) {
+test "the heading breaks inside an answer only if it's too long for a line" (x: u8, y: u8, z: u8) {
   set_time_limit(2m)
   play(() => {
-    sizes = [14, 9, 1 + Int(a) % 25, 1 + Int(b) % 80, 1 + Int(c) % 25]
-    tab = won_by(sizes.map(size => Text(longest_answer.first_bytes(size))))
+    sizes = [14, 9, 1 + Int(x) % 25, 1 + Int(y) % 80, 1 + Int(z) % 25]
+    b = voting_on(chain_of(sizes.map(size => label_or_no(longest_answer.first_bytes(size)))))
+    tab = b.result_for(b.ann, List.filled(3, b.first_answers()))
     for width in 320..=440 by 20 {
       tab.resize(width, 800)
       line = tab.bounding_box(css(".verdict h2"))
@@ -175,7 +158,8 @@ test "an answer of the longest length wraps, and no tab scrolls sideways" {
   label = each(Text(longest_answer), "W".repeat(80))
   expect label.char_count() == 80
   play(() => {
-    tab = won_by([copy label, "6.6 kW"])
+    b = voting_on(chain_of([label_or_no(label), label_or_no("6.6 kW")]))
+    tab = b.result_for(b.ann, List.filled(3, b.first_answers()))
     tab.resize(390, 800)
     expect tab.bounding_boxes(css(".verdict h2 span")).map(is_one_line) == [false, true]
     for name in ["Your vote", "Quote", "Result"] {
@@ -189,10 +173,7 @@ test "it also wraps where it's named as tied, or as one that an owner didn't pic
   set_time_limit(2m)
   play(() => {
     b = voting_on(chain_of([label_or_no("W".repeat(80)), label_or_no("6.6 kW")]))
-    b.ann.send(b.first_vote(Map.of([1, 2], id => (id, 1))))
-    b.bo.send(b.first_vote(Map.of([1, 2], id => (id, 2))))
-    _ = b.close()
-    tab = b.bo.open_tab("/ballots/{b.id}")
+    tab = b.result_for(b.ann, [1, 2].map(answer => paper_with([(1, answer), (2, answer)])))
     tab.resize(390, 800)
     for name in ["Result", "Your vote"] {
       tab.click(name)

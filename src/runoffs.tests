@@ -100,7 +100,7 @@ test "a result with no tie has no runoff, and an ordinary round after one starts
     third = second.run_again()
     expect second.hold_runoff().id == third.id
     b.eli.send(Server.quotes.start_from_earlier(third.id, second.id))
-    b.eli.send(Server.quotes.send(third.id, Seen.of(third.quote())))
+    third.send_quote()
     b.cath.send(third.opening())
     expect third.quote() == b.quote()
     expect third.decide(owners, [first_paper(1, 3)]).outcome.total == 5_500

@@ -3,7 +3,9 @@ import test_tabs { BrowserTab, css }
 
 // ## A paper
 
-pub fn radio(question: Int, answer: Int) -> Text { css("#question-{question} input[value='{answer}']") }
+pub fn radio(question: Int, answer: Int) -> Text {
+  css("#question-{question} input[value='{answer}']")
+}
 
 pub fn choose(tab: BrowserTab, question: Int, answer: Int) { tab.click(radio(question, answer)) }
 

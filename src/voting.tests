@@ -43,7 +43,7 @@ test "voting doesn't open on a price or an owner that the chair hasn't seen" {
         and e.message == "The electrician is still working on the quote."
       change = Edit.of(b.quote().questions[2].wording, yes_or_no("Battery?", price: 9_999))
       _ = b.eli.send(Server.quotes.edit_question(b.id, 3, change))
-      b.eli.send(Server.quotes.send(b.id, Seen.of(b.quote())))
+      b.send_quote()
     }
 
     expect b.cath.send(opening) fails e and e.message == changed_message

@@ -1,5 +1,4 @@
 // An answer that's just "Yes" or "No" has its question first, wherever it's named away from it.
-import calls { Seen }
 import test_tabs { css, role }
 import unicode
 import server/scenarios
@@ -101,7 +100,7 @@ test "from the editor to a runoff, just a Yes or No has its question put first" 
     copying = unicode.words("Copy: Add an EV charger? (after {name})").join(" ")
     expect editor.texts(role(:menuitem)) == ["Write a new question", copying]
 
-    b.eli.send(Server.quotes.send(b.id, Seen.of(b.quote())))
+    b.send_quote()
     b.cath.send(b.opening())
     paper = b.ann.open_tab("/ballots/{b.id}/vote")
     expect paper.texts(css("#question-3 .condition b")) == ["Install panels? Yes", shown]
