@@ -37,11 +37,15 @@ fn start_ballot(cath: TestClient) -> Text {
   id
 }
 
-// Has Cath rename the building. Eli takes its name too, so that both are as long.
 pub fn Banksia.rename(self, building: Building) {
-  was = @cath.send(Server.ballots.summary(@id))
-  _ = @cath.send(Server.ballots.rename(@id, Edit.of(was.building, building)))
-  @cath.send(Server.roll.appoint(@id, Seen.of(was.electrician), building.name, email_of("eli")))
+  was = @cath.send(Server.ballots.summary(@id)).building
+  _ = @cath.send(Server.ballots.rename(@id, Edit.of(was, building)))
+}
+
+// Has Cath make this person the electrician. With Eli's address, that only corrects Eli's name.
+pub fn Banksia.appoint(self, name: Str, email: Email) {
+  current = @cath.send(Server.ballots.summary(@id)).electrician
+  @cath.send(Server.roll.appoint(@id, Seen.of(current), name, email))
 }
 
 // Eli has sent the usual quote.
@@ -92,6 +96,21 @@ pub fn Banksia.open_on(self, quote: Quote) {
   @cath.send(@opening())
 }
 
+// Opens voting on the usual quote, with only these owners. Each is a lot, a name and the start of
+// an email address.
+pub fn Banksia.open_among(self, owners: [(Text, Text, Text)]) {
+  for name in ["cath", "ann", "bo"] {
+    @cath.send(Server.roll.remove_owner(@id, "{name}@example.com"))
+  }
+
+  for (lot, name, address) in owners {
+    @cath.send(Server.roll.add_owner(@id, lot, name, email_of(address)))
+  }
+
+  @send_usual_quote()
+  @cath.send(@opening())
+}
+
 // The call that opens voting on what the chair would see now.
 pub fn Banksia.opening(self, vote_by: time.Date? = none) -> ExportCall<()> {
   proposal = @cath.send(Server.voting.proposal(@id)) else panic("the quote has been sent")
@@ -136,8 +155,7 @@ pub fn Banksia.hold_runoff(self, vote_by: time.Date? = none) -> Banksia {
 pub fn Banksia.change_people(self) {
   @cath.send(Server.roll.remove_owner(@id, "bo@example.com"))
   @cath.send(Server.roll.add_owner(@id, "Unit 3", "Dee", email_of("dee")))
-  current = @cath.send(Server.ballots.summary(@id)).electrician
-  @cath.send(Server.roll.appoint(@id, Seen.of(current), "Flo", email_of("flo")))
+  @appoint("Flo", email_of("flo"))
 }
 
 // A second ballot with the same people.

@@ -7,7 +7,6 @@ import ./banksia { drafting, email_of, in_voting, quoted }
 import ./mailbox { mailed_after, mails_to }
 import ./main { play }
 import ./voting
-import ./ballots
 
 with scenarios
 
@@ -64,9 +63,7 @@ test "a reminder that's held up isn't sent to an owner who has voted since" {
 test "a line break in the building's name doesn't stop its mail" {
   play(() => {
     b = quoted()
-    was = b.cath.send(Server.ballots.summary(b.id)).building
-    odd = Building { name: "Banksia\r\nBcc: eli@example.com", address: "" }
-    _ = b.cath.send(Server.ballots.rename(b.id, calls.Edit.of(was, odd)))
+    b.rename(Building { name: "Banksia\r\nBcc: eli@example.com", address: "" })
     expect mailed_after(() => b.cath.send(b.opening())) == ["cath", "ann", "bo"]
   })
 }

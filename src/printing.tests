@@ -7,7 +7,7 @@ import ../share/money { Price, dollars }
 import ../share/quote { Answer, Choice, Question, Quote, Wording }
 import ../share/samples { answer_to, chain_of, yes_or_no }
 import ../share/usual_quote { usual_quote }
-import ./banksia { drafting, voting_on }
+import ./banksia { drafting, email_of, voting_on }
 import ./main { play }
 import ./screens { print_on_a4, sheet_width }
 
@@ -124,6 +124,7 @@ fn check_prints_whole(shape: Shape) {
   b = drafting()
   word = "W".repeat(shape.length)
   b.rename(Building { name: word.first_bytes(100), address: word.first_bytes(200) })
+  b.appoint(word.first_bytes(100), email_of("eli"))
   b.open_on(shape.quote())
 
   tab = b.result_for(b.cath, List.filled(3, b.first_answers()))

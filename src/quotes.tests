@@ -12,7 +12,6 @@ import ./banksia { drafting, email_of, quoted }
 import ./main { play }
 import ./ballots
 import ./chairs
-import ./roll
 import ./state { Account }
 import ./voting
 
@@ -165,8 +164,7 @@ test "a new electrician starts afresh, but correcting a name keeps the quote" {
     b = quoted()
     for name in ["eli", "rival"] {
       expect b.cath.send(Server.quotes.get(b.id))?.questions.size == 4
-      current = Seen.of(b.cath.send(Server.ballots.summary(b.id)).electrician)
-      b.cath.send(Server.roll.appoint(b.id, current, "{name} Electrical", email_of(name)))
+      b.appoint("{name} Electrical", email_of(name))
     }
 
     expect joined("rival").send(Server.quotes.get(b.id)) == Quote {}

@@ -9,7 +9,6 @@ import ../share/usual_quote { usual_quote }
 import ./account { joined }
 import ./banksia { Banksia, drafting, email_of, five_owners_voting, tied }
 import ./main { play }
-import ./roll
 import ./screens { print_on_a4, sheet_height }
 import ./voting
 
@@ -93,28 +92,11 @@ test "a tie and its runoff each have their own lists" {
   })
 }
 
-// Opens voting with only these owners. Each is a lot, a name and the start of an email address.
-fn voting_among(owners: [(Text, Text, Text)], building: Building? = none) -> Banksia {
-  b = drafting()
-  if building is some(renamed) { b.rename(renamed) }
-
-  for name in ["cath", "ann", "bo"] {
-    b.cath.send(Server.roll.remove_owner(b.id, "{name}@example.com"))
-  }
-
-  for (lot, name, address) in owners {
-    b.cath.send(Server.roll.add_owner(b.id, lot, name, email_of(address)))
-  }
-
-  b.send_usual_quote()
-  b.cath.send(b.opening())
-  b
-}
-
 test "two owners with the same lot and name both appear, and a chair who owns no lot doesn't" {
   set_time_limit(2m)
   play(() => {
-    b = voting_among([
+    b = drafting()
+    b.open_among([
       ("Unit 10", "Sam", "sam"), ("Unit 10", "Sam", "samuel"), ("Unit 2", "Ann", "ann"),
     ])
     _ = b.decide([joined("sam"), joined("samuel")], [paper_of(1, 1, 1, 1), paper_of(1, 1, 1, 1)])
@@ -127,7 +109,8 @@ test "60 of the longest entries all appear, and wrap on a phone" {
   set_time_limit(5m)
   play(() => {
     listed = List.filled_by(60, n => ("{n}".pad_end(30, 'W'), "M".repeat(100), "owner{n}"))
-    b = voting_among(listed)
+    b = drafting()
+    b.open_among(listed)
     voters = listed[29..].map(it => joined(it.2))
     _ = b.decide(voters, voters.map(_ => paper_of(1, 1, 1, 1)))
     entries = listed.map(((lot, name, _)) => "{lot} ({name})")
@@ -143,7 +126,8 @@ test "a dozen owners print on one sheet with a whole job, or with a tie at its l
   battery = each(1, 2)
   play(() => {
     listed = List.filled_by(12, n => ("Unit {n + 1}", Text("Alex Papadopoulos"), "owner{n}"))
-    b = voting_among(listed)
+    b = drafting()
+    b.open_among(listed)
     voters = listed[..2].map(it => joined(it.2))
     _ = b.decide(voters, [paper_of(1, 1, 1, 1), paper_of(1, 1, battery, 1)])
     tab = b.chairs_tab()
@@ -183,7 +167,10 @@ test "the most that's promised fits on one sheet, whatever the result, and in a 
 
   play(() => {
     listed = List.filled_by(12, n => ("Unit {n + 1201}", Text(long_owner), "owner{n}"))
-    var b = voting_among(listed, building: long_building)
+    var b = drafting()
+    b.rename(long_building)
+    b.appoint(long_building.name, email_of("eli"))  // The electrician's name is as long.
+    b.open_among(listed)
     if is_runoff {
       _ = b.close()
       b = b.hold_runoff()
