@@ -5,7 +5,7 @@ import email { Email }
 import test_tabs { BrowserTab }
 import time
 import server/scenarios { TestClient }
-import ../share/ballot { Building }
+import ../share/ballot { Ballot, Building, Contact, Owner }
 import ../share/outcome { Paper }
 import ../share/quote { Quote }
 import ../share/samples { paper_of, split_on_size, three_sizes }
@@ -15,9 +15,12 @@ import ./ballots
 import ./roll
 import ./quote_edits
 import ./quotes
+import ./state { Account }
 import ./voting
 
 pub data Banksia { id: Text, cath: TestClient, eli: TestClient, ann: TestClient, bo: TestClient }
+
+const banksia_court = Building { name: "Banksia Court", address: "14 Wattle Street, Brunswick" }
 
 pub fn email_of(name: Str) -> Email { Email.read("{name}@example.com") else panic("that's valid") }
 
@@ -27,8 +30,7 @@ pub fn drafting() -> Banksia {
 }
 
 fn start_ballot(cath: TestClient) -> Text {
-  building = Building { name: "Banksia Court", address: "14 Wattle Street, Brunswick" }
-  id = cath.send(Server.ballots.start(building))
+  id = cath.send(Server.ballots.start(banksia_court))
   cath.send(Server.roll.appoint(id, Seen.of(none), "Eli", email_of("eli")))
   for i, name in ["Cath", "Ann", "Bo"] {
     cath.send(Server.roll.add_owner(id, "Unit {i + 1}", name, email_of(name)))
@@ -197,4 +199,23 @@ pub fn Banksia.decide(self, owners: [TestClient], papers: [Paper]) -> Tally {
 pub fn Banksia.result_for(self, reader: TestClient, papers: [Paper]) -> BrowserTab {
   _ = @decide([copy @cath, copy @ann, copy @bo], papers)
   reader.open_tab("/ballots/{@id}")
+}
+
+// ## As saved rows
+// These are for a test that has no server. Each person's account has their name as its id.
+
+pub fn account_of(name: Str) -> Account { Account { name, email: "{name}@example.com" } }
+
+pub fn contact_of(name: Str) -> Contact { Contact { name, email: "{name}@example.com" } }
+
+pub fn owner_of(name: Str) -> Owner { Owner { lot: "Unit", name, email: "{name}@example.com" } }
+
+// It has its people, and no quote yet.
+pub fn saved_ballot() -> Ballot {
+  Ballot {
+    building: banksia_court,
+    chair: contact_of("cath"),
+    electrician: contact_of("eli"),
+    owners: [owner_of("cath"), owner_of("ann"), owner_of("bo")],
+  }
 }

@@ -1,9 +1,9 @@
 import test_tabs { css }
 import server/saved_state
 import server/scenarios { checkpoint, wait }
-import ../share/ballot { Building, Contact }
+import ../share/ballot { Building }
 import ../share/samples { paper_of }
-import ./banksia { drafting, email_of, in_voting, quoted }
+import ./banksia { drafting, in_voting, quoted, saved_ballot }
 import ./mailbox { mailed_after, mails_to }
 import ./main { play }
 import ./voting
@@ -79,12 +79,7 @@ test "one person can only cause so many emails in a day" {
 }
 
 test "a delayed email is dropped if its reader has been replaced, or the ballot has moved on" {
-  ballot = Ballot {
-    building: Building { name: "Banksia Court", address: "" },
-    chair: Contact { name: "Cath", email: "cath@example.com" },
-    electrician: Contact { name: "Eli", email: "eli@example.com" },
-  }
-
+  ballot = saved_ballot()
   notice = Notice { ballot_id: "1", kind: :quote_wanted, to: "eli@example.com" }
   expect is_due(notice, ballot, false)
     and not is_due(notice, Ballot { ..ballot, stage: :quoted }, false)

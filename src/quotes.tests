@@ -3,16 +3,14 @@ import test_tabs { BrowserTab, css }
 import server/backend { fake_user }
 import server/saved_state
 import server/scenarios
-import ../share/ballot { Building, Contact, Owner }
 import ../share/quote { Answer }
 import ../share/samples { answer_to, paper_with, yes_or_no }
 import ../share/tally { Tally }
 import ./account { joined }
-import ./banksia { drafting, email_of, quoted }
+import ./banksia { account_of, drafting, email_of, quoted, saved_ballot }
 import ./main { play }
 import ./ballots
 import ./chairs
-import ./state { Account }
 import ./voting
 
 with scenarios
@@ -102,25 +100,12 @@ fn change_as(edit db: State, name: Str, change: fn(edit State, edit Tx, User)) {
 // No export can save such a pair any more, so this begins with a State of its own.
 test "a quote that was saved with such a pair is sent, voted on and run off, but isn't copied" {
   var db = State {}
-  for name in ["cath", "eli", "ann", "bo"] {
-    db.accounts.insert(name, Account { name, email: "{name}@example.com" })
-  }
-
-  blank = Ballot {
-    building: Building { name: "Banksia Court", address: "" },
-    chair: Contact { name: "Cath", email: "cath@example.com" },
-    electrician: Contact { name: "Eli", email: "eli@example.com" },
-    owners: ["cath", "ann", "bo"].map(name => Owner {
-      lot: "Unit",
-      name,
-      email: "{name}@example.com",
-    }),
-  }
+  for name in ["cath", "eli", "ann", "bo"] { db.accounts.insert(name, account_of(name)) }
 
   sizes = Question { id: 1, follows: none, wording: two_sizes("6.6 kW", "6.6kW") }
   saved = Quote { questions: [sizes], next_id: 2 }
-  db.ballots.insert("old", Ballot { ..blank, quote: saved })
-  db.ballots.insert("new", blank)
+  db.ballots.insert("old", Ballot { ..saved_ballot(), quote: saved })
+  db.ballots.insert("new", saved_ballot())
 
   change_as(
     edit db,

@@ -2,25 +2,19 @@
 // would notice if a rule were weakened or removed. Cath is the chair, Eli is the electrician, Ann
 // and Bo are owners, and Mal is a stranger.
 import ../share/agenda { Runoff }
-import ../share/ballot { Building, Contact, Owner, Stage }
+import ../share/ballot { Building, Contact, Stage }
 import ../share/quote { Quote }
 import ../share/samples { answer_to, paper_of, paper_with }
 import ../share/usual_quote { usual_quote }
+import ./banksia { account_of, contact_of, owner_of, saved_ballot }
 
 const test_time = Moment.epoch()
 
-fn contact(name: Str) -> Contact { Contact { name, email: "{name}@example.com" } }
-
-fn account(name: Str) -> Account { Account { name, email: "{name}@example.com" } }
-
-fn owner(name: Str) -> Owner { Owner { lot: "Unit", name, email: "{name}@example.com" } }
-
+// Cath isn't an owner here, so that what a chair may do shows apart from what an owner may.
 fn sample(stage: Stage = :drafting) -> Ballot {
   Ballot {
-    building: Building { name: "Banksia Court", address: "" },
-    chair: contact("cath"),
-    electrician: contact("eli"),
-    owners: [owner("ann"), owner("bo")],
+    ..saved_ballot(),
+    owners: [owner_of("ann"), owner_of("bo")],
     quote: usual_quote(),
     stage,
     closed_at: if stage is :closed { test_time } else { none },
@@ -30,7 +24,7 @@ fn sample(stage: Stage = :drafting) -> Ballot {
 // Returns whether the rules let `user_id` make this edit, when `saved` is the only ballot.
 fn is_allowed(user_id: Str, saved: Ballot, role: Int = 0, make_edit: fn(edit State)) -> Bool {
   var before = State {}
-  for name in everyone { before.accounts.insert(name, account(name)) }
+  for name in everyone { before.accounts.insert(name, account_of(name)) }
   before.ballots.insert("1", saved)
   if saved.stage.has_opened() { cast(edit before, "bo", paper_of(1, 1, 1, 1)) }
   var after = copy before, tx = saved_state.fake_tx(user_id, test_time, role)
@@ -73,42 +67,42 @@ fn broken_by(take tx: saved_state.Tx, id: Str, was: Account?, now: Account?) -> 
 test "only staff can set up someone else's account" {
   var (own_tx, own_id) = joining()
   saved_state.act_as(edit own_tx, own_id)
-  expect broken_by(own_tx, own_id, none, account("di")) is none
+  expect broken_by(own_tx, own_id, none, account_of("di")) is none
 
   role = each(Role.member, Role.staff)
   (tx, id) = joining(by: role)
-  expect broken_by(tx, id, none, account("di"))
+  expect broken_by(tx, id, none, account_of("di"))
     == if role is :staff { none } else { "only staff can set up someone else's account" }
 }
 
 test "an account's email address never changes" {
   role = each(Role.member, Role.admin).rank()
-  expect not is_allowed("mal", sample(), role, db => db.accounts.put("mal", account("cath")))
+  expect not is_allowed("mal", sample(), role, db => db.accounts.put("mal", account_of("cath")))
 
   // It stays even if the member is given another address to sign in with.
   (tx, id) = joining(by: :admin)
-  expect broken_by(tx, id, account("ann"), account("di"))
+  expect broken_by(tx, id, account_of("ann"), account_of("di"))
     == "an account's email address never changes"
 }
 
 const only_confirmed = "an account has the address that its member confirmed"
 
 test "a new account can't take someone else's address, whoever saves it" {
-  expect not is_allowed("di", sample(), db => db.accounts.put("di", account("cath")))
+  expect not is_allowed("di", sample(), db => db.accounts.put("di", account_of("cath")))
 
   var (tx, id) = joining(by: each(Role.member, Role.admin))
   saved_state.act_as(edit tx, id)
-  expect broken_by(tx, id, none, account(each("cath", "Di"))) == only_confirmed
+  expect broken_by(tx, id, none, account_of(each("cath", "Di"))) == only_confirmed
 }
 
 test "an account needs a member who has confirmed its address, and lasts as long as they do" {
   only_typed = members.Member { id: "di", name: "di@example.com", role: 0, unconfirmed: true }
   expect not rules.is_confirmed_by(only_typed, "di@example.com")
-  expect broken_by(joining(by: :admin).0, "nobody", none, account("di")) == only_confirmed
+  expect broken_by(joining(by: :admin).0, "nobody", none, account_of("di")) == only_confirmed
 
   (tx, id) = joining(by: :admin)
-  expect broken_by(tx, id, account("di"), none) == only_confirmed
-  expect broken_by(joining(by: :admin).0, "withdrawn", account("di"), none) is none
+  expect broken_by(tx, id, account_of("di"), none) == only_confirmed
+  expect broken_by(joining(by: :admin).0, "withdrawn", account_of("di"), none) is none
 }
 
 test "whoever starts a ballot is its chair" {
@@ -120,10 +114,10 @@ test "only the chair changes the building and its people" {
   was = sample()
   renamed = Building { name: "Mal's", address: "" }
   expect who_may_change(was, Ballot { ..was, building: renamed }) == ["cath"]
-  expect who_may_change(was, Ballot { ..was, owners: [owner("ann")] }) == ["cath"]
-  expect who_may_change(was, Ballot { ..was, electrician: contact("mal"), quote: Quote {} })
+  expect who_may_change(was, Ballot { ..was, owners: [owner_of("ann")] }) == ["cath"]
+  expect who_may_change(was, Ballot { ..was, electrician: contact_of("mal"), quote: Quote {} })
     == ["cath"]
-  expect who_may_change(was, Ballot { ..was, chair: contact("mal") }).is_empty()
+  expect who_may_change(was, Ballot { ..was, chair: contact_of("mal") }).is_empty()
   expect who_may(was, db => db.ballots.remove("1")) == ["cath"]
 }
 
@@ -136,7 +130,7 @@ fn repriced(was: Ballot) -> Ballot {
 test "only the electrician writes the quote" {
   expect who_may_change(sample(), repriced(sample())) == ["eli"]
   expect who_may_change(sample(:quoted), repriced(sample(:quoted))).is_empty()
-  expect who_may_change(sample(), Ballot { ..sample(), electrician: contact("mal") }).is_empty()
+  expect who_may_change(sample(), Ballot { ..sample(), electrician: contact_of("mal") }).is_empty()
   expect who_may(sample(), db => db.ballots.put("2", sample())).is_empty()
 }
 
@@ -152,7 +146,7 @@ test "the electrician sends, and the chair opens and closes" {
 }
 
 test "correcting the electrician's name doesn't let the chair take their quote back" {
-  renamed = Contact { ..contact("eli"), name: "Elias" }
+  renamed = Contact { ..contact_of("eli"), name: "Elias" }
   expect who_may_change(sample(:quoted), Ballot { ..sample(:quoted), electrician: renamed })
     == ["cath"]
   expect who_may_change(sample(:quoted), Ballot { ..sample(), electrician: renamed }).is_empty()
@@ -162,11 +156,11 @@ test "prices and people are locked once voting opens" {
   was = sample(each(:voting, :closed))
   expect who_may_change(was, repriced(was)).is_empty()
   expect not rules.stays_locked(was, repriced(was))  // Another rule refuses that change too.
-  expect who_may_change(was, Ballot { ..was, owners: [owner("ann")] }).is_empty()
-  expect who_may_change(was, Ballot { ..was, electrician: contact("mal"), quote: Quote {} })
+  expect who_may_change(was, Ballot { ..was, owners: [owner_of("ann")] }).is_empty()
+  expect who_may_change(was, Ballot { ..was, electrician: contact_of("mal"), quote: Quote {} })
     .is_empty()
   expect who_may(was, db => db.ballots.remove("1")).is_empty()
-  expect who_may_change(sample(:quoted), Ballot { ..sample(:voting), owners: [owner("ann")] })
+  expect who_may_change(sample(:quoted), Ballot { ..sample(:voting), owners: [owner_of("ann")] })
     .is_empty()
 }
 
@@ -202,7 +196,7 @@ test "a later round follows its own chair's result" {
     Ballot { ..second_round(), previous_round: none },
     Ballot { ..second_round(), previous_round: "0" },
     Ballot { ..second_round(), round: 3 },
-    Ballot { ..second_round(), chair: contact("mal") },
+    Ballot { ..second_round(), chair: contact_of("mal") },
   ] {
     expect who_may(sample(stage), db => db.ballots.put("2", wrong)).is_empty()
   }
@@ -223,8 +217,8 @@ test "a runoff opens at once, with its result's building, people and quote" {
   expect who_may(sample(:voting), db => db.ballots.put("2", runoff())).is_empty()
   for wrong in [
     repriced(runoff()),
-    Ballot { ..runoff(), owners: [owner("ann")] },
-    Ballot { ..runoff(), electrician: contact("mal") },
+    Ballot { ..runoff(), owners: [owner_of("ann")] },
+    Ballot { ..runoff(), electrician: contact_of("mal") },
     Ballot { ..runoff(), building: Building { name: "Mal's", address: "" } },
     Ballot { ..runoff(), stage: :drafting },
     Ballot { ..runoff(), stage: :quoted },
