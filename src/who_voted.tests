@@ -121,24 +121,6 @@ test "60 of the longest entries all appear, and wrap on a phone" {
   })
 }
 
-test "a dozen owners print on one sheet with a whole job, or with a tie at its last step" {
-  set_time_limit(2m)
-  battery = each(1, 2)
-  play(() => {
-    listed = List.filled_by(12, n => ("Unit {n + 1}", Text("Alex Papadopoulos"), "owner{n}"))
-    b = drafting()
-    b.open_among(listed)
-    voters = listed[..2].map(it => joined(it.2))
-    _ = b.decide(voters, [paper_of(1, 1, 1, 1), paper_of(1, 1, battery, 1)])
-    tab = b.chairs_tab()
-    print_on_a4(tab)
-    entries = listed.map(((lot, name, _)) => "{lot} ({name})")
-    expect lists(tab) == ["Voted (2)"] + entries[..2] + ["Didn't vote (10)"] + entries[2..]
-    section = tab.bounding_box(css(".who-voted"))
-    expect section.y + section.height <= F64(sheet_height)
-  })
-}
-
 // This is the most that README.md says is sure to fit.
 const long_building = Building {
   name: "The Owners – Strata Plan No. 48213, Banksia Court Apartments and Wattle Street Mews, Brunswick North",
@@ -149,6 +131,10 @@ const long_owner = "Margaret Papadopoulos-Morgan"
 
 expect long_building.name.char_count() == 100 and long_building.address.char_count() == 80
 expect "Unit 1201 ({long_owner})".char_count() == 40
+
+fn or_nobody(entries: [Text]) -> List<Text> {
+  if entries.is_empty() { ["Nobody"] } else { entries }
+}
 
 test "the most that's promised fits on one sheet, whatever the result, and in a runoff too" {
   set_time_limit(2m)
@@ -179,6 +165,14 @@ test "the most that's promised fits on one sheet, whatever the result, and in a 
     _ = b.decide(listed[..papers.size].map(it => joined(it.2)), papers)
     tab = b.chairs_tab()
     print_on_a4(tab)
+    entries = listed.map(((lot, name, _)) => "{lot} ({name})")
+    (voted, absent) = (entries[..papers.size], entries[papers.size..])
+    expect lists(tab)
+      == ["Voted ({voted.size})"]
+        + or_nobody(voted)
+        + ["Didn't vote ({absent.size})"]
+        + or_nobody(absent)
+
     section = tab.bounding_box(css(".who-voted"))
     expect section.y + section.height <= F64(sheet_height)
 
