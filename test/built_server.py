@@ -1,4 +1,4 @@
-"""What the scripts share: the built server, someone who calls it, and the largest quote."""
+"""What the scripts share: the built server, someone who calls it, a vote's steps, and the largest quote."""
 import contextlib
 import http.cookiejar
 import json
@@ -12,6 +12,7 @@ import uuid
 
 URL = os.environ["URL"]
 QUESTIONS, ANSWERS = 40, 8
+TOWERS = dict(name="The Towers", address="")
 
 
 def wait_for(find):
@@ -67,18 +68,49 @@ class Person:
         return json.loads(reply.read() or "null")
 
 
+def start_ballot(chair, electrician, building=TOWERS, electrician_name="Sparky"):
+    ballot = chair.call("ballots/start", building=building)
+    chair.call("roll/appoint", id=ballot, current=None, name=electrician_name, email=electrician.email)
+    return ballot
+
+
+def send_quote(electrician, ballot, wordings=()):
+    """Each question follows the first answer to the one before. With none, it's the usual quote."""
+    for earlier, wording in enumerate(wordings):
+        follows = dict(question=earlier, answer=1) if earlier else None
+        electrician.call("quotes/add_question", id=ballot, follows=follows, wording=wording)
+    if not wordings:
+        electrician.call("quotes/start_from_usual", id=ballot)
+    electrician.call("quotes/send", id=ballot, seen=electrician.call("quotes/get", id=ballot))
+
+
+def open_vote(chair, electrician, roll, wordings=(), **details):
+    """`roll` has a lot, a name and a Person for each owner. `details` are for start_ballot."""
+    ballot = start_ballot(chair, electrician, **details)
+    for lot, name, owner in roll:
+        chair.call("roll/add_owner", id=ballot, lot=lot, name=name, email=owner.email)
+    send_quote(electrician, ballot, wordings)
+    chair.call("voting/open", id=ballot, seen=chair.call("voting/proposal", id=ballot))
+    return ballot
+
+
+def decide(chair, ballot, owners, papers):
+    """Has the first of the owners hand in these papers, and closes voting."""
+    for owner, paper in zip(owners, papers):
+        owner.call("voting/cast", id=ballot, previous=None, paper=list(paper.items()))
+    chair.call("voting/close", id=ballot)
+
+
 def price(question, answer):
     return 1_000_000 - 100 * question - answer
 
 
-def write_largest_quote(electrician, ballot):
-    """Each question follows the first answer to the one before, which makes the deepest tree."""
-    for question in range(1, QUESTIONS + 1):
-        answers = [
-            dict(id=n, label=f"{n}" + "🌞" * 79, detail="🌞" * 400, price=price(question, n))
-            for n in range(1, ANSWERS + 1)
-        ]
-        wording = dict(text="🌞" * 160, note="🌞" * 400, answers=answers)
-        follows = dict(question=question - 1, answer=1) if question > 1 else None
-        electrician.call("quotes/add_question", id=ballot, follows=follows, wording=wording)
-    electrician.call("quotes/send", id=ballot, seen=electrician.call("quotes/get", id=ballot))
+def largest_wording(question):
+    answers = [
+        dict(id=n, label=f"{n}" + "🌞" * 79, detail="🌞" * 400, price=price(question, n))
+        for n in range(1, ANSWERS + 1)
+    ]
+    return dict(text="🌞" * 160, note="🌞" * 400, answers=answers)
+
+
+LARGEST_QUOTE = [largest_wording(question) for question in range(1, QUESTIONS + 1)]

@@ -4,15 +4,9 @@
 Those are more than one request has the memory to hold, and their victim still has to be able to use
 the site.
 """
-from built_server import Person, running_server, write_largest_quote
+from built_server import LARGEST_QUOTE, Person, running_server, send_quote, start_ballot
 
 CHAIRS, BALLOTS_EACH = 11, 20
-
-
-def start_ballot(chair, electrician):
-    ballot = chair.call("ballots/start", building=dict(name="The Towers", address=""))
-    chair.call("roll/appoint", id=ballot, current=None, name="Sparky", email=electrician.email)
-    return ballot
 
 
 def crowd(victim):
@@ -24,7 +18,7 @@ def crowd(victim):
             if first:
                 sparky.call("quotes/start_from_earlier", id=ballot, earlier_id=first)
             else:
-                write_largest_quote(sparky, first := ballot)
+                send_quote(sparky, first := ballot, LARGEST_QUOTE)
 
 
 with running_server():

@@ -10,7 +10,7 @@ import collections
 import random
 from concurrent.futures import ThreadPoolExecutor
 
-from built_server import ANSWERS, QUESTIONS, Person, price, running_server, write_largest_quote
+from built_server import ANSWERS, LARGEST_QUOTE, QUESTIONS, Person, decide, open_vote, price, running_server
 
 OWNERS = 60
 
@@ -27,31 +27,17 @@ def expected_total(papers):
     return total
 
 
-def open_vote(owners, electrician):
-    """The first owner is the chair."""
-    chair = owners[0]
-    ballot = chair.call("ballots/start", building=dict(name="The Towers", address=""))
-    chair.call("roll/appoint", id=ballot, current=None, name="Sparky", email=electrician.email)
-    for n, owner in enumerate(owners):
-        chair.call("roll/add_owner", id=ballot, lot=f"{n}".ljust(30, "🌞"), name="🌞" * 100, email=owner.email)
-    write_largest_quote(electrician, ballot)
-    chair.call("voting/open", id=ballot, seen=chair.call("voting/proposal", id=ballot))
-    return ballot
-
-
-def decide(owners, ballot, papers):
-    for owner, paper in zip(owners, papers):
-        owner.call("voting/cast", id=ballot, previous=None, paper=list(paper.items()))
-    owners[0].call("voting/close", id=ballot)
+def longest_roll(owners):
+    return [(f"{n}".ljust(30, "🌞"), "🌞" * 100, owner) for n, owner in enumerate(owners)]
 
 
 def hold_vote():
     """Returns the owners, the electrician, the ballot's id and the total that it should come to."""
     electrician, owners = Person("sparky"), [Person(f"owner{n}") for n in range(OWNERS)]
-    ballot = open_vote(owners, electrician)
+    ballot = open_vote(owners[0], electrician, longest_roll(owners), LARGEST_QUOTE)
     rng, choices = random.Random(1), [1] * 6 + list(range(2, ANSWERS + 1))
     papers = [{q: rng.choice(choices) for q in range(1, QUESTIONS + 1)} for _ in owners]
-    decide(owners, ballot, papers)
+    decide(owners[0], ballot, owners, papers)
     return owners, electrician, ballot, expected_total(papers)
 
 
@@ -85,18 +71,19 @@ def ask_for_runoff(chair, ballot):
 
 def hold_runoffs(owners, electrician):
     """Nobody votes in round 1, and round 2 ties at the last question. Returns round 3's id."""
-    ballot = open_vote(owners, electrician)
-    decide(owners, ballot, [])
-    widest = ask_for_runoff(owners[0], ballot)
+    chair = owners[0]
+    ballot = open_vote(chair, electrician, longest_roll(owners), LARGEST_QUOTE)
+    decide(chair, ballot, owners, [])
+    widest = ask_for_runoff(chair, ballot)
     assert len(owners[1].call("voting/runoff", id=widest)["offered"]) == QUESTIONS * ANSWERS
     first_answers = {q: 1 for q in range(1, QUESTIONS)}
-    decide(owners, widest, [{**first_answers, QUESTIONS: 2 + n % 2} for n in range(OWNERS)])
+    decide(chair, widest, owners, [{**first_answers, QUESTIONS: 2 + n % 2} for n in range(OWNERS)])
 
-    deepest = ask_for_runoff(owners[0], widest)
+    deepest = ask_for_runoff(chair, widest)
     runoff = owners[1].call("voting/runoff", id=deepest)
     assert [(step["round"], step["votes"]) for step in runoff["settled"]] == [(2, OWNERS)] * (QUESTIONS - 1)
     assert runoff["offered"] == [dict(question=QUESTIONS, answer=answer) for answer in (2, 3)]
-    decide(owners, deepest, [{QUESTIONS: 3}] * OWNERS)
+    decide(chair, deepest, owners, [{QUESTIONS: 3}] * OWNERS)
     check_who_voted(owners, ballot, False)
     check_who_voted(owners, deepest, True)
     return deepest

@@ -1,6 +1,6 @@
 #!/usr/bin/env python3
 """Prints results from the built server on A4, with margins of 1 cm, and reads the sheets."""
-from built_server import ANSWERS, QUESTIONS, Person, price, running_server
+from built_server import ANSWERS, QUESTIONS, Person, decide, open_vote, price, running_server
 from printer import running_printer, sheets_of, squeezed
 
 TREE = squeezed("How every question went")
@@ -11,26 +11,11 @@ DOZEN = [
 ]
 
 
-def open_vote(building, names, wordings=(), electrician="Eli"):
-    """Each question follows the first answer to the one before. With none, it has the usual quote."""
-    ballot = chair.call("ballots/start", building=building)
-    chair.call("roll/appoint", id=ballot, current=None, name=electrician, email=eli.email)
-    for n, (name, owner) in enumerate(zip(names, owners), 1):
-        chair.call("roll/add_owner", id=ballot, lot=f"Unit {n}", name=name, email=owner.email)
-    for earlier, wording in enumerate(wordings):
-        follows = dict(question=earlier, answer=1) if earlier else None
-        eli.call("quotes/add_question", id=ballot, follows=follows, wording=wording)
-    if not wordings:
-        eli.call("quotes/start_from_usual", id=ballot)
-    eli.call("quotes/send", id=ballot, seen=eli.call("quotes/get", id=ballot))
-    chair.call("voting/open", id=ballot, seen=chair.call("voting/proposal", id=ballot))
-    return ballot
+def roll_of(names):
+    return [(f"Unit {n}", name, owner) for n, (name, owner) in enumerate(zip(names, owners), 1)]
 
 
-def decide_and_print(ballot, papers):
-    for owner, paper in zip(owners, papers):
-        owner.call("voting/cast", id=ballot, previous=None, paper=list(paper.items()))
-    chair.call("voting/close", id=ballot)
+def printed(ballot):
     return sheets_of(printer.pdf_of_result(chair, ballot))
 
 
@@ -51,9 +36,9 @@ def as_printed(answer):
 def check_largest_quote():
     wordings = [longest_wording(q) for q in range(1, QUESTIONS + 1)]
     building = dict(name="W" * 100, address="W" * 200)
-    ballot = open_vote(building, ["W" * 100] * 3, wordings, electrician="W" * 100)
-    sheets = decide_and_print(ballot, [{q: 1 for q in range(1, QUESTIONS + 1)}] * 3)
-    job, _, tree = "".join(sheets).partition(TREE)
+    ballot = open_vote(chair, eli, roll_of(["W" * 100] * 3), wordings, building=building, electrician_name="W" * 100)
+    decide(chair, ballot, owners, [{q: 1 for q in range(1, QUESTIONS + 1)}] * 3)
+    job, _, tree = "".join(printed(ballot)).partition(TREE)
 
     expected, so_far = "The gold line is the winning path. Prices on the other branches aren't in the total.", 0
     for q, wording in enumerate(wordings, 1):
@@ -80,13 +65,17 @@ def check_first_sheet(sheets, voters, *texts):
 def check_dozen_owners():
     """Two owners split on the battery, do so again in a runoff, and then choose it."""
     name = "The Owners – Strata Plan No. 48213, Banksia Court Apartments"
-    ballot = open_vote(dict(name=name, address="14 Wattle Street, Brunswick VIC"), DOZEN)
+    building = dict(name=name, address="14 Wattle Street, Brunswick VIC")
+    ballot = open_vote(chair, eli, roll_of(DOZEN), building=building, electrician_name="Eli")
     tie = ["“20 kWh battery” and “No battery” had 1 vote each", "Agreed so far $13,600"]
-    check_first_sheet(decide_and_print(ballot, [{1: 1, 2: 2, 3: 1, 4: battery} for battery in (1, 2)]), 2, *tie)
+    decide(chair, ballot, owners, [{1: 1, 2: 2, 3: 1, 4: battery} for battery in (1, 2)])
+    check_first_sheet(printed(ballot), 2, *tie)
     ballot = chair.call("ballots/hold_runoff", id=ballot)
-    check_first_sheet(decide_and_print(ballot, [{4: 1}, {4: 2}]), 2, *tie)
+    decide(chair, ballot, owners, [{4: 1}, {4: 2}])
+    check_first_sheet(printed(ballot), 2, *tie)
     ballot = chair.call("ballots/hold_runoff", id=ballot)
-    check_first_sheet(decide_and_print(ballot, [{4: 1}, {4: 1}]), 2, "Total $29,100")
+    decide(chair, ballot, owners, [{4: 1}, {4: 1}])
+    check_first_sheet(printed(ballot), 2, "Total $29,100")
 
 
 with running_server(), running_printer() as printer:
