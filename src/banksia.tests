@@ -10,6 +10,7 @@ import ../share/outcome { Paper }
 import ../share/quote { Quote }
 import ../share/samples { paper_of, split_on_size, three_sizes }
 import ../share/tally { Tally }
+import ../share/usual_quote { usual_quote }
 import ./account { joined }
 import ./ballots
 import ./roll
@@ -98,9 +99,8 @@ pub fn Banksia.open_on(self, quote: Quote) {
   @cath.send(@opening())
 }
 
-// Opens voting on the usual quote, with only these owners. Each is a lot, a name and the start of
-// an email address.
-pub fn Banksia.open_among(self, owners: [(Text, Text, Text)]) {
+// Opens voting with only these owners. Each is a lot, a name and the start of an email address.
+pub fn Banksia.open_among(self, owners: [(Text, Text, Text)], quote: Quote = usual_quote()) {
   for name in ["cath", "ann", "bo"] {
     @cath.send(Server.roll.remove_owner(@id, "{name}@example.com"))
   }
@@ -109,8 +109,7 @@ pub fn Banksia.open_among(self, owners: [(Text, Text, Text)]) {
     @cath.send(Server.roll.add_owner(@id, lot, name, email_of(address)))
   }
 
-  @send_usual_quote()
-  @cath.send(@opening())
+  @open_on(quote)
 }
 
 // The call that opens voting on what the chair would see now.

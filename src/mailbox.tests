@@ -1,5 +1,5 @@
 // What scenes share for reading the emails about a ballot.
-import server/scenarios { Checkpoint, checkpoint, wait }
+import server/scenarios { Checkpoint, OutgoingCall, checkpoint, wait }
 
 // Returns who is sent a link to a ballot once `act` has run.
 pub fn mailed_after(act: fn()) -> List<Text> {
@@ -11,8 +11,6 @@ pub fn mailed_after(act: fn()) -> List<Text> {
   names.flat_map(name => mails_to(name, since).map(_ => name))
 }
 
-pub fn mails_to(name: Str, since: Checkpoint) -> List<Text> {
-  since.outgoing_calls("MAIL {name}@example.com")
-    .map(it => it.body)
-    .filter(it => it.contains("/ballots/"))
+pub fn mails_to(name: Str, since: Checkpoint) -> List<OutgoingCall> {
+  since.outgoing_calls("MAIL {name}@example.com").filter(it => it.body.contains("/ballots/"))
 }

@@ -1,6 +1,6 @@
 import test_tabs { css }
 import server/saved_state
-import server/scenarios { checkpoint, wait }
+import server/scenarios { Checkpoint, checkpoint, wait }
 import ../share/ballot { Building }
 import ../share/samples { paper_of }
 import ./banksia { drafting, in_voting, quoted, saved_ballot }
@@ -18,10 +18,47 @@ test "each step emails the people whose turn it is" {
     expect mails_to("eli", start).size == 1
     expect mailed_after(() => b.cath.send(b.opening(time.Date.of(2027, 3, 14))))
       == ["cath", "ann", "bo"]
-    invitation = copy mails_to("ann", start)[0]
+    invitation = copy mails_to("ann", start)[0].body
     expect invitation.contains("vote by 14/3/2027")
       and invitation.contains("https://app.example/ballots/{b.id}")
     expect mailed_after(() => _ = b.close()) == ["cath", "eli", "ann", "bo"]
+  })
+}
+
+// The subjects of the emails about a ballot that this person has been sent, oldest first.
+fn subjects_to(name: Str, since: Checkpoint) -> List<Text> {
+  mails_to(name, since).map(it => it.header("Subject"))
+}
+
+test "each email's subject says what it's for, and the one about the result has no price" {
+  play(() => {
+    start = checkpoint()
+    b = drafting()
+    wait(10s)
+    b.send_usual_quote()
+    wait(10s)
+    b.cath.send(b.opening())
+    b.cath.send(b.first_vote(b.first_answers()))
+    wait(24h)
+    _ = b.cath.send(Server.voting.remind(b.id))
+    wait(10s)
+    _ = b.close()
+    wait(10s)
+
+    vote: Text = "Banksia Court: vote on solar"
+    reminder: Text = "Banksia Court: you haven't voted on solar yet"
+    closed: Text = "Banksia Court: the result of the solar vote"
+    expect subjects_to("eli", start) == ["Banksia Court: please quote for solar", closed]
+    expect subjects_to("cath", start) == ["Banksia Court: the solar quote is in", vote, closed]
+    for name in ["ann", "bo"] { expect subjects_to(name, start) == [vote, reminder, closed] }
+    for name in ["cath", "eli", "ann", "bo"] {
+      last = mails_to(name, start).last() else panic("everyone is told of the result")
+      expect last.body.lines().filter(line => not line.is_empty()) == [
+        "Voting has closed. The winning path and its total are ready to see.",
+        "https://app.example/ballots/{b.id}",
+        "Sign in, or create an account, as {name}@example.com.",
+      ]
+    }
   })
 }
 

@@ -134,3 +134,21 @@ test "the chair watches the votes come in, and is told who's missing before clos
     expect tab.is_visible("Voting has closed")
   })
 }
+
+test "once everyone has voted, the chair has nobody to remind, and is told so before closing" {
+  play(() => {
+    b = in_voting()
+    for owner in [copy b.cath, copy b.ann, copy b.bo] {
+      owner.send(b.first_vote(b.first_answers()))
+    }
+
+    tab = b.cath.open_tab("/ballots/{b.id}")
+    expect tab.is_visible("Close voting") and tab.is_visible("See who has voted")
+    expect not tab.is_visible("Remind the rest")
+    tab.click("Close voting")
+    expect tab.is_visible("Close voting?")
+    expect tab.is_visible(
+      "Everyone has voted. Everyone will see the result, and voting can't be reopened."
+    )
+  })
+}

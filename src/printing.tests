@@ -5,9 +5,9 @@ import server/scenarios
 import ../share/ballot { Building }
 import ../share/money { Price, dollars }
 import ../share/quote { Answer, Choice, Question, Quote, Wording }
-import ../share/samples { answer_to, chain_of, yes_or_no }
+import ../share/samples { answer_to, chain_of, runoff_paper, yes_or_no }
 import ../share/usual_quote { usual_quote }
-import ./banksia { drafting, email_of, voting_on }
+import ./banksia { drafting, email_of, tied, voting_on }
 import ./main { play }
 import ./screens { print_on_a4, sheet_width }
 
@@ -85,6 +85,24 @@ test "in print, each question has its answers below it, and says which answer it
       "Would have been $29,100",
       "No battery +$0 0 votes",
       "Would have been $13,600",
+    ]
+  })
+}
+
+test "in a runoff's, what's settled has its own round's count, and what's out has none" {
+  set_time_limit(2m)
+  play(() => {
+    b = tied().hold_runoff()
+    tab = b.result_for(b.cath, List.filled(3, runoff_paper(1, 1, 1)))
+    print_on_a4(tab)
+    expect tab.texts(css(".verdict strong")) == ["$17,100"]
+    expect as_laid_out(tab, ".answer, .onward, .ending")[..6] == [
+      "Install panels +$2,400 Roof access, switchboard work and the grid application Settled: 2 of 2 in round 1",
+      "Leads to question 2",
+      "No panels +$0 Out",
+      "Would have been $0",
+      "6.6 kW +$5,800 15 panels, for the common areas 3 votes",
+      "Leads to question 3",
     ]
   })
 }

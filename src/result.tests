@@ -1,8 +1,8 @@
 // What the result shows, against figures that were worked out by hand.
 import test_tabs { BoundingBox, css }
 import server/scenarios
-import ../share/samples { chain_of, free_upgrade, label_or_no, paper_of, paper_with }
-import ./banksia { in_voting, voting_on }
+import ../share/samples { chain_of, free_upgrade, label_or_no, paper_of, paper_with, yes_or_no }
+import ./banksia { drafting, in_voting, voting_on }
 import ./main { play }
 import ./screens { unfinished }
 
@@ -29,6 +29,50 @@ test "the result has the job, its total and every count, and an opponent decides
     expect tab.count(css(".bar > [style*='66%']")) == 3 and tab.count(css(".tied")) == 0
     expect tab.texts(css(".job-sheet h2, .job-total span:first-child")) == ["The job", "Total"]
     expect tab.count(css(".tie-notice")) == 0
+  })
+}
+
+test "a job that costs nothing has no share per owner" {
+  set_time_limit(2m)
+  play(() => {
+    b = in_voting()
+    tab = b.result_for(b.ann, List.filled(2, paper_of(2, 1, 1, 1)))
+    expect tab.texts(css(".verdict :is(.kicker, h2, strong)"))
+      == ["The owners have decided", "No panels", "Total, including GST", "$0"]
+    expect not tab.screen().contains("per owner")
+  })
+}
+
+test "nor has a lone owner's job" {
+  set_time_limit(2m)
+  play(() => {
+    b = drafting()
+    b.open_among([("Unit 2", "Ann", "ann")])
+    _ = b.decide([copy b.ann], [b.first_answers()])
+    tab = b.ann.open_tab("/ballots/{b.id}")
+    expect tab.has_text(css(".verdict"), "1 of 1 owner voted.")
+    expect tab.texts(css(".verdict strong")) == ["$17,100"]
+    expect not tab.screen().contains("per owner")
+  })
+}
+
+test "cents are shown only where there are some, and half a dollar of a share rounds up" {
+  set_time_limit(2m)
+  panels = yes_or_no("Install panels?", price: 1_000.50)
+  battery = yes_or_no("Add a battery?", price: 9_000.50)
+  play(() => {
+    b = drafting()
+    b.open_among([("Unit 2", "Ann", "ann"), ("Unit 3", "Bo", "bo")], quote: chain_of([
+      panels,
+      battery,
+    ]))
+    _ = b.decide([copy b.ann, copy b.bo], List.filled(2, b.first_answers()))
+    tab = b.ann.open_tab("/ballots/{b.id}")
+    expect tab.texts(css("td:nth-child(4), .job-total span:last-child"))
+      == ["$1,000.50", "$9,000.50", "$10,001"]
+    expect tab.is_visible("About $5,001 per owner, if split evenly")
+    expect tab.texts(css(".branch .branch .ending"))
+      == ["Total $10,001", "Would have been $1,000.50"]
   })
 }
 

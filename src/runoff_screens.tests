@@ -1,6 +1,7 @@
 // What the page shows of a runoff, against figures that were worked out by hand.
 import test_tabs { BoundingBox, BrowserTab, css }
 import server/scenarios { becomes_true, kill, start }
+import ../share/quote { Answer, Wording }
 import ../share/samples { chain_of, first_paper, label_or_no, paper_of, paper_with, runoff_paper }
 import ../share/usual_quote { usual_quote }
 import ./ballots
@@ -215,6 +216,34 @@ test "the chair is shown what's settled, what's asked and who may vote, and open
     expect tab.has_text(css("main"), "votes by 14 March 2027.")
     tab.click("See the result of round 1")
     expect tab.texts(css(".run-again :is(a, button)")) == ["Go to round 2"]
+  })
+}
+
+test "three answers that tie at the only question are all named, and nothing is settled" {
+  set_time_limit(2m)
+  answers: List<Answer> = [
+    Answer { id: 1, label: "3 kW", price: 3_100 },
+    Answer { id: 2, label: "6.6 kW", price: 5_800 },
+    Answer { id: 3, label: "13.2 kW", price: 11_200 },
+  ]
+
+  play(() => {
+    b = voting_on(chain_of([Wording { text: "Which size?", answers }]))
+    tab = b.result_for(b.cath, [1, 2, 3].map(size => paper_with([(1, size)])))
+    expect tab.is_visible("The path stopped at a tie") and tab.is_visible("Nothing was decided")
+    expect tab.has_text(
+      css(".tie-notice"),
+      "At “Which size?”, “3 kW”, “6.6 kW” and “13.2 kW” had 1 vote each.",
+    )
+    expect tab.texts(css(".unfinished")) == unfinished("$3,100 to $11,200")
+
+    tab.click("Hold a runoff")
+    expect tab.has_text(
+      css("dialog[open]"),
+      "3 owners will be emailed, and will vote again on 1 question, with totals of $3,100 to $11,200.",
+    )
+    expect tab.texts(css(".terms :is(dt, dd)"))
+      == ["Settled", "Nothing", "Asked", "“Which size?”, between “3 kW”, “6.6 kW” and “13.2 kW”"]
   })
 }
 

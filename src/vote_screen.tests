@@ -7,7 +7,7 @@ import ../share/quote { Choice, Quote, Step }
 import ../share/samples { Growths, free_upgrade, grown, paper_of }
 import ../share/usual_quote { usual_quote }
 import ./account
-import ./banksia { in_voting, voting_on }
+import ./banksia { in_voting, quoted, voting_on }
 import ./main { play }
 import ./screens { choose, choose_all, radio }
 import ./voting
@@ -122,6 +122,18 @@ test "an owner changes their vote, and can still read it after voting closes" {
     expect tab.texts(css(".your-way dd")) == ["$2,400", "$5,800", "$0", "$8,200"]
     expect tab.is_disabled(css("#question-1 input[value='2']"))
       and not tab.is_visible("Replace my vote")
+  })
+}
+
+test "someone who has no paper to see is told why" {
+  play(() => {
+    b = quoted()
+    address = "/ballots/{b.id}/vote"
+    expect b.ann.open_tab(address).is_visible("Voting hasn't opened yet")
+    b.cath.send(b.opening())
+    _ = b.decide([copy b.cath, copy b.ann], List.filled(2, b.first_answers()))
+    expect b.bo.open_tab(address).is_visible("Voting closed without a vote from you")
+    expect b.eli.open_tab(address).is_visible("Only the owners can vote")
   })
 }
 
