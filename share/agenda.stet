@@ -5,6 +5,8 @@ import ./quote { Answer, Choice, Question, Quote, Step, is_route }
 // A step that an earlier round decided, with that round's number, votes and turnout.
 pub data Settled { choice: Choice, round: Int, votes: Int, paper_count: Int }
 
+pub fn Settled.votes_in_round(self) -> Text { "{@votes} of {@paper_count} in round {@round}" }
+
 // `settled` is the path up to the tie, in order. `offered` has the tied answers and all below them.
 // Any other answer is out.
 pub data Runoff { settled: List<Settled>, offered: List<Choice> }

@@ -11,6 +11,12 @@ pub fn dollars(amount: Dollars) -> Text {
   if cents == 0 { "${whole.with_commas()}" } else { "${whole.with_commas()}.{cents.zero_pad(2)}" }
 }
 
+// Writes the lowest and the highest of these, or one figure if they're equal.
+pub fn price_range(totals: [Dollars]) -> Text {
+  (lowest, highest) = (totals.min() else 0, totals.max() else 0)
+  if lowest == highest { dollars(lowest) } else { "{dollars(lowest)} to {dollars(highest)}" }
+}
+
 // One owner's part of a total, to the nearest dollar.
 pub fn even_share(total: Dollars, owners: Int) -> Dollars {
   require owners > 0, total >= 0

@@ -2,10 +2,11 @@
 import calls
 import icons { Icon }
 import widgets/dialog
+import ../../share/money { price_range }
 import ../../src/ballots { Summary }
 import ../../src/voting { Proposal }
 import ./layout { Field }
-import ./quote_tree { QuoteTree, price_range }
+import ./quote_tree { QuoteTree }
 
 pub view Preparation(ballot: Summary, proposal: Proposal?) {
   live is_arranging = ballot.allowed.has(:arrange)

@@ -7,7 +7,7 @@ import ../../share/ballot { ballot_title }
 import ../../share/quote { Choice, Question, Quote, Step }
 import ../../src/quotes
 import ./question_form { EditQuestionDialog, NewQuestionDialog }
-import ./quote_tree { QuoteTree, title_of }
+import ./quote_tree { QuoteTree }
 
 type OpenForm = first_question | follow_up(Choice) | editing(Int)
 
@@ -63,6 +63,12 @@ pub view QuoteEditor(id: Text, quote: Quote) {
 fn step_of(quote: Quote, choice: Choice) -> Step? {
   question = try quote.question(choice.question)
   Step { question, answer: try question.answer(choice.answer) }
+}
+
+// Describes a question by where it's asked, since the same one is often on several branches.
+fn title_of(quote: Quote, question: Question) -> Text {
+  last = quote.route_to(question).last() else return question.wording.text
+  "{question.wording.text} (after {last.name()})"
 }
 
 view BlankQuote(id: Text, on.write) {

@@ -1,12 +1,13 @@
 // The quote, which the electrician edits and everyone else reads.
 import icons { Icon }
 import ../../share/agenda { Agenda }
+import ../../share/money { price_range }
 import ../../src/ballots { Summary }
 import ../../src/quotes
 import ../../src/voting
 import ./ballot_frame { BallotFrame }
 import ./quote_editor { QuoteEditor, SendButton }
-import ./quote_tree { QuoteTree, price_range }
+import ./quote_tree { QuoteTree }
 
 view QuoteScreen(id: Text) at "/ballots/{id}/quote" in BallotFrame {
   live ballot = await Server.ballots.summary(id)

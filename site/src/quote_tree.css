@@ -62,10 +62,6 @@ li.won::before, li:has(~ .won)::after { z-index: 2; border-color: var(--sun) }
 .mark { justify-self: start; white-space: normal }
 .out > .answer { border-style: dashed; background: none; color: var(--muted-foreground) }
 
-.answer-text { display: grid; flex: 1; grid-template-columns: 1fr auto; gap: 0.1rem 0.75rem; overflow-wrap: anywhere }
-.answer-text small { grid-column: 1 / -1; color: var(--muted-foreground); font-weight: normal }
-.added-price { font-variant-numeric: tabular-nums; white-space: nowrap }
-
 li > :is(.branch, .ending) { grid-column: 1 / -1 }
 li > .branch { margin-top: 0.6rem }
 

@@ -1,7 +1,8 @@
 // Draws a quote as a tree. The electrician edits it there, and the result is shown on it.
-import ../../share/agenda { Runoff, Settled }
-import ../../share/money { Dollars, dollars }
-import ../../share/quote { Answer, Choice, Question, Quote }
+import ../../share/agenda { Runoff }
+import ../../share/money { dollars }
+import ../../share/quote { Choice, Question, Quote }
+import ./answer_text { AnswerText }
 
 // `runoff` marks what's settled and what's out. `path` has the answers to light up, and is none
 // until there's a result. `question_extra` and `answer_extra` add to those boxes, and
@@ -72,7 +73,7 @@ view Branch(
           <div class="answer">
             <AnswerText answer={answer}/>
             if settled is some(earlier) {
-              <span class="badge success mark">"Settled: {votes_in_round(earlier)}"</span>
+              <span class="badge success mark">"Settled: {earlier.votes_in_round()}"</span>
             } else if is_out {
               <span class="badge mark">"Out"</span>
             } else {
@@ -114,27 +115,4 @@ view Branch(
 // In print, questions are numbered, since no lines join them there.
 fn number_of(question: Question, reading_order: [Int]) -> Int {
   1 + (reading_order.find(question.id) else panic("every question is in the tree"))
-}
-
-pub view AnswerText(answer: Answer) {
-  <span class="answer-text">
-    <strong>{answer.label}</strong>
-    <span class="added-price">"+{dollars(answer.price)}"</span>
-    if not answer.detail.is_blank() { <small>{answer.detail}</small> }
-  </span>
-}
-
-// Describes a question by where it's asked, since the same one is often on several branches.
-pub fn title_of(quote: Quote, question: Question) -> Text {
-  last = quote.route_to(question).last() else return question.wording.text
-  "{question.wording.text} (after {last.name()})"
-}
-
-pub fn votes_in_round(settled: Settled) -> Text {
-  "{settled.votes} of {settled.paper_count} in round {settled.round}"
-}
-
-pub fn price_range(totals: [Dollars]) -> Text {
-  (lowest, highest) = (totals.min() else 0, totals.max() else 0)
-  if lowest == highest { dollars(lowest) } else { "{dollars(lowest)} to {dollars(highest)}" }
 }

@@ -6,13 +6,13 @@ import router
 import extra/data_table
 import widgets/dialog
 import ../../share/agenda { Agenda }
-import ../../share/money { dollars, even_share }
+import ../../share/money { dollars, even_share, price_range }
 import ../../share/quote { Choice, Question, Step }
 import ../../share/runoff { runoff_of }
 import ../../share/tally { Tally }
 import ../../src/ballots { Summary }
 import ../../src/roll { ListedOwner }
-import ./quote_tree { QuoteTree, price_range, votes_in_round }
+import ./quote_tree { QuoteTree }
 import ./runoff_dialog { RunoffDialog }
 import ./who_voted { WhoVoted }
 
@@ -163,7 +163,7 @@ Line is fields.Fields
 fn line_for(tally: Tally, step: Step) -> Line {
   choice = step.choice()
   votes: Text = if tally.agenda.settled().first_where(it => it.choice == choice) is some(earlier) {
-    votes_in_round(earlier)
+    earlier.votes_in_round()
   } else {
     "{tally.votes(choice)} of {tally.paper_count}"
   }

@@ -3,11 +3,11 @@ import locale
 import router
 import widgets/dialog
 import ../../share/agenda { Agenda }
-import ../../share/money { dollars }
+import ../../share/money { dollars, price_range }
 import ../../src/ballots { Summary }
 import ../../src/roll
 import ./layout { Field }
-import ./quote_tree { QuoteTree, price_range }
+import ./quote_tree { QuoteTree }
 
 // `ballot` is the tied result, and `agenda` is what its runoff would have.
 pub view RunoffDialog(ballot: Summary, agenda: Agenda, on.close) {

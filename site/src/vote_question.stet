@@ -1,10 +1,10 @@
 // One question on an owner's paper, with the answers that have to win for it to be reached.
 import icons { Icon }
 import ../../share/agenda { Agenda }
-import ../../share/money { Dollars, dollars }
+import ../../share/money { Dollars, dollars, price_range }
 import ../../share/outcome { Paper, is_answered }
 import ../../share/quote { Choice, Question, Quote, Step }
-import ./quote_tree { AnswerText, price_range }
+import ./answer_text { AnswerText }
 
 pub view VoteQuestion(
   agenda: Agenda,

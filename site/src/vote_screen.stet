@@ -9,8 +9,8 @@ import ../../share/outcome { Paper, is_answered, trace }
 import ../../src/ballots
 import ../../src/quotes
 import ../../src/voting
+import ./answer_text { AnswerText }
 import ./ballot_frame { BallotFrame }
-import ./quote_tree { AnswerText }
 import ./unsent_vote { UnsentWarning }
 import ./vote_question { VoteQuestion }
 
