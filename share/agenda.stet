@@ -17,6 +17,17 @@ pub fn Agenda.settled(self) -> List<Settled> { @runoff?.settled else [] }
 
 pub fn Agenda.offers(self, choice: Choice) -> Bool { @runoff?.offered.has(choice) else true }
 
+// In an ordinary round, every answer is on offer.
+pub type Standing = on_offer | settled(Settled) | out
+
+pub fn Agenda.standing(self, choice: Choice) -> Standing {
+  if @runoff?.settled.first_where(it => it.choice == choice) is some(earlier) {
+    return :settled(earlier)
+  }
+
+  if @offers(choice) { :on_offer } else { :out }
+}
+
 pub fn Agenda.answers_to(self, question: Question) -> List<Answer> {
   claim every answer: Answer { result.has(answer) == is_on_offer(self, question, answer) }
 

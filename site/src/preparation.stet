@@ -2,6 +2,7 @@
 import calls
 import icons { Icon }
 import widgets/dialog
+import ../../share/agenda { Agenda }
 import ../../share/money { price_range }
 import ../../src/ballots { Summary }
 import ../../src/voting { Proposal }
@@ -95,7 +96,7 @@ view ProposalDetails(proposal: Proposal) {
       "This is the latest quote from {electrician.name} ({electrician.email}). Check its prices."
     </p>
   }
-  <QuoteTree quote={proposal.quote}/>
+  <QuoteTree agenda={Agenda { quote: proposal.quote }}/>
   <h3>"Who may vote"</h3>
   <ul class="locked-owners">
     for owner in proposal.owners key owner.email {

@@ -3,6 +3,7 @@ import calls
 import icons { Icon }
 import widgets/dialog
 import widgets/menus
+import ../../share/agenda { Agenda }
 import ../../share/ballot { ballot_title }
 import ../../share/quote { Choice, Question, Quote, Step }
 import ../../src/quotes
@@ -17,7 +18,7 @@ pub view QuoteEditor(id: Text, quote: Quote) {
   if quote.is_empty() {
     <BlankQuote id={id} on.write={@open_form = :first_question}/>
   }
-  <QuoteTree quote={quote}>
+  <QuoteTree agenda={Agenda { quote }}>
     view question_extra(question) {
       <QuestionTools
         id={id}

@@ -15,13 +15,12 @@ view QuoteScreen(id: Text) at "/ballots/{id}/quote" in BallotFrame {
   live runoff = await Server.voting.runoff(id)
 
   if @visible is some(quote) {
-    if not quote.is_empty() {
-      <QuoteHeading ballot={@ballot} agenda={Agenda { quote, runoff: @runoff }}/>
-    }
+    agenda = Agenda { quote, runoff: @runoff }
+    if not quote.is_empty() { <QuoteHeading ballot={@ballot} agenda={agenda}/> }
     if @ballot.allowed.has(:write_quote) {
       <QuoteEditor id={id} quote={quote}/>
     } else {
-      <QuoteTree quote={quote} runoff={@runoff}/>
+      <QuoteTree agenda={agenda}/>
     }
   } else {
     <div class="empty">

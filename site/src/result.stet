@@ -34,8 +34,7 @@ pub view BallotResult(
       <p>"The gold line is the winning path. Prices on the other branches aren't in the total."</p>
     </hgroup>
     <QuoteTree
-      quote={tally.agenda.quote}
-      runoff={tally.agenda.runoff}
+      agenda={tally.agenda}
       path={tally.outcome.steps.map(step => step.choice())}
     >
       view question_extra(question) {
@@ -162,7 +161,7 @@ Line is fields.Fields
 
 fn line_for(tally: Tally, step: Step) -> Line {
   choice = step.choice()
-  votes: Text = if tally.agenda.settled().first_where(it => it.choice == choice) is some(earlier) {
+  votes: Text = if tally.agenda.standing(choice) is :settled(earlier) {
     earlier.votes_in_round()
   } else {
     "{tally.votes(choice)} of {tally.paper_count}"

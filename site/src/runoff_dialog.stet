@@ -47,7 +47,7 @@ pub view RunoffDialog(ballot: Summary, agenda: Agenda, on.close) {
             </dd>
           }
         </dl>
-        <QuoteTree quote={agenda.quote} runoff={agenda.runoff}/>
+        <QuoteTree agenda={agenda}/>
         <h3>"Who may vote"</h3>
         <ul class="locked-owners">
           for owner in @owners key owner.number {
