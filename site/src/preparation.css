@@ -30,10 +30,6 @@
 li:not(.done) > .tick::before { content: counter(task) }
 .done > .tick { border-color: var(--sun); background: var(--sun); color: #2b1d00 }
 
-.open-dialog { width: 48rem }
-.open-dialog form { max-width: none; grid-template-columns: minmax(0, 1fr) }
-.locked-owners { margin: 0; overflow-wrap: anywhere }
-
 @media (max-width: 40rem) {
   .checklist > li > :is(a, button) { grid-area: 3 / 2; justify-self: start; margin-top: 0.5rem }
 }

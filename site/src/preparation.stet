@@ -1,13 +1,9 @@
 // What has to happen before voting opens, with a button beside whatever is up to this person.
 import calls
 import icons { Icon }
-import widgets/dialog
-import ../../share/agenda { Agenda }
-import ../../share/money { price_range }
 import ../../src/ballots { Summary }
 import ../../src/voting { Proposal }
-import ./layout { Field }
-import ./quote_tree { QuoteTree }
+import ./opening_dialogs { OpenVotingDialog }
 
 pub view Preparation(ballot: Summary, proposal: Proposal?) {
   live is_arranging = ballot.allowed.has(:arrange)
@@ -61,6 +57,7 @@ view Task(title: Str, is_done: Bool, children: view()) {
 }
 
 view OpenButton(id: Text, proposal: Proposal) {
+  // This is outside the dialog, so that it also notices a change that comes before that's opened.
   live decision = calls.deciding_on(proposal)
   var is_asking = false
 
@@ -68,39 +65,6 @@ view OpenButton(id: Text, proposal: Proposal) {
     "Open voting"
   </button>
   if @is_asking {
-    <dialog.Dialog class="open-dialog" aria-label="Open voting?" on.close={@is_asking = false}>
-      <form on.submit={await Server.voting.open(id, @decision.seen, form)}>
-        <h2 tabindex="-1" autofocus>"Open voting?"</h2>
-        <p>
-          "{proposal.owners.size.with_noun("owner", "owners")} will be emailed, and will vote on {proposal.quote.questions.size.with_noun("question", "questions")}, with totals of {price_range(proposal.quote.possible_totals())}."
-        </p>
-        <ProposalDetails proposal={proposal}/>
-        <p class="alert warning">
-          "From then on, nobody can change a price, or add, remove or correct an owner."
-        </p>
-        <Field label="Ask them to vote by (optional)" name="vote_by" type="date"/>
-        <small class="muted">"Voting stays open until you close it, even after that date."</small>
-        <footer>
-          <button type="button" on.click={@is_asking = false}>"Not yet"</button>
-          <button class="primary">"Lock it and open"</button>
-        </footer>
-      </form>
-    </dialog.Dialog>
+    <OpenVotingDialog id={id} proposal={proposal} decision={@decision} on.close={@is_asking = false}/>
   }
-}
-
-// The electrician can take the quote back and change it after the chair has read it on its own tab.
-view ProposalDetails(proposal: Proposal) {
-  if proposal.electrician is some(electrician) {
-    <p>
-      "This is the latest quote from {electrician.name} ({electrician.email}). Check its prices."
-    </p>
-  }
-  <QuoteTree agenda={Agenda { quote: proposal.quote }}/>
-  <h3>"Who may vote"</h3>
-  <ul class="locked-owners">
-    for owner in proposal.owners key owner.email {
-      <li>"{owner.name}, {owner.lot}, {owner.email}"</li>
-    }
-  </ul>
 }

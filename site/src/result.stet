@@ -12,8 +12,8 @@ import ../../share/runoff { runoff_of }
 import ../../share/tally { Tally }
 import ../../src/ballots { Summary }
 import ../../src/roll { ListedOwner }
+import ./opening_dialogs { RunoffDialog }
 import ./quote_tree { QuoteTree }
-import ./runoff_dialog { RunoffDialog }
 import ./who_voted { WhoVoted }
 
 pub view BallotResult(
@@ -25,7 +25,7 @@ pub view BallotResult(
 ) {
   <Verdict ballot={ballot} tally={tally}/>
   if tally.outcome.tie is some(tied) { <TieNotice tally={tally} tied={tied}/> }
-  <NextRound ballot={ballot} tally={tally} next_round={next_round} may_start={may_start}/>
+  <NextRound ballot={ballot} tally={tally} owners={owners} next_round={next_round} may_start={may_start}/>
   if not tally.outcome.steps.is_empty() { <JobSheet ballot={ballot} tally={tally}/> }
   if ballot.allowed.has(:see_roll) and owners is some(listed) { <WhoVoted owners={listed}/> }
   <section class="stack every-question">
@@ -107,7 +107,7 @@ view TieNotice(tally: Tally, tied: Question) {
   </div>
 }
 
-view NextRound(ballot: Summary, tally: Tally, next_round: Text?, may_start: Bool) {
+view NextRound(ballot: Summary, tally: Tally, owners: List<ListedOwner>?, next_round: Text?, may_start: Bool) {
   var runoff_offer: Agenda? = none
 
   action start_round() {
@@ -150,8 +150,8 @@ view NextRound(ballot: Summary, tally: Tally, next_round: Text?, may_start: Bool
       </button>
     </div>
   }
-  if @runoff_offer is some(agenda) {
-    <RunoffDialog ballot={ballot} agenda={agenda} on.close={@runoff_offer = none}/>
+  if @runoff_offer is some(agenda) and owners is some(listed) {
+    <RunoffDialog id={ballot.id} agenda={agenda} owners={listed} on.close={@runoff_offer = none}/>
   }
 }
 
