@@ -22,23 +22,7 @@
 .tie-notice, .tie-notice p { max-width: none }
 .unfinished { font-weight: 600 }
 
-.chosen { display: grid; padding-block: 0.35rem }
-.chosen, .wrapping { white-space: normal; overflow-wrap: anywhere }
-.job-total { display: flex; justify-content: space-between; max-width: none; margin-top: -0.5rem; font-size: 1.15rem; font-weight: 700 }
-
-.every-question { margin-top: 1rem }
-.tied { flex: none; background: var(--sun); color: #2b1d00 }
-
-.votes { display: flex; align-items: center; gap: 0.6rem; font-size: 0.8rem; print-color-adjust: exact }
-.vote-count { min-width: 3.6em; text-align: end; white-space: nowrap }
-.bar { flex: 1; height: 0.45rem; overflow: hidden; border-radius: 1rem; background: color-mix(in srgb, var(--wire) 45%, transparent) }
-.bar > span { display: block; height: 100%; border-radius: inherit; background: var(--muted-foreground) }
-:global(.won > .answer) .bar > span { background: var(--sun) }
-
 @media print {
-  .print, .run-again { display: none }
   .verdict { padding-block: 1rem }
   .tie-notice { padding-block: 0 }
-  .job-sheet :global(tr) { break-inside: avoid }
-  .every-question { break-before: page }
 }

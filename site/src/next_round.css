@@ -1,0 +1,1 @@
+@media print { .run-again { display: none } }
