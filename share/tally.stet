@@ -50,12 +50,6 @@ pub fn Tally.tied_totals(self) -> List<Dollars> {
   @agenda.quote.totals_among(question, @tied_answers())
 }
 
-// The parts of the result's heading, which are the winning answers.
-pub fn Tally.job(self) -> List<Text> {
-  if @outcome.steps.is_empty() { return ["Nothing was decided"] }
-  @outcome.steps.map(step => step.name())
-}
-
 // ## What's proved about a Tally
 
 // The turnout, every count and the outcome all come from these papers.

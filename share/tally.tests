@@ -1,5 +1,5 @@
 import ./quote { Quote, Wording }
-import ./samples { paper_of, size_runoff, usual }
+import ./samples { size_runoff }
 
 test "only the answers that share first place are named in a tie" {
   answers = [1, 2, 3].map(id => Answer { id, label: "Size {id}", price: 100 })
@@ -15,11 +15,6 @@ test "a tie's totals leave out the jobs of an answer that didn't share first pla
   papers = [2, 3].map(answer => Map.of([answer], id => (1, id)))
   expect Tally(Agenda { quote: Quote { questions: [sizes], next_id: 2 } }, papers).tied_totals()
     == [2, 3]
-}
-
-test "the job is named by its winning answers, in order" {
-  expect Tally(usual(), [paper_of(1, 2, 1, 2)]).job() == ["Install panels", "13.2 kW", "No battery"]
-  expect Tally(usual(), []).job() == ["Nothing was decided"]
 }
 
 test "if nobody votes in a runoff, just the answers on offer are tied, or counted" {

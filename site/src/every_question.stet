@@ -9,10 +9,7 @@ pub view EveryQuestion(tally: Tally) {
       <h2>"How every question went"</h2>
       <p>"The gold line is the winning path. Prices on the other branches aren't in the total."</p>
     </hgroup>
-    <QuoteTree
-      agenda={tally.agenda}
-      path={tally.outcome.steps.map(step => step.choice())}
-    >
+    <QuoteTree agenda={tally.agenda} path={tally.outcome.steps.map(step => step.choice())}>
       view question_extra(question) {
         if tally.outcome.tie?.id == question.id { <span class="badge tied">"Tied"</span> }
       }

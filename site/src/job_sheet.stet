@@ -6,6 +6,7 @@ import ../../share/money { dollars }
 import ../../share/quote { Step }
 import ../../share/tally { Tally }
 import ../../src/ballots { Summary }
+import ./result_words { ResultWords }
 
 data Line { id: Int, answer: Text, detail: Text, question: Text, votes: Text, price: Text }
 
@@ -29,9 +30,7 @@ fn line_for(tally: Tally, step: Step) -> Line {
   }
 }
 
-pub view JobSheet(ballot: Summary, tally: Tally) {
-  live is_whole = tally.outcome.tie is none
-  live title: Text = if @is_whole { "The job" } else { "Agreed so far" }
+pub view JobSheet(ballot: Summary, tally: Tally, words: ResultWords) {
   live lines = tally.outcome.steps.map(step => line_for(tally, step))
   live columns = [
     data_table.column("answer", "Chosen", sortable: false),
@@ -50,7 +49,7 @@ pub view JobSheet(ballot: Summary, tally: Tally) {
   <section class="stack job-sheet">
     <div class="row">
       <hgroup>
-        <h2>{@title}</h2>
+        <h2>{words.sheet_title}</h2>
         <p>
           "As quoted by {ballot.electrician?.name else "the electrician"}, at the prices that were locked when voting opened."
         </p>
@@ -59,7 +58,7 @@ pub view JobSheet(ballot: Summary, tally: Tally) {
         <Icon name={icons.printer}/>"Print"
       </button>
     </div>
-    <data_table.Table table={@table} label={@title}>
+    <data_table.Table table={@table} label={words.sheet_title}>
       view cell(line, field) {
         if field == "answer" {
           <span class="chosen">
@@ -71,9 +70,7 @@ pub view JobSheet(ballot: Summary, tally: Tally) {
       }
     </data_table.Table>
     <p class="job-total">
-      <span>
-        if @is_whole { "Total" } else { "Agreed so far" }
-      </span>
+      <span>{words.sheet_total_label}</span>
       <span>{dollars(tally.outcome.total)}</span>
     </p>
   </section>

@@ -8,7 +8,14 @@ import ../../src/ballots { Summary }
 import ../../src/roll { ListedOwner }
 import ./opening_dialogs { RunoffDialog }
 
-pub view NextRound(ballot: Summary, tally: Tally, owners: List<ListedOwner>?, next_round: Text?, may_start: Bool) {
+pub view NextRound(
+  ballot: Summary,
+  tally: Tally,
+  prompt: Str,
+  owners: List<ListedOwner>?,
+  next_round: Text?,
+  may_start: Bool,
+) {
   var runoff_offer: Agenda? = none
 
   action start_round() {
@@ -34,13 +41,7 @@ pub view NextRound(ballot: Summary, tally: Tally, owners: List<ListedOwner>?, ne
     </div>
   } else if may_start and ballot.allowed.has(:run_again) {
     <div class="row run-again">
-      <p class="muted">
-        if tally.outcome.tie is none {
-          "Need to vote on new prices?"
-        } else {
-          "Need to settle a tie, or vote on new prices?"
-        }
-      </p>
+      <p class="muted">{prompt}</p>
       if runoff_of(tally, ballot.round) is some(runoff) {
         <button class="primary" on.click={@runoff_offer = Agenda { ..tally.agenda, runoff }}>
           "Hold a runoff"

@@ -52,7 +52,11 @@ pub view RunoffDialog(id: Text, agenda: Agenda, owners: List<ListedOwner>, on.cl
   live settled = agenda.settled_steps().map(it => "“{it.name()}” at {dollars(it.answer.price)}")
   live asked = agenda.asked()
 
-  <dialog.Dialog class="opening-dialog runoff-dialog" aria-label="Hold a runoff?" on.close={on.close()}>
+  <dialog.Dialog
+    class="opening-dialog runoff-dialog"
+    aria-label="Hold a runoff?"
+    on.close={on.close()}
+  >
     <form
       on.submit={
         // allow(unchecked-edit): the date is for a new ballot, and replaces nothing.

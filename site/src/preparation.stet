@@ -65,6 +65,11 @@ view OpenButton(id: Text, proposal: Proposal) {
     "Open voting"
   </button>
   if @is_asking {
-    <OpenVotingDialog id={id} proposal={proposal} decision={@decision} on.close={@is_asking = false}/>
+    <OpenVotingDialog
+      id={id}
+      proposal={proposal}
+      decision={@decision}
+      on.close={@is_asking = false}
+    />
   }
 }

@@ -48,7 +48,11 @@ view Branch(
 
   quote = tree.agenda.quote
 
-  <div class="branch" class.passed-by={@is_passed_by} style.--number={tree.numbers.number(question)}>
+  <div
+    class="branch"
+    class.passed-by={@is_passed_by}
+    style.--number={tree.numbers.number(question)}
+  >
     <div class="question">
       <div>
         <small class="place">{tree.numbers.place_of(quote, question)}</small>
@@ -70,7 +74,9 @@ view Branch(
             <AnswerText answer={answer}/>
             match standing {
               :on_offer => answer_extra(choice)
-              :settled(earlier) => <span class="badge success mark">"Settled: {earlier.votes_in_round()}"</span>
+              :settled(earlier) => <span class="badge success mark">
+                "Settled: {earlier.votes_in_round()}"
+              </span>
               :out => <span class="badge mark">"Out"</span>
             }
           </div>

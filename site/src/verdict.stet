@@ -4,25 +4,18 @@ import ../../share/money { dollars, even_share, price_range }
 import ../../share/quote { Question }
 import ../../share/tally { Tally }
 import ../../src/ballots { Summary }
+import ./result_words { ResultWords }
 
-pub view Verdict(ballot: Summary, tally: Tally) {
+pub view Verdict(ballot: Summary, tally: Tally, words: ResultWords) {
   live total = tally.outcome.total
 
   <div class="verdict">
     <div>
-      <p class="kicker">
-        if tally.paper_count == 0 {
-          "Nobody voted"
-        } else if tally.outcome.tie is none {
-          "The owners have decided"
-        } else {
-          "The path stopped at a tie"
-        }
-      </p>
+      <p class="kicker">{words.status}</p>
       <h2>
-        for i, answer in tally.job() key i {
+        for i, part in words.heading key i {
           if i > 0 { " → " }
-          <span>{answer}</span>
+          <span>{part}</span>
         }
       </h2>
       <p>
@@ -31,13 +24,7 @@ pub view Verdict(ballot: Summary, tally: Tally) {
       </p>
     </div>
     <div class="sum">
-      <p class="kicker">
-        if tally.outcome.tie is none {
-          "Total, including GST"
-        } else {
-          "Agreed so far, including GST"
-        }
-      </p>
+      <p class="kicker">{words.total_caption}</p>
       <strong>{dollars(@total)}</strong>
       if @total > 0 and ballot.owner_count > 1 {
         <p>"About {dollars(even_share(@total, ballot.owner_count))} per owner, if split evenly"</p>
