@@ -23,6 +23,8 @@ pub view OpenVotingDialog(
   decision: calls.deciding_on<Proposal>,
   on.close,
 ) {
+  live agenda = Agenda { quote: proposal.quote }
+
   <dialog.Dialog class="opening-dialog" aria-label="Open voting?" on.close={on.close()}>
     <form on.submit={await Server.voting.open(id, decision.seen, form)}>
       <h2 tabindex="-1" autofocus>"Open voting?"</h2>
@@ -34,7 +36,7 @@ pub view OpenVotingDialog(
           "This is the latest quote from {electrician.name} ({electrician.email}). Check its prices."
         </p>
       }
-      <WhatIsLocked agenda={Agenda { quote: proposal.quote }} owners={proposal.owners}/>
+      <WhatIsLocked agenda={@agenda} owners={proposal.owners}/>
       <p class="alert warning">
         "From then on, nobody can change a price, or add, remove or correct an owner."
       </p>
