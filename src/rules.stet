@@ -2,7 +2,17 @@
 // is none for a row that's being added, and `now` for one that's being removed. `caller` is the
 // email address of whoever is making the change.
 import server/members { Member }
+import server/private_rows { Private }
 import ../share/ballot { Ballot, Stage }
+import ../share/outcome { is_complete }
+import ./state { Account, Ballots, Cast }
+
+// ## Accounts
+
+// An address is what gives someone their place on a ballot.
+pub fn keeps_address(was: Account?, now: Account?) -> Bool {
+  was is none or now is none or was?.email == now?.email
+}
 
 // `member` is who signs in to an account, and `email` is none if that account is being removed. No
 // two members share an address, whatever its case.
@@ -10,6 +20,31 @@ pub fn is_confirmed_by(member: Member?, email: Text?) -> Bool {
   holder = member else return email is none
   not holder.unconfirmed and email == holder.name.lower_ascii()
 }
+
+// ## New ballots
+
+pub fn follows_result(was: Ballot?, now: Ballot?, before: Ballots) -> Bool {
+  started = now else return true
+  if was is not none { return true }
+  previous = started.previous_round else return started.round == 1 and started.runoff is none
+  may_follow(started, before.get(previous))
+}
+
+fn may_follow(next: Ballot, previous: Ballot?) -> Bool {
+  earlier = previous else return false
+  is_same_vote = next.quote == earlier.quote and has_same_people(earlier, next)
+  earlier.stage is :closed
+    and next.chair == earlier.chair
+    and next.round == earlier.round + 1
+    and (next.runoff is none or is_same_vote)
+}
+
+pub fn is_only_next(previous_round: Text?, after: Ballots) -> Bool {
+  id = previous_round else return true
+  after.count_by(it => it.previous_round, id) <= 1
+}
+
+// ## Changes to a ballot
 
 pub fn is_arranged_by_chair(was: Ballot?, now: Ballot?, caller: Text?) -> Bool {
   before = was else return true
@@ -72,15 +107,6 @@ pub fn keeps_round(was: Ballot?, now: Ballot?) -> Bool {
     and after.runoff == before.runoff
 }
 
-pub fn may_follow(next: Ballot, previous: Ballot?) -> Bool {
-  earlier = previous else return false
-  is_same_vote = next.quote == earlier.quote and has_same_people(earlier, next)
-  earlier.stage is :closed
-    and next.chair == earlier.chair
-    and next.round == earlier.round + 1
-    and (next.runoff is none or is_same_vote)
-}
-
 pub fn is_dated_by_chair(was: Ballot?, now: Ballot?, caller: Text?) -> Bool {
   after = now else return true
   before = was else return true
@@ -97,11 +123,26 @@ pub fn has_true_closing_time(was: Ballot?, now: Ballot?, time: Moment) -> Bool {
 // This compares whole rows, so it covers any field that's added later.
 pub fn stays_closed(was: Ballot?, now: Ballot?) -> Bool { was?.stage != :closed or now == was }
 
-pub fn may_vote(ballot: Ballot?, email: Str) -> Bool {
-  current = ballot else return false
-  current.stage is :voting and current.owners.any(owner => owner.email == email)
-}
-
 fn is_electrician(ballot: Ballot, caller: Text?) -> Bool {
   ballot.electrician is some(electrician) and caller == electrician.email
+}
+
+// ## Papers
+// `voter` is the address in the paper's key.
+
+// This also refuses to remove a paper, since there's then no row for them to own.
+pub fn is_cast_by_owner(now: Private<Cast>?, voter: Str, ballot: Ballot?, caller: Text?) -> Bool {
+  current = ballot else return false
+  now?.owner == voter
+    and caller == voter
+    and current.stage is :voting
+    and current.owners.any(owner => owner.email == voter)
+}
+
+// This opens the paper, which main.stet allows only on behalf of `State.rules`.
+pub fn answers_what_is_asked(now: Private<Cast>?, voter: Str, ballot: Ballot?) -> Bool {
+  stored = now else return true
+  stored.read(private_rows.read_as(voter)) is some(cast)
+    and ballot is some(current)
+    and is_complete(cast.paper, current.agenda())
 }

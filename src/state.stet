@@ -6,7 +6,7 @@ import server/private_rows { Private }
 import server/saved_state
 import server/store
 import ../share/ballot { Ballot, Name }
-import ../share/outcome { Paper, is_complete }
+import ../share/outcome { Paper }
 import ./roles { Role }
 import ./rules
 
@@ -70,122 +70,138 @@ pub State is saved_state.Stored {
   staff_role = Role.staff.rank()  // The lowest rank for an export that takes `Staff`.
 
   // This runs after every change, whichever mutation, job or sign-up made it. If a rule is broken,
-  // nothing is saved. Each `proved require` has the prover show that no mutation breaks that rule.
+  // nothing is saved. The rules are in four groups, and rules.stet says what they mean.
+  //
+  // Each `proved require` has the prover show that no mutation breaks that rule, which needs:
+  // - The name `kept`, since that line never runs, and so can't make the check itself.
+  // - Such a line in this function too, or its helpers' lines aren't passed on to the mutations.
+  //   That's why the last group has no helper.
   fn rules(before: State, after: State, edit tx: saved_state.Tx) {
+    // A new table won't compile until it's listed here.
     State { accounts, ballots, papers, mail_counts: _ } = after
     caller = before.accounts.get(tx.user_id)?.email
 
-    only_own_account = accounts.all_changes(before.accounts, (id, _, _) => id == tx.user_id)
-    tx.guard_rule(
-      "only staff can set up someone else's account",
-      only_own_account or tx.role >= Role.staff.rank(),
+    check_accounts(before.accounts, accounts, edit tx)
+    check_new_ballots(before.ballots, ballots, edit tx, caller)
+    check_ballot_changes(before.ballots, ballots, edit tx, caller)
+
+    // Papers.
+    var kept = tx.keeps_rule(
+      "an owner votes for themselves, while voting is open",
+      papers.all_changes(before.papers, ((id, voter), _, now) => {
+        rules.is_cast_by_owner(now, voter, ballots.get(id), caller)
+      }),
     )
+    proved require kept
 
-    // An address is what gives someone their place on a ballot.
-    keeps_address = accounts.all_changes(before.accounts, (_, was, now) => {
-      was is none or now is none or was?.email == now?.email
-    })
-
-    tx.guard_rule("an account's email address never changes", keeps_address)
-
-    are_confirmed = accounts.all_changes(before.accounts, (id, _, now) => {
-      rules.is_confirmed_by(tx.members.get(id), now?.email)
-    })
-
-    tx.guard_rule("an account has the address that its member confirmed", are_confirmed)
-
-    is_chair =
-      ballots.all_new_values(before.ballots, ballot => ballot.chair.email, email => caller == email)
-    kept_chair = tx.keeps_rule("whoever starts a ballot is its chair", is_chair)
-    proved require kept_chair
-
-    by_chair = ballots.all_changes(before.ballots, (_, was, now) => {
-      rules.is_arranged_by_chair(was, now, caller)
-    })
-
-    kept_arranging = tx.keeps_rule("only the chair changes the building and its people", by_chair)
-    proved require kept_arranging
-
-    by_electrician = ballots.all_changes(before.ballots, (_, was, now) => {
-      rules.is_quoted_by_electrician(was, now, caller)
-    })
-
-    kept_quoting = tx.keeps_rule("only the electrician writes the quote", by_electrician)
-    proved require kept_quoting
-
-    in_order =
-      ballots.all_changes(before.ballots, (_, was, now) => rules.moves_in_order(was, now, caller))
-    kept_order = tx.keeps_rule("the electrician sends, and the chair opens and closes", in_order)
-    proved require kept_order
-
-    is_locked = ballots.all_changes(before.ballots, (_, was, now) => rules.stays_locked(was, now))
-    kept_lock = tx.keeps_rule("prices and people are locked once voting opens", is_locked)
-    proved require kept_lock
-
-    is_ready =
-      ballots.all_changes(before.ballots, (_, was, now) => rules.is_ready_to_move(was, now))
-    kept_ready = tx.keeps_rule("a quote is sent with questions, and opens with owners", is_ready)
-    proved require kept_ready
-
-    same_round = ballots.all_changes(before.ballots, (_, was, now) => rules.keeps_round(was, now))
-    kept_round = tx.keeps_rule("a ballot's round never changes", same_round)
-    proved require kept_round
-
-    follows_result = ballots.all_changes(before.ballots, (_, was, now) => {
-      started = now else return true
-      if was is not none { return true }
-      previous = started.previous_round else return started.round == 1 and started.runoff is none
-      rules.may_follow(started, before.ballots.get(previous))
-    })
-
-    kept_following = tx.keeps_rule("a later round follows its own chair's result", follows_result)
-    proved require kept_following
-
-    is_only_next = ballots.all_new_values(
-      before.ballots,
-      it => it.previous_round,
-      previous => {
-        id = previous else return true
-        ballots.count_by(it => it.previous_round, id) <= 1
-      },
+    kept = tx.keeps_rule(
+      "a paper answers exactly what's asked",
+      papers.all_changes(before.papers, ((id, voter), _, now) => {
+        rules.answers_what_is_asked(now, voter, ballots.get(id))
+      }),
     )
-
-    kept_one_next = tx.keeps_rule("a result has at most one next round", is_only_next)
-    proved require kept_one_next
-
-    is_dated = ballots.all_changes(before.ballots, (_, was, now) => {
-      rules.is_dated_by_chair(was, now, caller)
-    })
-
-    kept_dating = tx.keeps_rule("only the chair sets a date, or asks the owners again", is_dated)
-    proved require kept_dating
-
-    is_timed = ballots.all_changes(before.ballots, (_, was, now) => {
-      rules.has_true_closing_time(was, now, tx.now)
-    })
-
-    kept_time = tx.keeps_rule("the closing time is when voting closed", is_timed)
-    proved require kept_time
-
-    is_final = ballots.all_changes(before.ballots, (_, was, now) => rules.stays_closed(was, now))
-    kept_final = tx.keeps_rule("a closed ballot never changes", is_final)
-    proved require kept_final
-
-    by_owner = papers.all_changes(before.papers, ((id, voter), _, now) => {
-      now?.owner == voter and caller == voter and rules.may_vote(ballots.get(id), voter)
-    })
-
-    kept_voting = tx.keeps_rule("an owner votes for themselves, while voting is open", by_owner)
-    proved require kept_voting
-
-    are_complete = papers.all_changes(before.papers, ((id, voter), _, now) => {
-      stored = now else return true
-      stored.read(private_rows.read_as(voter)) is some(cast)
-        and ballots.get(id) is some(ballot)
-        and is_complete(cast.paper, ballot.agenda())
-    })
-
-    kept_complete = tx.keeps_rule("a paper answers exactly what's asked", are_complete)
-    proved require kept_complete
+    proved require kept
   }
+}
+
+type Accounts = store.Table<Text, Account>
+pub type Ballots = store.Table<Text, Ballot, store.InMemory, BallotIndexes>
+
+// These are checked on each save, and aren't proved.
+fn check_accounts(before: Accounts, after: Accounts, edit tx: saved_state.Tx) {
+  tx.guard_rule(
+    "only staff can set up someone else's account",
+    after.all_changes(before, (id, _, _) => id == tx.user_id) or tx.role >= Role.staff.rank(),
+  )
+
+  tx.guard_rule(
+    "an account's email address never changes",
+    after.all_changes(before, (_, was, now) => rules.keeps_address(was, now)),
+  )
+
+  tx.guard_rule(
+    "an account has the address that its member confirmed",
+    after.all_changes(
+      before,
+      (id, _, now) => rules.is_confirmed_by(tx.members.get(id), now?.email),
+    ),
+  )
+}
+
+// A proof starts from any saved rows at all. So a rule that an untouched field could break uses
+// `all_new_values`, which tests just the values that this change gives it.
+fn check_new_ballots(before: Ballots, after: Ballots, edit tx: saved_state.Tx, caller: Text?) {
+  var kept = tx.keeps_rule(
+    "whoever starts a ballot is its chair",
+    after.all_new_values(before, it => it.chair.email, email => caller == email),
+  )
+  proved require kept
+
+  kept = tx.keeps_rule(
+    "a later round follows its own chair's result",
+    after.all_changes(before, (_, was, now) => rules.follows_result(was, now, before)),
+  )
+  proved require kept
+
+  kept = tx.keeps_rule(
+    "a result has at most one next round",
+    after.all_new_values(before, it => it.previous_round, id => rules.is_only_next(id, after)),
+  )
+  proved require kept
+}
+
+fn check_ballot_changes(before: Ballots, after: Ballots, edit tx: saved_state.Tx, caller: Text?) {
+  var kept = tx.keeps_rule(
+    "only the chair changes the building and its people",
+    after.all_changes(before, (_, was, now) => rules.is_arranged_by_chair(was, now, caller)),
+  )
+  proved require kept
+
+  kept = tx.keeps_rule(
+    "only the electrician writes the quote",
+    after.all_changes(before, (_, was, now) => rules.is_quoted_by_electrician(was, now, caller)),
+  )
+  proved require kept
+
+  kept = tx.keeps_rule(
+    "the electrician sends, and the chair opens and closes",
+    after.all_changes(before, (_, was, now) => rules.moves_in_order(was, now, caller)),
+  )
+  proved require kept
+
+  kept = tx.keeps_rule(
+    "prices and people are locked once voting opens",
+    after.all_changes(before, (_, was, now) => rules.stays_locked(was, now)),
+  )
+  proved require kept
+
+  kept = tx.keeps_rule(
+    "a quote is sent with questions, and opens with owners",
+    after.all_changes(before, (_, was, now) => rules.is_ready_to_move(was, now)),
+  )
+  proved require kept
+
+  kept = tx.keeps_rule(
+    "a ballot's round never changes",
+    after.all_changes(before, (_, was, now) => rules.keeps_round(was, now)),
+  )
+  proved require kept
+
+  kept = tx.keeps_rule(
+    "only the chair sets a date, or asks the owners again",
+    after.all_changes(before, (_, was, now) => rules.is_dated_by_chair(was, now, caller)),
+  )
+  proved require kept
+
+  kept = tx.keeps_rule(
+    "the closing time is when voting closed",
+    after.all_changes(before, (_, was, now) => rules.has_true_closing_time(was, now, tx.now)),
+  )
+  proved require kept
+
+  kept = tx.keeps_rule(
+    "a closed ballot never changes",
+    after.all_changes(before, (_, was, now) => rules.stays_closed(was, now)),
+  )
+  proved require kept
 }
