@@ -3,7 +3,7 @@
 // email address of whoever is making the change.
 import server/members { Member }
 import server/private_rows { Private }
-import ../share/ballot { Ballot, Stage }
+import ../share/ballot { Ballot }
 import ../share/outcome { is_complete }
 import ./state { Account, Ballots, Cast }
 
@@ -23,20 +23,31 @@ pub fn is_confirmed_by(member: Member?, email: Text?) -> Bool {
 
 // ## New ballots
 
-pub fn follows_result(was: Ballot?, now: Ballot?, before: Ballots) -> Bool {
+// Every ballot begins as round 1, as an ordinary next round or as a runoff.
+pub fn begins_rightly(was: Ballot?, now: Ballot?, before: Ballots) -> Bool {
   started = now else return true
   if was is not none { return true }
-  previous = started.previous_round else return started.round == 1 and started.runoff is none
-  may_follow(started, before.get(previous))
+  previous_id = started.previous_round else return started.round == 1 and is_blank(started)
+  previous = before.get(previous_id) else return false
+  is_round_after(started, previous) and (is_blank(started) or is_runoff_after(started, previous))
 }
 
-fn may_follow(next: Ballot, previous: Ballot?) -> Bool {
-  earlier = previous else return false
-  is_same_vote = next.quote == earlier.quote and has_same_people(earlier, next)
-  earlier.stage is :closed
-    and next.chair == earlier.chair
-    and next.round == earlier.round + 1
-    and (next.runoff is none or is_same_vote)
+fn is_blank(started: Ballot) -> Bool {
+  started.runoff is none and started.stage is :drafting and started.quote.is_empty()
+}
+
+fn is_round_after(started: Ballot, previous: Ballot) -> Bool {
+  previous.stage is :closed
+    and started.chair == previous.chair
+    and started.round == previous.round + 1
+}
+
+// That it settles and asks the right things is proved of `ballots.hold_runoff`.
+fn is_runoff_after(started: Ballot, previous: Ballot) -> Bool {
+  started.runoff is not none
+    and started.stage is :voting
+    and started.quote == previous.quote
+    and has_same_building_and_people(previous, started)
 }
 
 pub fn is_only_next(previous_round: Text?, after: Ballots) -> Bool {
@@ -45,32 +56,32 @@ pub fn is_only_next(previous_round: Text?, after: Ballots) -> Bool {
 }
 
 // ## Changes to a ballot
+// `is_ready_to_move` and `has_true_closing_time` hold for a new ballot of any kind too.
 
 pub fn is_arranged_by_chair(was: Ballot?, now: Ballot?, caller: Text?) -> Bool {
   before = was else return true
-  caller == before.chair.email or (now is some(after) and has_same_people(before, after))
+  caller == before.chair.email
+    or (now is some(after) and has_same_building_and_people(before, after))
 }
 
-fn has_same_people(before: Ballot, after: Ballot) -> Bool {
+fn has_same_building_and_people(before: Ballot, after: Ballot) -> Bool {
   after.building == before.building
     and after.chair == before.chair
     and after.electrician == before.electrician
     and after.owners == before.owners
 }
 
-// The one thing that anyone else can do to a quote is to clear it, by changing the electrician. A
-// runoff begins with its result's quote, which `may_follow` checks.
+// The one thing that anyone else can do to a quote is to clear it, by changing the electrician.
 pub fn is_quoted_by_electrician(was: Ballot?, now: Ballot?, caller: Text?) -> Bool {
   after = now else return true
-  before = was else return after.quote.is_empty() or after.runoff is not none
+  before = was else return true
   if after.electrician?.email != before.electrician?.email { return after.quote.is_empty() }
   after.quote == before.quote or (before.stage is :drafting and is_electrician(before, caller))
 }
 
 pub fn moves_in_order(was: Ballot?, now: Ballot?, caller: Text?) -> Bool {
   after = now else return true
-  first_stage = if after.runoff is none { Stage.drafting } else { Stage.voting }
-  before = was else return after.stage == first_stage
+  before = was else return true
   match (before.stage, after.stage) {
     (:drafting, :quoted) => is_electrician(before, caller)
     (:quoted, :drafting) =>
@@ -85,7 +96,7 @@ pub fn stays_locked(was: Ballot?, now: Ballot?) -> Bool {
   before = was else return true
   after = now else return not before.stage.has_opened()
   is_open = before.stage.has_opened() or after.stage.has_opened()
-  not is_open or (after.quote == before.quote and has_same_people(before, after))
+  not is_open or (after.quote == before.quote and has_same_building_and_people(before, after))
 }
 
 // Nobody is sent an empty quote, and no vote opens that nobody could decide.

@@ -138,8 +138,8 @@ fn check_new_ballots(before: Ballots, after: Ballots, edit tx: saved_state.Tx, c
   proved require kept
 
   kept = tx.keeps_rule(
-    "a later round follows its own chair's result",
-    after.all_changes(before, (_, was, now) => rules.follows_result(was, now, before)),
+    "a ballot begins as round 1, or as the round or the runoff after its chair's result",
+    after.all_changes(before, (_, was, now) => rules.begins_rightly(was, now, before)),
   )
   proved require kept
 
