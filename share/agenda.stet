@@ -15,6 +15,7 @@ pub data Agenda { quote: Quote, runoff: Runoff? = none }
 
 pub fn Agenda.settled(self) -> List<Settled> { @runoff?.settled else [] }
 
+// Whether this answer can be voted for.
 pub fn Agenda.offers(self, choice: Choice) -> Bool { @runoff?.offered.has(choice) else true }
 
 // In an ordinary round, every answer is on offer.
@@ -68,10 +69,9 @@ pub fn Agenda.settled_steps(self) -> List<Step> {
 
   var steps = List<Step>()
   for earlier in @settled() {
-    question = @quote.after(steps.last()?.choice()) else panic("the settled steps are a path")
-    answer = question.wording.answers.first_where(it => question.choice(it) == earlier.choice)
-      else panic("the settled steps are a path")
-    steps.push(Step { question, answer })
+    step = @quote.step_of(earlier.choice) else panic("the settled steps are in the quote")
+    if step.question.follows != steps.last()?.choice() { panic("the settled steps are a path") }
+    steps.push(step)
   }
 
   steps

@@ -75,15 +75,21 @@ fn is_tree(questions: [Question]) -> Bool {
   true
 }
 
+// Whether the answer exists, and not whether it can be voted for, as in `Agenda.offers`. The name
+// stays because it's in the record of a saved quote's type, in saved/.
 fn offers(questions: [Question], choice: Choice) -> Bool {
   questions.any(it => it.id == choice.question and it.answer(choice.answer) is not none)
 }
 
-pub fn Quote.offers(self, choice: Choice) -> Bool { offers(@questions, choice) }
-
 pub fn Quote.is_empty(self) -> Bool { @questions.is_empty() }
 
 pub fn Quote.question(self, id: Int) -> Question? { @questions.first_where(it => it.id == id) }
+
+// Returns none if the quote has no such answer.
+pub fn Quote.step_of(self, choice: Choice) -> Step? {
+  question = try @question(choice.question)
+  Step { question, answer: try question.answer(choice.answer) }
+}
 
 // Returns the question that an answer leads to, or for none, the first question.
 pub fn Quote.after(self, choice: Choice?) -> Question? {
@@ -104,11 +110,10 @@ pub fn Quote.route_to(self, question: Question) -> List<Step> {
   claim is_route(self, result) and comes_after(question, result)
 
   choice = question.follows else return []
-  parent = @question(choice.question) else panic("a question follows an earlier one")
-  answer = parent.answer(choice.answer) else panic("a question follows an answer that's offered")
+  last = @step_of(choice) else panic("a question follows an answer to an earlier one")
 
-  // allow(may-not-terminate): each parent comes earlier in the list.
-  @route_to(parent) + [Step { question: parent, answer }]
+  // allow(may-not-terminate): each question comes later in the list than the one that it follows.
+  @route_to(last.question) + [last]
 }
 
 // What the job has cost by the time that `question` is reached.

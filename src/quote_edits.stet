@@ -80,7 +80,7 @@ pub fn branch_from(quote: Quote, id: Int) -> List<Question> {
 }
 
 fn check_is_free(quote: Quote, follows: Choice?) {
-  if follows is some(choice) and not quote.offers(choice) {
+  if follows is some(choice) and quote.step_of(choice) is none {
     fail calls.invalid("The answer that this would follow has been removed.")
   }
 

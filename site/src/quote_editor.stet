@@ -5,7 +5,7 @@ import widgets/dialog
 import widgets/menus
 import ../../share/agenda { Agenda }
 import ../../share/ballot { ballot_title }
-import ../../share/quote { Choice, Question, Quote, Step }
+import ../../share/quote { Choice, Question, Quote }
 import ../../src/quotes
 import ./question_form { EditQuestionDialog, NewQuestionDialog }
 import ./quote_tree { QuoteTree }
@@ -46,7 +46,7 @@ pub view QuoteEditor(id: Text, quote: Quote) {
     some(:follow_up(choice)) => <NewQuestionDialog
       id={id}
       follows={choice}
-      heading="If “{step_of(quote, choice)?.name() else "that answer"}” wins…"
+      heading="If “{quote.step_of(choice)?.name() else "that answer"}” wins…"
       on.close={@open_form = none}
     />
     some(:editing(question_id)) => if quote.question(question_id) is some(question) {
@@ -59,11 +59,6 @@ pub view QuoteEditor(id: Text, quote: Quote) {
     }
     none => {}
   }
-}
-
-fn step_of(quote: Quote, choice: Choice) -> Step? {
-  question = try quote.question(choice.question)
-  Step { question, answer: try question.answer(choice.answer) }
 }
 
 // Describes a question by where it's asked, since the same one is often on several branches.
@@ -145,7 +140,7 @@ view QuestionTools(id: Text, quote: Quote, question: Question, on.edit) {
 // A follow-up is often the same on several branches, so it can be copied and then repriced.
 view FollowUpMenu(id: Text, quote: Quote, choice: Choice, on.write) {
   live others = quote.branch(none).filter(it => it.follows is not none and it.id != choice.question)
-  live answer = step_of(quote, choice)?.answer.label else "that answer"
+  live answer = quote.step_of(choice)?.answer.label else "that answer"
 
   <menus.Menu class="ghost small" aria-label="Add a follow-up to {@answer}">
     view label() { <Icon name={icons.plus}/> "Follow-up" }
