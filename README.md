@@ -45,7 +45,7 @@ They're about the server, and the arithmetic that it shares with the page. **Wha
 - Everyone on a ballot is sent its result once voting has closed, and not before. It counts each paper that's saved for that ballot once, and no others, on that ballot's quote and what it asks.
 - The turnout, each answer's count and the answers that are named in a tie all agree with those papers. An answer that's settled or out has no count.
 
-**Who voted** (`roll.owners` and src/who_voted.stet):
+**Who voted** (`roll.owners` and src/who_voted_proof.stet):
 - The chair is sent each listed owner once, in the order that they were listed. Those who have a paper in that round are marked as having voted, and no others.
 - The number who are marked is the result's turnout. This proof assumes that every paper is a listed owner's, which is one of the rules under "Every change".
 

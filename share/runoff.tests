@@ -38,7 +38,8 @@ test "each settled step keeps the round that decided it" {
 }
 
 // ## A plain model
-// It's written from the ticket. It has only where the path has got to, and the answers left there.
+// It's written from NOTES.md's rules for a runoff, and not from runoff.stet. It has only where the
+// path has got to, and the answers left there.
 
 data Model { path: List<Settled> = [], question: Question?, left: List<Choice> }
 

@@ -84,7 +84,7 @@ test "a chair who is no longer listed runs the rounds that they have" with test_
     tab.click("Close voting")
     tab.click("Close and count")
     expect tab.texts(css("h1, .verdict h2")) == ["Banksia Court, round 2", "Nothing was decided"]
-    expect tab.count(css(".run-again")) == 0
+    expect tab.count(css(".next-round")) == 0
     expect second.run_again() fails e and e.kind is :forbidden and e.message == not_approved
     expect b.cath.send(Server.ballots.list()).size == 2
   })

@@ -19,11 +19,13 @@ import ./account
 import ./ballots
 import ./chairs
 import ./people
-import ./privacy
 import ./reset
 import ./routes
 import ./state { database }
-import ./who_voted
+
+// Nothing calls these two. They hold only proofs, which `stet prove` finds by these imports.
+import ./privacy
+import ./who_voted_proof
 
 // Only these can look inside a saved paper. Each of them says when it does.
 claim never uses private_rows.read_as except [access.own_paper, access.tally, state.State.rules]

@@ -1,6 +1,8 @@
 // What each part may do on a ballot, and when.
 import ../share/ballot { Ballot, Part, Stage }
 
+// The page is sent these names, in a ballot's summary. So `run_again` keeps its own, though it
+// covers `ballots.hold_runoff` as well as `ballots.run_again`.
 pub type Action =
   | view
   | see_owners
@@ -12,7 +14,7 @@ pub type Action =
   | vote
   | remind
   | close
-  | run_again  // start a result's next round, which may be a runoff
+  | run_again  // start a result's next round, whether that's an ordinary one or a runoff
 
 // Returns why someone may not do `action`, or none if they may.
 pub fn refusal(ballot: Ballot, email: Str, action: Action) -> Str? {

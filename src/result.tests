@@ -145,7 +145,7 @@ test "the chair is asked about a tie only if there is one" {
   play(() => {
     b = in_voting()
     tab = b.result_for(b.cath, sizes.map(size => paper_of(1, size, 1, 1)))
-    expect tab.texts(css(".run-again p")) == [question]
+    expect tab.texts(css(".next-round p")) == [question]
   })
 }
 

@@ -167,7 +167,7 @@ test "deleting a next round lets the chair start one afresh" with test_tabs {
     expect ann.is_visible("Go to round 2")
     b.cath.send(Server.ballots.delete(deleted.id))
     expect becomes_true(5s, () => cath.is_visible("Start another round"))
-    expect becomes_true(5s, () => ann.count(css(".run-again")) == 0)
+    expect becomes_true(5s, () => ann.count(css(".next-round")) == 0)
 
     cath.click("Start another round")
     cath.click("Start it")

@@ -189,7 +189,7 @@ test "the chair is shown what's settled, what's asked and who may vote, and open
   play(() => {
     (b, _) = five_owners_voted()
     tab = b.cath.open_tab("/ballots/{b.id}")
-    expect tab.texts(css(".run-again button")) == ["Hold a runoff", "Start another round"]
+    expect tab.texts(css(".next-round button")) == ["Hold a runoff", "Start another round"]
     tab.click("Hold a runoff")
     tab.click("Not yet")
     expect b.ann.send(Server.ballots.list()).size == 1
@@ -215,7 +215,7 @@ test "the chair is shown what's settled, what's asked and who may vote, and open
     expect tab.texts(css("h1, .runoff")) == ["Banksia Court, round 2", "Runoff"]
     expect tab.has_text(css("main"), "votes by 14 March 2027.")
     tab.click("See the result of round 1")
-    expect tab.texts(css(".run-again :is(a, button)")) == ["Go to round 2"]
+    expect tab.texts(css(".next-round :is(a, button)")) == ["Go to round 2"]
   })
 }
 
@@ -329,16 +329,16 @@ test "it's offered only to an approved chair, and only after a tie" {
   play(() => {
     b = tied()
     for person in [copy b.ann, copy b.eli] {
-      expect person.open_tab("/ballots/{b.id}").count(css(".run-again")) == 0
+      expect person.open_tab("/ballots/{b.id}").count(css(".next-round")) == 0
     }
 
     start(["CHAIRS=dee@example.com"])
-    expect b.cath.open_tab("/ballots/{b.id}").count(css(".run-again")) == 0
+    expect b.cath.open_tab("/ballots/{b.id}").count(css(".next-round")) == 0
 
     start(["CHAIRS=cath@example.com"])
     second = b.hold_runoff()
     _ = second.decide([copy b.ann], [runoff_paper(1, 1, 1)])
-    expect b.cath.open_tab("/ballots/{second.id}").texts(css(".run-again button"))
+    expect b.cath.open_tab("/ballots/{second.id}").texts(css(".next-round button"))
       == ["Start another round"]
   })
 }

@@ -1,1 +1,1 @@
-@media print { .run-again { display: none } }
+@media print { .next-round { display: none } }

@@ -35,12 +35,12 @@ pub view NextRound(
   // Another tab may start the round while the chair is being asked. The button stays until they've
   // answered, since its question would go with it.
   if next_round is some(next_id) and not start_round.running {
-    <div class="row run-again">
+    <div class="row next-round">
       <p class="muted">"The chair has started another round."</p>
       <a class="button" href="/ballots/{next_id}">"Go to round {ballot.round + 1}"</a>
     </div>
   } else if may_start and ballot.allowed.has(:run_again) {
-    <div class="row run-again">
+    <div class="row next-round">
       <p class="muted">{prompt}</p>
       if runoff_of(tally, ballot.round) is some(runoff) {
         <button class="primary" on.click={@runoff_offer = Agenda { ..tally.agenda, runoff }}>

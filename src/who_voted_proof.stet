@@ -1,5 +1,5 @@
 // Proves that the roll, from which the page lists who voted, agrees with the result's turnout.
-// Nothing calls this.
+// Nothing calls this. who_voted.tests checks the lists on the page.
 import server/backend { User }
 import ./roll
 import ./state { State }
