@@ -1,6 +1,6 @@
 # If We Go Solar
 
-The owners of a small building answer a whole tree of questions about solar in one sitting, and the app follows their majorities to one job and its price.
+This is a web app for a small Australian building that is deciding on solar for its shared roof. The owners answer a whole tree of an electrician's questions in one sitting, and the app follows their majorities to one job and its price.
 
 1. **The chair** starts a vote, asks an electrician to quote, and lists the owners by email address.
 2. **The electrician** writes the questions: panels or not, which size, and whether that size gets a battery. Each answer adds a price.
@@ -12,9 +12,36 @@ After any result, the chair can instead start an ordinary round, for which the e
 
 Only the chair can close voting. If the chair goes, someone else starts a fresh vote.
 
-The code and the notes use a few words of their own. A *ballot* is one building's vote on one *quote*, which is the electrician's tree of questions, and a *paper* is one owner's answers. A ballot goes from *drafting* to *quoted*, *voting* and *closed*. A *next round* is a ballot that was started from a closed one's result. A *runoff* is the kind that settles a tie, and it begins at *voting*. The steps before its tie are *settled*, and whatever is neither settled nor asked is *out*.
+## Try it
+You need Stet, which is the language that it's written in, and Node 22.15 or later. Start the server from this folder:
 
-NOTES.md has the rules that must always hold, and the details that this file leaves out.
+    stet run --watch
+
+It serves the app at http://127.0.0.1:8081, saves in data/, and prints each email instead of sending it. In this example, Cath is the chair and the only owner, and Eli is the electrician. Open that address in an ordinary window for Cath, and in a private one for Eli.
+
+1. In each window, press **Create an account**. Enter the email `cath@example.com` or `eli@example.com`, the name `Cath` or `Eli`, and the password `a-long-password`, and press **Join**. Copy the code that the server prints into **Code**, and press **Join** again.
+2. As Cath, press **Start a vote**, call the building `Banksia Court`, and press **Start**.
+3. On the **People** tab, enter `Cath`, `Unit 1` and `cath@example.com`, and press **Add owner**. Then press **Ask an electrician**, enter `Eli` and `eli@example.com`, and press **Ask them to quote**.
+4. As Eli, open **Banksia Court**, and press **Write the quote** and **Start from the usual questions**. Then press **Send to the chair** and **Send**.
+5. As Cath, go to the **Overview** tab, and press **Open voting** and **Lock it and open**.
+6. Press **Vote now**, pick the first answer to each of the four questions, and press **Send my vote**.
+7. Press **Close voting** and **Close and count**.
+
+The result is headed "Install panels → 6.6 kW → 10 kWh battery", and it lists this job:
+
+| Chosen | Votes | Price |
+|-|-|-|
+| Install panels | 1 of 1 | $2,400 |
+| 6.6 kW | 1 of 1 | $5,800 |
+| 10 kWh battery | 1 of 1 | $8,900 |
+| Total | | $17,100 |
+
+Cath also picked a battery for the 13.2 kW system, but that branch wasn't reached, so its price isn't in the total. Press Ctrl-C to stop the server.
+
+## Words that it uses
+A *ballot* is one building's vote on one *quote*, which is the electrician's tree of questions, and a *paper* is one owner's answers. A ballot goes from *drafting* to *quoted*, *voting* and *closed*. A *next round* is a ballot that was started from a closed one's result. A *runoff* is the kind that settles a tie, and it begins at *voting*. The steps before its tie are *settled*, and whatever is neither settled nor asked is *out*.
+
+NOTES.md has the rules that must always hold, and the details that this file leaves out, such as the largest ballot that's allowed.
 
 ## Writing answers
 An answer is often named away from its question, as in the result's heading. One that's just "Yes" or "No" then has its question first: "Add a battery? No". No other answer does, not even "Yes please", so **write the others to make sense alone,** as "No battery" does.
@@ -24,20 +51,34 @@ Two answers to one question are refused if they differ only in case, spacing or 
 ## Printing a result
 On A4 with 1 cm margins, the job and both lists of who voted fit on the first page for **up to 12 owners on the usual quote,** whatever the result, and in a runoff too. That allows for names of 100 characters for the building and the electrician, an address of 80, and entries of 40, where "Unit 12 (Smith Family Super Fund)" has 33. It's measured with ordinary words, in Chromium. A larger result runs on to more pages, and nothing is lost.
 
-## Running it
-It's written in Stet, and needs Node 22.15 or later.
+## What's proved, and what's only tested
+`stet prove` checks the proofs, which hold for every input. `stet test --scripts` runs the tests, which try many inputs but not all.
 
-    stet run --watch    # serves it at http://127.0.0.1:8081, and prints each email
-    stet prove          # proves the claims
-    stet test --scripts # runs the tests, and tries the built server
+**The count and the server's main rules are proved.** The result follows the most supported answers, stops at a tie and totals only that path, and every paper counts at every question that's asked. Only listed owners vote, prices and people are locked once voting opens, and a closed ballot never changes. No query about a ballot tells anyone how another owner answered, except through the final counts.
 
-To try it alone, create two accounts in two browser profiles, with the codes that it prints. Make one the chair and an owner, and the other the electrician.
+**Everything that the page shows or prints is only tested.** So are signing in, sending email, the limits on size, and most of the editing of a quote.
 
-## What's proved
-The proofs trust the store to save and read rows, and sign-in to say who is calling. They don't rule out a call that panics, unless they say so.
+The proofs are about the server, and the arithmetic that it shares with the page. They trust the store to save and read rows, and sign-in to say who is calling. They don't rule out a call that panics, unless they say so.
 
-They're about the server, and the arithmetic that it shares with the page. **What the page then shows or prints is only tested.** That includes the questions on a paper, the two lists in "Who voted", and how each figure is put together and written.
+### Only tested
+- On the page, that includes the questions on a paper, the two lists in "Who voted", and how each figure is put together and written. It also includes picking the answers that a tie's or a runoff's range of prices is for.
+- It's only tested that the paper and the Quote tab are sent the ballot's own quote, with its saved prices, and that two answers can't read the same.
+- It's only tested that a listed chair can start a vote, that a ready ballot opens, and that a tied result's chair can hold a runoff. So is that nothing below a tie comes back once it's out.
+- It's only tested that each mutation asks for its permission first, and that the rest of its reply gives nothing away. So is that the counts don't say whose vote is whose.
+- Reading the setting CHAIRS is only tested, and so is that nobody is sent its list.
+- Queuing emails, looking up who has voted for a reminder, and sending just those that are due are only tested.
 
+The tests include plain models of a vote and of runoff after runoff, and scenes that are played twice with different secrets. They try stale screens, races, lost replies and crashes. They also run the largest ballot that's allowed, print results to PDF in Chromium, and list one address on 220 of the largest quotes.
+
+### Checked on every save, but not proved
+A new account has the address that its member confirmed, that address never changes, and only staff set up someone else's account. A quote is a tree, no owner is listed twice, and the electrician is neither the chair nor an owner.
+
+### Not promised
+The vote isn't anonymous. A lone vote or a unanimous count shows how each voter answered, and if just two vote, each can work out the other's answers. The turnout can show who voted, the chair's printout names them, and whoever runs the server can read its files. A round's number shows that there were earlier ones.
+
+The chair is trusted to list the real owners. Nothing limits how many people join, or the data that chairs can save between them, and without CHAIRS anyone can be a chair.
+
+### The proofs in full
 **The result,** for every quote and every set of papers (share/outcome.stet, share/tally.stet and `voting.tally`):
 - The path begins at the first question, takes any settled steps, and then takes the answer on offer with the most votes at each question. Every paper counts at every question that's asked, whatever it said at the others.
 - It always ends: at a tie for first place, or else at the end of a branch, and nowhere else.
@@ -55,26 +96,24 @@ They're about the server, and the arithmetic that it shares with the page. **Wha
 - It offers just the answers that shared first place, and all the answers to the questions below them.
 - Whatever its papers say, its path begins with exactly that result's steps, and goes on only through an answer that tied there. Its total is that result's, plus the prices of the steps that it adds.
 
-These are proved of `hold_runoff`, and aren't checked again when a runoff is saved. Two things are only tested: that a tied result's chair can hold one, and that nothing below the tie comes back once it's out.
+These are proved of `hold_runoff`, and aren't checked again when a runoff is saved.
 
-**The prices that owners vote by** (share/quote.stet, share/money.stet and `costs_what_was_shown`):
+**The prices that owners vote by,** for any quote (share/quote.stet, share/money.stet and `costs_what_was_shown`):
 - The cost before a question, plus an answer's price, is the total that the result has if its path ends at that answer.
 - A quote's possible totals are those of its whole branches, and no others. A result that doesn't stop at a tie has one of them.
 - An answer's range comes from the totals of all the whole jobs that go through it, and no others.
-- So does the range for several answers to one question. Picking those answers, for a tie or a runoff, is only tested.
+- So does the range for any given answers to one question.
 - The share per owner is the total split evenly, to the nearest dollar.
-
-These hold for any quote. That an owner's paper and the Quote tab are sent the ballot's own quote, with its saved prices, is only tested.
 
 **Voting** (src/voting.stet):
 - While voting is open, a listed owner's vote is accepted if it picks an answer on offer at every question that's asked, has nothing else, and says which earlier vote it replaces, if any. Every other vote is refused.
 - A vote is saved exactly as it was sent, and changes nothing else. It can't panic if the caller has an account.
 - The chair can always close a vote that's open, and that changes no paper.
-- Opening locks the quote, the owners and the electrician that the chair's screen sent. That a ready ballot does open is only tested.
+- When voting opens, it locks the quote, the owners and the electrician that the chair's screen sent.
 
 **Starting a vote or a round** (src/ballots.stet):
 - A chair who asks again for a next round, of either kind, is always given the one that exists. No row changes, and no email is queued.
-- With CHAIRS set, `ballots.add` refuses a new ballot whose chair isn't on it, and the page is told truly who may start one. Reading the setting, and that a listed chair can start a vote, are only tested.
+- With CHAIRS set, `ballots.add` refuses a new ballot whose chair isn't on it, and the page is told truly who may start one.
 - The compiler checks that only `ballots.add` asks the store for a new id. Code that made up an id of its own could still get round CHAIRS.
 
 **Every change,** by any mutation, and checked again on each save (src/state.stet and src/rules.stet):
@@ -90,7 +129,7 @@ These hold for any quote. That an owner's paper and the Quote tab are sent the b
 
 So starting or deleting a round can't change a result. These cover this build's changes, and not rows that were saved some other way.
 
-**The emails** (`notices.is_due`): a queued email is due for as long as its reader is allowed to do what it asks. A reminder also stops being due once they've voted, but the email that says voting has opened doesn't. One about a result is due to everyone on that closed ballot. Queuing them, looking up who has voted, and sending just those that are due are only tested.
+**The emails** (`notices.is_due`): a queued email is due for as long as its reader is allowed to do what it asks. A reminder also stops being due once they've voted, but the email that says voting has opened doesn't. One about a result is due to everyone on that closed ballot.
 
 **Who sees what** (src/privacy.stet). From the replies to the eight queries about a ballot, or from being refused a permission:
 - A stranger can't tell whether the ballot exists, whatever their role on the site.
@@ -99,7 +138,7 @@ So starting or deleting a round can't change a result. These cover this build's 
 - Only the chair can tell which of the other owners have voted, or what their email addresses are. The chair's own address is shown to everyone on the ballot.
 - Nobody can tell what another owner answered.
 
-The last two don't cover a closed ballot's counts, which can give a vote away (see below). That the counts don't say whose vote is whose is only tested.
+The last two don't cover a closed ballot's counts, which can give a vote away, as "Not promised" explains.
 
 It's also proved that:
 - Someone is sent a link between two rounds if one was started from the other and they're on both, and never otherwise.
@@ -107,15 +146,11 @@ It's also proved that:
 - An electrician can list and copy only their own quotes.
 - Only three pieces of code can open a paper: the count, the rules on each save, and the function that fetches one's own.
 
-## What isn't proved
-- **Checked on every save:** a new account has the address that its member confirmed, that address never changes, and only staff set up someone else's account. A quote is a tree, no owner is listed twice, and the electrician is neither the chair nor an owner.
-- **Only tested:** that each mutation asks for its permission first, and that the rest of its reply gives nothing away. So are sign-in, the limits, that nobody is sent the list in CHAIRS, most of the editing of a quote, including that two answers can't read the same, and everything on the page. The tests include plain models of a vote and of runoff after runoff, scenes played twice with different secrets, stale screens, races, lost replies, crashes, the largest ballot that's allowed, results that Chromium prints to PDF, and one address that's listed on 220 of the largest quotes.
-- **Not promised:** an anonymous vote. A lone vote or a unanimous count shows how each voter answered, and if just two vote, each can work out the other's answers. The turnout can show who voted, the chair's printout names them, and whoever runs the server can read its files. The chair is trusted to list the real owners. A round's number shows that there were earlier ones. Nothing limits how many people join, or the data that chairs can save between them, and without CHAIRS anyone can be a chair.
-
 ## Finding your way
 - share/ has what the server and the page both use: the quote's tree, the ballot, its agenda (what it asks), the count and the runoff that a tie leaves.
 - src/ is the server. Start with state.stet for what's saved, and permissions.stet for who may do what. ballots, roll, quotes and voting.stet have what the page calls.
 - site/src/ is the page, which starts in app.stet.
+- The tests are the .tests files, and the scripts in test/. AGENTS.md says which helpers they share.
 
 The page uses Stet's look, data_table, dialog, menus, tabs, toasts, avatar and icons. The tree is drawn by hand, since extra/tree_view is an outline of rows to fold and select, and here every branch has to stay in view with its prices and counts. It wraps to fit the window, and prints as a numbered list, so it doesn't use extra/zoomable. Answers stay in the order that they were written, so there's no use for extra/sortable. The lists of who voted aren't tables: their entries run across the page, to fit on the job's sheet.
 
