@@ -61,12 +61,12 @@ On A4 with 1 cm margins, the job and both lists of who voted fit on the first pa
 The proofs are about the server, and the arithmetic that it shares with the page. They trust the store to save and read rows, and sign-in to say who is calling. They don't rule out a call that panics, unless they say so.
 
 ### Only tested
-- On the page, that includes the questions on a paper, the two lists in "Who voted", and how each figure is put together and written. It also includes picking the answers that a tie's or a runoff's range of prices is for.
-- It's only tested that the paper and the Quote tab are sent the ballot's own quote, with its saved prices, and that two answers can't read the same.
-- It's only tested that a listed chair can start a vote, that a ready ballot opens, and that a tied result's chair can hold a runoff. So is that nothing below a tie comes back once it's out.
-- It's only tested that each mutation asks for its permission first, and that the rest of its reply gives nothing away. So is that the counts don't say whose vote is whose.
-- Reading the setting CHAIRS is only tested, and so is that nobody is sent its list.
-- Queuing emails, looking up who has voted for a reminder, and sending just those that are due are only tested.
+- **The page** is only tested. That includes the questions on a paper, the two lists in "Who voted", how each figure is put together and written, and which answers a tie's or a runoff's range of prices is for.
+- **About the quote,** only tests show that the paper and the Quote tab are sent the ballot's own, with its saved prices, and that two answers can't read the same.
+- **About rounds,** only tests show that a listed chair can start a vote, that a ready ballot opens, that a tied result's chair can hold a runoff, and that nothing below a tie comes back once it's out.
+- **About privacy,** only tests show that each mutation asks for its permission first, that the rest of its reply gives nothing away, and that the counts don't say whose vote is whose.
+- **About CHAIRS,** only tests show that the setting is read rightly, and that nobody is sent its list.
+- **About emails,** only tests show that they're queued, that who has voted is looked up rightly, and that just those that are due are sent.
 
 The tests include plain models of a vote and of runoff after runoff, and scenes that are played twice with different secrets. They try stale screens, races, lost replies and crashes. They also run the largest ballot that's allowed, print results to PDF in Chromium, and list one address on 220 of the largest quotes.
 
